@@ -1,10 +1,19 @@
 // These tests run the real main on a simulated network, disk and clock.
-import server/scenarios { power_loss, start, write_bytes }
+import server/scenarios { close, power_loss, start, wait, write_bytes }
 
 with scenarios
 
+fn token(name: Str) -> Text { "{name}-0123456789abcdef" }
+
 fn with_server(scenario: fn()) {
-  scenarios.run(main, settings: ["--listen", "127.0.0.1:8090"], scenario)
+  scanners = ["vault", "annex", "cloud"].map(name => "{name}:{token(name)}").join(",")
+  settings: List<Text> = [
+    "--listen",
+    "127.0.0.1:8090",
+    "CURATORS=ann:{token("ann")}",
+    "SCANNERS={scanners}",
+  ]
+  scenarios.run(main, settings: settings.map(setting => setting[..]), scenario)
 }
 
 // Sends lines on the named connection, which stays open, and returns the replies.
@@ -12,25 +21,59 @@ fn send(connection: Str, lines: Str) -> Text {
   write_bytes(connection, "{lines}\n", 10s).bytes().utf8_lossy().trim_end()
 }
 
-test "locations are declared, redeclared and kept" {
-  with_server(() => {
-    expect send("a", "LOCATION vault Main robot\nLOCATION annex\nLOCATION annex north")
-      == "OK\nOK\nOK"
-    expect send("a", "LOCATION annex{" point".repeat(33)}") == "ERR quota"
-    expect send("a", "LOCATION {"x".repeat(201)}") == "ERR bad"
+// The same on a new connection, which signs in as `name` and is closed afterward.
+fn ask(name: Str, lines: Str) -> Text {
+  replies = send(name, "AUTH {token(name)}\n{lines}")
+  close(name)
+  replies.trim_prefix("OK").trim_start()
+}
 
-    power_loss()
-    start([])
-    expect send("b", "LOCATIONS") == "OK 2\nannex north\nvault main robot"
+// ## Connections
+
+test "only a curator's token lets a client change the catalog" {
+  with_server(() => {
+    (greeting, expected) = each(
+      ("LOCATIONS", "ERR denied\n"),
+      ("AUTH wrong", "ERR denied\n"),
+      ("AUTH {token("vault")}", "OK\nERR syntax\n"),
+    )
+    reply = write_bytes("a", "{greeting}\nLOCATION vault\n", 1s)
+    expect reply.bytes() == expected
+    expect reply.is_closed()
+    expect ask("ann", "LOCATIONS") == "OK 0"
+  })
+}
+
+test "a client may be silent for hours, but only once it has signed in" {
+  with_server(() => {
+    expect send("curator", "AUTH {token("ann")}") == "OK"
+    expect write_bytes("stranger", "", 1m).is_closed()
+    wait(5h, jumps: 5)
+    expect send("curator", "LOCATIONS") == "OK 0"
   })
 }
 
 test "a line that isn't a request closes the connection, and the lines after it aren't run" {
   with_server(() => {
     line = each("HELLO", "LOCATION", "x".repeat(20_000))
-    reply = write_bytes("a", "{line}\nLOCATION vault\n", 1s)
-    expect reply.bytes() == "ERR syntax\n"
+    reply = write_bytes("a", "AUTH {token("ann")}\n{line}\nLOCATION vault\n", 1s)
+    expect reply.bytes() == "OK\nERR syntax\n"
     expect reply.is_closed()
-    expect send("b", "LOCATIONS") == "OK 0"
+    expect ask("ann", "LOCATIONS") == "OK 0"
+  })
+}
+
+// ## The catalog
+
+test "locations are declared, redeclared and kept" {
+  with_server(() => {
+    expect ask("ann", "LOCATION vault Main robot\nLOCATION annex\nLOCATION annex north")
+      == "OK\nOK\nOK"
+    expect ask("ann", "LOCATION annex{" point".repeat(33)}") == "ERR quota"
+    expect ask("ann", "LOCATION {"x".repeat(201)}") == "ERR bad"
+
+    power_loss()
+    start([])
+    expect ask("ann", "LOCATIONS") == "OK 2\nannex north\nvault main robot"
   })
 }

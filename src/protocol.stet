@@ -1,4 +1,5 @@
 // Parses a line into a request. README.md lists the requests.
+import ./access { Role }
 import ./names { Label }
 import ./rejection { Rejection }
 
@@ -8,9 +9,25 @@ pub type Query = | locations
 
 pub type Command = | location(name: Label, points_of_failure: List<Label>)
 
-pub fn parse(line: [u8]) -> Request {
-  words = (line.utf8() else fail Rejection.syntax).words().list()
-  match words[..] {
+// Returns the token in a connection's first line.
+pub fn parse_sign_in(line: [u8]) -> Str {
+  ["AUTH", token] = split(line)[..] else fail Rejection.denied
+  token
+}
+
+// A role's requests come only from its own parser, so nothing later has to check who is asking.
+pub fn parse(line: [u8], role: Role) -> Request {
+  words = split(line)
+  match role {
+    :curator => curator_request(words)
+    :scanner(_) => fail Rejection.syntax
+  }
+}
+
+fn split(line: [u8]) -> List<Str> { (line.utf8() else fail Rejection.syntax).words().list() }
+
+fn curator_request(words: [Str]) -> Request {
+  match words {
     ["LOCATION", name, ..] => :command(:location(label(name), words[2..].map(point_of_failure)))
     ["LOCATIONS"] => :query(:locations)
     else => fail Rejection.syntax

@@ -4,6 +4,7 @@ import error
 import net
 import server/listener
 import server/rules
+import ./access { Accounts, Role }
 import ./commands
 import ./protocol
 import ./rejection { Rejection }
@@ -12,17 +13,28 @@ import ./state { database }
 
 const max_line_size = 16_384
 
+// A scanner may be silent for hours while it reads a tape.
+const signed_in_idle_timeout = 24h
+
 pub const options: listener.Options = listener.Options {
-  request_read_timeout: 1m,
+  idle_timeout: 30s,
   shutdown_timeout: 4s,
   files_per_connection: 0,
 }
 
-pub fn handle_connection(edit connection: listener.Connection) {
+pub fn handle_connection(edit connection: listener.Connection, accounts: Accounts) {
+  connection.mark_idle()
+  greeting = connection.read_line(max_line_size)
+  role = accounts.sign_in(connection.socket, protocol.parse_sign_in(greeting)) catch _ {
+    return connection.send("ERR denied\n")
+  }
+
+  connection.send("OK\n")
+  connection.idle_timeout = signed_in_idle_timeout
   loop {
     connection.mark_idle()  // A shutdown doesn't wait for a connection that is between requests.
     line = connection.read_line(max_line_size)
-    reply = respond(line) catch e {
+    reply = respond(line, role) catch e {
       match e {
         // The client may be speaking another protocol, so its later lines mustn't be run.
         Rejection(:syntax) => return connection.send("ERR syntax\n")
@@ -38,8 +50,8 @@ pub fn handle_connection(edit connection: listener.Connection) {
   }
 }
 
-fn respond(line: [u8]) -> Text {
-  match protocol.parse(line) {
+fn respond(line: [u8], role: Role) -> Text {
+  match protocol.parse(line, role) {
     :query(query) => reports.run(database.state(), query)
     :command(command) =>
       database.change(rules.no_caller(), (state, _) => commands.run(edit state, command))
