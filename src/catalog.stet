@@ -1,5 +1,6 @@
 // What curators declare. Each function makes all of its checks before its first edit.
-import ./names { Label }
+import ./copies { max_copies, Needed, Replica, Work }
+import ./names { Checksum, FileName, Label }
 import ./rejection { Rejection }
 import ./state { Location, State }
 
@@ -16,4 +17,40 @@ pub fn declare_location(edit state: State, name: Label, points_of_failure: List<
   var location = state.locations.get(name) else Location {}
   location.points_of_failure = points_of_failure
   state.locations.put(name, location)
+}
+
+// Adds a deposit record. A repeat can change how many copies are needed, but never the checksum.
+pub fn deposit(edit state: State, id: Label, checksum: Checksum, needed: Needed) {
+  var work = state.works.get(id) else Work { checksum, needed }
+  if work.checksum != checksum { fail Rejection.deposited }
+  if state.work_with(checksum) is some(owner) and owner != id { fail Rejection.duplicate }
+  work.needed = needed
+  state.works.put(id, work)
+}
+
+pub fn withdraw(edit state: State, id: Label) {
+  if not state.works.has(id) { fail Rejection.no_work }
+  state.works.remove(id)
+}
+
+// Says that a location should have a copy by this name, in place of any that it had by another.
+pub fn place(edit state: State, id: Label, location: Label, name: FileName) {
+  var work = state.work(id)
+  _ = state.location(location)
+  if work.position_at(location) is some(position) {
+    if work.copies[position].name == name { return }
+    _ = work.copies.remove(position)
+  }
+
+  if state.is_claimed(location, name) { fail Rejection.taken }
+  if work.copies.size >= max_copies { fail Rejection.quota }
+  work.copies.push(Replica { location, name })
+  work.copies.sort_by(replica => replica.location[..])
+  state.works.put(id, work)
+}
+
+pub fn unplace(edit state: State, id: Label, location: Label) {
+  var work = state.work(id)
+  _ = work.copies.remove(work.position_at(location) else fail Rejection.no_copy)
+  state.works.put(id, work)
 }

@@ -77,3 +77,26 @@ test "locations are declared, redeclared and kept" {
     expect ask("ann", "LOCATIONS") == "OK 2\nannex north\nvault main robot"
   })
 }
+
+test "a deposit record keeps its checksum, and no other work can have it" {
+  with_server(() => {
+    expect ask("ann", "DEPOSIT atlas AA 2\nDEPOSIT atlas aa 3") == "OK\nOK"
+    expect ask("ann", "DEPOSIT atlas bb 2\nDEPOSIT bible aa 2") == "ERR deposited\nERR duplicate"
+    expect ask("ann", "DEPOSIT bible bb 0\nDEPOSIT bible bb 65") == "ERR bad\nERR bad"
+    expect ask("ann", "WORK atlas\nWORK bible") == "OK 0 aa needed=3\nERR no_work"
+    expect ask("ann", "WITHDRAW atlas\nWITHDRAW atlas\nDEPOSIT bible aa 2") == "OK\nERR no_work\nOK"
+  })
+}
+
+test "a work has one copy at each location, under a name of its own" {
+  with_server(() => {
+    _ = ask("ann", "LOCATION vault\nLOCATION annex\nDEPOSIT atlas aa 2\nDEPOSIT bible bb 2")
+    expect ask("ann", "PLACE atlas vault a\nPLACE atlas vault a\nPLACE atlas annex a")
+      == "OK\nOK\nOK"
+    expect ask("ann", "PLACE bible vault %61\nPLACE bible attic b\nPLACE codex vault c")
+      == "ERR taken\nERR no_location\nERR no_work"
+    expect ask("ann", "PLACE atlas vault a2\nPLACE bible vault a") == "OK\nOK"
+    expect ask("ann", "WORK atlas") == "OK 2 aa needed=2\nannex a\nvault a2"
+    expect ask("ann", "UNPLACE bible vault\nUNPLACE bible vault") == "OK\nERR no_copy"
+  })
+}

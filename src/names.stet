@@ -4,6 +4,11 @@ import unicode
 // The name of a work, a location or a point of failure.
 pub type Label = Text where 1 <= it.size <= 200
 
+pub type Checksum = Text where 1 <= it.size <= 200
+
+// A file's name is any bytes. It's kept as replies show it, with `%XX` for what isn't plain.
+pub type FileName = Text where 1 <= it.size <= 8_000
+
 pub fn label(word: Str) -> Label? {
   if word.chars.all(is_plain) { Label.of(word) } else { none }
 }
@@ -11,11 +16,35 @@ pub fn label(word: Str) -> Label? {
 // Case is ignored, or "Annex" and "annex" would pass for two buildings.
 pub fn point_of_failure(word: Str) -> Label? { label(unicode.lower(word)) }
 
+// A checksum is any word. Case is ignored in hex, but not in other forms, such as base 64.
+pub fn checksum(word: Str) -> Checksum? {
+  if not word.chars.all(is_plain) { return none }
+  (before, after) = word.cut_last(':')
+  digits = after else before
+  is_hex = digits.bytes.all(digit => digit.to_digit(16) is not none)
+  if is_hex { Checksum.of(word.lower_ascii()) } else { Checksum.of(word) }
+}
+
+// However a client escapes a name, it's the same name.
+pub fn file_name(word: Str) -> FileName? {
+  bytes = try word.bytes.percent_decode()
+  var name = Text(), at = 0
+  while at < bytes.size {
+    if bytes.decode_char(at) is some((character, size))
+        and character != '%'
+        and is_plain(character) {
+      name.push_char(character)
+      at += size
+    } else {
+      name.add(bytes[at..at + 1].percent_encode())
+      at += 1
+    }
+  }
+
+  FileName.of(name)
+}
+
 // Whether a character can be shown as it is, inside one word of a reply.
 fn is_plain(character: Char) -> Bool {
   not character.is_space() and not character.is_unsafe_to_print()
 }
-
-expect label("ark:/12148/Ébauche") == some("ark:/12148/Ébauche")
-expect label("a\rb") is none
-expect point_of_failure("Dépôt-É") == some("dépôt-é")

@@ -1,13 +1,19 @@
 // Parses a line into a request. README.md lists the requests.
 import ./access { Role }
-import ./names { Label }
+import ./copies { Needed }
+import ./names { Checksum, FileName, Label }
 import ./rejection { Rejection }
 
 pub type Request = query(Query) | command(Command)
 
-pub type Query = | locations
+pub type Query = locations | work(id: Label)
 
-pub type Command = | location(name: Label, points_of_failure: List<Label>)
+pub type Command =
+  | location(name: Label, points_of_failure: List<Label>)
+  | deposit(id: Label, checksum: Checksum, needed: Needed)
+  | withdraw(id: Label)
+  | place(id: Label, location: Label, name: FileName)
+  | unplace(id: Label, location: Label)
 
 // Returns the token in a connection's first line.
 pub fn parse_sign_in(line: [u8]) -> Str {
@@ -29,7 +35,12 @@ fn split(line: [u8]) -> List<Str> { (line.utf8() else fail Rejection.syntax).wor
 fn curator_request(words: [Str]) -> Request {
   match words {
     ["LOCATION", name, ..] => :command(:location(label(name), words[2..].map(point_of_failure)))
+    ["DEPOSIT", id, sum, count] => :command(:deposit(label(id), checksum(sum), needed(count)))
+    ["WITHDRAW", id] => :command(:withdraw(label(id)))
+    ["PLACE", id, location, name] => :command(:place(label(id), label(location), file_name(name)))
+    ["UNPLACE", id, location] => :command(:unplace(label(id), label(location)))
     ["LOCATIONS"] => :query(:locations)
+    ["WORK", id] => :query(:work(label(id)))
     else => fail Rejection.syntax
   }
 }
@@ -37,3 +48,13 @@ fn curator_request(words: [Str]) -> Request {
 fn label(word: Str) -> Label { names.label(word) else fail Rejection.bad }
 
 fn point_of_failure(word: Str) -> Label { names.point_of_failure(word) else fail Rejection.bad }
+
+fn checksum(word: Str) -> Checksum { names.checksum(word) else fail Rejection.bad }
+
+fn file_name(word: Str) -> FileName { names.file_name(word) else fail Rejection.bad }
+
+fn number(word: Str) -> Size {
+  Size.of(word.parse_digits(10) else fail Rejection.bad) else fail Rejection.bad
+}
+
+fn needed(word: Str) -> Needed { Needed.of(number(word)) else fail Rejection.bad }

@@ -1,6 +1,12 @@
 // Why a request was rejected. The client gets "ERR" and the case's name.
 pub type Rejection =
-  | syntax  // The line isn't a request that this client may make.
-  | bad     // An argument is malformed or out of range.
-  | denied  // The first line isn't AUTH with a good token.
-  | quota   // It would go over one of the server's quotas.
+  | syntax       // The line isn't a request that this client may make.
+  | bad          // An argument is malformed or out of range.
+  | denied       // The first line isn't AUTH with a good token.
+  | no_work      // No such work has been deposited.
+  | no_location  // No such location has been declared.
+  | no_copy      // The work isn't placed at that location.
+  | deposited    // The work has been deposited with another checksum.
+  | duplicate    // Another work has that checksum.
+  | taken        // Another work's copy has that name at that location.
+  | quota        // It would go over one of the server's quotas.

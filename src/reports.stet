@@ -6,6 +6,7 @@ import ./state { State }
 pub fn run(state: State, query: Query) -> Text {
   match query {
     :locations => locations(state)
+    :work(id) => copies_of(state, id)
   }
 }
 
@@ -16,6 +17,14 @@ fn locations(state: State) -> Text {
     for point in row.value().points_of_failure { reply.add(" {point}") }
     reply.add("\n")
   }
+
+  reply
+}
+
+fn copies_of(state: State, id: Str) -> Text {
+  work = state.work(id)
+  var reply = "OK {work.copies.size} {work.checksum} needed={work.needed}\n"
+  for replica in work.copies { reply.add("{replica.location} {replica.name}\n") }
 
   reply
 }

@@ -1,0 +1,19 @@
+expect label("ark:/12148/Ébauche") == some("ark:/12148/Ébauche")
+expect label("a\rb") is none
+expect point_of_failure("Dépôt-É") == some("dépôt-é")
+
+expect checksum("SHA256:AB12") == some("sha256:ab12")
+expect checksum("AB12") == some("ab12")
+expect checksum("sha256:Zm9v") == some("sha256:Zm9v")
+
+expect file_name("maps/%c3%89cosse%2e%20tif") == some("maps/Écosse.%20tif")
+expect file_name("a%0a%25%ff%1b") == some("a%0A%25%FF%1B")
+expect file_name("100%") is none
+
+test "a file's name is one word that stands for the same bytes" (bytes: List<u8>) {
+  if bytes.is_empty() { return }
+  name = file_name(bytes.percent_encode()) else panic("it was refused")
+  expect name.bytes.percent_decode() == some(bytes)
+  expect name.words().count() == 1
+  expect file_name(name) == some(name)
+}
