@@ -11,6 +11,9 @@ pub data Work { checksum: Checksum, needed: Needed, copies: List<Replica> = [] }
 // One copy of a work. (`Copy` is a trait of the language.)
 pub data Replica { location: Label, name: FileName }
 
+// A scanner's latest report on a file. It has no checksum if the file couldn't be read.
+pub data Sighting { checksum: Checksum?, sweep: Size, at: Moment }
+
 pub fn Work.position_at(self, location: Str) -> Int? {
   @copies.find_where(replica => replica.location == location)
 }

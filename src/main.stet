@@ -1,4 +1,4 @@
-// CURATORS=name:token,… SCANNERS=location:token,… census --listen HOST:PORT [--data DIR]
+// CURATORS=name:token,… SCANNERS=location:token,… census --listen HOST:PORT [OPTIONS]
 //
 // Collects storage audit reports, and tells curators which works need repair. README.md has the
 // protocol.
@@ -8,22 +8,23 @@ import system
 import tasks
 import server/listener
 import server/saved_state
-import ./access { Accounts }
+import ./access
 import ./state { database }
 import ./talk
 
 data Options is cli.Cli {
-  listen: net.Address,  // where scanners and curators connect
-  data: cli.File?,      // the folder that holds the census (data by default)
+  listen: net.Address,           // where scanners and curators connect
+  data: cli.File?,               // the folder that holds the census (data by default)
+  max_files: Size = 10_000_000,  // how many file names are kept for one location
 }
 
-fn run_listener(address: net.Address, accounts: Accounts) {
+fn run_listener(address: net.Address, settings: talk.Settings) {
   has_listened = listener.serve(
     address.host,
     address.port,
     talk.options,
     port => Console.line("listening on {address.line_with_port(port)}"),
-    connection => talk.handle_connection(edit connection, accounts),
+    connection => talk.handle_connection(edit connection, settings),
     talk.send_goodbye,
   )
   if not has_listened { tasks.quit(1) }
@@ -32,9 +33,9 @@ fn run_listener(address: net.Address, accounts: Accounts) {
 fn main() {
   system.private_file_modes()
   options = cli.read<Options>("census")
-  accounts = access.read_accounts()
+  settings = talk.Settings { accounts: access.read_accounts(), max_files: options.max_files }
   data: Path = options.data?.path() else "data"
   with saved_state.Store = database.open_in(data, saved_state.Options {}) {
-    database.upkeep().run(() => run_listener(options.listen, accounts))
+    database.upkeep().run(() => run_listener(options.listen, settings))
   }
 }

@@ -1,5 +1,5 @@
 // These tests run the real main on a simulated network, disk and clock.
-import server/scenarios { close, power_loss, start, wait, write_bytes }
+import server/scenarios { close, day, move_clock, power_loss, start, wait, write_bytes }
 
 with scenarios
 
@@ -8,6 +8,8 @@ fn token(name: Str) -> Text { "{name}-0123456789abcdef" }
 fn with_server(scenario: fn()) {
   scanners = ["vault", "annex", "cloud"].map(name => "{name}:{token(name)}").join(",")
   settings: List<Text> = [
+    "--max-files",
+    "5",
     "--listen",
     "127.0.0.1:8090",
     "CURATORS=ann:{token("ann")}",
@@ -74,7 +76,7 @@ test "locations are declared, redeclared and kept" {
 
     power_loss()
     start([])
-    expect ask("ann", "LOCATIONS") == "OK 2\nannex north\nvault main robot"
+    expect ask("ann", "LOCATIONS") == "OK 2\nannex 0 idle 0 north\nvault 0 idle 0 main robot"
   })
 }
 
@@ -98,5 +100,71 @@ test "a work has one copy at each location, under a name of its own" {
     expect ask("ann", "PLACE atlas vault a2\nPLACE bible vault a") == "OK\nOK"
     expect ask("ann", "WORK atlas") == "OK 2 aa needed=2\nannex a\nvault a2"
     expect ask("ann", "UNPLACE bible vault\nUNPLACE bible vault") == "OK\nERR no_copy"
+  })
+}
+
+// ## Sweeps
+
+// Two works, each placed at three locations that share nothing.
+fn with_library(scenario: fn()) {
+  with_server(() => {
+    var lines: List<Text> = ["DEPOSIT atlas aa 3", "DEPOSIT bible bb 2"]
+    for location in ["vault", "annex", "cloud"] {
+      lines.append(["LOCATION {location}", "PLACE atlas {location} a", "PLACE bible {location} b"])
+    }
+
+    expect ask("ann", lines.join("\n")) == lines.map(_ => "OK").join("\n")
+    scenario()
+  })
+}
+
+test "a sweep goes on after a dropped connection, a power failure and some weeks" {
+  with_library(() => {
+    expect ask("vault", "BEGIN\nFILE 1 1 aa a\nSWEEP") == "OK 1\nOK 1 open 1"
+    power_loss()
+    move_clock(day * 20)
+    start([])
+    expect ask("ann", "LOCATION vault basement") == "OK"
+    expect ask("vault", "SWEEP\nFILE 1 2 - b\nSWEEP") == "OK 1 open 1\nOK 1 open 2"
+    expect ask("annex", "SWEEP") == "OK 0 idle 0"
+  })
+}
+
+test "nothing that a scanner sends after an error is run" {
+  with_library(() => {
+    (line, reason) = each(
+      ("FILE 1 1 bb b", "order"),
+      ("FILE 1 3 bb b", "order"),
+      ("FILE 2 2 bb b", "not_open"),
+      ("FILE 1 2 bb 100%", "bad"),
+      ("FILE 1 2 bb two words", "syntax"),
+      ("BEGIN", "busy"),
+    )
+    expect ask("vault", "BEGIN\nFILE 1 1 aa a\n{line}\nFILE 1 2 bb b") == "OK 1\nERR {reason}"
+    expect ask("vault", "SWEEP") == "OK 1 open 1"
+  })
+}
+
+test "a report that's cut off in the middle of its line isn't counted" {
+  with_library(() => {
+    _ = write_bytes("a", "AUTH {token("vault")}\nBEGIN\nFILE 1 1 aa a\nFILE 1 2 bb b", 1s)
+    close("a")
+    expect ask("vault", "SWEEP") == "OK 1 open 1"
+  })
+}
+
+test "an abandoned sweep takes no more reports, even once another has begun" {
+  with_library(() => {
+    expect ask("vault", "BEGIN\nABANDON 1\nFILE 1 1 aa a") == "OK 1\nOK\nERR not_open"
+    expect ask("vault", "BEGIN\nFILE 1 1 aa a") == "OK 2\nERR not_open"
+  })
+}
+
+test "a location that has its quota of files can only report on those" {
+  with_library(() => {
+    reports = List.filled_by(5, i => "FILE 1 {i + 1} cc c{i}").join("\n")
+    expect ask("vault", "BEGIN\n{reports}\nFILE 1 6 cc c0\nFILE 1 7 aa a") == "OK 1\nERR quota"
+    expect ask("vault", "SWEEP") == "OK 1 open 6"
+    expect ask("annex", "BEGIN\nFILE 1 1 aa a\nSWEEP") == "OK 1\nOK 1 open 1"
   })
 }

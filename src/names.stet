@@ -6,6 +6,9 @@ pub type Label = Text where 1 <= it.size <= 200
 
 pub type Checksum = Text where 1 <= it.size <= 200
 
+// What stands in for the checksum of a file that's there, but can't be read.
+pub const unreadable = "-"
+
 // A file's name is any bytes. It's kept as replies show it, with `%XX` for what isn't plain.
 pub type FileName = Text where 1 <= it.size <= 8_000
 
@@ -18,7 +21,7 @@ pub fn point_of_failure(word: Str) -> Label? { label(unicode.lower(word)) }
 
 // A checksum is any word. Case is ignored in hex, but not in other forms, such as base 64.
 pub fn checksum(word: Str) -> Checksum? {
-  if not word.chars.all(is_plain) { return none }
+  if word == unreadable or not word.chars.all(is_plain) { return none }
   (before, after) = word.cut_last(':')
   digits = after else before
   is_hex = digits.bytes.all(digit => digit.to_digit(16) is not none)

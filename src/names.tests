@@ -17,3 +17,5 @@ test "a file's name is one word that stands for the same bytes" (bytes: List<u8>
   expect name.words().count() == 1
   expect file_name(name) == some(name)
 }
+
+expect checksum(unreadable) is none

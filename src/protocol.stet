@@ -6,7 +6,7 @@ import ./rejection { Rejection }
 
 pub type Request = query(Query) | command(Command)
 
-pub type Query = locations | work(id: Label)
+pub type Query = locations | work(id: Label) | sweep(location: Text)
 
 pub type Command =
   | location(name: Label, points_of_failure: List<Label>)
@@ -14,6 +14,11 @@ pub type Command =
   | withdraw(id: Label)
   | place(id: Label, location: Label, name: FileName)
   | unplace(id: Label, location: Label)
+  | begin(location: Text)
+  | file(location: Text, report: FileReport)
+  | abandon(location: Text, sweep: Size)
+
+pub data FileReport { sweep: Size, position: Size, checksum: Checksum?, name: FileName }
 
 // Returns the token in a connection's first line.
 pub fn parse_sign_in(line: [u8]) -> Str {
@@ -26,7 +31,7 @@ pub fn parse(line: [u8], role: Role) -> Request {
   words = split(line)
   match role {
     :curator => curator_request(words)
-    :scanner(_) => fail Rejection.syntax
+    :scanner(location) => scanner_request(words, location)
   }
 }
 
@@ -41,6 +46,21 @@ fn curator_request(words: [Str]) -> Request {
     ["UNPLACE", id, location] => :command(:unplace(label(id), label(location)))
     ["LOCATIONS"] => :query(:locations)
     ["WORK", id] => :query(:work(label(id)))
+    else => fail Rejection.syntax
+  }
+}
+
+fn scanner_request(words: [Str], location: Str) -> Request {
+  match words {
+    ["BEGIN"] => :command(:begin(location))
+    ["FILE", sweep, position, sum, name] => :command(:file(location, FileReport {
+      sweep: number(sweep),
+      position: number(position),
+      checksum: if sum == names.unreadable { none } else { some(checksum(sum)) },
+      name: file_name(name),
+    }))
+    ["ABANDON", sweep] => :command(:abandon(location, number(sweep)))
+    ["SWEEP"] => :query(:sweep(location))
     else => fail Rejection.syntax
   }
 }

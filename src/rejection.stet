@@ -9,4 +9,7 @@ pub type Rejection =
   | deposited    // The work has been deposited with another checksum.
   | duplicate    // Another work has that checksum.
   | taken        // Another work's copy has that name at that location.
+  | busy         // The location's latest sweep isn't over.
+  | not_open     // That isn't the location's open sweep.
+  | order        // The report's number isn't the next one.
   | quota        // It would go over one of the server's quotas.

@@ -1,19 +1,23 @@
 // Answers the requests that only read.
 import ./protocol { Query }
 import ./state { State }
+import ./sweeps { Sweep }
 
 // Returns the reply.
 pub fn run(state: State, query: Query) -> Text {
   match query {
     :locations => locations(state)
     :work(id) => copies_of(state, id)
+    :sweep(location) => "OK {progress(state.location(location).sweep)}\n"
   }
 }
+
+fn progress(sweep: Sweep) -> Text { "{sweep.number} {sweep.phase.name} {sweep.reports}" }
 
 fn locations(state: State) -> Text {
   var reply = "OK {state.locations.size()}\n"
   for row in state.locations.all() {
-    reply.add(row.key())
+    reply.add("{row.key()} {progress(row.value().sweep)}")
     for point in row.value().points_of_failure { reply.add(" {point}") }
     reply.add("\n")
   }

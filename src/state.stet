@@ -1,11 +1,12 @@
 // The stored data, and the rules that every change to it has to follow.
 import server/saved_state
 import server/store
-import ./copies { Work }
+import ./copies { Sighting, Work }
 import ./names { Label }
 import ./rejection { Rejection }
+import ./sweeps { Sweep }
 
-pub data Location { points_of_failure: List<Label> = [] }
+pub data Location { points_of_failure: List<Label> = [], sweep: Sweep = Sweep() }
 
 pub data WorkIndexes {
   checksum: store.Index<Text>,
@@ -22,6 +23,9 @@ pub WorkIndexes is store.Indexes<Text, Work> {
 pub data State {
   locations: store.Table<Text, Location> = store.Table(),
   works: store.Table<Text, Work, store.InMemory, WorkIndexes> = store.Table(),
+
+  // Each file that scanners have reported, by location and name, whether or not it's a work's.
+  files: store.Table<(Text, Text), Sighting> = store.Table(),
 }
 
 pub State is store.Tables

@@ -22,10 +22,12 @@ pub const options: listener.Options = listener.Options {
   files_per_connection: 0,
 }
 
-pub fn handle_connection(edit connection: listener.Connection, accounts: Accounts) {
+pub data Settings { accounts: Accounts, max_files: Int }
+
+pub fn handle_connection(edit connection: listener.Connection, settings: Settings) {
   connection.mark_idle()
   greeting = connection.read_line(max_line_size)
-  role = accounts.sign_in(connection.socket, protocol.parse_sign_in(greeting)) catch _ {
+  role = settings.accounts.sign_in(connection.socket, protocol.parse_sign_in(greeting)) catch _ {
     return connection.send("ERR denied\n")
   }
 
@@ -34,10 +36,9 @@ pub fn handle_connection(edit connection: listener.Connection, accounts: Account
   loop {
     connection.mark_idle()  // A shutdown doesn't wait for a connection that is between requests.
     line = connection.read_line(max_line_size)
-    reply = respond(line, role) catch e {
+    reply = respond(line, role, settings) catch e {
       match e {
-        // The client may be speaking another protocol, so its later lines mustn't be run.
-        Rejection(:syntax) => return connection.send("ERR syntax\n")
+        Rejection(reason) if is_fatal(reason, role) => return connection.send("ERR {reason.name}\n")
         Rejection(reason) => "ERR {reason.name}\n"
         error.Error(failure) => {
           Log.line("the store failed: {failure}")
@@ -50,11 +51,17 @@ pub fn handle_connection(edit connection: listener.Connection, accounts: Account
   }
 }
 
-fn respond(line: [u8], role: Role) -> Text {
+// After a line that isn't a request, the client may be speaking another protocol. After any error,
+// a scanner's later lines mustn't be run, since they could complete a sweep that has a hole in it.
+fn is_fatal(reason: Rejection, role: Role) -> Bool { reason is :syntax or role is :scanner(_) }
+
+fn respond(line: [u8], role: Role, settings: Settings) -> Text {
   match protocol.parse(line, role) {
     :query(query) => reports.run(database.state(), query)
-    :command(command) =>
-      database.change(rules.no_caller(), (state, _) => commands.run(edit state, command))
+    :command(command) => database.change(
+      rules.no_caller(),
+      (state, tx) => commands.run(edit state, command, tx.now, settings.max_files),
+    )
   }
 }
 

@@ -1,0 +1,32 @@
+// What scanners report. Each function makes all of its checks before its first edit.
+import ./copies { Sighting }
+import ./protocol { FileReport }
+import ./rejection { Rejection }
+import ./state { State }
+
+// Returns the new sweep's number.
+pub fn begin(edit state: State, location: Str) -> Size {
+  var site = state.location(location)
+  site.sweep.begin()
+  state.locations.put(location, site)
+  site.sweep.number
+}
+
+// The report replaces any earlier one on that file. `max_files` is the location's quota.
+pub fn record(edit state: State, location: Str, report: FileReport, now: Moment, max_files: Int) {
+  var site = state.location(location)
+  site.sweep.count_report(report.sweep, report.position)
+  is_new = not state.files.has((location, report.name))
+  if is_new and state.files.count_under(location) >= max_files { fail Rejection.quota }
+
+  sighting = Sighting { checksum: report.checksum, sweep: report.sweep, at: now }
+  state.files.put((location, report.name), sighting)
+  state.locations.put(location, site)
+}
+
+// What the sweep has reported still stands.
+pub fn abandon(edit state: State, location: Str, number: Int) {
+  var site = state.location(location)
+  site.sweep.abandon(number)
+  state.locations.put(location, site)
+}
