@@ -12,9 +12,12 @@ import ./access
 import ./state { database }
 import ./talk
 
+type Days = Int where 1 <= it <= 36_500
+
 data Options is cli.Cli {
   listen: net.Address,           // where scanners and curators connect
   data: cli.File?,               // the folder that holds the census (data by default)
+  recent_days: Days = 90,        // how long a verified copy counts for
   max_files: Size = 10_000_000,  // how many file names are kept for one location
 }
 
@@ -33,7 +36,12 @@ fn run_listener(address: net.Address, settings: talk.Settings) {
 fn main() {
   system.private_file_modes()
   options = cli.read<Options>("census")
-  settings = talk.Settings { accounts: access.read_accounts(), max_files: options.max_files }
+  settings = talk.Settings {
+    accounts: access.read_accounts(),
+    recent_period: 24h * options.recent_days,
+    max_files: options.max_files,
+  }
+
   data: Path = options.data?.path() else "data"
   with saved_state.Store = database.open_in(data, saved_state.Options {}) {
     database.upkeep().run(() => run_listener(options.listen, settings))

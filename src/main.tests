@@ -98,7 +98,7 @@ test "a work has one copy at each location, under a name of its own" {
     expect ask("ann", "PLACE bible vault %61\nPLACE bible attic b\nPLACE codex vault c")
       == "ERR taken\nERR no_location\nERR no_work"
     expect ask("ann", "PLACE atlas vault a2\nPLACE bible vault a") == "OK\nOK"
-    expect ask("ann", "WORK atlas") == "OK 2 aa needed=2\nannex a\nvault a2"
+    expect ask("ann", "WORK atlas") == "OK 2 aa needed=2\nannex a unverified\nvault a2 unverified"
     expect ask("ann", "UNPLACE bible vault\nUNPLACE bible vault") == "OK\nERR no_copy"
   })
 }
@@ -166,5 +166,55 @@ test "a location that has its quota of files can only report on those" {
     expect ask("vault", "BEGIN\n{reports}\nFILE 1 6 cc c0\nFILE 1 7 aa a") == "OK 1\nERR quota"
     expect ask("vault", "SWEEP") == "OK 1 open 6"
     expect ask("annex", "BEGIN\nFILE 1 1 aa a\nSWEEP") == "OK 1\nOK 1 open 1"
+  })
+}
+
+// ## The condition of a copy
+
+// Returns a copy's name and condition, as WORK shows them.
+fn copy_at(location: Str, work: Str) -> Text {
+  reply = ask("ann", "WORK {work}")
+  line = reply.lines().first_where(line => line.starts_with("{location} ")) else panic("no copy")
+  line.words().list()[1..3].join(" ")
+}
+
+test "a copy's condition follows the latest report from its own location" {
+  with_library(() => {
+    _ = ask("vault", "BEGIN")
+    for index, (checksum, condition) in [
+      ("AA", "healthy"),
+      ("ab", "damaged"),
+      ("-", "unreadable"),
+      ("aa", "healthy"),
+    ] {
+      expect ask("vault", "FILE 1 {index + 1} {checksum} a\nSWEEP") == "OK 1 open {index + 1}"
+      expect copy_at("vault", "atlas") == "a {condition}"
+    }
+
+    expect copy_at("annex", "atlas") == "a unverified"
+    expect copy_at("vault", "bible") == "b unverified"
+  })
+}
+
+test "each copy goes stale 90 days after its own report" {
+  with_library(() => {
+    _ = ask("vault", "BEGIN\nFILE 1 1 aa a\nSWEEP")
+    move_clock(day * 90 - 1m)
+    _ = ask("vault", "FILE 1 2 bb b\nSWEEP")
+    expect copy_at("vault", "atlas") == "a healthy"
+    move_clock(2m)
+    expect copy_at("vault", "atlas") == "a stale"
+    expect copy_at("vault", "bible") == "b healthy"
+  })
+}
+
+test "a report that was taken while the clock was years fast doesn't count for years" {
+  with_library(() => {
+    move_clock(day * 4_000)
+    _ = ask("vault", "BEGIN\nFILE 1 1 aa a\nSWEEP")
+    move_clock(-5m)
+    expect copy_at("vault", "atlas") == "a healthy"
+    move_clock(day * -4_000)
+    expect copy_at("vault", "atlas") == "a stale"
   })
 }

@@ -1,7 +1,8 @@
 // The stored data, and the rules that every change to it has to follow.
 import server/saved_state
 import server/store
-import ./copies { Sighting, Work }
+import ./copies { Replica, Sighting, Work }
+import ./health { Evidence }
 import ./names { Label }
 import ./rejection { Rejection }
 import ./sweeps { Sweep }
@@ -51,4 +52,8 @@ pub fn State.work_with(self, checksum: Str) -> Text? {
 // Whether some work's copy goes by this name.
 pub fn State.is_claimed(self, location: Str, name: Str) -> Bool {
   @works.count_by(it => it.file, (location, name)) > 0
+}
+
+pub fn State.evidence(self, replica: Replica) -> Evidence {
+  Evidence { replica, sighting: @files.get((replica.location, replica.name)) }
 }

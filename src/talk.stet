@@ -6,6 +6,7 @@ import server/listener
 import server/rules
 import ./access { Accounts, Role }
 import ./commands
+import ./health
 import ./protocol
 import ./rejection { Rejection }
 import ./reports
@@ -22,7 +23,7 @@ pub const options: listener.Options = listener.Options {
   files_per_connection: 0,
 }
 
-pub data Settings { accounts: Accounts, max_files: Int }
+pub data Settings { accounts: Accounts, recent_period: Duration, max_files: Int }
 
 pub fn handle_connection(edit connection: listener.Connection, settings: Settings) {
   connection.mark_idle()
@@ -57,7 +58,11 @@ fn is_fatal(reason: Rejection, role: Role) -> Bool { reason is :syntax or role i
 
 fn respond(line: [u8], role: Role, settings: Settings) -> Text {
   match protocol.parse(line, role) {
-    :query(query) => reports.run(database.state(), query)
+    :query(query) => reports.run(
+      database.state(),
+      query,
+      health.recent_window(Clock.now(), settings.recent_period),
+    )
     :command(command) => database.change(
       rules.no_caller(),
       (state, tx) => commands.run(edit state, command, tx.now, settings.max_files),

@@ -1,0 +1,44 @@
+// What the latest report says about a copy. This is worked out whenever it's asked for, and never
+// stored, so it can't fall behind the clock or the catalog.
+import ./copies { Replica, Sighting }
+
+// The server's clock may be set back this far without making the latest reports stale.
+const clock_slack = 1h
+
+// The times that count as recent.
+pub data Window { earliest: Moment, latest: Moment }
+
+// A report that's dated in the future was taken by a wrong clock, and can't be trusted to be
+// recent.
+pub fn recent_window(now: Moment, period: Duration) -> Window {
+  Window { earliest: now - period, latest: now + clock_slack }
+}
+
+pub type Condition =
+  | healthy     // It matched the deposit record recently.
+  | stale       // It matched when it was last reported, but that wasn't recently.
+  | unverified  // No scanner has reported on it yet.
+  | damaged     // Its checksum isn't the deposit record's.
+  | unreadable  // It's there, but the scanner couldn't read it.
+
+// A copy, with the latest report on the file that has its name.
+pub data Evidence { replica: Replica, sighting: Sighting? }
+
+pub spec fn agrees(evidence: Evidence, deposited: Str) -> Bool {
+  evidence.sighting is some(seen) and seen.checksum is some(checksum) and checksum == deposited
+}
+
+pub spec fn is_recent(evidence: Evidence, recent: Window) -> Bool {
+  evidence.sighting is some(seen) and recent.earliest <= seen.at <= recent.latest
+}
+
+pub fn Evidence.condition(self, deposited: Str, recent: Window) -> Condition {
+  // **Health.** A copy is healthy exactly when its latest report is recent and matches.
+  claim (result is :healthy) == (agrees(self, deposited) and is_recent(self, recent))
+  claim (result is :stale) == (agrees(self, deposited) and not is_recent(self, recent))
+
+  seen = @sighting else return :unverified
+  checksum = seen.checksum else return :unreadable
+  if checksum != deposited { return :damaged }
+  if recent.earliest <= seen.at <= recent.latest { :healthy } else { :stale }
+}
