@@ -36,7 +36,7 @@ pub fn withdraw(edit state: State, id: Label) {
 // Says that a location should have a copy by this name, in place of any that it had by another.
 pub fn place(edit state: State, id: Label, location: Label, name: FileName) {
   var work = state.work(id)
-  _ = state.location(location)
+  placed_after = state.location(location).sweep.number
   if work.position_at(location) is some(position) {
     if work.copies[position].name == name { return }
     _ = work.copies.remove(position)
@@ -44,7 +44,7 @@ pub fn place(edit state: State, id: Label, location: Label, name: FileName) {
 
   if state.is_claimed(location, name) { fail Rejection.taken }
   if work.copies.size >= max_copies { fail Rejection.quota }
-  work.copies.push(Replica { location, name })
+  work.copies.push(Replica { location, name, placed_after })
   work.copies.sort_by(replica => replica.location[..])
   state.works.put(id, work)
 }

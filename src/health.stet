@@ -18,6 +18,7 @@ pub type Condition =
   | healthy     // It matched the deposit record recently.
   | stale       // It matched when it was last reported, but that wasn't recently.
   | unverified  // No scanner has reported on it yet.
+  | missing     // A complete sweep didn't find it, and it hasn't been reported since.
   | damaged     // Its checksum isn't the deposit record's.
   | unreadable  // It's there, but the scanner couldn't read it.
 
@@ -36,8 +37,9 @@ pub fn Evidence.condition(self, deposited: Str, recent: Window) -> Condition {
   // **Health.** A copy is healthy exactly when its latest report is recent and matches.
   claim (result is :healthy) == (agrees(self, deposited) and is_recent(self, recent))
   claim (result is :stale) == (agrees(self, deposited) and not is_recent(self, recent))
+  claim (result is :missing) == (@replica.is_missing and @sighting is none)
 
-  seen = @sighting else return :unverified
+  seen = @sighting else return if @replica.is_missing { :missing } else { :unverified }
   checksum = seen.checksum else return :unreadable
   if checksum != deposited { return :damaged }
   if recent.earliest <= seen.at <= recent.latest { :healthy } else { :stale }

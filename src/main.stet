@@ -29,6 +29,7 @@ fn run_listener(address: net.Address, settings: talk.Settings) {
     port => Console.line("listening on {address.line_with_port(port)}"),
     connection => talk.handle_connection(edit connection, settings),
     talk.send_goodbye,
+    background: talk.finish_sweeps,
   )
   if not has_listened { tasks.quit(1) }
 }

@@ -76,7 +76,8 @@ test "locations are declared, redeclared and kept" {
 
     power_loss()
     start([])
-    expect ask("ann", "LOCATIONS") == "OK 2\nannex 0 idle 0 north\nvault 0 idle 0 main robot"
+    expect ask("ann", "LOCATIONS")
+      == "OK 2\nannex 0 idle 0 never north\nvault 0 idle 0 never main robot"
   })
 }
 
@@ -216,5 +217,85 @@ test "a report that was taken while the clock was years fast doesn't count for y
     expect copy_at("vault", "atlas") == "a healthy"
     move_clock(day * -4_000)
     expect copy_at("vault", "atlas") == "a stale"
+  })
+}
+
+// ## Missing files
+
+// Runs a whole sweep. Each file is a checksum and a name.
+fn sweep(location: Str, files: [Str]) {
+  number = ask(location, "BEGIN").trim_prefix("OK ").to_int() else panic("it didn't begin")
+  var lines = Text()
+  for index, file in files { lines.add("FILE {number} {index + 1} {file}\n") }
+
+  expect ask(location, "{lines}END {number} {files.size}") == "OK"
+}
+
+test "a file is missing only once a sweep has ended with all of its reports" {
+  with_library(() => {
+    sweep("vault", ["aa a", "bb b"])
+    expect ask("vault", "BEGIN\nFILE 2 1 aa a\nABANDON 2\nEND 2 1") == "OK 2\nOK\nERR not_open"
+    expect ask("vault", "BEGIN\nFILE 3 1 aa a\nEND 3 2") == "OK 3\nERR incomplete"
+    expect ask("vault", "END 2 1") == "ERR not_open"
+    wait(1m)
+    expect copy_at("vault", "bible") == "b healthy"
+
+    expect ask("vault", "END 3 1\nEND 3 1\nSWEEP") == "OK\nOK\nOK 3 complete 1"
+    expect copy_at("vault", "bible") == "b missing"
+    expect copy_at("vault", "atlas") == "a healthy"
+    expect copy_at("annex", "bible") == "b unverified"
+  })
+}
+
+test "a missing file stays missing until it's reported again" {
+  with_library(() => {
+    sweep("vault", ["- a"])
+    expect copy_at("vault", "atlas") == "a unreadable"
+    expect ask("ann", "PLACE bible vault b") == "OK"
+    expect ask("vault", "BEGIN") == "OK 2"
+    expect copy_at("vault", "bible") == "b missing"
+    _ = ask("vault", "FILE 2 1 bb b\nSWEEP")
+    expect copy_at("vault", "bible") == "b healthy"
+  })
+}
+
+test "a sweep can't miss a copy that was placed after it began" {
+  with_library(() => {
+    _ = ask("vault", "BEGIN")
+    _ = ask("ann", "DEPOSIT codex cc 1\nPLACE codex vault c")
+    expect ask("vault", "END 1 0") == "OK"
+    expect copy_at("vault", "codex") == "c unverified"
+    sweep("vault", [])
+    expect copy_at("vault", "codex") == "c missing"
+  })
+}
+
+test "a complete sweep frees the quota of the files that are gone" {
+  with_library(() => {
+    sweep("vault", ["cc c", "cc d", "cc e", "cc f", "cc g"])
+    sweep("vault", ["cc c"])
+    sweep("vault", ["cc c", "cc h", "cc i", "cc j", "cc k"])
+  })
+}
+
+// This runs many times, with a crash, a power failure or a bad disk at each write in turn.
+test "whatever fails, confirmed reports are kept, and a sweep that has ended is settled" {
+  set_time_limit(120s)
+  with_library(() => {
+    sweep("vault", ["aa a", "bb b"])
+    _ = ask("vault", "BEGIN")
+    replies = simulate(() => ask("vault", "FILE 2 1 ab a\nSWEEP\nEND 2 1"))
+
+    wait(15s)
+    progress = ask("vault", "SWEEP")
+    if replies.starts_with("OK 2 open 1") { expect progress != "OK 2 open 0" }
+    if replies == "OK 2 open 1\nOK" { expect progress == "OK 2 complete 1" }
+    expect (progress, copy_at("vault", "atlas"), copy_at("vault", "bible")) is (
+      "OK 2 open 0",
+      "a healthy",
+      "b healthy",
+    )
+      | ("OK 2 open 1", "a damaged", "b healthy")
+      | ("OK 2 complete 1", "a damaged", "b missing")
   })
 }

@@ -4,7 +4,7 @@ import ./copies { Needed }
 import ./names { Checksum, FileName, Label }
 import ./rejection { Rejection }
 
-pub type Request = query(Query) | command(Command)
+pub type Request = query(Query) | command(Command) | end(location: Text, sweep: Size, total: Size)
 
 pub type Query = locations | work(id: Label) | sweep(location: Text)
 
@@ -59,6 +59,7 @@ fn scanner_request(words: [Str], location: Str) -> Request {
       checksum: if sum == names.unreadable { none } else { some(checksum(sum)) },
       name: file_name(name),
     }))
+    ["END", sweep, total] => :end(location, number(sweep), number(total))
     ["ABANDON", sweep] => :command(:abandon(location, number(sweep)))
     ["SWEEP"] => :query(:sweep(location))
     else => fail Rejection.syntax

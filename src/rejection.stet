@@ -12,4 +12,5 @@ pub type Rejection =
   | busy         // The location's latest sweep isn't over.
   | not_open     // That isn't the location's open sweep.
   | order        // The report's number isn't the next one.
+  | incomplete   // The server doesn't have that number of reports.
   | quota        // It would go over one of the server's quotas.

@@ -18,8 +18,10 @@ fn progress(sweep: Sweep) -> Text { "{sweep.number} {sweep.phase.name} {sweep.re
 fn locations(state: State) -> Text {
   var reply = "OK {state.locations.size()}\n"
   for row in state.locations.all() {
-    reply.add("{row.key()} {progress(row.value().sweep)}")
-    for point in row.value().points_of_failure { reply.add(" {point}") }
+    site = row.value()
+    last_ended = site.last_ended.map(timestamp) else "never"
+    reply.add("{row.key()} {progress(site.sweep)} {last_ended}")
+    for point in site.points_of_failure { reply.add(" {point}") }
     reply.add("\n")
   }
 

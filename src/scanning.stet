@@ -30,3 +30,13 @@ pub fn abandon(edit state: State, location: Str, number: Int) {
   site.sweep.abandon(number)
   state.locations.put(location, site)
 }
+
+// The sweep then has to be settled. A scanner that lost the reply may say this again.
+pub fn end(edit state: State, location: Str, number: Int, total: Int, now: Moment) {
+  var site = state.location(location)
+  if site.sweep.has_ended_as(number, total) { return }
+  site.sweep.end(number, total)
+  site.bookmark = :copies("")
+  site.last_ended = now
+  state.locations.put(location, site)
+}

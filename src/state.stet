@@ -7,17 +7,29 @@ import ./names { Label }
 import ./rejection { Rejection }
 import ./sweeps { Sweep }
 
-pub data Location { points_of_failure: List<Label> = [], sweep: Sweep = Sweep() }
+// How far the settling of a sweep has got: the last work's id, or the last file's name.
+pub type Bookmark = copies(after: Text) | files(after: Text)
+
+pub data Location {
+  points_of_failure: List<Label> = [],
+  sweep: Sweep = Sweep(),
+  bookmark: Bookmark = :copies(""),
+  last_ended: Moment? = none,  // when a sweep last reported all of its files
+}
 
 pub data WorkIndexes {
   checksum: store.Index<Text>,
+  location: store.Index<Text>,
   file: store.Index<(Text, Text)>,  // each copy's location and name
 }
 
 pub WorkIndexes is store.Indexes<Text, Work> {
   fn add_keys(edit self, _id: Text, work: Work) {
     @checksum.add_unique(work.checksum)
-    for replica in work.copies { @file.add((replica.location, replica.name)) }
+    for replica in work.copies {
+      @location.add(replica.location)
+      @file.add((replica.location, replica.name))
+    }
   }
 }
 
@@ -34,7 +46,30 @@ pub State is store.Tables
 pub const database = saved_state.Database<State>.new()
 
 pub State is saved_state.Stored {
-  fn rules(_before: State, _after: State, edit _tx: saved_state.Tx) {}
+  // This runs after every change, and nothing is saved if a rule is broken.
+  fn rules(before: State, after: State, edit tx: saved_state.Tx) {
+    are_losses_shown = after.works.all_changes(before.works, (_, old_work, new_work) => {
+      work = new_work else return true
+      work.copies.all(replica => {
+        was_missing = old_work is some(earlier) and earlier.is_missing_at(replica.location)
+        not replica.is_missing or was_missing or before.sweep_missed(replica)
+      })
+    })
+
+    tx.guard_rule(
+      "only a complete sweep that didn't find a file declares it missing",
+      are_losses_shown,
+    )
+  }
+}
+
+// This says again what `Replica.after_sweep` decides, but from the tables, to check what it's
+// given.
+fn State.sweep_missed(self, replica: Replica) -> Bool {
+  sweep = (@locations.get(replica.location) else return false).sweep
+  sweep.phase is :settling
+    and sweep.number > replica.placed_after
+    and @files.get((replica.location, replica.name))?.sweep != some(sweep.number)
 }
 
 pub fn State.location(self, name: Str) -> Location {
@@ -56,4 +91,8 @@ pub fn State.is_claimed(self, location: Str, name: Str) -> Bool {
 
 pub fn State.evidence(self, replica: Replica) -> Evidence {
   Evidence { replica, sighting: @files.get((replica.location, replica.name)) }
+}
+
+pub fn State.is_settling(self, location: Str) -> Bool {
+  @locations.get(location) is some(site) and site.sweep.phase is :settling
 }

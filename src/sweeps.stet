@@ -3,7 +3,13 @@
 import server/store
 import ./rejection { Rejection }
 
-pub type Phase = idle | open | abandoned
+pub type Phase =
+  | idle  // There hasn't been a sweep yet.
+  | open
+  | abandoned
+  // It has reported all of its files, and the server is working out what it didn't find.
+  | settling
+  | complete
 
 // The latest sweep at a location. The first is number 1.
 pub type Sweep {
@@ -21,7 +27,7 @@ pub fn Sweep.begin(edit self) {
     @number == old @number + 1 and @reports == 0 and @phase is :open
   }
 
-  if @phase is :open { fail Rejection.busy }
+  if @phase is :open | :settling { fail Rejection.busy }
   @number += 1
   @phase = :open
   @reports = 0
@@ -44,6 +50,28 @@ pub fn Sweep.abandon(edit self, number: Int) {
 
   @check_open(number)
   @phase = :abandoned
+}
+
+// `total` is how many reports the scanner says that it made.
+pub fn Sweep.end(edit self, number: Int, total: Int) {
+  // **Completion.** A sweep ends exactly when it's the open one, and all its reports have arrived.
+  claim succeeds == (old @phase is :open and number == old @number and total == old @reports)
+  claim if succeeds { @phase is :settling } else { @phase == old @phase }
+  claim @number == old @number and @reports == old @reports
+
+  @check_open(number)
+  if total != @reports { fail Rejection.incomplete }
+  @phase = :settling
+}
+
+pub fn Sweep.finish(edit self) {
+  require @phase is :settling
+
+  @phase = :complete
+}
+
+pub fn Sweep.has_ended_as(self, number: Int, total: Int) -> Bool {
+  @phase is :settling | :complete and number == @number and total == @reports
 }
 
 fn Sweep.check_open(self, number: Int) {

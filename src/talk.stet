@@ -2,6 +2,7 @@
 // on disk.
 import error
 import net
+import tasks
 import server/listener
 import server/rules
 import ./access { Accounts, Role }
@@ -10,9 +11,12 @@ import ./health
 import ./protocol
 import ./rejection { Rejection }
 import ./reports
+import ./scanning
+import ./settling
 import ./state { database }
 
 const max_line_size = 16_384
+const rows_per_step = 1_000
 
 // A scanner may be silent for hours while it reads a tape.
 const signed_in_idle_timeout = 24h
@@ -67,6 +71,32 @@ fn respond(line: [u8], role: Role, settings: Settings) -> Text {
       rules.no_caller(),
       (state, tx) => commands.run(edit state, command, tx.now, settings.max_files),
     )
+    :end(location, sweep, total) => {
+      database.change(
+        rules.no_caller(),
+        (state, tx) => scanning.end(edit state, location, sweep, total, tx.now),
+      )
+      settle(location)
+      "OK\n"
+    }
+  }
+}
+
+fn settle(location: Str) {
+  while database.state().is_settling(location) {
+    database.change(
+      rules.no_caller(),
+      (state, _) => settling.step(edit state, location, rows_per_step),
+    )
+  }
+}
+
+// Settles the sweeps whose END was cut short, as by a crash or a full disk.
+pub fn finish_sweeps() {
+  while tasks.sleep(10s) is :woke {
+    for location in database.state().locations.all().keys() {
+      settle(location) catch e { Log.line("can't settle the sweep at {location}: {e}") }
+    }
   }
 }
 
