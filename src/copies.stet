@@ -13,7 +13,8 @@ pub data Work { checksum: Checksum, needed: Needed, copies: List<Replica> = [] }
 pub data Replica {
   location: Label,
   name: FileName,
-  placed_after: Size,        // the number of the last sweep that began before the copy was placed
+  placed_after: Size,  // the number of the last sweep that began before the copy was placed
+  former_name: FileName? = none,  // its name before a sweep last found it renamed
   is_missing: Bool = false,  // whether the last complete sweep failed to find it
 }
 
@@ -28,16 +29,40 @@ pub fn Work.is_missing_at(self, location: Str) -> Bool {
   @copies.any(replica => replica.location == location and replica.is_missing)
 }
 
-// Returns the copy as a sweep leaves it. `at_name` is the latest report on the file with its name.
-pub fn Replica.after_sweep(self, sweep: Sweep, at_name: Sighting?) -> Replica {
+// What's known of one copy when a sweep has ended.
+pub data Search {
+  at_name: Sighting?,        // the latest report on the file that has the copy's name
+  is_name_reused: Bool,      // whether that file has another work's checksum
+  matching_name: FileName?,  // a file that this sweep found with the work's checksum
+}
+
+// Returns the copy as a sweep leaves it.
+pub fn Replica.after_sweep(self, sweep: Sweep, search: Search) -> Replica {
   spec is_covered = sweep.phase is :settling and sweep.number > @placed_after
-  spec was_found = at_name is some(seen) and seen.sweep == sweep.number
+  spec was_at_name = search.at_name is some(seen) and seen.sweep == sweep.number
 
   // **Missing.** Only a whole sweep that began after the copy was placed can say that it's missing,
-  // and it does so exactly when it didn't find the file.
-  claim if is_covered { result.is_missing == not was_found } else { result == self }
+  // and it does so exactly when it found neither its name nor its checksum.
+  claim if not is_covered { result == self }
+  claim if is_covered {
+    result.is_missing == (not was_at_name and search.matching_name is none)
+  }
+
+  // **Renaming.** A copy takes only the name of a file that matches, and never to hide damage.
+  claim result.location == @location
+  claim result.name == @name or search.matching_name == some(result.name)
+  claim if was_at_name and not search.is_name_reused { result.name == @name }
+  claim if is_covered and not was_at_name and search.matching_name is some(name) {
+    result.name == name
+  }
 
   // A sweep that was under way may have passed the folder before the file was put there.
   if sweep.phase is not :settling or sweep.number <= @placed_after { return self }
-  Replica { ..self, is_missing: at_name?.sweep != some(sweep.number) }
+
+  is_name_found = search.at_name?.sweep == some(sweep.number)
+  if (not is_name_found or search.is_name_reused) and search.matching_name is some(name) {
+    return Replica { ..self, name, former_name: @name, is_missing: false }
+  }
+
+  Replica { ..self, is_missing: not is_name_found }
 }

@@ -20,10 +20,15 @@ pub type Condition =
   | unverified  // No scanner has reported on it yet.
   | missing     // A complete sweep didn't find it, and it hasn't been reported since.
   | damaged     // Its checksum isn't the deposit record's.
+  | misfiled    // Another work's file has its name, and mustn't be overwritten.
   | unreadable  // It's there, but the scanner couldn't read it.
 
 // A copy, with the latest report on the file that has its name.
-pub data Evidence { replica: Replica, sighting: Sighting? }
+pub data Evidence {
+  replica: Replica,
+  sighting: Sighting?,
+  is_name_reused: Bool,  // whether that file has another work's checksum
+}
 
 pub spec fn agrees(evidence: Evidence, deposited: Str) -> Bool {
   evidence.sighting is some(seen) and seen.checksum is some(checksum) and checksum == deposited
@@ -41,6 +46,9 @@ pub fn Evidence.condition(self, deposited: Str, recent: Window) -> Condition {
 
   seen = @sighting else return if @replica.is_missing { :missing } else { :unverified }
   checksum = seen.checksum else return :unreadable
-  if checksum != deposited { return :damaged }
+  if checksum != deposited {
+    return if @is_name_reused { :misfiled } else { :damaged }
+  }
+
   if recent.earliest <= seen.at <= recent.latest { :healthy } else { :stale }
 }

@@ -299,3 +299,49 @@ test "whatever fails, confirmed reports are kept, and a sweep that has ended is 
       | ("OK 2 complete 1", "a damaged", "b missing")
   })
 }
+
+// ## Renamed files
+
+test "a renamed file is followed, and later damage is found under its new name" {
+  with_library(() => {
+    sweep("vault", ["aa a", "bb b"])
+    sweep("vault", ["aa maps/new%20atlas", "bb b"])
+    expect copy_at("vault", "atlas") == "maps/new%20atlas healthy"
+    expect ask("ann", "WORK atlas").ends_with(" was=a")
+    expect ask("ann", "STRAYS vault") == "OK 0 0"
+
+    sweep("vault", ["ab maps/new%20atlas", "bb b"])
+    expect copy_at("vault", "atlas") == "maps/new%20atlas damaged"
+  })
+}
+
+test "two files that swap names are both followed" {
+  with_library(() => {
+    sweep("vault", ["bb a", "aa b"])
+    expect copy_at("vault", "atlas") == "b healthy"
+    expect copy_at("vault", "bible") == "a healthy"
+  })
+}
+
+test "a file that's renamed over another isn't taken for damage" {
+  with_library(() => {
+    sweep("vault", ["aa b"])
+    expect copy_at("vault", "atlas") == "b healthy"
+    expect copy_at("vault", "bible") == "b misfiled"
+  })
+}
+
+test "a spare file neither hides damage nor outlives its last report" {
+  with_library(() => {
+    sweep("vault", ["ab a", "aa a.bak", "- x"])
+    expect copy_at("vault", "atlas") == "a damaged"
+    expect ask("ann", "STRAYS vault") == "OK 2 2\na.bak aa matches=atlas\nx -"
+    expect ask("ann", "STRAYS vault 1") == "OK 1 2\na.bak aa matches=atlas"
+    expect ask("ann", "STRAYS vault 5 1") == "OK 1 2\nx -"
+    expect ask("ann", "STRAYS vault 0\nSTRAYS attic") == "ERR bad\nERR no_location"
+
+    sweep("annex", ["aa elsewhere"])
+    sweep("vault", [])
+    expect copy_at("vault", "atlas") == "a missing"
+  })
+}

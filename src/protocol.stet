@@ -6,7 +6,15 @@ import ./rejection { Rejection }
 
 pub type Request = query(Query) | command(Command) | end(location: Text, sweep: Size, total: Size)
 
-pub type Query = locations | work(id: Label) | sweep(location: Text)
+pub type Query =
+  | locations
+  | work(id: Label)
+  | strays(location: Label, page: Page)
+  | sweep(location: Text)
+
+// A part of a long list.
+pub data Page { size: PageSize = 100, skip: Size = 0 }
+pub type PageSize = Int where 1 <= it <= 10_000
 
 pub type Command =
   | location(name: Label, points_of_failure: List<Label>)
@@ -46,6 +54,7 @@ fn curator_request(words: [Str]) -> Request {
     ["UNPLACE", id, location] => :command(:unplace(label(id), label(location)))
     ["LOCATIONS"] => :query(:locations)
     ["WORK", id] => :query(:work(label(id)))
+    ["STRAYS", location, ..] => :query(:strays(label(location), page(words[2..])))
     else => fail Rejection.syntax
   }
 }
@@ -79,3 +88,14 @@ fn number(word: Str) -> Size {
 }
 
 fn needed(word: Str) -> Needed { Needed.of(number(word)) else fail Rejection.bad }
+
+fn page(words: [Str]) -> Page {
+  match words {
+    [] => Page {}
+    [size] => Page { size: page_size(size) }
+    [size, skip] => Page { size: page_size(size), skip: number(skip) }
+    else => fail Rejection.syntax
+  }
+}
+
+fn page_size(word: Str) -> PageSize { PageSize.of(number(word)) else fail Rejection.bad }

@@ -1,6 +1,7 @@
 // Answers the requests that only read.
 import ./health { Window }
-import ./protocol { Query }
+import ./names
+import ./protocol { Page, Query }
 import ./state { State }
 import ./sweeps { Sweep }
 
@@ -8,6 +9,7 @@ import ./sweeps { Sweep }
 pub fn run(state: State, query: Query, recent: Window) -> Text {
   match query {
     :locations => locations(state)
+    :strays(location, page) => strays(state, location, page)
     :work(id) => copies_of(state, id, recent)
     :sweep(location) => "OK {progress(state.location(location).sweep)}\n"
   }
@@ -32,14 +34,35 @@ fn copies_of(state: State, id: Str, recent: Window) -> Text {
   work = state.work(id)
   var reply = "OK {work.copies.size} {work.checksum} needed={work.needed}\n"
   for replica in work.copies {
-    evidence = state.evidence(replica)
+    evidence = state.evidence(replica, work.checksum)
     condition = evidence.condition(work.checksum, recent)
     reply.add("{replica.location} {replica.name} {condition.name}")
     if evidence.sighting is some(seen) { reply.add(" seen={timestamp(seen.at)}") }
+    if replica.former_name is some(name) { reply.add(" was={name}") }
     reply.add("\n")
   }
 
   reply
+}
+
+// The files that aren't any work's copy, such as one that was renamed and then damaged.
+fn strays(state: State, location: Str, page: Page) -> Text {
+  _ = state.location(location)
+  var lines = Text(), shown = 0, total = 0
+  for row in state.files.all().under(location) {
+    (_, name) = row.key()
+    if state.is_claimed(location, name) { continue }
+    total += 1
+    if total <= page.skip or shown == page.size { continue }
+
+    shown += 1
+    checksum = row.value().checksum else names.unreadable
+    lines.add("{name} {checksum}")
+    if state.work_with(checksum) is some(id) { lines.add(" matches={id}") }
+    lines.add("\n")
+  }
+
+  "OK {shown} {total}\n{lines}"
 }
 
 fn timestamp(moment: Moment) -> Text { "{Moment.from_seconds(moment.seconds())}" }

@@ -1,5 +1,6 @@
 // Draws the conclusions from a complete sweep. A location may have millions of files, so this goes
 // in steps, each a change of its own that saves where it got to. Anyone may take the next step.
+import ./copies { Search }
 import ./state { State }
 import ./sweeps { Sweep }
 
@@ -33,7 +34,12 @@ fn settle_copy(edit state: State, id: Str, location: Str, sweep: Sweep) {
   var work = state.works.get(id) else panic("the index has only works that exist")
   position = work.position_at(location) else panic("the index has only works that are placed here")
   replica = work.copies[position]
-  settled = replica.after_sweep(sweep, state.evidence(replica).sighting)
+  evidence = state.evidence(replica, work.checksum)
+  settled = replica.after_sweep(sweep, Search {
+    at_name: evidence.sighting,
+    is_name_reused: evidence.is_name_reused,
+    matching_name: state.name_found_with(location, work.checksum, sweep.number),
+  })
 
   // An older report mustn't outlast the verdict, even until the step that reaches its file.
   if settled.is_missing { forget_if_gone(edit state, location, replica.name, sweep) }

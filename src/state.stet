@@ -3,7 +3,7 @@ import server/saved_state
 import server/store
 import ./copies { Replica, Sighting, Work }
 import ./health { Evidence }
-import ./names { Label }
+import ./names { FileName, Label }
 import ./rejection { Rejection }
 import ./sweeps { Sweep }
 
@@ -33,12 +33,20 @@ pub WorkIndexes is store.Indexes<Text, Work> {
   }
 }
 
+pub data FileIndexes { checksum: store.Index<(Text, Text)> }  // within each location
+
+pub FileIndexes is store.Indexes<(Text, Text), Sighting> {
+  fn add_keys(edit self, key: (Text, Text), sighting: Sighting) {
+    if sighting.checksum is some(checksum) { @checksum.add((key.0, checksum)) }
+  }
+}
+
 pub data State {
   locations: store.Table<Text, Location> = store.Table(),
   works: store.Table<Text, Work, store.InMemory, WorkIndexes> = store.Table(),
 
   // Each file that scanners have reported, by location and name, whether or not it's a work's.
-  files: store.Table<(Text, Text), Sighting> = store.Table(),
+  files: store.Table<(Text, Text), Sighting, store.InMemory, FileIndexes> = store.Table(),
 }
 
 pub State is store.Tables
@@ -52,7 +60,7 @@ pub State is saved_state.Stored {
       work = new_work else return true
       work.copies.all(replica => {
         was_missing = old_work is some(earlier) and earlier.is_missing_at(replica.location)
-        not replica.is_missing or was_missing or before.sweep_missed(replica)
+        not replica.is_missing or was_missing or before.sweep_missed(replica, work.checksum)
       })
     })
 
@@ -65,11 +73,12 @@ pub State is saved_state.Stored {
 
 // This says again what `Replica.after_sweep` decides, but from the tables, to check what it's
 // given.
-fn State.sweep_missed(self, replica: Replica) -> Bool {
+fn State.sweep_missed(self, replica: Replica, deposited: Str) -> Bool {
   sweep = (@locations.get(replica.location) else return false).sweep
   sweep.phase is :settling
     and sweep.number > replica.placed_after
     and @files.get((replica.location, replica.name))?.sweep != some(sweep.number)
+    and @name_found_with(replica.location, deposited, sweep.number) is none
 }
 
 pub fn State.location(self, name: Str) -> Location {
@@ -89,8 +98,22 @@ pub fn State.is_claimed(self, location: Str, name: Str) -> Bool {
   @works.count_by(it => it.file, (location, name)) > 0
 }
 
-pub fn State.evidence(self, replica: Replica) -> Evidence {
-  Evidence { replica, sighting: @files.get((replica.location, replica.name)) }
+pub fn State.evidence(self, replica: Replica, deposited: Str) -> Evidence {
+  sighting = @files.get((replica.location, replica.name))
+  is_name_reused = sighting is some(seen)
+    and seen.checksum is some(checksum)
+    and checksum != deposited
+    and @work_with(checksum) is not none
+  Evidence { replica, sighting, is_name_reused }
+}
+
+// Returns the first name under which a sweep found this checksum.
+pub fn State.name_found_with(self, location: Str, checksum: Str, sweep: Int) -> FileName? {
+  for row in @files.all_with_key(it => it.checksum, (location, checksum)) {
+    if row.value().sweep == sweep { return FileName(row.key().1) }
+  }
+
+  none
 }
 
 pub fn State.is_settling(self, location: Str) -> Bool {
