@@ -86,7 +86,8 @@ test "a deposit record keeps its checksum, and no other work can have it" {
     expect ask("ann", "DEPOSIT atlas AA 2\nDEPOSIT atlas aa 3") == "OK\nOK"
     expect ask("ann", "DEPOSIT atlas bb 2\nDEPOSIT bible aa 2") == "ERR deposited\nERR duplicate"
     expect ask("ann", "DEPOSIT bible bb 0\nDEPOSIT bible bb 65") == "ERR bad\nERR bad"
-    expect ask("ann", "WORK atlas\nWORK bible") == "OK 0 aa needed=3\nERR no_work"
+    expect ask("ann", "WORK atlas\nWORK bible")
+      == "OK 0 aa independent=0 needed=3 intact=0\nERR no_work"
     expect ask("ann", "WITHDRAW atlas\nWITHDRAW atlas\nDEPOSIT bible aa 2") == "OK\nERR no_work\nOK"
   })
 }
@@ -99,7 +100,8 @@ test "a work has one copy at each location, under a name of its own" {
     expect ask("ann", "PLACE bible vault %61\nPLACE bible attic b\nPLACE codex vault c")
       == "ERR taken\nERR no_location\nERR no_work"
     expect ask("ann", "PLACE atlas vault a2\nPLACE bible vault a") == "OK\nOK"
-    expect ask("ann", "WORK atlas") == "OK 2 aa needed=2\nannex a unverified\nvault a2 unverified"
+    expect ask("ann", "WORK atlas")
+      == "OK 2 aa independent=0 needed=2 intact=0\nannex a unverified\nvault a2 unverified"
     expect ask("ann", "UNPLACE bible vault\nUNPLACE bible vault") == "OK\nERR no_copy"
   })
 }
@@ -343,5 +345,39 @@ test "a spare file neither hides damage nor outlives its last report" {
     sweep("annex", ["aa elsewhere"])
     sweep("vault", [])
     expect copy_at("vault", "atlas") == "a missing"
+  })
+}
+
+// ## Works at risk
+
+test "declaring a shared point of failure puts a work at risk at once" {
+  with_library(() => {
+    for location in ["vault", "annex", "cloud"] { sweep(location, ["aa a", "bb b"]) }
+
+    expect ask("ann", "RISKS") == "OK 0 0"
+    expect ask("ann", "LOCATION vault Main\nLOCATION annex main robot\nRISKS")
+      == "OK\nOK\nOK 1 1\natlas independent=2 needed=3 intact=3"
+    expect ask("ann", "LOCATION annex robot\nRISKS") == "OK\nOK 0 0"
+  })
+}
+
+test "the works that are nearest to being lost come first" {
+  with_library(() => {
+    sweep("vault", ["aa a", "bb b"])
+    move_clock(day * 100)
+    _ = ask("ann", "DEPOSIT codex cc 1\nDEPOSIT diary dd 2\nDEPOSIT essay ee 2\nDEPOSIT folio ff 1")
+    _ = ask("ann", "PLACE folio annex f")
+    sweep("annex", ["aa a", "ff f"])
+    ranking = [
+      "diary independent=0 needed=2 intact=0",
+      "essay independent=0 needed=2 intact=0",
+      "codex independent=0 needed=1 intact=0",
+      "bible independent=0 needed=2 intact=1",
+      "atlas independent=1 needed=3 intact=2",
+    ]
+    expect ask("ann", "RISKS") == "OK 5 5\n{ranking.join("\n")}"
+    for skip, line in ranking { expect ask("ann", "RISKS 1 {skip}") == "OK 1 5\n{line}" }
+
+    expect ask("ann", "RISKS 10000 72057594037927936") == "OK 0 5"
   })
 }

@@ -9,6 +9,7 @@ pub type Request = query(Query) | command(Command) | end(location: Text, sweep: 
 pub type Query =
   | locations
   | work(id: Label)
+  | risks(Page)
   | strays(location: Label, page: Page)
   | sweep(location: Text)
 
@@ -54,6 +55,7 @@ fn curator_request(words: [Str]) -> Request {
     ["UNPLACE", id, location] => :command(:unplace(label(id), label(location)))
     ["LOCATIONS"] => :query(:locations)
     ["WORK", id] => :query(:work(label(id)))
+    ["RISKS", ..] => :query(:risks(page(words[1..])))
     ["STRAYS", location, ..] => :query(:strays(label(location), page(words[2..])))
     else => fail Rejection.syntax
   }

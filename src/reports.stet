@@ -1,4 +1,5 @@
 // Answers the requests that only read.
+import ./census { Assessment, Census }
 import ./health { Window }
 import ./names
 import ./protocol { Page, Query }
@@ -9,6 +10,7 @@ import ./sweeps { Sweep }
 pub fn run(state: State, query: Query, recent: Window) -> Text {
   match query {
     :locations => locations(state)
+    :risks(page) => risks(state, page, recent)
     :strays(location, page) => strays(state, location, page)
     :work(id) => copies_of(state, id, recent)
     :sweep(location) => "OK {progress(state.location(location).sweep)}\n"
@@ -32,15 +34,28 @@ fn locations(state: State) -> Text {
 
 fn copies_of(state: State, id: Str, recent: Window) -> Text {
   work = state.work(id)
-  var reply = "OK {work.copies.size} {work.checksum} needed={work.needed}\n"
-  for replica in work.copies {
-    evidence = state.evidence(replica, work.checksum)
-    condition = evidence.condition(work.checksum, recent)
-    reply.add("{replica.location} {replica.name} {condition.name}")
+  assessment = Census(state, recent).assess(work)
+  var reply = "OK {work.copies.size} {work.checksum} {summary(assessment)}\n"
+  for position, evidence in assessment.evidence {
+    replica = evidence.replica
+    reply.add("{replica.location} {replica.name} {assessment.conditions[position].name}")
     if evidence.sighting is some(seen) { reply.add(" seen={timestamp(seen.at)}") }
     if replica.former_name is some(name) { reply.add(" was={name}") }
     reply.add("\n")
   }
+
+  reply
+}
+
+fn summary(assessment: Assessment) -> Text {
+  "independent={assessment.independent} needed={assessment.needed} intact={assessment.intact}"
+}
+
+fn risks(state: State, page: Page, recent: Window) -> Text {
+  survey = Census(state, recent)
+  ranking = survey.rank(page, assessment => assessment.is_at_risk())
+  var reply = "OK {ranking.ids.size} {ranking.total}\n"
+  for id in ranking.ids { reply.add("{id} {summary(survey.assess(state.work(id)))}\n") }
 
   reply
 }

@@ -1,0 +1,87 @@
+// Assesses works, and ranks them by how near they are to being lost.
+import ./copies { Work }
+import ./health { Condition, Evidence, Window }
+import ./independence { Holding }
+import ./names { Label }
+import ./protocol { Page }
+import ./state { State }
+
+// What it takes to assess works at one moment.
+pub type Census { state: read State, recent: Window, points_of_failure: Map<Text, List<Label>> }
+
+pub fn Census.new(state: State, recent: Window) -> Census {
+  sites = state.locations.all().to_list()
+  Census {
+    state,
+    recent,
+    points_of_failure: Map.of(sites, ((name, site)) => (name, site.points_of_failure)),
+  }
+}
+
+// `evidence` and `conditions` are in the order of the work's copies.
+pub data Assessment {
+  evidence: List<Evidence>,
+  conditions: List<Condition>,
+  independent: Size,  // healthy copies, counting those that share a point of failure as one
+  intact: Size,       // copies that matched when they were last reported, however long ago
+  needed: Size,
+}
+
+pub fn Census.assess(self, work: Work) -> Assessment {
+  evidence = work.copies.map(replica => @state.evidence(replica, work.checksum))
+  conditions = evidence.map(known => known.condition(work.checksum, @recent))
+  var holdings = List<Holding>()
+  for position, replica in work.copies {
+    points = @points_of_failure.get(replica.location) else panic("a location is never removed")
+    holdings.push(Holding {
+      points_of_failure: points,
+      is_healthy: conditions[position] is :healthy,
+    })
+  }
+
+  Assessment {
+    independent: independence.counted_copies(holdings).size,
+    intact: conditions.count(condition => condition is :healthy | :stale),
+    needed: work.needed,
+    evidence,
+    conditions,
+  }
+}
+
+pub fn Assessment.is_at_risk(self) -> Bool { @independent < @needed }
+
+// A lower rank is more urgent. The fields are compared in order.
+data Rank { independent: Size, intact: Size, minus_needed: Int, id: Text }
+
+Rank is Ordered
+
+// One page of the ids, and how many works there are on all the pages.
+pub data Ranking { ids: List<Text>, total: Int }
+
+// Ranks the works that `is_listed` picks, with the most urgent first.
+pub fn Census.rank(self, page: Page, is_listed: fn(Assessment) -> Bool) -> Ranking {
+  wanted = page.skip + page.size
+  var ranks = List<Rank>(), total = 0
+  for row in @state.works.all() {
+    assessment = @assess(row.value())
+    if not is_listed(assessment) { continue }
+    total += 1
+    ranks.push(Rank {
+      independent: assessment.independent,
+      intact: assessment.intact,
+      minus_needed: -assessment.needed,
+      id: row.key(),
+    })
+
+    // Memory stays in proportion to the pages so far, and not to the whole library.
+    if ranks.size >= 2 * wanted { keep_first(edit ranks, wanted) }
+  }
+
+  keep_first(edit ranks, wanted)
+  Ranking { ids: ranks[min(page.skip, ranks.size)..].map(rank => rank.id), total }
+}
+
+fn keep_first(edit ranks: List<Rank>, count: Int) {
+  ranks.sort()
+  ranks.truncate(count)
+}

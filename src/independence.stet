@@ -1,0 +1,68 @@
+// How many of a work's healthy copies count, given what their locations have in common.
+import ./names { Label }
+
+// One copy of the work. A location has one at most.
+pub data Holding { points_of_failure: [Label], is_healthy: Bool }
+
+spec fn have_common_point(a: Holding, b: Holding) -> Bool {
+  any point in a.points_of_failure { b.points_of_failure.has(point) }
+}
+
+// Returns the positions of the copies that count, which is one healthy copy from each group.
+pub fn counted_copies(holdings: [Holding]) -> List<Int> {
+  // **Independence.** Only healthy copies count, each once, and no one failure takes out two.
+  claim every position in result {
+    0 <= position < holdings.size and holdings[position].is_healthy
+  }
+
+  claim every i in 0..result.size {
+    every j in 0..i {
+      result[j] < result[i] and not have_common_point(holdings[result[i]], holdings[result[j]])
+    }
+  }
+
+  // Copies that share something count as one, and not as none.
+  claim if holdings.any(holding => holding.is_healthy) { result.size >= 1 }
+
+  group = groups(holdings)
+  var counted = List<Int>()
+  for position, holding in holdings {
+    if holding.is_healthy and counted.all(earlier => group[earlier] != group[position]) {
+      counted.push(position)
+    }
+  }
+
+  counted
+}
+
+// Returns a number for each copy, which is the same for those that a chain of shared points links.
+// Copies that aren't healthy are links too, or losing one could raise the count.
+fn groups(holdings: [Holding]) -> List<Int> {
+  claim result.size == holdings.size
+  claim every i in 0..holdings.size {
+    every j in 0..i {
+      if have_common_point(holdings[i], holdings[j]) { result[i] == result[j] }
+    }
+  }
+
+  var group = List.filled_by(holdings.size, position => position)
+  for i in 0..holdings.size {
+    for j in 0..i {
+      if group[i] != group[j] and fail_together(holdings[i], holdings[j]) {
+        merge(edit group, group[i], group[j])
+      }
+    }
+  }
+
+  group
+}
+
+fn merge(edit group: List<Int>, from: Int, into: Int) {
+  for edit number in group {
+    if number == from { number = into }
+  }
+}
+
+fn fail_together(a: Holding, b: Holding) -> Bool {
+  a.points_of_failure.any(point => b.points_of_failure.has(point))
+}
