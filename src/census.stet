@@ -3,7 +3,7 @@ import ./copies { Work }
 import ./health { Condition, Evidence, Window }
 import ./independence { Holding }
 import ./names { Label }
-import ./protocol { Page }
+import ./repairs
 import ./state { State }
 
 // What it takes to assess works at one moment.
@@ -50,22 +50,26 @@ pub fn Census.assess(self, work: Work) -> Assessment {
 
 pub fn Assessment.is_at_risk(self) -> Bool { @independent < @needed }
 
+pub fn Assessment.repair_count(self) -> Int {
+  @conditions.count(condition => repairs.needs_repair(condition))
+}
+
 // A lower rank is more urgent. The fields are compared in order.
 data Rank { independent: Size, intact: Size, minus_needed: Int, id: Text }
 
 Rank is Ordered
 
-// One page of the ids, and how many works there are on all the pages.
+// The most urgent works in a list, and how many lines the whole list has.
 pub data Ranking { ids: List<Text>, total: Int }
 
-// Ranks the works that `is_listed` picks, with the most urgent first.
-pub fn Census.rank(self, page: Page, is_listed: fn(Assessment) -> Bool) -> Ranking {
-  wanted = page.skip + page.size
+// Returns up to `wanted` works, from those to which `count_lines` gives any lines.
+pub fn Census.rank(self, wanted: Int, count_lines: fn(Assessment) -> Int) -> Ranking {
   var ranks = List<Rank>(), total = 0
   for row in @state.works.all() {
     assessment = @assess(row.value())
-    if not is_listed(assessment) { continue }
-    total += 1
+    lines = count_lines(assessment)
+    if lines == 0 { continue }
+    total += lines
     ranks.push(Rank {
       independent: assessment.independent,
       intact: assessment.intact,
@@ -78,7 +82,7 @@ pub fn Census.rank(self, page: Page, is_listed: fn(Assessment) -> Bool) -> Ranki
   }
 
   keep_first(edit ranks, wanted)
-  Ranking { ids: ranks[min(page.skip, ranks.size)..].map(rank => rank.id), total }
+  Ranking { ids: ranks.map(rank => rank.id), total }
 }
 
 fn keep_first(edit ranks: List<Rank>, count: Int) {

@@ -381,3 +381,41 @@ test "the works that are nearest to being lost come first" {
     expect ask("ann", "RISKS 10000 72057594037927936") == "OK 0 5"
   })
 }
+
+// ## Repairs
+
+test "each bad copy is repaired from the one that was verified last, the most urgent first" {
+  with_library(() => {
+    sweep("annex", ["aa a", "bb b"])
+    sweep("cloud", ["aa moved"])
+    sweep("vault", ["ab a", "- b"])
+    proposals = [
+      "bible cloud b missing from annex b healthy",
+      "bible vault b unreadable from annex b healthy",
+      "atlas vault a damaged from cloud moved healthy",
+    ]
+    expect ask("ann", "REPAIRS") == "OK 3 3\n{proposals.join("\n")}"
+    for skip, line in proposals { expect ask("ann", "REPAIRS 1 {skip}") == "OK 1 3\n{line}" }
+  })
+}
+
+test "copies that agree with each other, but not with the deposit record, aren't sources" {
+  with_library(() => {
+    for location in ["vault", "annex"] { sweep(location, ["ab a", "bb b"]) }
+
+    expect ask("ann", "REPAIRS")
+      == "OK 2 2\natlas annex a damaged no_source\natlas vault a damaged no_source"
+  })
+}
+
+test "a stale source is a last resort, and one bad report rules it out before its sweep ends" {
+  with_library(() => {
+    sweep("annex", ["aa a", "bb b"])
+    move_clock(day * 100)
+    sweep("vault", ["bb b"])
+    expect ask("ann", "REPAIRS") == "OK 1 1\natlas vault a missing from annex a stale"
+    _ = ask("annex", "BEGIN\nFILE 2 1 ab a\nABANDON 2")
+    expect ask("ann", "REPAIRS")
+      == "OK 2 2\natlas annex a damaged no_source\natlas vault a missing no_source"
+  })
+}

@@ -1,6 +1,7 @@
 // Parses a line into a request. README.md lists the requests.
 import ./access { Role }
 import ./copies { Needed }
+import ./listing { Page, PageSize }
 import ./names { Checksum, FileName, Label }
 import ./rejection { Rejection }
 
@@ -10,12 +11,9 @@ pub type Query =
   | locations
   | work(id: Label)
   | risks(Page)
+  | repairs(Page)
   | strays(location: Label, page: Page)
   | sweep(location: Text)
-
-// A part of a long list.
-pub data Page { size: PageSize = 100, skip: Size = 0 }
-pub type PageSize = Int where 1 <= it <= 10_000
 
 pub type Command =
   | location(name: Label, points_of_failure: List<Label>)
@@ -56,6 +54,7 @@ fn curator_request(words: [Str]) -> Request {
     ["LOCATIONS"] => :query(:locations)
     ["WORK", id] => :query(:work(label(id)))
     ["RISKS", ..] => :query(:risks(page(words[1..])))
+    ["REPAIRS", ..] => :query(:repairs(page(words[1..])))
     ["STRAYS", location, ..] => :query(:strays(label(location), page(words[2..])))
     else => fail Rejection.syntax
   }

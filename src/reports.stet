@@ -1,8 +1,11 @@
 // Answers the requests that only read.
 import ./census { Assessment, Census }
+import ./copies { Sighting, Work }
 import ./health { Window }
+import ./listing { Listing, Page }
 import ./names
-import ./protocol { Page, Query }
+import ./protocol { Query }
+import ./repairs
 import ./state { State }
 import ./sweeps { Sweep }
 
@@ -11,6 +14,7 @@ pub fn run(state: State, query: Query, recent: Window) -> Text {
   match query {
     :locations => locations(state)
     :risks(page) => risks(state, page, recent)
+    :repairs(page) => proposals(state, page, recent)
     :strays(location, page) => strays(state, location, page)
     :work(id) => copies_of(state, id, recent)
     :sweep(location) => "OK {progress(state.location(location).sweep)}\n"
@@ -37,10 +41,9 @@ fn copies_of(state: State, id: Str, recent: Window) -> Text {
   assessment = Census(state, recent).assess(work)
   var reply = "OK {work.copies.size} {work.checksum} {summary(assessment)}\n"
   for position, evidence in assessment.evidence {
-    replica = evidence.replica
-    reply.add("{replica.location} {replica.name} {assessment.conditions[position].name}")
+    reply.add(describe(assessment, position))
     if evidence.sighting is some(seen) { reply.add(" seen={timestamp(seen.at)}") }
-    if replica.former_name is some(name) { reply.add(" was={name}") }
+    if evidence.replica.former_name is some(name) { reply.add(" was={name}") }
     reply.add("\n")
   }
 
@@ -51,33 +54,67 @@ fn summary(assessment: Assessment) -> Text {
   "independent={assessment.independent} needed={assessment.needed} intact={assessment.intact}"
 }
 
+// Where a copy is, and its condition.
+fn describe(assessment: Assessment, position: Int) -> Text {
+  replica = assessment.evidence[position].replica
+  "{replica.location} {replica.name} {assessment.conditions[position].name}"
+}
+
 fn risks(state: State, page: Page, recent: Window) -> Text {
   survey = Census(state, recent)
-  ranking = survey.rank(page, assessment => assessment.is_at_risk())
-  var reply = "OK {ranking.ids.size} {ranking.total}\n"
-  for id in ranking.ids { reply.add("{id} {summary(survey.assess(state.work(id)))}\n") }
+  ranking = survey.rank(page.end(), assessment => if assessment.is_at_risk() { 1 } else { 0 })
+  var list = Listing(page)
+  for id in ranking.ids {
+    list.offer(() => "{id} {summary(survey.assess(ranked_work(state, id)))}")
+  }
 
-  reply
+  list.reply(ranking.total)
+}
+
+fn proposals(state: State, page: Page, recent: Window) -> Text {
+  survey = Census(state, recent)
+  ranking = survey.rank(page.end(), assessment => assessment.repair_count())
+  var list = Listing(page)
+  for id in ranking.ids {
+    work = ranked_work(state, id)
+    assessment = survey.assess(work)
+    source = repairs.source(assessment.evidence, work.checksum, recent)
+    advice = if source is some(chosen) {
+      "from {describe(assessment, chosen)}"
+    } else {
+      "no_source"
+    }
+
+    for position, condition in assessment.conditions {
+      if repairs.needs_repair(condition) {
+        list.offer(() => "{id} {describe(assessment, position)} {advice}")
+      }
+    }
+  }
+
+  list.reply(ranking.total)
+}
+
+fn ranked_work(state: State, id: Str) -> Work {
+  state.works.get(id) else panic("the ranking is of this same state")
 }
 
 // The files that aren't any work's copy, such as one that was renamed and then damaged.
 fn strays(state: State, location: Str, page: Page) -> Text {
   _ = state.location(location)
-  var lines = Text(), shown = 0, total = 0
+  var list = Listing(page)
   for row in state.files.all().under(location) {
     (_, name) = row.key()
-    if state.is_claimed(location, name) { continue }
-    total += 1
-    if total <= page.skip or shown == page.size { continue }
-
-    shown += 1
-    checksum = row.value().checksum else names.unreadable
-    lines.add("{name} {checksum}")
-    if state.work_with(checksum) is some(id) { lines.add(" matches={id}") }
-    lines.add("\n")
+    if not state.is_claimed(location, name) { list.offer(() => stray(state, name, row.value())) }
   }
 
-  "OK {shown} {total}\n{lines}"
+  list.reply(list.offered)
+}
+
+fn stray(state: State, name: Str, sighting: Sighting) -> Text {
+  checksum = sighting.checksum else return "{name} {names.unreadable}"
+  id = state.work_with(checksum) else return "{name} {checksum}"
+  "{name} {checksum} matches={id}"
 }
 
 fn timestamp(moment: Moment) -> Text { "{Moment.from_seconds(moment.seconds())}" }

@@ -1,0 +1,34 @@
+// Builds the reply for one page of a long list.
+
+// A page ends early once it's this large, which takes very long file names.
+const max_page_bytes = 4 << 20
+
+pub type PageSize = Int where 1 <= it <= 10_000
+
+pub data Page { size: PageSize = 100, skip: Size = 0 }
+
+// How many of the list's lines it takes to fill the page.
+pub fn Page.end(self) -> Int { @skip + @size }
+
+pub type Listing { page: Page, pub readonly offered: Int = 0, shown: Int = 0, lines: Text = "" }
+
+pub fn Listing.new(page: Page) -> Listing { Listing { page } }
+
+// Offers the list's next line, which is written only if it's on the page.
+pub fn Listing.offer(edit self, line: fn() -> Text) {
+  @offered += 1
+  if @page.skip < @offered <= @page.end() and @lines.size < max_page_bytes {
+    @lines.add("{line()}\n")
+    @shown += 1
+  }
+}
+
+// `total` is how many lines the whole list has.
+pub fn Listing.reply(self, total: Int) -> Text { "OK {@shown} {total}\n{@lines}" }
+
+test "a page of very long lines ends early, and says how many it has" {
+  var listing = Listing(Page { size: 10, skip: 1 })
+  for _ in 0..9 { listing.offer(() => "x".repeat(1 << 20)) }
+
+  expect listing.reply(9).lines()[0] == "OK 4 9"
+}
