@@ -1,11 +1,46 @@
 // Carries out the requests that write.
+import ./access { Role }
 import ./catalog
 import ./protocol { Command }
+import ./rejection { Rejection }
 import ./scanning
 import ./state { State }
 
+// The replies to some requests, and whether the connection has to be closed after them.
+pub data Replies { text: Text = "", is_last: Bool = false }
+
+// After a line that isn't a request, the client may be speaking another protocol. After any error,
+// a scanner's later lines mustn't be run, since they could complete a sweep that has a hole in it.
+pub fn Replies.reject(edit self, reason: Rejection, role: Role) {
+  @text.add("ERR {reason.name}\n")
+  @is_last = reason is :syntax or role is :scanner(_)
+}
+
+// The batch is one change to the store, so nothing undoes the edits of a command that's rejected.
+// Each command has to make all of its checks first.
+pub fn run_batch(
+  edit state: State,
+  batch: [Command],
+  role: Role,
+  now: Moment,
+  max_files: Int,
+) -> Replies {
+  var replies = Replies {}
+  for command in batch {
+    reply = run(edit state, command, now, max_files) catch reason {
+      replies.reject(reason, role)
+      if replies.is_last { break }
+      continue
+    }
+
+    replies.text.add(reply)
+  }
+
+  replies
+}
+
 // Returns the reply. A report on a file has none, so that a scanner can stream without reading.
-pub fn run(edit state: State, command: Command, now: Moment, max_files: Int) -> Text {
+fn run(edit state: State, command: Command, now: Moment, max_files: Int) -> Text {
   match command {
     :location(name, points) => catalog.declare_location(edit state, name, points)
     :deposit(id, checksum, needed) => catalog.deposit(edit state, id, checksum, needed)

@@ -65,6 +65,16 @@ test "a line that isn't a request closes the connection, and the lines after it 
   })
 }
 
+test "requests that arrive together are answered in order, whatever their line endings" {
+  with_server(() => {
+    lines = [
+      "DEPOSIT a aa 1", "DEPOSIT b aa 1", "DEPOSIT c cc 1", "DEPOSIT d dd 0", "WITHDRAW a", "RISKS",
+    ]
+    expect ask("ann", lines.join(each("\n", "\r\n")))
+      == "OK\nERR duplicate\nOK\nERR bad\nOK\nOK 1 1\nc independent=0 needed=1 intact=0"
+  })
+}
+
 // ## The catalog
 
 test "locations are declared, redeclared and kept" {

@@ -6,9 +6,9 @@ import tasks
 import server/listener
 import server/rules
 import ./access { Accounts, Role }
-import ./commands
+import ./commands { Replies }
 import ./health
-import ./protocol
+import ./protocol { Command }
 import ./rejection { Rejection }
 import ./reports
 import ./scanning
@@ -16,6 +16,7 @@ import ./settling
 import ./state { database }
 
 const max_line_size = 16_384
+const max_batch_size = 1_000
 const rows_per_step = 1_000
 
 // A scanner may be silent for hours while it reads a tape.
@@ -41,45 +42,72 @@ pub fn handle_connection(edit connection: listener.Connection, settings: Setting
   loop {
     connection.mark_idle()  // A shutdown doesn't wait for a connection that is between requests.
     line = connection.read_line(max_line_size)
-    reply = respond(line, role, settings) catch e {
+    replies = respond(edit connection, line, role, settings) catch e {
       match e {
-        Rejection(reason) if is_fatal(reason, role) => return connection.send("ERR {reason.name}\n")
-        Rejection(reason) => "ERR {reason.name}\n"
+        Rejection(reason) => {
+          var refusal = Replies {}
+          refusal.reject(reason, role)
+          refusal
+        }
         error.Error(failure) => {
           Log.line("the store failed: {failure}")
-          return connection.send("ERR down\n")
+          Replies { text: "ERR down\n", is_last: true }
         }
       }
     }
 
-    connection.send(reply)
+    connection.send(replies.text)
+    if replies.is_last { return }
   }
 }
 
-// After a line that isn't a request, the client may be speaking another protocol. After any error,
-// a scanner's later lines mustn't be run, since they could complete a sweep that has a hole in it.
-fn is_fatal(reason: Rejection, role: Role) -> Bool { reason is :syntax or role is :scanner(_) }
-
-fn respond(line: [u8], role: Role, settings: Settings) -> Text {
+fn respond(
+  edit connection: listener.Connection,
+  line: [u8],
+  role: Role,
+  settings: Settings,
+) -> Replies {
   match protocol.parse(line, role) {
-    :query(query) => reports.run(
-      database.state(),
-      query,
-      health.recent_window(Clock.now(), settings.recent_period),
-    )
-    :command(command) => database.change(
-      rules.no_caller(),
-      (state, tx) => commands.run(edit state, command, tx.now, settings.max_files),
-    )
+    :query(query) => {
+      recent = health.recent_window(Clock.now(), settings.recent_period)
+      Replies { text: reports.run(database.state(), query, recent) }
+    }
+    :command(first) => {
+      batch = gather_batch(edit connection, first, role)
+      database.change(
+        rules.no_caller(),
+        (state, tx) => commands.run_batch(edit state, batch, role, tx.now, settings.max_files),
+      )
+    }
     :end(location, sweep, total) => {
       database.change(
         rules.no_caller(),
         (state, tx) => scanning.end(edit state, location, sweep, total, tx.now),
       )
       settle(location)
-      "OK\n"
+      Replies { text: "OK\n" }
     }
   }
+}
+
+// Takes the commands that have already arrived after `first`, so that they share one write to the
+// disk. Any other line is left for `handle_connection` to answer in its turn.
+fn gather_batch(
+  edit connection: listener.Connection,
+  take first: Command,
+  role: Role,
+) -> List<Command> {
+  var batch: List<Command> = [first]
+  while batch.size < max_batch_size {
+    end = connection.buffered().find('\n') else break
+    if end > max_line_size { break }
+    request = protocol.parse(connection.buffered()[..end], role) catch _ { break }
+    :command(command) = take request else break
+    batch.push(command)
+    connection.skip(end + 1)
+  }
+
+  batch
 }
 
 fn settle(location: Str) {
