@@ -44,7 +44,10 @@ fn main() {
   }
 
   data: Path = options.data?.path() else "data"
-  with saved_state.Store = database.open_in(data, saved_state.Options {}) {
+
+  // Changes are limited by their number of rows. A limit in bytes could block a sweep for good.
+  store_options = saved_state.Options { max_change_bytes: system.no_limit }
+  with saved_state.Store = database.open_in(data, store_options) {
     database.upkeep().run(() => run_listener(options.listen, settings))
   }
 }

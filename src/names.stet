@@ -10,7 +10,8 @@ pub type Checksum = Text where 1 <= it.size <= 200
 pub const unreadable = "-"
 
 // A file's name is any bytes. It's kept as replies show it, with `%XX` for what isn't plain.
-pub type FileName = Text where 1 <= it.size <= 8_000
+// With a location and a checksum beside it, it has to fit in a store's key of 8,192 bytes.
+pub type FileName = Text where 1 <= it.size <= 7_000
 
 pub fn label(word: Str) -> Label? {
   if word.chars.all(is_plain) { Label.of(word) } else { none }

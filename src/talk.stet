@@ -5,6 +5,7 @@ import net
 import tasks
 import server/listener
 import server/rules
+import server/store
 import ./access { Accounts, Role }
 import ./commands { Replies }
 import ./health
@@ -70,7 +71,11 @@ fn respond(
   match protocol.parse(line, role) {
     :query(query) => {
       recent = health.recent_window(Clock.now(), settings.recent_period)
-      Replies { text: reports.run(database.state(), query, recent) }
+
+      // A report may read every work, so it gets a task that takes turns with the others.
+      Replies {
+        text: store.read_state(database.state(), state => reports.run(state, query, recent)),
+      }
     }
     :command(first) => {
       batch = gather_batch(edit connection, first, role)

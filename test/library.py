@@ -1,0 +1,155 @@
+#!/usr/bin/env python3
+"""Takes the built server through an audit of a whole library, and prints how long each part took.
+
+Usage: PROGRAM=… PORT=… library.py [WORKS], in an empty folder.
+"""
+import hashlib
+import os
+import socket
+import subprocess
+import sys
+import threading
+import time
+from concurrent.futures import ThreadPoolExecutor
+from contextlib import contextmanager
+
+WORKS = int(sys.argv[1]) if len(sys.argv) > 1 else 20_000
+PORT = int(os.environ["PORT"])
+LOCATIONS = ["annex", "cloud", "vault"]
+
+
+def token(name):
+    return f"{name}-0123456789abcdef"
+
+
+def checksum(work):
+    return "sha256:" + hashlib.sha256(str(work).encode()).hexdigest()
+
+
+def start():
+    scanners = ",".join(f"{name}:{token(name)}" for name in LOCATIONS)
+    server = subprocess.Popen(
+        [os.environ["PROGRAM"], "--listen", f"127.0.0.1:{PORT}"],
+        env={**os.environ, "CURATORS": f"ann:{token('ann')}", "SCANNERS": scanners},
+        stdout=subprocess.PIPE,
+    )
+    assert server.stdout.readline().startswith(b"listening")
+    return server
+
+
+class Client:
+    def __init__(self, name):
+        self.socket = socket.create_connection(("127.0.0.1", PORT), timeout=600)
+        self.replies = self.socket.makefile("r")
+        assert self.ask(f"AUTH {token(name)}") == "OK"
+
+    def send(self, lines):
+        self.socket.sendall("".join(f"{line}\n" for line in lines).encode())
+
+    def reply(self):
+        return self.replies.readline().rstrip("\n")
+
+    def ask(self, line):
+        self.send([line])
+        return self.reply()
+
+    def apply(self, lines):
+        sender = threading.Thread(target=self.send, args=(lines,))
+        sender.start()
+        for line in lines:
+            reply = self.reply()
+            assert reply == "OK", (line[:80], reply)
+        sender.join()
+
+    def page(self, line):
+        _, shown, total = self.ask(line).split()[:3]
+        return [self.reply() for _ in range(int(shown))], total
+
+
+@contextmanager
+def timed(what):
+    began = time.monotonic()
+    yield
+    print(f"{time.monotonic() - began:7.2f} s  {what}", flush=True)
+
+
+def sweep(location, files):
+    scanner = Client(location)
+    number = scanner.ask("BEGIN").split()[1]
+    scanner.send(f"FILE {number} {i + 1} {file}" for i, file in enumerate(files))
+    assert scanner.ask(f"END {number} {len(files)}") == "OK"
+
+
+def files_in(folder):
+    return [f"{checksum(work)} {folder}/{work}.tar" for work in range(WORKS)]
+
+
+def audit():
+    curator = Client("ann")
+    with timed(f"deposit {WORKS} works, and place each three times"):
+        lines = [f"LOCATION {name} {name}-building" for name in LOCATIONS]
+        for work in range(WORKS):
+            lines.append(f"DEPOSIT work-{work} {checksum(work)} 3")
+            lines += [f"PLACE work-{work} {name} masters/{work}.tar" for name in LOCATIONS]
+        curator.apply(lines)
+
+    with timed("three sweeps at once"), ThreadPoolExecutor() as pool:
+        list(pool.map(lambda name: sweep(name, files_in("masters")), LOCATIONS))
+    with timed("a sweep that finds every file renamed"):
+        sweep("cloud", files_in("moved"))
+    assert curator.page("RISKS") == ([], "0")
+    with timed("STRAYS"):
+        assert curator.page("STRAYS cloud") == ([], "0")
+    with timed("a sweep that finds nothing"):
+        sweep("vault", [])
+
+
+def check_reports():
+    curator, bystander = Client("ann"), Client("annex")
+    with timed("RISKS"):
+        lines, total = curator.page("RISKS 10000")
+    assert (lines[0], total) == ("work-0 independent=2 needed=3 intact=2", str(WORKS))
+
+    longest_wait = 0
+    with timed("the last page of REPAIRS"), ThreadPoolExecutor() as pool:
+        report = pool.submit(curator.page, f"REPAIRS 10000 {WORKS - 1}")
+        while not report.done():
+            began = time.monotonic()
+            assert bystander.ask("SWEEP") == f"OK 1 complete {WORKS}"
+            longest_wait = max(longest_wait, time.monotonic() - began)
+            time.sleep(0.01)
+    print(f"{longest_wait:7.2f} s  another client's longest wait meanwhile")
+    last = max(map(str, range(WORKS)))
+    proposal = f"work-{last} vault masters/{last}.tar missing from cloud moved/{last}.tar healthy"
+    assert report.result() == ([proposal], str(WORKS))
+
+
+def check_largest_work():
+    curator = Client("ann")
+    work, name = "w" * 200, "n" * 7000
+    lines = [f"DEPOSIT {work} {'c' * 200} 64"]
+    for place in range(64):
+        points = " ".join(f"{place}-{point}".rjust(200, "p") for point in range(32))
+        lines += [f"LOCATION {place:0200} {points}", f"PLACE {work} {place:0200} {name}"]
+    with timed("a work with the most copies and the longest names"):
+        curator.apply(lines)
+        assert len(curator.page(f"WORK {work}")[0]) == 64
+    assert curator.ask(f"PLACE {work} vault {name}n") == "ERR bad"
+    assert curator.ask(f"PLACE {work} vault {name}") == "ERR quota"
+    sweep("vault", [f"{'c' * 200} {name}"])
+    assert curator.page("STRAYS vault") == ([f"{name} {'c' * 200} matches={work}"], "1")
+
+
+server = start()
+try:
+    audit()
+    server.kill()
+    server.wait()
+    with timed("a restart after a crash"):
+        server = start()
+    check_reports()
+    check_largest_work()
+    server.terminate()
+    assert server.wait(30) == 0
+finally:
+    server.kill()
