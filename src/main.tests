@@ -1,5 +1,9 @@
 // These tests run the real main on a simulated network, disk and clock.
-import server/scenarios { close, day, move_clock, power_loss, start, wait, write_bytes }
+import tasks
+import server/scenarios {
+  checkpoint, send_sigterm, set_disk_fault, close, day, move_clock, power_loss, start, wait,
+  write_bytes,
+}
 
 with scenarios
 
@@ -427,5 +431,75 @@ test "a stale source is a last resort, and one bad report rules it out before it
     _ = ask("annex", "BEGIN\nFILE 2 1 ab a\nABANDON 2")
     expect ask("ann", "REPAIRS")
       == "OK 2 2\natlas annex a damaged no_source\natlas vault a missing no_source"
+  })
+}
+
+// ## Clients at the same time, and trouble with the machine
+
+fn ask_at_once(name: Str, requests: [Str]) -> List<Text> {
+  tasks.map_index(requests.size, i => {
+    send("{name}-{i}", "AUTH {token(name)}\n{requests[i]}").trim_prefix("OK\n")
+  })
+}
+
+test "of two scanners at one location, only one begins a sweep or makes its next report" {
+  with_library(() => {
+    (request, expected) = each(
+      ("ABANDON 1\nBEGIN", ["ERR not_open", "OK\nOK 2"]),
+      ("FILE 1 1 aa a\nSWEEP", ["ERR order", "OK 1 open 1"]),
+    )
+    _ = ask("vault", "BEGIN")
+    expect simulate(only: [], () => ask_at_once("vault", [request, request])).sorted()
+      == expected.map(reply => Text(reply))
+  })
+}
+
+test "a report that races with the end of its sweep is either counted or refused" {
+  with_library(() => {
+    _ = ask("vault", "BEGIN")
+    replies = simulate(only: [], () => ask_at_once("vault", ["FILE 1 1 aa a\nSWEEP", "END 1 0"]))
+    expect (replies[0], replies[1], copy_at("vault", "atlas")) is (
+      "OK 1 open 1",
+      "ERR incomplete",
+      "a healthy",
+    ) | ("ERR not_open", "OK", "a missing")
+  })
+}
+
+test "a copy that's placed while a sweep is being settled isn't declared missing" {
+  with_library(() => {
+    _ = ask("vault", "BEGIN")
+    _ = simulate(
+      only: [],
+      () => tasks.all(
+        () => ask("vault", "END 1 0"),
+        () => ask("ann", "PLACE atlas vault a2\nWITHDRAW bible"),
+      ),
+    )
+    expect ask("vault", "SWEEP") == "OK 1 complete 0"
+    expect copy_at("vault", "atlas") == "a2 unverified"
+  })
+}
+
+test "a report that can't be saved can be sent again, and reads go on meanwhile" {
+  with_library(() => {
+    _ = ask("vault", "BEGIN")
+    set_disk_fault(:full)
+    expect ask("vault", "FILE 1 1 aa a\nEND 1 1") == "ERR down"
+    expect copy_at("vault", "atlas") == "a unverified"
+    set_disk_fault(:ok)
+    expect ask("vault", "SWEEP\nFILE 1 1 aa a\nEND 1 1") == "OK 1 open 0\nOK"
+  })
+}
+
+test "a shutdown doesn't wait for a sweep, and keeps it open" {
+  with_library(() => {
+    _ = send("scanner", "AUTH {token("vault")}\nBEGIN\nFILE 1 1 aa a")
+    since = checkpoint()
+    send_sigterm()
+    expect since.exit_codes() == [0]
+    expect checkpoint().at - since.at < 1_000
+    start([])
+    expect ask("vault", "SWEEP") == "OK 1 open 1"
   })
 }

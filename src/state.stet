@@ -56,19 +56,21 @@ pub const database = saved_state.Database<State>.new()
 pub State is saved_state.Stored {
   // This runs after every change, and nothing is saved if a rule is broken.
   fn rules(before: State, after: State, edit tx: saved_state.Tx) {
-    are_losses_shown = after.works.all_changes(before.works, (_, old_work, new_work) => {
-      work = new_work else return true
-      work.copies.all(replica => {
-        was_missing = old_work is some(earlier) and earlier.is_missing_at(replica.location)
-        not replica.is_missing or was_missing or before.sweep_missed(replica, work.checksum)
-      })
-    })
-
     tx.guard_rule(
       "only a complete sweep that didn't find a file declares it missing",
-      are_losses_shown,
+      are_losses_shown(before, after),
     )
   }
+}
+
+fn are_losses_shown(before: State, after: State) -> Bool {
+  after.works.all_changes(before.works, (_, old_work, new_work) => {
+    work = new_work else return true
+    work.copies.all(replica => {
+      was_missing = old_work is some(earlier) and earlier.is_missing_at(replica.location)
+      not replica.is_missing or was_missing or before.sweep_missed(replica, work.checksum)
+    })
+  })
 }
 
 // This says again what `Replica.after_sweep` decides, but from the tables, to check what it's

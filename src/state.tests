@@ -1,0 +1,39 @@
+import ./catalog
+import ./protocol { FileReport }
+import ./scanning
+import ./settling
+
+// A sweep has reported one file, which has the atlas's name, its checksum or neither.
+fn library(name: FileName, checksum: names.Checksum, has_ended: Bool) -> State {
+  var state = State {}
+  catalog.declare_location(edit state, "vault", [])
+  catalog.deposit(edit state, "atlas", "aa", 1)
+  catalog.place(edit state, "atlas", "vault", "a")
+  sweep = scanning.begin(edit state, "vault")
+  report = FileReport { sweep, position: 1, checksum, name }
+  scanning.record(edit state, "vault", report, Moment.epoch(), 9)
+  if has_ended { scanning.end(edit state, "vault", sweep, 1, Moment.epoch()) }
+  state
+}
+
+test "the store refuses to save a copy as missing, unless a complete sweep missed it" {
+  name: FileName = each("a", "x")
+  checksum: names.Checksum = each("aa", "xx")
+  has_ended = each(false, true)
+  before = library(name, checksum, has_ended)
+  var after = copy before
+  _ = after.works.update("atlas", work => { work.copies[0].is_missing = true })
+  expect are_losses_shown(before, after) == (has_ended and name == "x" and checksum == "xx")
+}
+
+test "a missing copy isn't shown by its old report while its sweep is being settled" {
+  var state = library("a", "aa", true)
+  while state.is_settling("vault") { settling.step(edit state, "vault", 1) }
+
+  scanning.end(edit state, "vault", scanning.begin(edit state, "vault"), 0, Moment.epoch())
+  settling.step(edit state, "vault", 1)
+  expect state.is_settling("vault")
+  evidence = state.evidence(state.work("atlas").copies[0], "aa")
+  expect evidence.replica.is_missing and evidence.sighting is none
+  expect scanning.begin(edit state, "vault") fails :busy
+}
