@@ -8,6 +8,12 @@ spec fn have_common_point(a: Holding, b: Holding) -> Bool {
   any point in a.points_of_failure { b.points_of_failure.has(point) }
 }
 
+spec fn share_nothing(holdings: [Holding]) -> Bool {
+  every i in 0..holdings.size {
+    every j in 0..i { not have_common_point(holdings[i], holdings[j]) }
+  }
+}
+
 // Returns the positions of the copies that count, which is one healthy copy from each group.
 pub fn counted_copies(holdings: [Holding]) -> List<Int> {
   // **Independence.** Only healthy copies count, each once, and no one failure takes out two.
@@ -23,6 +29,7 @@ pub fn counted_copies(holdings: [Holding]) -> List<Int> {
 
   // Copies that share something count as one, and not as none.
   claim if holdings.any(holding => holding.is_healthy) { result.size >= 1 }
+  claim if share_nothing(holdings) { result.size == holdings.count(holding => holding.is_healthy) }
 
   group = groups(holdings)
   var counted = List<Int>()
@@ -39,6 +46,7 @@ pub fn counted_copies(holdings: [Holding]) -> List<Int> {
 // Copies that aren't healthy are links too, or losing one could raise the count.
 fn groups(holdings: [Holding]) -> List<Int> {
   claim result.size == holdings.size
+  claim if share_nothing(holdings) { every i in 0..holdings.size { result[i] == i } }
   claim every i in 0..holdings.size {
     every j in 0..i {
       if have_common_point(holdings[i], holdings[j]) { result[i] == result[j] }
@@ -47,7 +55,22 @@ fn groups(holdings: [Holding]) -> List<Int> {
 
   var group = List.filled_by(holdings.size, position => position)
   for i in 0..holdings.size {
+    invariant group.size == holdings.size
+    invariant every a in 0..i {
+      every b in 0..a { if have_common_point(holdings[a], holdings[b]) { group[a] == group[b] } }
+    }
+    invariant if share_nothing(holdings) { every a in 0..holdings.size { group[a] == a } }
+
     for j in 0..i {
+      invariant group.size == holdings.size
+      invariant every a in 0..i {
+        every b in 0..a { if have_common_point(holdings[a], holdings[b]) { group[a] == group[b] } }
+      }
+      invariant every b in 0..j {
+        if have_common_point(holdings[i], holdings[b]) { group[i] == group[b] }
+      }
+      invariant if share_nothing(holdings) { every a in 0..holdings.size { group[a] == a } }
+
       if group[i] != group[j] and fail_together(holdings[i], holdings[j]) {
         merge(edit group, group[i], group[j])
       }
@@ -58,6 +81,11 @@ fn groups(holdings: [Holding]) -> List<Int> {
 }
 
 fn merge(edit group: List<Int>, from: Int, into: Int) {
+  claim group.size == (old group).size
+  claim every at in 0..group.size {
+    group[at] == if (old group)[at] == from { into } else { (old group)[at] }
+  }
+
   for edit number in group {
     if number == from { number = into }
   }
