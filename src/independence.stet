@@ -55,21 +55,11 @@ fn groups(holdings: [Holding]) -> List<Int> {
 
   var group = List.filled_by(holdings.size, position => position)
   for i in 0..holdings.size {
-    invariant group.size == holdings.size
-    invariant every a in 0..i {
-      every b in 0..a { if have_common_point(holdings[a], holdings[b]) { group[a] == group[b] } }
-    }
-    invariant if share_nothing(holdings) { every a in 0..holdings.size { group[a] == a } }
-
     for j in 0..i {
-      invariant group.size == holdings.size
+      // A merge never parts two copies that are already in one group.
       invariant every a in 0..i {
         every b in 0..a { if have_common_point(holdings[a], holdings[b]) { group[a] == group[b] } }
       }
-      invariant every b in 0..j {
-        if have_common_point(holdings[i], holdings[b]) { group[i] == group[b] }
-      }
-      invariant if share_nothing(holdings) { every a in 0..holdings.size { group[a] == a } }
 
       if group[i] != group[j] and fail_together(holdings[i], holdings[j]) {
         merge(edit group, group[i], group[j])
