@@ -46,7 +46,10 @@ pub fn counted_copies(holdings: [Holding]) -> List<Int> {
 // Copies that aren't healthy are links too, or losing one could raise the count.
 fn groups(holdings: [Holding]) -> List<Int> {
   claim result.size == holdings.size
-  claim if share_nothing(holdings) { every i in 0..holdings.size { result[i] == i } }
+  claim if share_nothing(holdings) {
+    every i in 0..holdings.size { result[i] == i }
+  }
+
   claim every i in 0..holdings.size {
     every j in 0..i {
       if have_common_point(holdings[i], holdings[j]) { result[i] == result[j] }
@@ -58,7 +61,9 @@ fn groups(holdings: [Holding]) -> List<Int> {
     for j in 0..i {
       // A merge never parts two copies that are already in one group.
       invariant every a in 0..i {
-        every b in 0..a { if have_common_point(holdings[a], holdings[b]) { group[a] == group[b] } }
+        every b in 0..a {
+          if have_common_point(holdings[a], holdings[b]) { group[a] == group[b] }
+        }
       }
 
       if group[i] != group[j] and fail_together(holdings[i], holdings[j]) {

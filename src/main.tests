@@ -9,7 +9,9 @@ with scenarios
 
 fn token(name: Str) -> Text { "{name}-0123456789abcdef" }
 
-fn with_server(scenario: fn()) {
+fn with_server(scenario: fn()) { with_options([], scenario) }
+
+fn with_options(options: [Str], scenario: fn()) {
   scanners = ["vault", "annex", "cloud"].map(name => "{name}:{token(name)}").join(",")
   settings: List<Text> = [
     "--max-files",
@@ -19,7 +21,7 @@ fn with_server(scenario: fn()) {
     "CURATORS=ann:{token("ann")}",
     "SCANNERS={scanners}",
   ]
-  scenarios.run(main, settings: settings.map(setting => setting[..]), scenario)
+  scenarios.run(main, settings: settings.map(setting => setting[..]) + options, scenario)
 }
 
 // Sends lines on the named connection, which stays open, and returns the replies.
@@ -170,6 +172,14 @@ test "a report that's cut off in the middle of its line isn't counted" {
   })
 }
 
+test "a scanner may pause for hours in the middle of a line" {
+  with_library(() => {
+    _ = write_bytes("a", "AUTH {token("vault")}\nBEGIN\nFILE 1 1 a", 1s)
+    wait(5h, jumps: 5)
+    expect send("a", "a a\nSWEEP") == "OK 1 open 1"
+  })
+}
+
 test "an abandoned sweep takes no more reports, even once another has begun" {
   with_library(() => {
     expect ask("vault", "BEGIN\nABANDON 1\nFILE 1 1 aa a") == "OK 1\nOK\nERR not_open"
@@ -222,6 +232,17 @@ test "each copy goes stale 90 days after its own report" {
     move_clock(2m)
     expect copy_at("vault", "atlas") == "a stale"
     expect copy_at("vault", "bible") == "b healthy"
+  })
+}
+
+test "the operator can choose how long a report counts for" {
+  with_options(["--recent-days", "7"], () => {
+    _ = ask("ann", "LOCATION vault\nDEPOSIT atlas aa 1\nPLACE atlas vault a")
+    sweep("vault", ["aa a"])
+    move_clock(day * 6)
+    expect ask("ann", "RISKS") == "OK 0 0"
+    move_clock(day * 2)
+    expect ask("ann", "RISKS") == "OK 1 1\natlas independent=0 needed=1 intact=1"
   })
 }
 

@@ -27,7 +27,7 @@ fn locations(state: State) -> Text {
   var reply = "OK {state.locations.size()}\n"
   for row in state.locations.all() {
     site = row.value()
-    last_ended = site.last_ended.map(timestamp) else "never"
+    last_ended = site.last_ended.map(moment => "{moment}") else "never"
     reply.add("{row.key()} {progress(site.sweep)} {last_ended}")
     for point in site.points_of_failure { reply.add(" {point}") }
     reply.add("\n")
@@ -42,7 +42,7 @@ fn copies_of(state: State, id: Str, recent: Window) -> Text {
   var reply = "OK {work.copies.size} {work.checksum} {summary(assessment)}\n"
   for position, evidence in assessment.evidence {
     reply.add(describe(assessment, position))
-    if evidence.sighting is some(seen) { reply.add(" seen={timestamp(seen.at)}") }
+    if evidence.sighting is some(seen) { reply.add(" seen={seen.at}") }
     if evidence.replica.former_name is some(name) { reply.add(" was={name}") }
     reply.add("\n")
   }
@@ -116,5 +116,3 @@ fn stray(state: State, name: Str, sighting: Sighting) -> Text {
   id = state.work_with(checksum) else return "{name} {checksum}"
   "{name} {checksum} matches={id}"
 }
-
-fn timestamp(moment: Moment) -> Text { "{Moment.from_seconds(moment.seconds())}" }
