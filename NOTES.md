@@ -15,3 +15,18 @@ SPEC.md is a brief, so these were decided without the owner.
 4. A copy counts only if it was recently seen to match the deposit record.
 5. Weeks of sweeping aren't lost: whatever the server has confirmed survives a dropped connection, a crash or a power failure.
 6. A scanner speaks only for its own location, and can't change a deposit record.
+
+## Other rules
+- A report is dated when the server takes it, so a scanner should send it soon after it reads the file.
+- A report that's dated over an hour in the future, as after the server's clock is put right, is stale.
+- A report takes effect at once, but a rename is recognized only when a sweep ends. Until then the copy keeps its old name and report.
+- If several files could be the renamed copy, it's the first by name. A good spare beside a damaged copy is a stray, and the copy stays damaged.
+- A file at a location where its work isn't placed is a stray, and doesn't count until a curator places it.
+- A copy that's placed under the name of a file that has been reported takes on that report.
+- Reports on files that a complete sweep didn't find are forgotten. A complete sweep of no files declares all of the location's copies missing.
+- A work has one copy at a location at most, and a curator can't give two copies there the same name.
+- Case is ignored in points of failure, and matters in the names of works, locations and files.
+- A location can't be removed. To retire one, unplace its copies.
+- Works that tie in the ranking go by name, and sources that tie go by location. Each page is worked out afresh, so lines can move between pages.
+- The quotas are 1,000 locations, 32 points of failure for each, and 64 copies of a work. A line may have 16,384 bytes, a file's name 7,000 as replies show it, and any other name or checksum 200. A page ends early once it has 4 MiB.
+- A client is disconnected after 30 seconds of silence before it signs in, and after a day once it has.

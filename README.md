@@ -1,2 +1,111 @@
 # Preserved Copy Census
-A TCP server that collects storage audit reports, and works out which of a library's works still have enough recently verified, independent copies.
+A TCP server that collects storage audit reports. Scanners at each storage location stream file names and checksums to it. It compares them with the deposit records, follows renamed files, and tells curators which works are short of recently verified, independent copies, and which copy to repair each bad one from. It never touches the files themselves.
+
+## Running it
+    stet build
+    CURATORS=ann:ann-0123456789abcdef \
+    SCANNERS=vault:vault-0123456789abcdef,annex:annex-0123456789abcdef \
+    tmp/main --listen 127.0.0.1:7400
+
+Each scanner's token is listed under the name of its location. Make real tokens from 16 random bytes. The protocol isn't encrypted, so use a private network or a tunnel between sites.
+
+| Option | Default | |
+|-|-|-|
+| `--data DIR` | `data` | Where the census is saved |
+| `--recent-days N` | 90 | How long a verified copy counts for |
+| `--max-files N` | 10,000,000 | How many file names are kept for one location |
+
+The census is held in memory too. A million works with three copies each took 1.6 GB, and 13 s to restart. The server took 40,000 reports a second, and RISKS and REPAIRS took 1 to 4 s, while other clients carried on.
+
+## An example
+In bash, while the server runs:
+
+```bash
+as() { (exec 3<>/dev/tcp/127.0.0.1/7400; { echo "AUTH $1-0123456789abcdef"; cat; } >&3; timeout 1 cat <&3); }
+
+as ann <<END_OF_LINES
+LOCATION vault main-building
+LOCATION annex north-building
+DEPOSIT atlas md5:9e107d9d 2
+PLACE atlas vault maps/atlas.tar
+PLACE atlas annex maps/atlas.tar
+END_OF_LINES
+
+printf 'BEGIN\nFILE 1 1 md5:e4d909c2 maps/atlas.tar\nEND 1 1\n' | as vault
+printf 'BEGIN\nFILE 1 1 md5:9e107d9d old%%20maps/atlas.tar\nEND 1 1\n' | as annex
+printf 'RISKS\nREPAIRS\n' | as ann
+```
+
+The vault's copy is damaged, and the annex's has been renamed, so the last command prints:
+
+    OK
+    OK 1 1
+    atlas independent=1 needed=2 intact=1
+    OK 1 1
+    atlas vault maps/atlas.tar damaged from annex old%20maps/atlas.tar healthy
+
+## The protocol
+A request is one line of words in UTF-8, and the first must be `AUTH token`. A reply is `OK …` or `ERR reason`, and [src/rejection.stet](src/rejection.stet) explains each reason but `down`. A list is `OK n …` and then n lines. Requests may be sent without waiting for replies, which is much faster.
+
+In a file's name, write `%`, spaces, control characters and bytes that aren't UTF-8 as `%XX`. A checksum is any word, and must be written as it was deposited, apart from the case of hex.
+
+A rejected request changes nothing. After `ERR down` or a lost connection, those that weren't answered may or may not have been saved. The server closes the connection after `ERR denied`, `ERR syntax`, `ERR down`, and any error of a scanner's.
+
+### Scanners
+| Request | Reply | |
+|-|-|-|
+| `BEGIN` | `OK sweep` | Opens the location's next sweep |
+| `FILE sweep n checksum name` | none, unless it's an error | The sweep's nth report, counting from 1. The checksum of a file that can't be read is `-`. A later report on a file replaces an earlier one |
+| `SWEEP` | `OK sweep phase reports` | Confirms how many reports are safely on disk. The phase is `idle`, `open`, `abandoned`, `settling` or `complete` |
+| `END sweep reports` | `OK` | Says that every file has been reported. The reply comes once the renamed and missing files are worked out. It may be repeated |
+| `ABANDON sweep` | `OK` | Gives the sweep up. Its reports stand, but it declares nothing missing |
+
+A sweep stays open through lost connections and restarts. To resume one, ask `SWEEP`, and go on from the next report. A scanner that can't tell which files it has reported must abandon the sweep.
+
+To confirm a repair without waiting for a whole sweep, report the file again in the open one, or in a new one that you then abandon.
+
+### Curators
+| Request | |
+|-|-|
+| `LOCATION location point…` | Declares a location and its points of failure, such as a building or a tape robot, in place of those that it had |
+| `DEPOSIT work checksum needed` | Adds a deposit record, or changes how many independent copies the work needs |
+| `PLACE work location name` | Says that the location should have a copy by that name |
+| `UNPLACE work location`, `WITHDRAW work` | Forgets one copy, or the whole work |
+| `LOCATIONS` | Lists `location sweep phase reports last-ended point…` |
+| `WORK work` | Replies `OK n checksum independent=… needed=… intact=…`, and lists `location name condition [seen=time] [was=former-name]` |
+| `RISKS [count [skip]]` | Lists `work independent=… needed=… intact=…` for each work with fewer independent copies than it needs |
+| `REPAIRS [count [skip]]` | Lists `work location name condition` for each bad copy, followed by `from location name condition` or by `no_source` |
+| `STRAYS location [count [skip]]` | Lists `name checksum [matches=work]` for each file that isn't a work's copy |
+
+The last three reply `OK n total`, and list 100 lines unless you ask for more, up to 10,000.
+
+`independent` counts healthy copies, and those that share a point of failure as one. `intact` counts every healthy or stale copy. RISKS and REPAIRS put first the works with the fewest independent copies, then the fewest intact, and then the most needed. The source is the healthy copy that was verified last, or failing that a stale one.
+
+| Condition | | In REPAIRS |
+|-|-|-|
+| `healthy` | It matched the deposit record recently | as a source |
+| `stale` | It matched, but not recently | as a last resort |
+| `unverified` | It hasn't been reported yet | no |
+| `missing` | A complete sweep found neither its name nor its checksum | to repair |
+| `damaged` | Its checksum is wrong | to repair |
+| `unreadable` | The scanner couldn't read it | to repair |
+| `misfiled` | Another work's file has its name. Move that aside, and don't overwrite it | to repair |
+
+## What's proved, and what's tested
+These are proved of the functions that decide them, for whatever they're given:
+- A sweep takes its reports only in order, and ends only when the scanner's total is the number that arrived.
+- A copy is marked missing only by a sweep that has ended, that began after the copy was placed, and that found neither its name nor its checksum. Such a sweep always marks it.
+- A copy is renamed only to the file that was found with its checksum, and not while its own name has a damaged or unreadable file.
+- A copy is healthy exactly when its latest report matches the deposit record and falls in the recent period.
+- Only healthy copies count, and no two that count share a point of failure. If any copy is healthy then at least one counts, and if none share a point then all the healthy ones do.
+- A repair source's latest report matches the deposit record. There's a source whenever a copy matches, and it's stale only if none is healthy.
+
+Looking up the reports and points of failure for those functions, and writing out their answers, is only tested. So are chains of shared points, the ranking and which healthy source is chosen. Those tests compare the reports with a plain model. The rule on missing files is also checked against the tables before each change is saved.
+
+Sign-in, the parsing of requests, races, and that confirmed reports survive a crash, a power failure or a full disk are tested on a simulated machine. test/library.py takes the built server through an audit of 20,000 works.
+
+## The code
+- **talk** handles a connection, with **access** for sign-in and **protocol** and **names** for parsing.
+- **commands** carries out writes through **catalog** and **scanning**, and **settling** finishes a sweep. **state** has the tables.
+- **reports** answers reads, with **census** to assess and rank works, and **listing** for pages.
+- The proved rules are in **sweeps**, **copies**, **health**, **independence** and **repairs**.
