@@ -187,6 +187,15 @@ test "an abandoned sweep takes no more reports, even once another has begun" {
   })
 }
 
+test "only the open sweep can be abandoned" {
+  with_library(() => {
+    expect ask("vault", "ABANDON 0") == "ERR not_open"
+    expect ask("vault", "BEGIN\nEND 1 0\nABANDON 1") == "OK 1\nOK\nERR not_open"
+    expect ask("vault", "BEGIN\nABANDON 1") == "OK 2\nERR not_open"
+    expect ask("vault", "SWEEP") == "OK 2 open 0"
+  })
+}
+
 test "a location that has its quota of files can only report on those" {
   with_library(() => {
     reports = List.filled_by(5, i => "FILE 1 {i + 1} cc c{i}").join("\n")

@@ -17,15 +17,36 @@ pub type Sweep {
   pub readonly phase: Phase = :idle,
   pub readonly reports: Size = 0,
 }
+  // **Phases.** No method, even one that's added later, can take a sweep out of its order.
+  claim every method { may_follow(old self, self) }
+
+spec fn may_follow(before: Sweep, after: Sweep) -> Bool {
+  if after == before { return true }
+  if before.is_over() {
+    return after.number == before.number + 1 and after.phase is :open and after.reports == 0
+  }
+
+  after.number == before.number and match (before.phase, after.phase) {
+    (:open, :open) => after.reports == before.reports + 1
+    (:open, :abandoned | :settling) | (:settling, :complete) => after.reports == before.reports
+    else => false
+  }
+}
+
+spec fn Sweep.is_over(self) -> Bool { @phase is :idle | :abandoned | :complete }
 
 pub Sweep is store.Row
 
 pub fn Sweep.new() -> Sweep { Sweep {} }
 
 pub fn Sweep.begin(edit self) {
+  // A sweep begins exactly when the last one is over, so two never overlap.
+  claim succeeds == (old self).is_over()
   claim if succeeds {
     @number == old @number + 1 and @reports == 0 and @phase is :open
   }
+
+  claim if fails { self == old self }
 
   if @phase is :open | :settling { fail Rejection.busy }
   @number += 1
@@ -46,7 +67,9 @@ pub fn Sweep.count_report(edit self, number: Int, position: Int) {
 }
 
 pub fn Sweep.abandon(edit self, number: Int) {
-  claim if succeeds { @phase is :abandoned }
+  // Only the open sweep can be given up. One that has ended has to be settled.
+  claim succeeds == (old @phase is :open and number == old @number)
+  claim if succeeds { @phase is :abandoned } else { self == old self }
 
   @check_open(number)
   @phase = :abandoned
@@ -66,11 +89,16 @@ pub fn Sweep.end(edit self, number: Int, total: Int) {
 
 pub fn Sweep.finish(edit self) {
   require @phase is :settling
+  claim @phase is :complete
 
   @phase = :complete
 }
 
 pub fn Sweep.has_ended_as(self, number: Int, total: Int) -> Bool {
+  // END is confirmed again only for the sweep that it ended, and never for an abandoned one.
+  claim result
+    == (@phase is not :idle | :open | :abandoned and (number, total) == (@number, @reports))
+
   @phase is :settling | :complete and number == @number and total == @reports
 }
 
