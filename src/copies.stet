@@ -48,13 +48,18 @@ pub fn Replica.after_sweep(self, sweep: Sweep, search: Search) -> Replica {
     result.is_missing == (not was_at_name and search.matching_name is none)
   }
 
-  // **Renaming.** A copy takes only the name of a file that matches, and never to hide damage.
-  claim result.location == @location
+  // **Renaming.** A copy takes only the name of a file that matches, and never to hide damage. It
+  // always does if its own name has gone, or another work's file has taken it.
   claim result.name == @name or search.matching_name == some(result.name)
   claim if was_at_name and not search.is_name_reused { result.name == @name }
-  claim if is_covered and not was_at_name and search.matching_name is some(name) {
-    result.name == name
+  claim if is_covered and (not was_at_name or search.is_name_reused) {
+    if search.matching_name is some(name) {
+      result.name == name and result.former_name == some(@name)
+    }
   }
+
+  claim result.former_name == @former_name or search.matching_name == some(result.name)
+  claim result.location == @location and result.placed_after == @placed_after
 
   // A sweep that was under way may have passed the folder before the file was put there.
   if sweep.phase is not :settling or sweep.number <= @placed_after { return self }

@@ -11,6 +11,8 @@ pub data Window { earliest: Moment, latest: Moment }
 // A report that's dated in the future was taken by a wrong clock, and can't be trusted to be
 // recent.
 pub fn recent_window(now: Moment, period: Duration) -> Window {
+  claim result.earliest == now - period and result.latest == now + 1h
+
   Window { earliest: now - period, latest: now + clock_slack }
 }
 
@@ -34,6 +36,11 @@ pub spec fn agrees(evidence: Evidence, deposited: Str) -> Bool {
   evidence.sighting is some(seen) and seen.checksum is some(checksum) and checksum == deposited
 }
 
+// The file was read, and isn't what was deposited.
+pub spec fn differs(evidence: Evidence, deposited: Str) -> Bool {
+  evidence.sighting is some(seen) and seen.checksum is some(checksum) and checksum != deposited
+}
+
 pub spec fn is_recent(evidence: Evidence, recent: Window) -> Bool {
   evidence.sighting is some(seen) and recent.earliest <= seen.at <= recent.latest
 }
@@ -42,7 +49,13 @@ pub fn Evidence.condition(self, deposited: Str, recent: Window) -> Condition {
   // **Health.** A copy is healthy exactly when its latest report is recent and matches.
   claim (result is :healthy) == (agrees(self, deposited) and is_recent(self, recent))
   claim (result is :stale) == (agrees(self, deposited) and not is_recent(self, recent))
-  claim (result is :missing) == (@replica.is_missing and @sighting is none)
+
+  // **Faults.** Another work's file is never called damaged, which would have it overwritten.
+  claim (result is :damaged) == (differs(self, deposited) and not @is_name_reused)
+  claim (result is :misfiled) == (differs(self, deposited) and @is_name_reused)
+  claim (result is :unreadable) == (@sighting is some(seen) and seen.checksum is none)
+  claim (result is :missing) == (@sighting is none and @replica.is_missing)
+  claim (result is :unverified) == (@sighting is none and not @replica.is_missing)
 
   seen = @sighting else return if @replica.is_missing { :missing } else { :unverified }
   checksum = seen.checksum else return :unreadable

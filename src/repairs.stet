@@ -7,6 +7,20 @@ pub table needs_repair(condition: Condition) -> Bool {
   :healthy or :stale or :unverified                => false
 }
 
+// A scanner has reported something other than the deposit record, or a sweep didn't find the copy.
+pub spec fn is_bad(evidence: Evidence, deposited: Str) -> Bool {
+  if evidence.sighting is none {
+    evidence.replica.is_missing
+  } else {
+    not agrees(evidence, deposited)
+  }
+}
+
+// **Repairs.** No bad copy is overlooked, and none that may be good is listed to be overwritten.
+pub proof fn just_bad_copies_need_repair(evidence: Evidence, deposited: Str, recent: Window) {
+  claim needs_repair(evidence.condition(deposited, recent)) == is_bad(evidence, deposited)
+}
+
 // Returns the position of the copy that was verified last, among the healthy ones if there are any.
 pub fn source(copies: [Evidence], deposited: Str, recent: Window) -> Int? {
   // **Sources.** A copy that disagrees with the deposit record is never proposed.
@@ -23,12 +37,48 @@ pub fn source(copies: [Evidence], deposited: Str, recent: Window) -> Int? {
     every other in copies { not (agrees(other, deposited) and is_recent(other, recent)) }
   }
 
+  // No copy that's as good was verified later.
+  claim if result is some(chosen) {
+    every other in copies {
+      if agrees(other, deposited)
+          and is_recent(other, recent) == is_recent(copies[chosen], recent) {
+        not is_later(other, copies[chosen])
+      }
+    }
+  }
+
   latest_in(:healthy, copies, deposited, recent) else latest_in(:stale, copies, deposited, recent)
 }
 
+spec fn is_later(one: Evidence, other: Evidence) -> Bool {
+  one.sighting is some(first) and other.sighting is some(second) and first.at > second.at
+}
+
 fn latest_in(wanted: Condition, copies: [Evidence], deposited: Str, recent: Window) -> Int? {
+  claim if result is some(chosen) {
+    0 <= chosen < copies.size and copies[chosen].condition(deposited, recent) == wanted
+  }
+
+  claim every other in copies {
+    if other.condition(deposited, recent) == wanted and other.sighting is not none {
+      result is some(chosen) and not is_later(other, copies[chosen])
+    }
+  }
+
   var best: (Int, Moment)? = none
   for position, evidence in copies {
+    invariant if best is some((chosen, at)) {
+      0 <= chosen < position
+        and copies[chosen].sighting?.at == some(at)
+        and copies[chosen].condition(deposited, recent) == wanted
+    }
+
+    invariant every other in copies[..position] {
+      if other.condition(deposited, recent) == wanted and other.sighting is some(known) {
+        best is some((_, at)) and known.at <= at
+      }
+    }
+
     if evidence.condition(deposited, recent) != wanted { continue }
     seen = evidence.sighting else continue
     if best is some((_, latest)) and latest >= seen.at { continue }
