@@ -1,4 +1,6 @@
 // How many of a work's healthy copies count, given what their locations have in common.
+part proofs/chains
+
 import ./names { Label }
 
 // One copy of the work. A location has one at most.
@@ -11,6 +13,35 @@ spec fn have_common_point(a: Holding, b: Holding) -> Bool {
 spec fn share_nothing(holdings: [Holding]) -> Bool {
   every i in 0..holdings.size {
     every j in 0..i { not have_common_point(holdings[i], holdings[j]) }
+  }
+}
+
+// Whether the copies at `a` and `b` are the ends of a chain in which each shares a point with the
+// next. A copy is linked to itself.
+pub spec fn are_linked(holdings: [Holding], a: Int, b: Int) -> Bool {
+  any length: Length { has_chain(holdings, a, b, length.links) }
+}
+
+spec data Length { links: Int }
+
+spec fn has_chain(holdings: [Holding], a: Int, b: Int, links: Int) -> Bool {
+  decreases links
+
+  if b < 0 or b >= holdings.size { return false }
+  if links <= 0 { return a == b }
+  any last in 0..holdings.size {
+    has_chain(holdings, a, last, links - 1) and have_common_point(holdings[last], holdings[b])
+  }
+}
+
+// How many groups of linked copies have a healthy one.
+pub spec fn independent_count(holdings: [Holding]) -> Int {
+  range_list(0, holdings.size).count(position => is_first_healthy(holdings, position))
+}
+
+spec fn is_first_healthy(holdings: [Holding], position: Int) -> Bool {
+  0 <= position < holdings.size and holdings[position].is_healthy and every earlier in 0..position {
+    not (holdings[earlier].is_healthy and are_linked(holdings, earlier, position))
   }
 }
 
@@ -31,9 +62,31 @@ pub fn counted_copies(holdings: [Holding]) -> List<Int> {
   claim if holdings.any(holding => holding.is_healthy) { result.size >= 1 }
   claim if share_nothing(holdings) { result.size == holdings.count(holding => holding.is_healthy) }
 
+  // **Chains.** No two that count are linked, and every other healthy copy is linked to one that
+  // does.
+  claim every i in 0..result.size {
+    every j in 0..i { not are_linked(holdings, result[j], result[i]) }
+  }
+
+  claim every position, holding in holdings {
+    if holding.is_healthy {
+      any first in result { are_linked(holdings, first, position) }
+    }
+  }
+
+  claim result.size == independent_count(holdings)
+
   group = groups(holdings)
   var counted = List<Int>()
   for position, holding in holdings {
+    invariant counted.size == range_list(0, position).count(at => is_first_healthy(holdings, at))
+    invariant every at in counted { 0 <= at < position and holdings[at].is_healthy }
+    invariant every at in 0..position {
+      if holdings[at].is_healthy { counted.any(first => group[first] == group[at]) }
+    }
+
+    prove is_first_healthy(holdings, position)
+      == (holding.is_healthy and counted.all(earlier => group[earlier] != group[position]))
     if holding.is_healthy and counted.all(earlier => group[earlier] != group[position]) {
       counted.push(position)
     }
@@ -56,9 +109,21 @@ fn groups(holdings: [Holding]) -> List<Int> {
     }
   }
 
+  claim every a in 0..holdings.size {
+    every b in 0..holdings.size { (result[a] == result[b]) == are_linked(holdings, a, b) }
+  }
+
   var group = List.filled_by(holdings.size, position => position)
+  prove every a in 0..holdings.size { are_linked(holdings, a, a) } by {
+    linked_to_itself(holdings, a)
+  }
+
   for i in 0..holdings.size {
+    invariant joins_only_linked(holdings, group)
+
     for j in 0..i {
+      invariant joins_only_linked(holdings, group)
+
       // A merge never parts two copies that are already in one group.
       invariant every a in 0..i {
         every b in 0..a {
@@ -67,11 +132,14 @@ fn groups(holdings: [Holding]) -> List<Int> {
       }
 
       if group[i] != group[j] and fail_together(holdings[i], holdings[j]) {
+        spec unmerged = group
         merge(edit group, group[i], group[j])
+        proof merge_joins_only_linked(holdings, unmerged, group, i, j)
       }
     }
   }
 
+  proof linked_copies_are_joined(holdings, group)
   group
 }
 
