@@ -1,15 +1,24 @@
 // Assesses works, and ranks them by how near they are to being lost.
-import ./copies { Work }
-import ./health { Condition, Evidence, Window }
+import ./copies { Replica, Work }
+import ./health { agrees, is_recent, Condition, Evidence, Window }
 import ./independence { Holding }
 import ./names { Label }
 import ./repairs
 import ./state { State }
 
 // What it takes to assess works at one moment.
-pub type Census { state: read State, recent: Window, points_of_failure: Map<Text, List<Label>> }
+pub type Census {
+  pub readonly state: read State,
+  pub readonly recent: Window,
+  points_of_failure: Map<Text, List<Label>>,
+}
+  claim every name, points in @points_of_failure {
+    @state.locations.row(name) is some(site) and site.points_of_failure == points
+  }
 
 pub fn Census.new(state: State, recent: Window) -> Census {
+  claim identical(result.state, state) and result.recent == recent
+
   sites = state.locations.all().to_list()
   Census {
     state,
@@ -27,11 +36,40 @@ pub data Assessment {
   needed: Size,
 }
 
+// What the tables say of a copy: whether it's healthy, and what its location was declared to depend
+// on.
+pub spec fn holding(state: State, replica: Replica, deposited: Str, recent: Window) -> Holding {
+  Holding {
+    points_of_failure: state.locations.row(replica.location)?.points_of_failure else [],
+    is_healthy: state.files.row((replica.location, replica.name)) is some(seen)
+      and seen.checksum is some(found)
+      and found == deposited
+      and recent.earliest <= seen.at <= recent.latest,
+  }
+}
+
 pub fn Census.assess(self, work: Work) -> Assessment {
+  claim result.evidence.size == work.copies.size and result.conditions.size == work.copies.size
+  claim every position, replica in work.copies {
+    result.evidence[position] == @state.evidence(replica, work.checksum)
+      and result.conditions[position] == result.evidence[position].condition(work.checksum, @recent)
+  }
+
+  claim result.independent == independence.independent_count(
+    work.copies.map(replica => holding(@state, replica, work.checksum, @recent))
+  )
+  claim result.intact == result.evidence.count(known => agrees(known, work.checksum))
+  claim result.needed == work.needed
+
   evidence = work.copies.map(replica => @state.evidence(replica, work.checksum))
   conditions = evidence.map(known => known.condition(work.checksum, @recent))
   var holdings = List<Holding>()
   for position, replica in work.copies {
+    invariant holdings.size == position
+    invariant every at in 0..position {
+      holdings[at] == holding(@state, work.copies[at], work.checksum, @recent)
+    }
+
     points = @points_of_failure.get(replica.location) else panic("a location is never removed")
     holdings.push(Holding {
       points_of_failure: points,
@@ -39,6 +77,7 @@ pub fn Census.assess(self, work: Work) -> Assessment {
     })
   }
 
+  prove holdings == work.copies.map(replica => holding(@state, replica, work.checksum, @recent))
   Assessment {
     independent: independence.counted_copies(holdings).size,
     intact: conditions.count(condition => condition is :healthy | :stale),

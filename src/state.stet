@@ -25,6 +25,10 @@ pub data WorkIndexes {
 
 pub WorkIndexes is store.Indexes<Text, Work> {
   fn add_keys(edit self, _id: Text, work: Work) {
+    claim every key: Text {
+      @checksum.has(key) == ((old @checksum).has(key) or key == work.checksum)
+    }
+
     @checksum.add_unique(work.checksum)
     for replica in work.copies {
       @location.add(replica.location)
@@ -89,8 +93,15 @@ pub fn State.location(self, name: Str) -> Location {
 
 pub fn State.work(self, id: Str) -> Work { @works.get(id) else fail Rejection.no_work }
 
+pub spec fn State.is_deposited(self, checksum: Str) -> Bool {
+  any id: Text { @works.row(id) is some(work) and work.checksum == checksum }
+}
+
 // Returns the id of the work that was deposited with this checksum.
 pub fn State.work_with(self, checksum: Str) -> Text? {
+  claim if result is some(id) { @works.row(id) is some(work) and work.checksum == checksum }
+  claim (result is not none) == @is_deposited(checksum)
+
   (id, _) = try @works.find(it => it.checksum, checksum)
   id
 }
@@ -101,6 +112,12 @@ pub fn State.is_claimed(self, location: Str, name: Str) -> Bool {
 }
 
 pub fn State.evidence(self, replica: Replica, deposited: Str) -> Evidence {
+  // **Reports.** A copy is judged by the report on its own name, from its own location.
+  claim result.replica == replica
+    and result.sighting == @files.row((replica.location, replica.name))
+  claim result.is_name_reused
+    == (result.sighting?.checksum is some(found) and found != deposited and @is_deposited(found))
+
   sighting = @files.get((replica.location, replica.name))
   is_name_reused = sighting is some(seen)
     and seen.checksum is some(checksum)
