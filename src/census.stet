@@ -1,6 +1,6 @@
 // Assesses works, and ranks them by how near they are to being lost.
 import ./copies { Replica, Work }
-import ./health { agrees, is_recent, Condition, Evidence, Window }
+import ./health { agrees, Condition, Evidence, Window }
 import ./independence { Holding }
 import ./names { Label }
 import ./repairs
@@ -38,7 +38,7 @@ pub data Assessment {
 
 // What the tables say of a copy: whether it's healthy, and what its location was declared to depend
 // on.
-pub spec fn holding(state: State, replica: Replica, deposited: Str, recent: Window) -> Holding {
+spec fn holding(state: State, replica: Replica, deposited: Str, recent: Window) -> Holding {
   Holding {
     points_of_failure: state.locations.row(replica.location)?.points_of_failure else [],
     is_healthy: state.files.row((replica.location, replica.name)) is some(seen)
@@ -48,17 +48,25 @@ pub spec fn holding(state: State, replica: Replica, deposited: Str, recent: Wind
   }
 }
 
-pub fn Census.assess(self, work: Work) -> Assessment {
-  claim result.evidence.size == work.copies.size and result.conditions.size == work.copies.size
-  claim every position, replica in work.copies {
-    result.evidence[position] == @state.evidence(replica, work.checksum)
-      and result.conditions[position] == result.evidence[position].condition(work.checksum, @recent)
-  }
+pub spec fn all_known(state: State, work: Work) -> [Evidence] {
+  work.copies.map(replica => state.known_of(replica, work.checksum))
+}
 
-  claim result.independent == independence.independent_count(
-    work.copies.map(replica => holding(@state, replica, work.checksum, @recent))
+pub spec fn independent_copies(state: State, work: Work, recent: Window) -> Int {
+  independence.independent_count(
+    work.copies.map(replica => holding(state, replica, work.checksum, recent))
   )
-  claim result.intact == result.evidence.count(known => agrees(known, work.checksum))
+}
+
+pub spec fn intact_copies(state: State, work: Work) -> Int {
+  all_known(state, work).count(known => agrees(known, work.checksum))
+}
+
+pub fn Census.assess(self, work: Work) -> Assessment {
+  claim result.evidence == all_known(@state, work)
+  claim result.conditions == result.evidence.map(known => known.condition(work.checksum, @recent))
+  claim result.independent == independent_copies(@state, work, @recent)
+  claim result.intact == intact_copies(@state, work)
   claim result.needed == work.needed
 
   evidence = work.copies.map(replica => @state.evidence(replica, work.checksum))

@@ -10,21 +10,38 @@ pub data Page { size: PageSize = 100, skip: Size = 0 }
 // How many of the list's lines it takes to fill the page.
 pub fn Page.end(self) -> Int { @skip + @size }
 
-pub type Listing { page: Page, pub readonly offered: Int = 0, shown: Int = 0, lines: Text = "" }
+pub type Listing {
+  page: Page,
+  pub readonly offered: Int = 0,
+  pub readonly lines: List<Text> = [],
+  bytes: Int = 0,
+}
 
 pub fn Listing.new(page: Page) -> Listing { Listing { page } }
 
 // Offers the list's next line, which is written only if it's on the page.
-pub fn Listing.offer(edit self, line: fn() -> Text) {
+pub fn Listing.offer(edit self, write_line: fn() -> Text) {
   @offered += 1
-  if @page.skip < @offered <= @page.end() and @lines.size < max_page_bytes {
-    @lines.add("{line()}\n")
-    @shown += 1
+  if @page.skip < @offered <= @page.end() and @bytes < max_page_bytes {
+    line = write_line()
+    @bytes += line.size + 1
+    @lines.push(line)
   }
 }
 
+pub spec fn page_text(lines: [Text], total: Int) -> [u8] {
+  "OK {lines.size} {total}\n".bytes + lines.flat_map(line => "{line}\n".bytes)
+}
+
 // `total` is how many lines the whole list has.
-pub fn Listing.reply(self, total: Int) -> Text { "OK {@shown} {total}\n{@lines}" }
+pub fn Listing.reply(self, total: Int) -> Text {
+  claim result.bytes == page_text(@lines, total)
+
+  var text = "OK {@lines.size} {total}\n"
+  for line in @lines { text.add("{line}\n") }
+
+  text
+}
 
 test "a page of very long lines ends early, and says how many it has" {
   var listing = Listing(Page { size: 10, skip: 1 })

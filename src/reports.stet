@@ -6,11 +6,15 @@ import ./listing { Listing, Page }
 import ./names
 import ./protocol { Query }
 import ./repairs
+import ./replies
 import ./state { State }
 import ./sweeps { Sweep }
 
 // Returns the reply.
 pub fn run(state: State, query: Query, recent: Window) -> Text {
+  // **Replies.** Every line that REPAIRS sends is true of the tables.
+  claim if query is :repairs(_) { succeeds and replies.lists_proposals(result, state, recent) }
+
   match query {
     :locations => locations(state)
     :risks(page) => risks(state, page, recent)
@@ -72,10 +76,14 @@ fn risks(state: State, page: Page, recent: Window) -> Text {
 }
 
 fn proposals(state: State, page: Page, recent: Window) -> Text {
+  claim replies.lists_proposals(result, state, recent)
+
   survey = Census(state, recent)
   ranking = survey.rank(page.end(), assessment => assessment.repair_count())
   var list = Listing(page)
   for id in ranking.ids {
+    invariant every line in list.lines { replies.is_proposal(line, state, recent) }
+
     work = ranked_work(state, id)
     assessment = survey.assess(work)
     source = repairs.source(assessment.evidence, work.checksum, recent)
@@ -86,6 +94,8 @@ fn proposals(state: State, page: Page, recent: Window) -> Text {
     }
 
     for position, condition in assessment.conditions {
+      invariant every line in list.lines { replies.is_proposal(line, state, recent) }
+
       if repairs.needs_repair(condition) {
         list.offer(() => "{id} {describe(assessment, position)} {advice}")
       }

@@ -111,12 +111,20 @@ pub fn State.is_claimed(self, location: Str, name: Str) -> Bool {
   @works.count_by(it => it.file, (location, name)) > 0
 }
 
+// **Reports.** A copy is judged by the report on its own name, from its own location.
+pub spec fn State.known_of(self, replica: Replica, deposited: Str) -> Evidence {
+  sighting = @files.row((replica.location, replica.name))
+  Evidence {
+    replica,
+    sighting,
+    is_name_reused: sighting?.checksum is some(found)
+      and found != deposited
+      and @is_deposited(found),
+  }
+}
+
 pub fn State.evidence(self, replica: Replica, deposited: Str) -> Evidence {
-  // **Reports.** A copy is judged by the report on its own name, from its own location.
-  claim result.replica == replica
-    and result.sighting == @files.row((replica.location, replica.name))
-  claim result.is_name_reused
-    == (result.sighting?.checksum is some(found) and found != deposited and @is_deposited(found))
+  claim result == @known_of(replica, deposited)
 
   sighting = @files.get((replica.location, replica.name))
   is_name_reused = sighting is some(seen)

@@ -1,0 +1,50 @@
+// What the reports have to say, in terms of the tables. Only claims use this, and it's written
+// apart from the code that builds the replies, so that one slip can't change both.
+import ./census
+import ./health { agrees, Evidence, Window }
+import ./listing
+import ./repairs
+import ./state { State }
+
+// ## REPAIRS
+
+pub spec fn lists_proposals(reply: Str, state: State, recent: Window) -> Bool {
+  any lines: List<Text> {
+    any total: Int {
+      reply.bytes == listing.page_text(lines, total)
+        and every line in lines { is_proposal(line, state, recent) }
+    }
+  }
+}
+
+pub spec fn is_proposal(line: Str, state: State, recent: Window) -> Bool {
+  any id: Text {
+    state.works.row(id) is some(work) and any position in 0..work.copies.size {
+      proposes(line, id, census.all_known(state, work), position, work.checksum, recent)
+    }
+  }
+}
+
+// The line names a bad copy, and then the source that's chosen from among the same work's copies.
+pub spec fn proposes(
+  line: Str,
+  id: Str,
+  copies: [Evidence],
+  position: Int,
+  deposited: Str,
+  recent: Window,
+) -> Bool {
+  bad = copies.get(position) else return false
+  if not repairs.is_bad(bad, deposited) { return false }
+
+  start = "{id} ".bytes + copy_text(bad, deposited, recent)
+  chosen =
+    repairs.source(copies, deposited, recent) else return line.bytes == start + " no_source".bytes
+  good = copies.get(chosen) else return false
+  agrees(good, deposited)
+    and line.bytes == start + " from ".bytes + copy_text(good, deposited, recent)
+}
+
+spec fn copy_text(known: Evidence, deposited: Str, recent: Window) -> [u8] {
+  "{known.replica.location} {known.replica.name} {known.condition(deposited, recent).name}".bytes
+}
