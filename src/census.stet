@@ -1,4 +1,6 @@
 // Assesses works, and ranks them by how near they are to being lost.
+part proofs/ranking
+
 import ./copies { Replica, Work }
 import ./health { agrees, Condition, Evidence, Window }
 import ./independence { Holding }
@@ -95,10 +97,14 @@ pub fn Census.assess(self, work: Work) -> Assessment {
   }
 }
 
-pub fn Assessment.is_at_risk(self) -> Bool { @independent < @needed }
+// Which list the works are ranked for.
+pub type Concern = risks | repairs
 
-pub fn Assessment.repair_count(self) -> Int {
-  @conditions.count(condition => repairs.needs_repair(condition))
+fn Assessment.line_count(self, concern: Concern) -> Int {
+  match concern {
+    :risks => if @independent < @needed { 1 } else { 0 }
+    :repairs => @conditions.count(condition => repairs.needs_repair(condition))
+  }
 }
 
 // A lower rank is more urgent. The fields are compared in order.
@@ -109,12 +115,63 @@ Rank is Ordered
 // The most urgent works in a list, and how many lines the whole list has.
 pub data Ranking { ids: List<Text>, total: Int }
 
-// Returns up to `wanted` works, from those to which `count_lines` gives any lines.
-pub fn Census.rank(self, wanted: Int, count_lines: fn(Assessment) -> Int) -> Ranking {
+// RISKS has a line for a work that's short of copies, and REPAIRS has one for each bad copy.
+pub spec fn lines_owed(state: State, work: Work, concern: Concern, recent: Window) -> Int {
+  match concern {
+    :risks => Int(independent_copies(state, work, recent) < work.needed)
+    :repairs => all_known(state, work).count(known => repairs.is_bad(known, work.checksum))
+  }
+}
+
+pub spec fn is_listed(state: State, id: Str, concern: Concern, recent: Window) -> Bool {
+  state.works.row(id) is some(work) and lines_owed(state, work, concern, recent) > 0
+}
+
+pub spec fn is_more_urgent(state: State, id: Str, other_id: Str, recent: Window) -> Bool {
+  work = state.works.row(id) else return false
+  other = state.works.row(other_id) else return false
+  (independent_copies(state, work, recent), intact_copies(state, work), other.needed, id)
+    < (independent_copies(state, other, recent), intact_copies(state, other), work.needed, other_id)
+}
+
+// Returns up to `wanted` works, from those that the list has any lines for.
+pub fn Census.rank(self, wanted: Int, concern: Concern) -> Ranking {
+  require wanted >= 0
+
+  // **Ranking.** These are the most urgent works of the list, in order.
+  claim every id in result.ids { is_listed(@state, id, concern, @recent) }
+  claim every i in 0..result.ids.size {
+    every j in 0..i {
+      is_more_urgent(@state, result.ids[j], result.ids[i], @recent)
+    }
+  }
+
+  claim every id: Text {
+    if is_listed(@state, id, concern, @recent) and not result.ids.has(id) {
+      result.ids.size == wanted
+        and every ranked in result.ids { is_more_urgent(@state, ranked, id, @recent) }
+    }
+  }
+
   var ranks = List<Rank>(), total = 0
   for row in @state.works.all() {
+    invariant every rank in ranks {
+      is_listed(@state, rank.id, concern, @recent)
+        and rank == rank_of(@state, rank.id, @recent)
+        and not _rest.rows_left().has(rank.id)
+    }
+
+    invariant are_distinct(ranks)
+
+    invariant every id: Text {
+      if is_listed(@state, id, concern, @recent) and not _rest.rows_left().has(id) {
+        is_kept_or_beaten(ranks, rank_of(@state, id, @recent), wanted)
+      }
+    }
+
     assessment = @assess(row.value())
-    lines = count_lines(assessment)
+    lines = assessment.line_count(concern)
+    prove lines == lines_owed(@state, row.value(), concern, @recent)
     if lines == 0 { continue }
     total += lines
     ranks.push(Rank {
@@ -133,6 +190,33 @@ pub fn Census.rank(self, wanted: Int, count_lines: fn(Assessment) -> Int) -> Ran
 }
 
 fn keep_first(edit ranks: List<Rank>, count: Int) {
+  require count >= 0
+  claim ranks.size == min((old ranks).size, count)
+  claim every rank in ranks { (old ranks).has(rank) }
+  claim every i in 0..ranks.size {
+    every j in 0..i { ranks[j] <= ranks[i] }
+  }
+
+  claim if are_distinct(old ranks) { are_distinct(ranks) }
+  claim every rank: Rank {
+    if is_kept_or_beaten(old ranks, rank, count) and not ranks.has(rank) {
+      ranks.size == count and every kept in ranks { kept < rank }
+    }
+  }
+
+  claim every rank: Rank {
+    if is_kept_or_beaten(old ranks, rank, count) { is_kept_or_beaten(ranks, rank, count) }
+  }
+
   ranks.sort()
+  prove every rank: Rank {
+    if is_kept_or_beaten(old ranks, rank, count)
+        and every at in 0..min(count, ranks.size) { ranks[at] != rank } {
+      ranks.size >= count and every at in 0..count { ranks[at] < rank }
+    }
+  } by {
+    cut_keeps_the_best(ranks, rank, count)
+  }
+
   ranks.truncate(count)
 }

@@ -1,21 +1,43 @@
 // What the reports have to say, in terms of the tables. Only claims use this, and it's written
 // apart from the code that builds the replies, so that one slip can't change both.
-import ./census
+import ./census { Concern }
+import ./copies { Work }
 import ./health { agrees, Evidence, Window }
 import ./listing
 import ./repairs
 import ./state { State }
 
-// ## REPAIRS
-
-pub spec fn lists_proposals(reply: Str, state: State, recent: Window) -> Bool {
+// The reply is a page, and each of its lines is true.
+pub spec fn is_true_page(reply: Str, state: State, concern: Concern, recent: Window) -> Bool {
   any lines: List<Text> {
     any total: Int {
-      reply.bytes == listing.page_text(lines, total)
-        and every line in lines { is_proposal(line, state, recent) }
+      reply.bytes == listing.page_text(lines, total) and every line in lines {
+        match concern {
+          :risks => is_risk(line, state, recent)
+          :repairs => is_proposal(line, state, recent)
+        }
+      }
     }
   }
 }
+
+// ## RISKS
+
+// The line names a work that's short of independent copies, and has its numbers right.
+pub spec fn is_risk(line: Str, state: State, recent: Window) -> Bool {
+  any id: Text {
+    state.works.row(id) is some(work)
+      and census.independent_copies(state, work, recent) < work.needed
+      and line.bytes == "{id} ".bytes + summary_text(state, work, recent)
+  }
+}
+
+spec fn summary_text(state: State, work: Work, recent: Window) -> [u8] {
+  independent = census.independent_copies(state, work, recent)
+  "independent={independent} needed={work.needed} intact={census.intact_copies(state, work)}".bytes
+}
+
+// ## REPAIRS
 
 pub spec fn is_proposal(line: Str, state: State, recent: Window) -> Bool {
   any id: Text {

@@ -12,8 +12,14 @@ import ./sweeps { Sweep }
 
 // Returns the reply.
 pub fn run(state: State, query: Query, recent: Window) -> Text {
-  // **Replies.** Every line that REPAIRS sends is true of the tables.
-  claim if query is :repairs(_) { succeeds and replies.lists_proposals(result, state, recent) }
+  // **Replies.** Every line of RISKS and REPAIRS is true of the tables.
+  claim if query is :risks(_) {
+    succeeds and replies.is_true_page(result, state, :risks, recent)
+  }
+
+  claim if query is :repairs(_) {
+    succeeds and replies.is_true_page(result, state, :repairs, recent)
+  }
 
   match query {
     :locations => locations(state)
@@ -65,10 +71,14 @@ fn describe(assessment: Assessment, position: Int) -> Text {
 }
 
 fn risks(state: State, page: Page, recent: Window) -> Text {
+  claim replies.is_true_page(result, state, :risks, recent)
+
   survey = Census(state, recent)
-  ranking = survey.rank(page.end(), assessment => if assessment.is_at_risk() { 1 } else { 0 })
+  ranking = survey.rank(page.end(), :risks)
   var list = Listing(page)
   for id in ranking.ids {
+    invariant every line in list.lines { replies.is_risk(line, state, recent) }
+
     list.offer(() => "{id} {summary(survey.assess(ranked_work(state, id)))}")
   }
 
@@ -76,10 +86,10 @@ fn risks(state: State, page: Page, recent: Window) -> Text {
 }
 
 fn proposals(state: State, page: Page, recent: Window) -> Text {
-  claim replies.lists_proposals(result, state, recent)
+  claim replies.is_true_page(result, state, :repairs, recent)
 
   survey = Census(state, recent)
-  ranking = survey.rank(page.end(), assessment => assessment.repair_count())
+  ranking = survey.rank(page.end(), :repairs)
   var list = Listing(page)
   for id in ranking.ids {
     invariant every line in list.lines { replies.is_proposal(line, state, recent) }

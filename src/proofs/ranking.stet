@@ -1,0 +1,43 @@
+// The terms in which the ranking's loop is described.
+part of census
+
+spec fn rank_of(state: State, id: Text, recent: Window) -> Rank {
+  work = state.works.row(id) else return Rank { independent: 0, intact: 0, minus_needed: 0, id }
+  Rank {
+    independent: independent_copies(state, work, recent),
+    intact: intact_copies(state, work),
+    minus_needed: -work.needed,
+    id,
+  }
+}
+
+// A rank may be dropped only once `count` others come before it.
+spec fn is_kept_or_beaten(ranks: [Rank], rank: Rank, count: Int) -> Bool {
+  ranks.has(rank) or ranks.count(other => other < rank) >= count
+}
+
+spec fn are_distinct(ranks: [Rank]) -> Bool {
+  every i in 0..ranks.size {
+    every j in 0..i { ranks[i].id != ranks[j].id }
+  }
+}
+
+// In a sorted list, the ranks that come before `rank` are at the front.
+proof fn cut_keeps_the_best(sorted: [Rank], rank: Rank, count: Int) {
+  require count >= 0, is_kept_or_beaten(sorted, rank, count)
+  require every i in 0..sorted.size {
+    every j in 0..i { sorted[j] <= sorted[i] }
+  }
+
+  require every at in 0..min(count, sorted.size) { sorted[at] != rank }
+  claim sorted.size >= count and every at in 0..count { sorted[at] < rank }
+
+  prove every at in 0..min(count, sorted.size) { sorted[at] < rank } by {
+    if not (sorted[at] < rank) {
+      prove every later in sorted[at..] { rank < later }
+      prove sorted[at..].count(other => other < rank) == 0
+      count_join(sorted[..at], sorted[at..], other => other < rank)
+      prove sorted[..at] + sorted[at..] == sorted
+    }
+  }
+}
