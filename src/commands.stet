@@ -17,7 +17,7 @@ pub fn Replies.reject(edit self, reason: Rejection, role: Role) {
 }
 
 // The batch is one change to the store, so nothing undoes the edits of a command that's rejected.
-// Each command has to make all of its checks first.
+// Each command has to make all of its checks first, which the claim on `run` sees to.
 pub fn run_batch(
   edit state: State,
   batch: [Command],
@@ -25,6 +25,10 @@ pub fn run_batch(
   now: Moment,
   max_files: Int,
 ) -> Replies {
+  // A curator's commands are all tried, and a scanner's only up to the first that's rejected.
+  claim before run { role is :curator or run never failed }
+  claim if role is :curator { run.calls.size == batch.size }
+
   var replies = Replies {}
   for command in batch {
     reply = run(edit state, command, now, max_files) catch reason {
@@ -41,6 +45,9 @@ pub fn run_batch(
 
 // Returns the reply. A report on a file has none, so that a scanner can stream without reading.
 fn run(edit state: State, command: Command, now: Moment, max_files: Int) -> Text {
+  // **Rejections.** A command that's rejected changes nothing.
+  claim if fails { identical(state, old state) }
+
   match command {
     :location(name, points) => catalog.declare_location(edit state, name, points)
     :deposit(id, checksum, needed) => catalog.deposit(edit state, id, checksum, needed)

@@ -6,6 +6,13 @@ import ./state { State }
 
 // Returns the new sweep's number.
 pub fn begin(edit state: State, location: Str) -> Size {
+  claim succeeds == ((old state).locations.row(location) is some(site) and site.sweep.is_over())
+  claim if succeeds {
+    state.locations.row(location) is some(site)
+      and site.sweep.number == result
+      and site.sweep.phase is :open
+  }
+
   var site = state.location(location)
   site.sweep.begin()
   state.locations.put(location, site)
@@ -14,6 +21,21 @@ pub fn begin(edit state: State, location: Str) -> Size {
 
 // The report replaces any earlier one on that file. `max_files` is the location's quota.
 pub fn record(edit state: State, location: Str, report: FileReport, now: Moment, max_files: Int) {
+  // The next report of the open sweep is always taken, quota permitting, and saved as it was sent.
+  claim succeeds
+    == ((old state).locations.row(location) is some(site)
+      and site.sweep.phase is :open
+      and report.sweep == site.sweep.number
+      and report.position == site.sweep.reports + 1
+      and ((old state).files.has((location, report.name))
+        or (old state).files.count_under(location) < max_files))
+  claim if succeeds {
+    state.files.row((location, report.name))
+        == some(Sighting { checksum: report.checksum, sweep: report.sweep, at: now })
+      and state.files.differs_only_at((old state).files, (location, report.name))
+      and state.locations.row(location)?.sweep.reports == some(report.position)
+  }
+
   var site = state.location(location)
   site.sweep.count_report(report.sweep, report.position)
   is_new = not state.files.has((location, report.name))
@@ -33,6 +55,8 @@ pub fn abandon(edit state: State, location: Str, number: Int) {
 
 // The sweep then has to be settled. A scanner that lost the reply may say this again.
 pub fn end(edit state: State, location: Str, number: Int, total: Int, now: Moment) {
+  claim if fails { identical(state, old state) }
+
   var site = state.location(location)
   if site.sweep.has_ended_as(number, total) { return }
   site.sweep.end(number, total)

@@ -33,7 +33,7 @@ spec fn may_follow(before: Sweep, after: Sweep) -> Bool {
   }
 }
 
-spec fn Sweep.is_over(self) -> Bool { @phase is :idle | :abandoned | :complete }
+pub spec fn Sweep.is_over(self) -> Bool { @phase is :idle | :abandoned | :complete }
 
 pub Sweep is store.Row
 
