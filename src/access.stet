@@ -20,6 +20,17 @@ pub fn read_accounts() -> Accounts {
 }
 
 pub fn Accounts.sign_in(self, socket: net.Conn, token: Str) -> Role {
+  // A role is given only for a token that was found in that role's list, and a scanner's is for the
+  // location beside it.
+  claim if succeeds {
+    any auth_throttle.verify_token_text(_, tried, list) returned :valid(name) {
+      tried == token and match result {
+        :curator => identical(list, @curators)
+        :scanner(location) => identical(list, @scanners) and location == name
+      }
+    }
+  }
+
   match auth_throttle.verify_token_text(socket, token, @scanners) {
     :valid(location) => return :scanner(location)
     :invalid | :try_later => {}

@@ -1,7 +1,7 @@
 // Carries out the requests that write.
 import ./access { Role }
 import ./catalog
-import ./protocol { Command }
+import ./protocol { may_give, Command }
 import ./rejection { Rejection }
 import ./scanning
 import ./state { State }
@@ -25,12 +25,21 @@ pub fn run_batch(
   now: Moment,
   max_files: Int,
 ) -> Replies {
+  proved require every command in batch { may_give(role, command) }
+
+  // **Scanners.** A scanner can't change a deposit record, or anything at another location.
+  claim if role is :scanner(location) {
+    identical(state.works, (old state).works) and state.differs_only_in_scans(old state, location)
+  }
+
   // A curator's commands are all tried, and a scanner's only up to the first that's rejected.
   claim before run { role is :curator or run never failed }
   claim if role is :curator { run.calls.size == batch.size }
 
   var replies = Replies {}
   for command in batch {
+    invariant if role is :scanner(location) { state.differs_only_in_scans(old state, location) }
+
     reply = run(edit state, command, now, max_files) catch reason {
       replies.reject(reason, role)
       if replies.is_last { break }
@@ -47,6 +56,9 @@ pub fn run_batch(
 fn run(edit state: State, command: Command, now: Moment, max_files: Int) -> Text {
   // **Rejections.** A command that's rejected changes nothing.
   claim if fails { identical(state, old state) }
+  claim if command is :begin(location) | :file(location, _) | :abandon(location, _) {
+    identical(state.works, (old state).works) and state.differs_only_in_scans(old state, location)
+  }
 
   match command {
     :location(name, points) => catalog.declare_location(edit state, name, points)

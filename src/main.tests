@@ -52,6 +52,89 @@ test "only a curator's token lets a client change the catalog" {
   })
 }
 
+// All that a curator can see of the library in `with_library`.
+fn everything() -> Text {
+  ask("ann", "LOCATIONS\nWORK atlas\nWORK bible\nRISKS\nSTRAYS vault\nSTRAYS annex")
+}
+
+test "neither role can make the other's requests, even in the middle of a batch of its own" {
+  with_library(() => {
+    _ = ask("vault", "BEGIN")
+    before = everything()
+    for line in [
+      "LOCATION vault main",
+      "DEPOSIT atlas aa 1",
+      "DEPOSIT codex cc 1",
+      "WITHDRAW atlas",
+      "PLACE atlas vault x",
+      "UNPLACE atlas vault",
+      "LOCATIONS",
+      "WORK atlas",
+      "RISKS",
+      "REPAIRS",
+      "STRAYS vault",
+      "BEGIN annex",
+      "SWEEP annex",
+      "AUTH {token("ann")}",
+      "AUTH {token("annex")}",
+    ] {
+      expect ask("vault", line) == "ERR syntax"
+      expect everything() == before
+    }
+
+    for line in [
+      "BEGIN",
+      "FILE 1 1 aa a",
+      "END 1 0",
+      "ABANDON 1",
+      "SWEEP",
+      "AUTH {token("vault")}",
+    ] {
+      expect ask("ann", "DEPOSIT atlas aa 3\n{line}") == "OK\nERR syntax"
+      expect everything() == before
+    }
+
+    expect ask("vault", "FILE 1 1 aa a\nWITHDRAW atlas") == "ERR syntax"
+    expect copy_at("vault", "atlas") == "a healthy"
+  })
+}
+
+test "a scanner can't add to, end or abandon another location's sweep" {
+  with_library(() => {
+    _ = ask("vault", "BEGIN")
+    before = everything()
+    expect ask("annex", each("FILE 1 1 aa a", "END 1 0", "ABANDON 1")) == "ERR not_open"
+    expect everything() == before
+  })
+}
+
+test "a scanner can't report on a location that hasn't been declared" {
+  with_server(() => {
+    expect ask("vault", each("BEGIN", "FILE 0 1 aa a", "END 0 0", "SWEEP")) == "ERR no_location"
+    expect ask("ann", "LOCATIONS") == "OK 0"
+  })
+}
+
+test "a token that's nearly right is refused like any other" {
+  with_server(() => {
+    good = token(each("ann", "vault"))
+    for wrong in [Text(good[..good.size - 1]), "{good}0", good.upper_ascii(), "{good} {good}", ""] {
+      reply = write_bytes("a", "AUTH {wrong}\nSWEEP\n", 1s)
+      expect reply.bytes() == "ERR denied\n" and reply.is_closed()
+      close("a")
+    }
+  })
+}
+
+test "the server won't start if a scanner has a curator's token" {
+  with_server(() => {
+    send_sigterm()
+    since = checkpoint()
+    start(["SCANNERS=vault:{token("ann")}"])
+    expect since.exit_codes() == [2]
+  })
+}
+
 test "a client may be silent for hours, but only once it has signed in" {
   with_server(() => {
     expect send("curator", "AUTH {token("ann")}") == "OK"

@@ -27,6 +27,23 @@ pub type Command =
 
 pub data FileReport { sweep: Size, position: Size, checksum: Checksum?, name: FileName }
 
+// **Roles.** Only a curator may keep the catalog or read it. A scanner may only run its own
+// location's sweeps.
+pub spec fn may_ask(role: Role, request: Request) -> Bool {
+  match request {
+    :command(command) => may_give(role, command)
+    :end(location, _, _) | :query(:sweep(location)) => role == :scanner(location)
+    :query(_) => role is :curator
+  }
+}
+
+pub spec fn may_give(role: Role, command: Command) -> Bool {
+  match command {
+    :begin(location) | :file(location, _) | :abandon(location, _) => role == :scanner(location)
+    else => role is :curator
+  }
+}
+
 // Returns the token in a connection's first line.
 pub fn parse_sign_in(line: [u8]) -> Str {
   ["AUTH", token] = split(line)[..] else fail Rejection.denied
@@ -35,6 +52,8 @@ pub fn parse_sign_in(line: [u8]) -> Str {
 
 // A role's requests come only from its own parser, so nothing later has to check who is asking.
 pub fn parse(line: [u8], role: Role) -> Request {
+  claim if succeeds { may_ask(role, result) }
+
   words = split(line)
   match role {
     :curator => curator_request(words)

@@ -56,6 +56,8 @@ pub fn abandon(edit state: State, location: Str, number: Int) {
 // The sweep then has to be settled. A scanner that lost the reply may say this again.
 pub fn end(edit state: State, location: Str, number: Int, total: Int, now: Moment) {
   claim if fails { identical(state, old state) }
+  claim identical(state.works, (old state).works)
+    and state.differs_only_in_scans(old state, location)
 
   var site = state.location(location)
   if site.sweep.has_ended_as(number, total) { return }

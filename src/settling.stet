@@ -1,11 +1,17 @@
 // Draws the conclusions from a complete sweep. A location may have millions of files, so this goes
 // in steps, each a change of its own that saves where it got to. Anyone may take the next step.
-import ./copies { Search }
+import ./copies { Search, Work }
 import ./state { State }
 import ./sweeps { Sweep }
 
 // Looks at up to `size` rows: first the location's copies, and then its files.
 pub fn step(edit state: State, location: Str, size: Size) {
+  // Settling changes no deposit record, and nothing at another location.
+  claim state.differs_only_in_scans(old state, location)
+  claim every id: Text {
+    differs_only_in_copy(state.works.row(id), (old state).works.row(id), location)
+  }
+
   var site = state.location(location)
   if site.sweep.phase is not :settling { return }
   match copy site.bookmark {
@@ -28,6 +34,21 @@ pub fn step(edit state: State, location: Str, size: Size) {
   }
 
   state.locations.put(location, site)
+}
+
+spec fn differs_only_in_copy(after: Work?, before: Work?, location: Str) -> Bool {
+  was = before else return after is none
+  work = after else return false
+  work.checksum == was.checksum
+    and work.needed == was.needed
+    and work.copies.size == was.copies.size
+    and every position, replica in was.copies {
+      if replica.location == location {
+        work.copies[position].location == location
+      } else {
+        work.copies[position] == replica
+      }
+    }
 }
 
 fn settle_copy(edit state: State, id: Str, location: Str, sweep: Sweep) {

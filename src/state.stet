@@ -87,6 +87,18 @@ fn State.sweep_missed(self, replica: Replica, deposited: Str) -> Bool {
     and @name_found_with(replica.location, deposited, sweep.number) is none
 }
 
+// Whether this is `before`, apart from one location's sweep and its reports on files.
+pub spec fn State.differs_only_in_scans(self, before: State, location: Str) -> Bool {
+  every name: Text {
+    if name == location {
+      @locations.row(name)?.points_of_failure == before.locations.row(name)?.points_of_failure
+    } else {
+      @locations.row(name) == before.locations.row(name)
+        and every file: Text { @files.row((name, file)) == before.files.row((name, file)) }
+    }
+  }
+}
+
 pub fn State.location(self, name: Str) -> Location {
   @locations.get(name) else fail Rejection.no_location
 }

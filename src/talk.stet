@@ -32,6 +32,9 @@ pub const options: listener.Options = listener.Options {
 pub data Settings { accounts: Accounts, recent_period: Duration, max_files: Int }
 
 pub fn handle_connection(edit connection: listener.Connection, settings: Settings) {
+  // Nothing is answered before sign-in, or in any role but the one that the token gave.
+  claim before respond(_, _, role, _) { last Accounts.sign_in returned given and given == role }
+
   connection.mark_idle()
   greeting = connection.read_line(max_line_size)
   role = settings.accounts.sign_in(connection.socket, protocol.parse_sign_in(greeting)) catch _ {
@@ -68,6 +71,11 @@ fn respond(
   role: Role,
   settings: Settings,
 ) -> Replies {
+  claim before reports.run(_, query, _) { protocol.may_ask(role, :query(query)) }
+  claim before commands.run_batch(_, _, giver, _, _) { giver == role }
+  claim before scanning.end(_, location, _, _, _) { role == :scanner(location) }
+  claim before settling.step(_, location, _) { role == :scanner(location) }
+
   match protocol.parse(line, role) {
     :query(query) => {
       recent = health.recent_window(Clock.now(), settings.recent_period)
@@ -102,6 +110,9 @@ fn gather_batch(
   take first: Command,
   role: Role,
 ) -> List<Command> {
+  proved require protocol.may_give(role, first)
+  claim every command in result { protocol.may_give(role, command) }
+
   var batch: List<Command> = [first]
   while batch.size < max_batch_size {
     end = connection.buffered().find('\n') else break
