@@ -32,12 +32,15 @@ pub fn run_batch(
     identical(state.works, (old state).works) and state.differs_only_in_scans(old state, location)
   }
 
+  claim state.has_no_new_losses(old state)
+
   // A curator's commands are all tried, and a scanner's only up to the first that's rejected.
   claim before run { role is :curator or run never failed }
   claim if role is :curator { run.calls.size == batch.size }
 
   var replies = Replies {}
   for command in batch {
+    invariant state.has_no_new_losses(old state)
     invariant if role is :scanner(location) { state.differs_only_in_scans(old state, location) }
 
     reply = run(edit state, command, now, max_files) catch reason {
@@ -56,6 +59,7 @@ pub fn run_batch(
 fn run(edit state: State, command: Command, now: Moment, max_files: Int) -> Text {
   // **Rejections.** A command that's rejected changes nothing.
   claim if fails { identical(state, old state) }
+  claim state.has_no_new_losses(old state)
   claim if command is :begin(location) | :file(location, _) | :abandon(location, _) {
     identical(state.works, (old state).works) and state.differs_only_in_scans(old state, location)
   }

@@ -1,6 +1,6 @@
 // Draws the conclusions from a complete sweep. A location may have millions of files, so this goes
 // in steps, each a change of its own that saves where it got to. Anyone may take the next step.
-import ./copies { Search, Work }
+import ./copies { Replica, Search, Work }
 import ./state { State }
 import ./sweeps { Sweep }
 
@@ -12,12 +12,19 @@ pub fn step(edit state: State, location: Str, size: Size) {
     differs_only_in_copy(state.works.row(id), (old state).works.row(id), location)
   }
 
+  claim state.has_only_shown_losses(old state)
+
   var site = state.location(location)
   if site.sweep.phase is not :settling { return }
   match copy site.bookmark {
     :copies(after) => {
       ids = state.works.all_with_key(it => it.location, location).after(after).limit(size).keys()
-      for id in ids { settle_copy(edit state, id, location, site.sweep) }
+      for id in ids {
+        invariant state.has_only_shown_losses(old state)
+        invariant keeps_reports(state, old state, location, site.sweep)
+
+        settle_copy(edit state, id, location, site.sweep)
+      }
 
       site.bookmark = if ids.last() is some(last) { :copies(last) } else { :files("") }
     }
@@ -51,7 +58,51 @@ spec fn differs_only_in_copy(after: Work?, before: Work?, location: Str) -> Bool
     }
 }
 
+// The sweep's own reports are all as they were.
+spec fn keeps_reports(after: State, before: State, location: Str, sweep: Sweep) -> Bool {
+  every name: Text {
+    after.files.row((location, name)) == before.files.row((location, name))
+      or (after.files.row((location, name)) is none
+        and before.files.row((location, name))?.sweep != some(sweep.number))
+  }
+}
+
+// **Verdicts.** A copy that's lost shows as missing at once, and one that has moved is followed.
+spec fn is_settled(
+  settled: Replica,
+  replica: Replica,
+  deposited: Str,
+  after: State,
+  before: State,
+  sweep: Sweep,
+) -> Bool {
+  if sweep.number <= replica.placed_after { return settled == replica }
+  if before.is_lost(replica, deposited) {
+    return settled.is_missing and after.known_of(settled, deposited).sighting is none
+  }
+
+  known = before.known_of(replica, deposited)
+  has_own_name = known.sighting?.sweep == some(sweep.number) and not known.is_name_reused
+  has_match = any name: Text {
+    before.was_found(replica.location, name, deposited, sweep.number)
+  }
+
+  not settled.is_missing
+    and if has_match and not has_own_name {
+      after.was_found(replica.location, settled.name, deposited, sweep.number)
+    } else {
+      settled.name == replica.name
+    }
+}
+
 fn settle_copy(edit state: State, id: Str, location: Str, sweep: Sweep) {
+  proved require state.locations.row(location)?.sweep == some(sweep) and sweep.phase is :settling
+  claim (old state).works.row(id) is some(was)
+    and state.works.row(id) is some(now)
+    and was.position_at(location) is some(at)
+    and now.copies.get(at) is some(after)
+    and is_settled(after, was.copies[at], was.checksum, state, old state, sweep)
+
   var work = state.works.get(id) else panic("the index has only works that exist")
   position = work.position_at(location) else panic("the index has only works that are placed here")
   replica = work.copies[position]

@@ -60,14 +60,67 @@ pub const database = saved_state.Database<State>.new()
 pub State is saved_state.Stored {
   // This runs after every change, and nothing is saved if a rule is broken.
   fn rules(before: State, after: State, edit tx: saved_state.Tx) {
-    tx.guard_rule(
+    kept_losses_shown = tx.keeps_rule(
       "only a complete sweep that didn't find a file declares it missing",
       are_losses_shown(before, after),
     )
+    proved require kept_losses_shown
+
+    // **Missing.** This is proved of every change, including any that's added later.
+    if not tx.skips_proof {
+      proved require after.has_only_shown_losses(before)
+    }
   }
 }
 
+// The rule on missing files, of every row.
+pub spec fn State.has_only_shown_losses(self, before: State) -> Bool {
+  every id: Text {
+    if @works.row(id) is some(work) {
+      every replica in work.copies {
+        if replica.is_missing {
+          (before.works.row(id) is some(earlier) and earlier.is_missing_at(replica.location))
+            or before.is_lost(replica, work.checksum)
+        }
+      }
+    }
+  }
+}
+
+pub spec fn State.has_no_new_losses(self, before: State) -> Bool {
+  every id: Text {
+    if @works.row(id) is some(work) {
+      every replica in work.copies {
+        if replica.is_missing {
+          before.works.row(id) is some(earlier) and earlier.copies.has(replica)
+        }
+      }
+    }
+  }
+}
+
+// A sweep that began after the copy was placed has ended, and found neither its name nor its
+// checksum.
+pub spec fn State.is_lost(self, replica: Replica, deposited: Str) -> Bool {
+  sweep = @locations.row(replica.location)?.sweep else return false
+  sweep.phase is :settling
+    and sweep.number > replica.placed_after
+    and @files.row((replica.location, replica.name))?.sweep != some(sweep.number)
+    and every name: Text {
+      not @was_found(replica.location, name, deposited, sweep.number)
+    }
+}
+
+pub spec fn State.was_found(self, location: Str, name: Str, checksum: Str, sweep: Int) -> Bool {
+  @files.row((location, name)) is some(seen)
+    and seen.sweep == sweep
+    and seen.checksum is some(found)
+    and found == checksum
+}
+
 fn are_losses_shown(before: State, after: State) -> Bool {
+  claim if after.has_only_shown_losses(before) { result }
+
   after.works.all_changes(before.works, (_, old_work, new_work) => {
     work = new_work else return true
     work.copies.all(replica => {
@@ -80,6 +133,8 @@ fn are_losses_shown(before: State, after: State) -> Bool {
 // This says again what `Replica.after_sweep` decides, but from the tables, to check what it's
 // given.
 fn State.sweep_missed(self, replica: Replica, deposited: Str) -> Bool {
+  claim result == @is_lost(replica, deposited)
+
   sweep = (@locations.get(replica.location) else return false).sweep
   sweep.phase is :settling
     and sweep.number > replica.placed_after
@@ -148,7 +203,16 @@ pub fn State.evidence(self, replica: Replica, deposited: Str) -> Evidence {
 
 // Returns the first name under which a sweep found this checksum.
 pub fn State.name_found_with(self, location: Str, checksum: Str, sweep: Int) -> FileName? {
+  claim if result is some(name) { @was_found(location, name, checksum, sweep) }
+  claim if result is none {
+    every name: Text { not @was_found(location, name, checksum, sweep) }
+  }
+
   for row in @files.all_with_key(it => it.checksum, (location, checksum)) {
+    invariant every name: Text {
+      if @was_found(location, name, checksum, sweep) { _rest.rows_left().has((location, name)) }
+    }
+
     if row.value().sweep == sweep { return FileName(row.key().1) }
   }
 
