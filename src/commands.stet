@@ -32,7 +32,7 @@ pub fn run_batch(
     identical(state.works, (old state).works) and state.differs_only_in_scans(old state, location)
   }
 
-  claim state.has_no_new_losses(old state)
+  claim loses_nothing(state, old state)
 
   // A curator's commands are all tried, and a scanner's only up to the first that's rejected.
   claim before run { role is :curator or run never failed }
@@ -40,7 +40,7 @@ pub fn run_batch(
 
   var replies = Replies {}
   for command in batch {
-    invariant state.has_no_new_losses(old state)
+    invariant loses_nothing(state, old state)
     invariant if role is :scanner(location) { state.differs_only_in_scans(old state, location) }
 
     reply = run(edit state, command, now, max_files) catch reason {
@@ -55,11 +55,18 @@ pub fn run_batch(
   replies
 }
 
+// No command declares a copy missing, sets a sweep back or forgets a report.
+spec fn loses_nothing(after: State, before: State) -> Bool {
+  after.has_no_new_losses(before) and after.keeps_sweeps(before) and every key: (Text, Text) {
+    before.files.row(key) is none or after.files.row(key) is not none
+  }
+}
+
 // Returns the reply. A report on a file has none, so that a scanner can stream without reading.
 fn run(edit state: State, command: Command, now: Moment, max_files: Int) -> Text {
   // **Rejections.** A command that's rejected changes nothing.
   claim if fails { identical(state, old state) }
-  claim state.has_no_new_losses(old state)
+  claim loses_nothing(state, old state)
   claim if command is :begin(location) | :file(location, _) | :abandon(location, _) {
     identical(state.works, (old state).works) and state.differs_only_in_scans(old state, location)
   }

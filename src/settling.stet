@@ -13,6 +13,7 @@ pub fn step(edit state: State, location: Str, size: Size) {
   }
 
   claim state.has_only_shown_losses(old state)
+  claim state.keeps_sweeps(old state) and state.keeps_reports(old state)
 
   var site = state.location(location)
   if site.sweep.phase is not :settling { return }
@@ -21,7 +22,7 @@ pub fn step(edit state: State, location: Str, size: Size) {
       ids = state.works.all_with_key(it => it.location, location).after(after).limit(size).keys()
       for id in ids {
         invariant state.has_only_shown_losses(old state)
-        invariant keeps_reports(state, old state, location, site.sweep)
+        invariant keeps_own_reports(state, old state, location, site.sweep)
 
         settle_copy(edit state, id, location, site.sweep)
       }
@@ -30,7 +31,11 @@ pub fn step(edit state: State, location: Str, size: Size) {
     }
     :files(after) => {
       keys = state.files.all().under(location).after((location, after)).limit(size).keys()
-      for (_, name) in keys { forget_if_gone(edit state, location, name, site.sweep) }
+      for (_, name) in keys {
+        invariant keeps_own_reports(state, old state, location, site.sweep)
+
+        forget_if_gone(edit state, location, name, site.sweep)
+      }
 
       if keys.last() is some((_, last)) {
         site.bookmark = :files(last)
@@ -59,7 +64,7 @@ spec fn differs_only_in_copy(after: Work?, before: Work?, location: Str) -> Bool
 }
 
 // The sweep's own reports are all as they were.
-spec fn keeps_reports(after: State, before: State, location: Str, sweep: Sweep) -> Bool {
+spec fn keeps_own_reports(after: State, before: State, location: Str, sweep: Sweep) -> Bool {
   every name: Text {
     after.files.row((location, name)) == before.files.row((location, name))
       or (after.files.row((location, name)) is none

@@ -66,14 +66,39 @@ pub State is saved_state.Stored {
     )
     proved require kept_losses_shown
 
-    // **Missing.** This is proved of every change, including any that's added later.
+    // These are proved of every change, including any that's added later, and never run.
     if not tx.skips_proof {
       proved require after.has_only_shown_losses(before)
+      proved require after.keeps_sweeps(before)
+      proved require after.keeps_reports(before)
     }
   }
 }
 
-// The rule on missing files, of every row.
+// **Progress.** No location is removed, and no sweep goes back or loses count of a report.
+pub spec fn State.keeps_sweeps(self, before: State) -> Bool {
+  every location: Text {
+    if before.locations.row(location) is some(was) {
+      @locations.row(location) is some(site)
+        and (was.sweep.number, was.sweep.reports) <= (site.sweep.number, site.sweep.reports)
+    }
+  }
+}
+
+// A report is forgotten only when another sweep has ended without finding its file.
+pub spec fn State.keeps_reports(self, before: State) -> Bool {
+  every location: Text {
+    every name: Text {
+      if before.files.row((location, name)) is some(seen) and @files.row((location, name)) is none {
+        before.locations.row(location) is some(site)
+          and site.sweep.phase is :settling
+          and site.sweep.number != seen.sweep
+      }
+    }
+  }
+}
+
+// **Missing.** A copy becomes missing only if it's lost, as `is_lost` has it.
 pub spec fn State.has_only_shown_losses(self, before: State) -> Bool {
   every id: Text {
     if @works.row(id) is some(work) {
