@@ -6,32 +6,42 @@ import ./protocol
 import ./scanning
 import ./settling
 
-// There are few of each, so that random steps often collide. A work's checksum is its name.
-type Site = annex | cloud | vault
-type Title = atlas | bible
-type Name = a | b | c
-type Content = atlas | bible | junk | unreadable
-type Point = main | robot
+// There are few of each, so that random steps often collide. They're in the order of their names,
+// and one name begins with another, as keys next to a bookmark may. A work's checksum is its name.
+type Site = annex | annex2 | cloud | tape | vault
+type Title = atlas | atlas2 | bible
+type Name = a | ab | b
+type Content = atlas | atlas2 | bible | junk | unreadable
+type Point = grid | main | north | robot
+type Wanted = Int where 1 <= it <= 6
 
 type Step =
   | declare(Site, Point?, Point?)
+  | deposit(Title, Wanted)
+  | withdraw(Title)
   | place(Title, Site, Name)
   | unplace(Title, Site)
   | report(Site, Name, Content)  // This begins a sweep, unless one is open.
   | end(Site)
   | abandon(Site)
+  | wait_40_days
   | wait_50_days
-
-const needed = 2
 
 // ## The model
 
-data Placed { name: Name, is_in_sweep: Bool = false, is_missing: Bool = false }
+data Placed {
+  name: Name,
+  former_name: Name? = none,
+  is_in_sweep: Bool = false,
+  is_missing: Bool = false,
+}
+
 data Seen { content: Content, day: Int }
 
 data Model {
   day: Int = 0,
   points: Set<(Site, Point)> = Set(),
+  needed: Map<Title, Int> = Map(),  // for each work that's deposited
   placed: Map<(Title, Site), Placed> = Map(),
   seen: Map<(Site, Name), Seen> = Map(),
   open_sweeps: Map<Site, Set<Name>> = Map(),
@@ -43,9 +53,14 @@ fn Model.apply(edit self, step: Step) {
       @points.retain(((at, _)) => at != site)
       for point in [first, second].filter_map(point => point) { @points.add((site, point)) }
     }
+    :deposit(title, needed) => @needed[title] = needed
+    :withdraw(title) => {
+      _ = @needed.swap_remove(title)
+      @placed.retain(((work, _), _) => work != title)
+    }
     :place(title, site, name) => {
       is_taken = @placed.any(((_, at), other) => at == site and other.name == name)
-      if not is_taken { @placed[(title, site)] = Placed { name } }
+      if @needed.has(title) and not is_taken { @placed[(title, site)] = Placed { name } }
     }
     :unplace(title, site) => _ = @placed.swap_remove((title, site))
     :report(site, name, content) => {
@@ -55,6 +70,7 @@ fn Model.apply(edit self, step: Step) {
     }
     :end(site) => @end(site)
     :abandon(site) => _ = @open_sweeps.swap_remove(site)
+    :wait_40_days => @day += 40
     :wait_50_days => @day += 50
   }
 }
@@ -76,7 +92,10 @@ fn Model.end(edit self, site: Site) {
     if not placed.is_in_sweep { continue }
     if @condition(title, site) is "missing" | "unverified" | "misfiled" {
       matching = Name.all.filter(name => @seen.get((site, name))?.content.name == some(title.name))
-      placed.name = matching.first() else placed.name
+      if matching.first() is some(name) {
+        placed.former_name = placed.name
+        placed.name = name
+      }
     }
 
     placed.is_missing = not found.has(placed.name)
@@ -88,12 +107,14 @@ fn Model.condition(self, title: Title, site: Site) -> Text {
   placed = @placed.get((title, site)) else return "absent"
   seen = @seen.get((site, placed.name))
     else return if placed.is_missing { "missing" } else { "unverified" }
-  match seen.content {
-    :unreadable => "unreadable"
-    :junk => "damaged"
-    _ if seen.content.name != title.name => "misfiled"
-    else => if @day - seen.day <= 90 { "healthy" } else { "stale" }
-  }
+  if seen.content is :unreadable { return "unreadable" }
+  owner = @owner(seen.content) else return "damaged"
+  if owner != title { return "misfiled" }
+  if @day - seen.day <= 90 { "healthy" } else { "stale" }
+}
+
+fn Model.owner(self, content: Content) -> Title? {
+  Title.all.first_where(title => title.name == content.name and @needed.has(title))
 }
 
 fn Model.sites(self, title: Title) -> List<Site> {
@@ -104,13 +125,18 @@ fn Model.share(self, one: Site, other: Site) -> Bool {
   Point.all.any(point => @points.has((one, point)) and @points.has((other, point)))
 }
 
-// With three sites, a chain has one link in the middle at most.
+// Takes out one healthy copy at a time, along with all that a failure could spread to from there.
 fn Model.independent(self, title: Title) -> Int {
-  sites = @sites(title)
-  healthy = sites.filter(site => @condition(title, site) == "healthy")
-  healthy.count(site => healthy.all(other => {
-    Int(other) >= Int(site) or not sites.any(link => @share(site, link) and @share(link, other))
-  }))
+  var left = @sites(title), count = 0
+  while left.find_where(site => @condition(title, site) == "healthy") is some(first) {
+    count += 1
+    var failed: List<Site> = [left.remove(first)]
+    while left.find_where(site => failed.any(other => @share(site, other))) is some(next) {
+      failed.push(left.remove(next))
+    }
+  }
+
+  count
 }
 
 fn Model.intact(self, title: Title) -> Int {
@@ -121,14 +147,48 @@ fn Model.describe(self, title: Title, site: Site) -> Text {
   "{site.name} {@placed[(title, site)].name.name} {@condition(title, site)}"
 }
 
+fn Model.summary(self, title: Title) -> Text {
+  "independent={@independent(title)} needed={@needed[title]} intact={@intact(title)}"
+}
+
+fn Model.work(self, title: Title) -> Text {
+  if not @needed.has(title) { return "ERR no_work\n" }
+  var reply = "OK {@sites(title).size} {title.name} {@summary(title)}\n"
+  for site in @sites(title) {
+    placed = @placed[(title, site)]
+    reply.add(@describe(title, site))
+    if @seen.get((site, placed.name)) is some(seen) {
+      reply.add(" seen={Moment.epoch() + 24h * seen.day}")
+    }
+
+    if placed.former_name is some(name) { reply.add(" was={name.name}") }
+    reply.add("\n")
+  }
+
+  reply
+}
+
 fn Model.by_urgency(self) -> List<Title> {
-  Title.all.sorted_by(title => (@independent(title), @intact(title)))
+  deposited = Title.all.filter(title => @needed.has(title))
+  deposited.sorted_by(title => (@independent(title), @intact(title), -@needed[title]))
 }
 
 fn Model.risks(self) -> List<Text> {
-  @by_urgency().filter(title => @independent(title) < needed).map(title => {
-    "{title.name} independent={@independent(title)} needed={needed} intact={@intact(title)}"
+  at_risk = @by_urgency().filter(title => @independent(title) < @needed[title])
+  at_risk.map(title => "{title.name} {@summary(title)}")
+}
+
+fn Model.strays(self, site: Site) -> List<Text> {
+  Name.all.filter_map(name => {
+    content = (try @seen.get((site, name))).content
+    if @placed.any(((_, at), placed) => at == site and placed.name == name) { return none }
+    line = "{name.name} {content.checksum()}"
+    some(if @owner(content) is some(title) { "{line} matches={title.name}" } else { line })
   })
+}
+
+fn Content.checksum(self) -> Str {
+  if self is :unreadable { "-" } else { @name }
 }
 
 fn Model.repairs(self) -> List<Text> {
@@ -153,7 +213,9 @@ data Server { state: State = State {}, now: Moment = Moment.epoch() }
 
 fn Server.ask(edit self, line: Str, role: Role = :curator) -> Text {
   match protocol.parse(line, role) {
-    :query(query) => run(@state, query, health.recent_window(@now, 24h * 90))
+    :query(query) => run(@state, query, health.recent_window(@now, 24h * 90)) catch reason {
+      "ERR {reason.name}\n"
+    }
     :command(command) => commands.run_batch(edit @state, [command], role, @now, 99).text
     :end(location, sweep, total) => {
       scanning.end(edit @state, location, sweep, total, @now)
@@ -167,12 +229,13 @@ fn Server.apply(edit self, step: Step) {
   match step {
     :declare(site, first, second) =>
       _ = @ask("LOCATION {site.name} {first?.name else ""} {second?.name else ""}")
+    :deposit(title, needed) => _ = @ask("DEPOSIT {title.name} {title.name} {needed}")
+    :withdraw(title) => _ = @ask("WITHDRAW {title.name}")
     :place(title, site, name) => _ = @ask("PLACE {title.name} {site.name} {name.name}")
     :unplace(title, site) => _ = @ask("UNPLACE {title.name} {site.name}")
     :report(site, name, content) => {
       sweep = @open_sweep(site)
-      checksum = if content is :unreadable { "-" } else { content.name }
-      line = "FILE {sweep.number} {sweep.reports + 1} {checksum} {name.name}"
+      line = "FILE {sweep.number} {sweep.reports + 1} {content.checksum()} {name.name}"
       expect @ask(line, :scanner(site.name)) == ""
     }
     :end(site) => {
@@ -183,6 +246,7 @@ fn Server.apply(edit self, step: Step) {
       sweep = @open_sweep(site)
       expect @ask("ABANDON {sweep.number}", :scanner(site.name)) == "OK\n"
     }
+    :wait_40_days => @now += 24h * 40
     :wait_50_days => @now += 24h * 50
   }
 }
@@ -192,26 +256,34 @@ fn Server.open_sweep(edit self, site: Site) -> Sweep {
   @state.location(site.name).sweep
 }
 
-fn Server.list(edit self, line: Str) -> List<Text> { @ask(line).lines()[1..].map(row => Text(row)) }
-
 // ## The comparison
 
 fn healthy_library() -> List<Step> {
-  var steps = List<Step>()
+  var steps = Title.all.map(title => Step.deposit(title, 3 + Int(title)))
   for site in Site.all {
-    steps.append([:declare(site, none, none), :place(:atlas, site, :a), :place(:bible, site, :b)])
-    steps.append([:report(site, :a, :atlas), :report(site, :b, :bible), :end(site)])
+    steps.push(:declare(site, none, none))
+    for title in Title.all { steps.push(:place(title, site, Name.all[Int(title)])) }
+
+    steps.append(steps_of(:whole_sweep(site, [:atlas, :atlas2, :bible])))
   }
 
   steps
 }
 
-// Single steps seldom add up to a sweep that finds files under each other's names.
-type Move = one(Step) | whole_sweep(Site, contents: [Content?; 3])
+// Single steps seldom add up to a long chain of shared points, or to a sweep that finds files under
+// each other's names.
+type Move =
+  | one(Step)
+  | declare_all([(Point, Point?); 5])
+  | whole_sweep(Site, contents: [Content?; 3])
 
 fn steps_of(move: Move) -> List<Step> {
   match move {
     :one(step) => [step]
+    :declare_all(points) => Site.all.map(site => {
+      (first, second) = points[Int(site)]
+      Step.declare(site, first, second)
+    })
     :whole_sweep(site, contents) => {
       reports = Name.all.filter_map(name => some(Step.report(site, name, try contents[Int(name)])))
       reports + [Step.end(site)]
@@ -219,18 +291,49 @@ fn steps_of(move: Move) -> List<Step> {
   }
 }
 
-test "the reports agree with the model after every step" (moves: List<Move>) {
-  var server = Server {}, model = Model {}
-  for title in Title.all { _ = server.ask("DEPOSIT {title.name} {title.name} {needed}") }
+fn page_of(lines: [Text], size: Int, skip: Int) -> Text {
+  shown = lines[min(skip, lines.size)..].first_items(size)
+  "OK {shown.size} {lines.size}\n{shown.map(line => "{line}\n").join("")}"
+}
 
-  for step in healthy_library() + moves.flat_map(steps_of) {
+// Compares the whole list, and one short page of it.
+fn Server.expect_list(edit self, request: Str, lines: [Text], skip: Int) {
+  expect @ask(request) == page_of(lines, 100, 0)
+  expect @ask("{request} 1 {skip}") == page_of(lines, 1, skip)
+}
+
+fn compare(moves: [Move]) {
+  var server = Server {}, model = Model {}
+  for step in healthy_library() {
     server.apply(step)
     model.apply(step)
-    expect server.list("RISKS") == model.risks()
-    expect server.list("REPAIRS") == model.repairs()
-    for title in Title.all {
-      expect server.list("WORK {title.name}").map(line => line.words().list()[..3].join(" "))
-        == model.sites(title).map(site => model.describe(title, site))
-    }
   }
+
+  for index, step in moves.flat_map(steps_of) {
+    server.apply(step)
+    model.apply(step)
+    server.expect_list("RISKS", model.risks(), index % 3)
+    server.expect_list("REPAIRS", model.repairs(), index % 4)
+    for site in Site.all {
+      server.expect_list("STRAYS {site.name}", model.strays(site), index % 2)
+    }
+
+    for title in Title.all { expect server.ask("WORK {title.name}") == model.work(title) }
+  }
+}
+
+test "the reports agree with the model after every step" (moves: List<Move>) {
+  set_time_limit(120s)
+  compare(moves)
+}
+
+test "the reports agree with the model while a library is withdrawn and built again" {
+  steps = Title.all.map(title => Step.withdraw(title)) + healthy_library()
+  compare(steps.map(step => Move.one(step)))
+}
+
+test "a chain through all five locations counts as one, whichever link is damaged" {
+  chain: Move =
+    :declare_all([(:grid, none), (:robot, none), (:main, :north), (:grid, :main), (:north, :robot)])
+  compare([chain, :one(:report(each(Site.all), :a, :junk))])
 }
