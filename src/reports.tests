@@ -15,17 +15,33 @@ type Content = atlas | atlas2 | bible | junk | unreadable
 type Point = grid | main | north | robot
 type Wanted = Int where 1 <= it <= 6
 
+type Rows = Int where 1 <= it <= 3
+
 type Step =
   | declare(Site, Point?, Point?)
   | deposit(Title, Wanted)
   | withdraw(Title)
   | place(Title, Site, Name)
   | unplace(Title, Site)
-  | report(Site, Name, Content)  // This begins a sweep, unless one is open.
-  | end(Site)
+  | begin(Site)
+  | report(Site, Name, Content)
+  | end(Site)  // This leaves the sweep to be settled.
   | abandon(Site)
+  | slip(Site, Slip)
+  | settle(Site, Rows)
+  | finish_settling(Site)
   | wait_40_days
   | wait_50_days
+
+// A scanner's request that's off by one, and has to be rejected.
+table Slip        | verb: Str | sweep_error: Int | count_error: Int {
+  late_report     | "FILE"    | -1               | 1
+  repeated_report | "FILE"    | 0                | 0
+  skipped_report  | "FILE"    | 0                | 2
+  late_end        | "END"     | -1               | 0
+  early_end       | "END"     | 0                | 1
+  late_abandon    | "ABANDON" | -1               | 0
+}
 
 // ## The model
 
@@ -38,16 +54,27 @@ data Placed {
 
 data Seen { content: Content, day: Int }
 
+data Scan {
+  number: Int = 0,
+  phase: Text = "idle",
+  reports: Int = 0,
+  found: Set<Name> = Set(),
+  last_ended: Text = "never",
+  settled_to: Text = "",  // the last work or file that has been looked at
+  is_at_files: Bool = false,
+}
+
 data Model {
   day: Int = 0,
   points: Set<(Site, Point)> = Set(),
   needed: Map<Title, Int> = Map(),  // for each work that's deposited
   placed: Map<(Title, Site), Placed> = Map(),
   seen: Map<(Site, Name), Seen> = Map(),
-  open_sweeps: Map<Site, Set<Name>> = Map(),
+  scans: List<Scan> = Site.all.map(_ => Scan {}),
 }
 
-fn Model.apply(edit self, step: Step) {
+// Returns false if the step has to be rejected.
+fn Model.apply(edit self, step: Step) -> Bool {
   match step {
     :declare(site, first, second) => {
       @points.retain(((at, _)) => at != site)
@@ -55,52 +82,106 @@ fn Model.apply(edit self, step: Step) {
     }
     :deposit(title, needed) => @needed[title] = needed
     :withdraw(title) => {
-      _ = @needed.swap_remove(title)
       @placed.retain(((work, _), _) => work != title)
+      return @needed.swap_remove(title) is not none
     }
     :place(title, site, name) => {
-      is_taken = @placed.any(((_, at), other) => at == site and other.name == name)
-      if @needed.has(title) and not is_taken { @placed[(title, site)] = Placed { name } }
+      if @placed.get((title, site))?.name == some(name) { return true }
+      if not @needed.has(title) or @is_taken(site, name) { return false }
+      @placed[(title, site)] = Placed { name }
     }
-    :unplace(title, site) => _ = @placed.swap_remove((title, site))
+    :unplace(title, site) => return @placed.swap_remove((title, site)) is not none
+    :begin(site) => return @begin(site)
     :report(site, name, content) => {
-      @begin(site)
-      @open_sweeps.get_or_insert(site, Set()).add(name)
+      edit scan = @scans[Int(site)]
+      if scan.phase != "open" { return false }
+      scan.reports += 1
+      scan.found.add(name)
       @seen[(site, name)] = Seen { content, day: @day }
     }
-    :end(site) => @end(site)
-    :abandon(site) => _ = @open_sweeps.swap_remove(site)
+    :end(site) => {
+      edit scan = @scans[Int(site)]
+      if scan.phase != "open" { return scan.phase is "settling" | "complete" }
+      scan.phase = "settling"
+      scan.last_ended = date(@day)
+    }
+    :abandon(site) => {
+      edit scan = @scans[Int(site)]
+      if scan.phase != "open" { return false }
+      scan.phase = "abandoned"
+    }
+    :slip(_, _) => return false
+    :settle(site, rows) => @settle(site, rows)
+    :finish_settling(site) => while @scans[Int(site)].phase == "settling" { @settle(site, 99) }
     :wait_40_days => @day += 40
     :wait_50_days => @day += 50
   }
+
+  true
 }
 
-fn Model.begin(edit self, site: Site) {
-  if @open_sweeps.has(site) { return }
-  @open_sweeps[site] = Set()
+fn date(day: Int) -> Text { "{Moment.epoch() + 24h * day}" }
+
+fn Model.is_taken(self, site: Site, name: Name) -> Bool {
+  @placed.any(((_, at), placed) => at == site and placed.name == name)
+}
+
+fn Model.begin(edit self, site: Site) -> Bool {
+  Scan { number, phase, last_ended, .. } = copy @scans[Int(site)]
+  if phase is "open" | "settling" { return false }
+  @scans[Int(site)] = Scan { number: number + 1, phase: "open", last_ended }
   for title in Title.all {
     if edit @placed.get((title, site)) is some(placed) { placed.is_in_sweep = true }
   }
+
+  true
 }
 
-fn Model.end(edit self, site: Site) {
-  @begin(site)
-  found = @open_sweeps.swap_remove(site) else panic("it has begun")
-  @seen.retain(((at, name), _) => at != site or found.has(name))
-  for title in Title.all {
-    var placed = @placed.get((title, site)) else continue
-    if not placed.is_in_sweep { continue }
-    if @condition(title, site) is "missing" | "unverified" | "misfiled" {
-      matching = Name.all.filter(name => @seen.get((site, name))?.content.name == some(title.name))
-      if matching.first() is some(name) {
-        placed.former_name = placed.name
-        placed.name = name
-      }
+// Settling goes through the location's copies, and then its files, each by name.
+fn Model.settle(edit self, site: Site, rows: Int) {
+  var scan = @scans[Int(site)]
+  if scan.phase != "settling" { return }
+  if scan.is_at_files {
+    names = Name.all.filter(name => name.name > scan.settled_to and @seen.has((site, name)))
+    for name in names.first_items(rows) {
+      if not scan.found.has(name) { _ = @seen.swap_remove((site, name)) }
+      scan.settled_to = name.name
     }
 
-    placed.is_missing = not found.has(placed.name)
-    @placed[(title, site)] = placed
+    if names.is_empty() { scan.phase = "complete" }
+  } else {
+    titles = Title.all.filter(title => title.name > scan.settled_to and @placed.has((title, site)))
+    for title in titles.first_items(rows) {
+      @settle_copy(title, site, scan.found)
+      scan.settled_to = title.name
+    }
+
+    if titles.is_empty() { scan = Scan { ..scan, is_at_files: true, settled_to: "" } }
   }
+
+  @scans[Int(site)] = scan
+}
+
+fn Model.settle_copy(edit self, title: Title, site: Site, found: Set<Name>) {
+  var placed = @placed[(title, site)]
+  if not placed.is_in_sweep { return }
+  if not found.has(placed.name) or @condition(title, site) == "misfiled" {
+    matching =
+      Name.all.filter(name => found.has(name) and @seen[(site, name)].content.name == title.name)
+    if matching.first() is some(name) {
+      placed.former_name = placed.name
+      placed.name = name
+    }
+  }
+
+  placed.is_missing = not found.has(placed.name)
+  if placed.is_missing { _ = @seen.swap_remove((site, placed.name)) }
+  @placed[(title, site)] = placed
+}
+
+fn Model.progress(self, site: Site) -> Text {
+  scan = @scans[Int(site)]
+  "{site.name} {scan.number} {scan.phase} {scan.reports} {scan.last_ended}"
 }
 
 fn Model.condition(self, title: Title, site: Site) -> Text {
@@ -157,9 +238,7 @@ fn Model.work(self, title: Title) -> Text {
   for site in @sites(title) {
     placed = @placed[(title, site)]
     reply.add(@describe(title, site))
-    if @seen.get((site, placed.name)) is some(seen) {
-      reply.add(" seen={Moment.epoch() + 24h * seen.day}")
-    }
+    if @seen.get((site, placed.name)) is some(seen) { reply.add(" seen={date(seen.day)}") }
 
     if placed.former_name is some(name) { reply.add(" was={name.name}") }
     reply.add("\n")
@@ -181,7 +260,7 @@ fn Model.risks(self) -> List<Text> {
 fn Model.strays(self, site: Site) -> List<Text> {
   Name.all.filter_map(name => {
     content = (try @seen.get((site, name))).content
-    if @placed.any(((_, at), placed) => at == site and placed.name == name) { return none }
+    if @is_taken(site, name) { return none }
     line = "{name.name} {content.checksum()}"
     some(if @owner(content) is some(title) { "{line} matches={title.name}" } else { line })
   })
@@ -211,49 +290,67 @@ fn Model.repairs(self) -> List<Text> {
 
 data Server { state: State = State {}, now: Moment = Moment.epoch() }
 
+// Unlike the store, this keeps any edits that a rejected request made, so the comparison sees them.
 fn Server.ask(edit self, line: Str, role: Role = :curator) -> Text {
-  match protocol.parse(line, role) {
-    :query(query) => run(@state, query, health.recent_window(@now, 24h * 90)) catch reason {
-      "ERR {reason.name}\n"
+  {
+    match protocol.parse(line, role) {
+      :query(query) => run(@state, query, health.recent_window(@now, 24h * 90))
+      :command(command) => commands.run_batch(edit @state, [command], role, @now, 99).text
+      :end(location, sweep, total) => {
+        scanning.end(edit @state, location, sweep, total, @now)
+        Text("OK\n")
+      }
     }
-    :command(command) => commands.run_batch(edit @state, [command], role, @now, 99).text
-    :end(location, sweep, total) => {
-      scanning.end(edit @state, location, sweep, total, @now)
-      while @state.is_settling(location) { settling.step(edit @state, location, 1) }
-      "OK\n"
-    }
+  } catch reason {
+    "ERR {reason.name}\n"
   }
 }
 
-fn Server.apply(edit self, step: Step) {
+// Sends a scanner's request, with the latest sweep's number and count of reports, plus any errors.
+fn Server.scan(
+  edit self,
+  site: Site,
+  verb: Str,
+  sweep_error: Int = 0,
+  count_error: Int = 0,
+  file: Str = "junk a",
+) -> Text {
+  sweep = @state.location(site.name).sweep
+  number = sweep.number + sweep_error
+  count = sweep.reports + count_error
+  line = match verb {
+    "FILE" => "FILE {number} {count} {file}"
+    "END" => "END {number} {count}"
+    else => "{verb} {number}"
+  }
+
+  @ask(line, :scanner(site.name))
+}
+
+// Returns the reply, if there is one.
+fn Server.apply(edit self, step: Step) -> Text {
   match step {
     :declare(site, first, second) =>
-      _ = @ask("LOCATION {site.name} {first?.name else ""} {second?.name else ""}")
-    :deposit(title, needed) => _ = @ask("DEPOSIT {title.name} {title.name} {needed}")
-    :withdraw(title) => _ = @ask("WITHDRAW {title.name}")
-    :place(title, site, name) => _ = @ask("PLACE {title.name} {site.name} {name.name}")
-    :unplace(title, site) => _ = @ask("UNPLACE {title.name} {site.name}")
-    :report(site, name, content) => {
-      sweep = @open_sweep(site)
-      line = "FILE {sweep.number} {sweep.reports + 1} {content.checksum()} {name.name}"
-      expect @ask(line, :scanner(site.name)) == ""
-    }
-    :end(site) => {
-      sweep = @open_sweep(site)
-      _ = @ask("END {sweep.number} {sweep.reports}", :scanner(site.name))
-    }
-    :abandon(site) => {
-      sweep = @open_sweep(site)
-      expect @ask("ABANDON {sweep.number}", :scanner(site.name)) == "OK\n"
+      return @ask("LOCATION {site.name} {first?.name else ""} {second?.name else ""}")
+    :deposit(title, needed) => return @ask("DEPOSIT {title.name} {title.name} {needed}")
+    :withdraw(title) => return @ask("WITHDRAW {title.name}")
+    :place(title, site, name) => return @ask("PLACE {title.name} {site.name} {name.name}")
+    :unplace(title, site) => return @ask("UNPLACE {title.name} {site.name}")
+    :begin(site) => return @ask("BEGIN", :scanner(site.name))
+    :report(site, name, content) =>
+      return @scan(site, "FILE", count_error: 1, file: "{content.checksum()} {name.name}")
+    :end(site) => return @scan(site, "END")
+    :abandon(site) => return @scan(site, "ABANDON")
+    :slip(site, slip) => return @scan(site, slip.verb, slip.sweep_error, slip.count_error)
+    :settle(site, rows) => settling.step(edit @state, site.name, rows)
+    :finish_settling(site) => while @state.is_settling(site.name) {
+      settling.step(edit @state, site.name, 1)
     }
     :wait_40_days => @now += 24h * 40
     :wait_50_days => @now += 24h * 50
   }
-}
 
-fn Server.open_sweep(edit self, site: Site) -> Sweep {
-  _ = @ask("BEGIN", :scanner(site.name))
-  @state.location(site.name).sweep
+  ""
 }
 
 // ## The comparison
@@ -270,12 +367,37 @@ fn healthy_library() -> List<Step> {
   steps
 }
 
-// Single steps seldom add up to a long chain of shared points, or to a sweep that finds files under
-// each other's names.
+// Single steps seldom add up to a long chain of shared points, to a sweep that finds files under
+// each other's names, or to a request that arrives while its own location is being settled.
 type Move =
   | one(Step)
   | declare_all([(Point, Point?); 5])
+  | spot_check(Site, Name, Content)
   | whole_sweep(Site, contents: [Content?; 3])
+  | interrupted_sweep(Site, contents: [Content?; 3], between_steps: [Interruption?; 6])
+
+type Interruption =
+  | deposit(Title)
+  | withdraw(Title)
+  | place(Title, Name)
+  | unplace(Title)
+  | begin
+  | report(Name, Content)
+  | end
+  | abandon
+
+fn Interruption.at(self, site: Site) -> Step {
+  match self {
+    :deposit(title) => :deposit(title, 2)
+    :withdraw(title) => :withdraw(title)
+    :place(title, name) => :place(title, site, name)
+    :unplace(title) => :unplace(title, site)
+    :begin => :begin(site)
+    :report(name, content) => :report(site, name, content)
+    :end => :end(site)
+    :abandon => :abandon(site)
+  }
+}
 
 fn steps_of(move: Move) -> List<Step> {
   match move {
@@ -284,11 +406,25 @@ fn steps_of(move: Move) -> List<Step> {
       (first, second) = points[Int(site)]
       Step.declare(site, first, second)
     })
-    :whole_sweep(site, contents) => {
-      reports = Name.all.filter_map(name => some(Step.report(site, name, try contents[Int(name)])))
-      reports + [Step.end(site)]
-    }
+    :spot_check(site, name, content) => [:begin(site), :report(site, name, content)]
+    :whole_sweep(site, contents) => sweep_steps(site, contents, [])
+    :interrupted_sweep(site, contents, between_steps) => sweep_steps(site, contents, between_steps)
   }
+}
+
+fn sweep_steps(site: Site, contents: [Content?], between_steps: [Interruption?]) -> List<Step> {
+  var steps: List<Step> = [:finish_settling(site), :begin(site)]
+  for name in Name.all {
+    if contents[Int(name)] is some(content) { steps.push(:report(site, name, content)) }
+  }
+
+  steps.push(:end(site))
+  for between in between_steps {
+    if between is some(interruption) { steps.push(interruption.at(site)) }
+    steps.push(:settle(site, 1))
+  }
+
+  steps + [Step.finish_settling(site)]
 }
 
 fn page_of(lines: [Text], size: Int, skip: Int) -> Text {
@@ -305,13 +441,14 @@ fn Server.expect_list(edit self, request: Str, lines: [Text], skip: Int) {
 fn compare(moves: [Move]) {
   var server = Server {}, model = Model {}
   for step in healthy_library() {
-    server.apply(step)
-    model.apply(step)
+    _ = server.apply(step)
+    _ = model.apply(step)
   }
 
   for index, step in moves.flat_map(steps_of) {
-    server.apply(step)
-    model.apply(step)
+    expect server.apply(step).starts_with("ERR") == not model.apply(step)
+    expect server.ask("LOCATIONS").lines()[1..].map(line => line.words().list()[..5].join(" "))
+      == Site.all.map(site => model.progress(site))
     server.expect_list("RISKS", model.risks(), index % 3)
     server.expect_list("REPAIRS", model.repairs(), index % 4)
     for site in Site.all {
@@ -335,5 +472,22 @@ test "the reports agree with the model while a library is withdrawn and built ag
 test "a chain through all five locations counts as one, whichever link is damaged" {
   chain: Move =
     :declare_all([(:grid, none), (:robot, none), (:main, :north), (:grid, :main), (:north, :robot)])
-  compare([chain, :one(:report(each(Site.all), :a, :junk))])
+  compare([chain, :spot_check(each(Site.all), :a, :junk)])
+}
+
+// The sweep finds the atlas under the bible's name, and neither of the other works.
+test "the reports agree with the model whatever arrives between any two steps of settling" {
+  var between_steps: [Interruption?; 6] = [none; 6]
+  between_steps[each(0..6)] = each(
+    Interruption.withdraw(:atlas),
+    :withdraw(:bible),
+    :unplace(:atlas2),
+    :place(:atlas2, :a),
+    :place(:bible, :ab),
+    :begin,
+    :report(:ab, :atlas2),
+    :end,
+    :abandon,
+  )
+  compare([:interrupted_sweep(:annex, [none, none, :atlas], between_steps)])
 }
