@@ -164,6 +164,27 @@ test "requests that arrive together are answered in order, whatever their line e
   })
 }
 
+test "a malformed argument is rejected, and changes nothing" {
+  with_library(() => {
+    before = everything()
+    for line in [
+      "LOCATION vault main \u{1b}",
+      "DEPOSIT codex - 1",
+      "DEPOSIT codex cc -1",
+      "DEPOSIT codex cc 99999999999999999999",
+      "PLACE atlas vault 100%",
+      "RISKS 10001",
+    ] {
+      expect ask("ann", line) == "ERR bad"
+    }
+
+    expect ask("ann", "RISKS 1 2 3") == "ERR syntax"
+    reply = write_bytes("a", concat(["AUTH {token("ann")}\nLOCATION ", [0xff, '\n']]), 1s)
+    expect reply.bytes() == "OK\nERR syntax\n"
+    expect everything() == before
+  })
+}
+
 // ## The catalog
 
 test "locations are declared, redeclared and kept" {
@@ -202,6 +223,29 @@ test "a work has one copy at each location, under a name of its own" {
     expect ask("ann", "WORK atlas")
       == "OK 2 aa independent=0 needed=2 intact=0\nannex a unverified\nvault a2 unverified"
     expect ask("ann", "UNPLACE bible vault\nUNPLACE bible vault") == "OK\nERR no_copy"
+  })
+}
+
+test "a copy that can't be moved stays where it was, and the rest of its batch is saved" {
+  with_library(() => {
+    expect ask("ann", "DEPOSIT codex cc 1\nPLACE atlas vault b\nPLACE codex vault c")
+      == "OK\nERR taken\nOK"
+    expect copy_at("vault", "atlas") == "a unverified"
+    expect copy_at("vault", "codex") == "c unverified"
+  })
+}
+
+// This runs many times, with a crash, a power failure or a bad disk at each write in turn.
+test "whatever fails, what a curator was told is saved stays saved" {
+  set_time_limit(120s)
+  with_library(() => {
+    replies = simulate(() => ask("ann", "DEPOSIT codex cc 1\nPLACE codex vault c"))
+
+    wait(15s)
+    work = ask("ann", "WORK codex")
+    if replies.starts_with("OK") { expect work != "ERR no_work" }
+    if replies == "OK\nOK" { expect work.ends_with("\nvault c unverified") }
+    expect copy_at("vault", "atlas") == "a unverified"
   })
 }
 
@@ -591,6 +635,16 @@ test "a copy that's placed while a sweep is being settled isn't declared missing
     )
     expect ask("vault", "SWEEP") == "OK 1 complete 0"
     expect copy_at("vault", "atlas") == "a2 unverified"
+  })
+}
+
+test "of two curators who want the same checksum or the same name, only one gets it" {
+  with_library(() => {
+    (first, second, refusal) = each(
+      ("DEPOSIT codex cc 1", "DEPOSIT diary cc 1", "ERR duplicate"),
+      ("PLACE atlas vault c", "PLACE bible vault c", "ERR taken"),
+    )
+    expect simulate(only: [], () => ask_at_once("ann", [first, second])).sorted() == [refusal, "OK"]
   })
 }
 

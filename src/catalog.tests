@@ -1,0 +1,20 @@
+test "the 1,001st location is refused, but the others can still be redeclared" {
+  var state = State {}
+  for number in 0..1_000 { declare_location(edit state, Label("{number}"), []) }
+
+  expect declare_location(edit state, "more", []) fails :quota
+  declare_location(edit state, "0", List.filled(32, Label("main")))
+  expect state.location("0").points_of_failure.size == 32
+}
+
+test "a work's 65th copy is refused, but the others can still be moved" {
+  var state = State {}
+  deposit(edit state, "atlas", "aa", 1)
+  for number in 0..=64 { declare_location(edit state, Label("{number}"), []) }
+
+  for number in 0..64 { place(edit state, "atlas", Label("{number}"), "a") }
+
+  expect place(edit state, "atlas", "64", "a") fails :quota
+  place(edit state, "atlas", "0", "moved")
+  expect state.work("atlas").copies.size == 64 and state.is_claimed("0", "moved")
+}
