@@ -9,6 +9,12 @@ const max_points_of_failure = 32
 
 // Adds a location, or replaces the points of failure of one that exists.
 pub fn declare_location(edit state: State, name: Label, points_of_failure: List<Label>) {
+  // The points that count are the ones last declared, and declaring them disturbs no sweep.
+  claim if succeeds {
+    state.locations.row(name)
+      == some(Location { ..(old state).locations.row(name) else Location {}, points_of_failure })
+  }
+
   if points_of_failure.size > max_points_of_failure { fail Rejection.quota }
   if state.locations.size() >= max_locations and not state.locations.has(name) {
     fail Rejection.quota
@@ -21,6 +27,20 @@ pub fn declare_location(edit state: State, name: Label, points_of_failure: List<
 
 // Adds a deposit record. A repeat can change how many copies are needed, but never the checksum.
 pub fn deposit(edit state: State, id: Label, checksum: Checksum, needed: Needed) {
+  // **Deposits.** A record keeps its checksum and its copies, and no two works get the same
+  // checksum.
+  claim if (old state).works.row(id) is some(was) {
+    if succeeds {
+      was.checksum == checksum and state.works.row(id) == some(Work { ..was, needed })
+    }
+  } else {
+    if (old state).is_deposited(checksum) {
+      fails
+    } else {
+      succeeds and state.works.row(id) == some(Work { checksum, needed })
+    }
+  }
+
   var work = state.works.get(id) else Work { checksum, needed }
   if work.checksum != checksum { fail Rejection.deposited }
   if state.work_with(checksum) is some(owner) and owner != id { fail Rejection.duplicate }
@@ -35,6 +55,22 @@ pub fn withdraw(edit state: State, id: Label) {
 
 // Says that a location should have a copy by this name, in place of any that it had by another.
 pub fn place(edit state: State, id: Label, location: Label, name: FileName) {
+  // A new copy isn't missing, and no sweep that has already begun can say that it is.
+  claim if succeeds {
+    state.works.row(id) is some(work)
+      and any replica in work.copies { replica.location == location and replica.name == name }
+  }
+
+  claim if succeeds
+      and (old state).works.row(id) is some(was)
+      and state.works.row(id) is some(work) {
+    every replica in work.copies {
+      was.copies.has(replica)
+        or (not replica.is_missing
+          and some(replica.placed_after) == state.locations.row(replica.location)?.sweep.number)
+    }
+  }
+
   var work = state.work(id)
   placed_after = state.location(location).sweep.number
   if work.position_at(location) is some(position) {

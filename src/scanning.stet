@@ -55,6 +55,16 @@ pub fn abandon(edit state: State, location: Str, number: Int) {
 
 // The sweep then has to be settled. A scanner that lost the reply may say this again.
 pub fn end(edit state: State, location: Str, number: Int, total: Int, now: Moment) {
+  // END is confirmed exactly when it names the latest sweep, which wasn't given up, and its total
+  // is the number of reports that were saved.
+  claim succeeds
+    == ((old state).locations.row(location) is some(site)
+      and site.sweep.phase is :open | :settling | :complete
+      and (number, total) == (site.sweep.number, site.sweep.reports))
+  claim if succeeds {
+    state.locations.row(location)?.sweep.phase is some(:settling | :complete)
+  }
+
   claim if fails { identical(state, old state) }
   claim identical(state.works, (old state).works)
     and state.differs_only_in_scans(old state, location)
