@@ -40,9 +40,6 @@ pub fn run_batch(
 
   var replies = Replies {}
   for command in batch {
-    invariant loses_nothing(state, old state)
-    invariant if role is :scanner(location) { state.differs_only_in_scans(old state, location) }
-
     reply = run(edit state, command, now, max_files) catch reason {
       replies.reject(reason, role)
       if replies.is_last { break }

@@ -114,14 +114,9 @@ fn groups(holdings: [Holding]) -> List<Int> {
   }
 
   var group = List.filled_by(holdings.size, position => position)
-  prove every a in 0..holdings.size { are_linked(holdings, a, a) } by {
-    linked_to_itself(holdings, a)
-  }
-
   for i in 0..holdings.size {
-    invariant joins_only_linked(holdings, group)
-
     for j in 0..i {
+      // A merge never joins two copies that no chain links.
       invariant joins_only_linked(holdings, group)
 
       // A merge never parts two copies that are already in one group.

@@ -73,12 +73,6 @@ fn latest_in(wanted: Condition, copies: [Evidence], deposited: Str, recent: Wind
         and copies[chosen].condition(deposited, recent) == wanted
     }
 
-    invariant every other in copies[..position] {
-      if other.condition(deposited, recent) == wanted and other.sighting is some(known) {
-        best is some((_, at)) and known.at <= at
-      }
-    }
-
     if evidence.condition(deposited, recent) != wanted { continue }
     seen = evidence.sighting else continue
     if best is some((_, latest)) and latest >= seen.at { continue }

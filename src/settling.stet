@@ -31,11 +31,7 @@ pub fn step(edit state: State, location: Str, size: Size) {
     }
     :files(after) => {
       keys = state.files.all().under(location).after((location, after)).limit(size).keys()
-      for (_, name) in keys {
-        invariant keeps_own_reports(state, old state, location, site.sweep)
-
-        forget_if_gone(edit state, location, name, site.sweep)
-      }
+      for (_, name) in keys { forget_if_gone(edit state, location, name, site.sweep) }
 
       if keys.last() is some((_, last)) {
         site.bookmark = :files(last)

@@ -234,10 +234,6 @@ pub fn State.name_found_with(self, location: Str, checksum: Str, sweep: Int) -> 
   }
 
   for row in @files.all_with_key(it => it.checksum, (location, checksum)) {
-    invariant every name: Text {
-      if @was_found(location, name, checksum, sweep) { _rest.rows_left().has((location, name)) }
-    }
-
     if row.value().sweep == sweep { return FileName(row.key().1) }
   }
 

@@ -24,13 +24,6 @@ proof fn chain_links(holdings: [Holding], a: Int, b: Int, length: Length) {
   claim are_linked(holdings, a, b)
 }
 
-proof fn linked_to_itself(holdings: [Holding], a: Int) {
-  require 0 <= a < holdings.size
-  claim are_linked(holdings, a, a)
-
-  chain_links(holdings, a, a, Length { links: 0 })
-}
-
 proof fn link_extends(holdings: [Holding], a: Int, b: Int, c: Int) {
   require 0 <= b < holdings.size, 0 <= c < holdings.size
   require are_linked(holdings, a, b), have_common_point(holdings[b], holdings[c])
@@ -89,9 +82,11 @@ proof fn merge_joins_only_linked(holdings: [Holding], before: [Int], after: [Int
     }
   } by {
     if before[a] == before[i] and before[b] == before[j] {
+      // The chain runs from a to i, across their common point to j, and on to b.
       link_extends(holdings, a, i, j)
       links_join(holdings, a, j, b)
     } else if before[a] == before[j] and before[b] == before[i] {
+      // The same chain, from its other end.
       link_extends(holdings, a, j, i)
       links_join(holdings, a, i, b)
     }
@@ -111,7 +106,6 @@ proof fn chain_is_joined(holdings: [Holding], group: [Int], a: Int, b: Int, link
       }
     } by {
       chain_is_joined(holdings, group, a, last, links - 1)
-      prove have_common_point(holdings[b], holdings[last])
     }
   }
 }

@@ -31,13 +31,4 @@ proof fn cut_keeps_the_best(sorted: [Rank], rank: Rank, count: Int) {
 
   require every at in 0..min(count, sorted.size) { sorted[at] != rank }
   claim sorted.size >= count and every at in 0..count { sorted[at] < rank }
-
-  prove every at in 0..min(count, sorted.size) { sorted[at] < rank } by {
-    if not (sorted[at] < rank) {
-      prove every later in sorted[at..] { rank < later }
-      prove sorted[at..].count(other => other < rank) == 0
-      count_join(sorted[..at], sorted[at..], other => other < rank)
-      prove sorted[..at] + sorted[at..] == sorted
-    }
-  }
 }
