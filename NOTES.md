@@ -15,6 +15,7 @@ SPEC.md is a brief, so these were decided without the owner.
 4. A copy counts only if it was recently seen to match the deposit record.
 5. Weeks of sweeping aren't lost: whatever the server has confirmed survives a dropped connection, a crash or a power failure.
 6. A scanner speaks only for its own location, and can't change a deposit record.
+7. A rejected request changes nothing.
 
 ## Other rules
 - A report is dated when the server takes it, so a scanner should send it soon after it reads the file.

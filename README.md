@@ -92,20 +92,34 @@ The last three reply `OK n total`, and list 100 lines unless you ask for more, u
 | `misfiled` | Another work's file has its name. Move that aside, and don't overwrite it | to repair |
 
 ## What's proved, and what's tested
-These are proved of the functions that decide them, for whatever they're given:
-- A sweep takes its reports only in order, and ends only when the scanner's total is the number that arrived.
-- A copy is marked missing only by a sweep that has ended, that began after the copy was placed, and that found neither its name nor its checksum. Such a sweep always marks it.
-- A copy is renamed only to the file that was found with its checksum, and not while its own name has a damaged or unreadable file.
-- A copy is healthy exactly when its latest report matches the deposit record and falls in the recent period.
-- Only healthy copies count, and no two that count share a point of failure. If any copy is healthy then at least one counts, and if none share a point then all the healthy ones do.
-- A repair source's latest report matches the deposit record. There's a source whenever a copy matches, and it's stale only if none is healthy.
+The proofs take the store's word for what its tables and indexes do, and say nothing of a call that panics.
 
-Looking up the reports and points of failure for those functions, and writing out their answers, is only tested. So are chains of shared points, the ranking and which healthy source is chosen. Those tests compare the reports with a plain model. The rule on missing files is also checked against the tables before each change is saved.
+**Proved of every change to the tables,** including any that's added later:
+- A copy is marked missing only by a sweep that has ended, that began after the copy was placed, and that found neither its name nor its checksum. This is also checked before each change is saved.
+- No location is removed, and no sweep's number or count of reports goes back. A report is forgotten only when another sweep has ended without finding its file.
 
-Sign-in, the parsing of requests, races, and that confirmed reports survive a crash, a power failure or a full disk are tested on a simulated machine. test/library.py takes the built server through an audit of 20,000 works.
+**Proved of RISKS and REPAIRS,** from the tables to the text of the reply:
+- Each line of REPAIRS names a bad copy and its condition. The copy after `from` is one of the same work's, and its latest report matches the deposit record. It's the healthy copy that was verified last, or a stale one if none is healthy. A line says `no_source` only if no copy matches.
+- Each line of RISKS names a work that's short of independent copies, and has its numbers right. `independent` is exactly the number of groups that have a healthy copy, where copies are in one group if a chain of their locations' shared points links them.
+- Each copy's condition is the one in the table above, going by the latest report on its own name from its own location.
+
+**Proved of the functions that decide them:**
+- The ranking has the most urgent works in order, and leaves out none that's more urgent than one it has.
+- A sweep begins exactly when the last is over, and only the open one can be abandoned. It takes its reports only in order, and ends only when the scanner's total is the number that arrived. The next report is always saved as it was parsed, quota permitting.
+- When settling reaches a copy that the sweep should have found and didn't, it shows as missing at once. Any copy that was placed before the sweep began is renamed exactly when the sweep found its checksum elsewhere and its own name has gone, or has another work's file. So a rename never hides damage.
+- A client has the role whose list had its token. A scanner's requests are all for its own location, and neither they nor the settling of its sweep change a deposit record, any points of failure, or another location's sweep, reports or copies.
+- A command or an END that's rejected changes nothing in the tables.
+- DEPOSIT never changes a work's checksum, or gives a new work another's.
+
+**Only tested, against a plain model** with five locations and three works, where requests also arrive between the steps of settling:
+- That every line of the ranking reaches its page, in order, and that the totals are right. A reply with no lines would satisfy the proofs above.
+- That settling reaches every copy and file, and finishes.
+- The replies to WORK and STRAYS, the sweeps in LOCATIONS, what WITHDRAW and UNPLACE remove, and how ties between sources or renamed files are broken.
+
+**Only tested, by example:** checking a token, reading a request's words, the spelling of names and checksums, the quotas, and that the recent period comes from the clock and `--recent-days`. Races, and that whatever was confirmed survives a crash, a power failure or a full disk, are tested on a simulated machine. test/library.py takes the built server through an audit of 20,000 works.
 
 ## The code
 - **talk** handles a connection, with **access** for sign-in and **protocol** and **names** for parsing.
-- **commands** carries out writes through **catalog** and **scanning**, and **settling** finishes a sweep. **state** has the tables.
-- **reports** answers reads, with **census** to assess and rank works, and **listing** for pages.
-- The proved rules are in **sweeps**, **copies**, **health**, **independence** and **repairs**.
+- **commands** carries out writes through **catalog** and **scanning**, and **settling** finishes a sweep. **state** has the tables, and the rules for every change.
+- **reports** answers reads, with **census** to assess and rank works, and **listing** for pages. **replies** says what RISKS and REPAIRS have to contain, for the claims.
+- The decisions are in **sweeps**, **copies**, **health**, **independence** and **repairs**, and the longer proofs in src/proofs/.

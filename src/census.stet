@@ -14,6 +14,7 @@ pub type Census {
   pub readonly recent: Window,
   points_of_failure: Map<Text, List<Label>>,
 }
+  // The points that are kept here for speed are the table's own.
   claim every name, points in @points_of_failure {
     @state.locations.row(name) is some(site) and site.points_of_failure == points
   }
@@ -65,6 +66,7 @@ pub spec fn intact_copies(state: State, work: Work) -> Int {
 }
 
 pub fn Census.assess(self, work: Work) -> Assessment {
+  // **Assessment.** Each copy is judged by its own report, and by its own location's points.
   claim result.evidence == all_known(@state, work)
   claim result.conditions == result.evidence.map(known => known.condition(work.checksum, @recent))
   claim result.independent == independent_copies(@state, work, @recent)

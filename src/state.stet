@@ -112,6 +112,7 @@ pub spec fn State.has_only_shown_losses(self, before: State) -> Bool {
   }
 }
 
+// Every missing copy was there before, just as it is.
 pub spec fn State.has_no_new_losses(self, before: State) -> Bool {
   every id: Text {
     if @works.row(id) is some(work) {
