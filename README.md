@@ -116,7 +116,7 @@ The proofs take the store's word for what its tables and indexes do, and say not
 - That settling reaches every copy and file, and finishes.
 - The replies to WORK and STRAYS, the sweeps in LOCATIONS, what WITHDRAW and UNPLACE remove, and how ties between sources or renamed files are broken.
 
-**Only tested, by example:** checking a token, reading a request's words, the spelling of names and checksums, the quotas, and that the recent period comes from the clock and `--recent-days`. Races, and that whatever was confirmed survives a crash, a power failure or a full disk, are tested on a simulated machine. test/library.py takes the built server through an audit of 20,000 works.
+**Only tested, by example:** checking a token, that a good token or a curator's valid request is accepted, reading a request's words, the spelling of names and checksums, the quotas, and that the recent period comes from the clock and `--recent-days`. Races, and that whatever was confirmed survives a crash, a power failure or a full disk, are tested on a simulated machine. test/library.py takes the built server through an audit of 20,000 works.
 
 ## The code
 - **talk** handles a connection, with **access** for sign-in and **protocol** and **names** for parsing.
