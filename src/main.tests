@@ -532,6 +532,20 @@ test "declaring a shared point of failure puts a work at risk at once" {
   })
 }
 
+test "a building is one point of failure, however its name was typed" {
+  with_library(() => {
+    (one, other) = each(
+      ("Dépôt", "De\u{301}po\u{302}t"),
+      ("Hauptstraße", "HAUPTSTRASSE"),
+      ("main", "main\u{200b}"),
+    )
+    for location in ["vault", "annex", "cloud"] { sweep(location, ["aa a", "bb b"]) }
+
+    expect ask("ann", "LOCATION vault {one}\nLOCATION annex {other}\nRISKS")
+      == "OK\nOK\nOK 1 1\natlas independent=2 needed=3 intact=3"
+  })
+}
+
 test "the works that are nearest to being lost come first" {
   with_library(() => {
     sweep("vault", ["aa a", "bb b"])
