@@ -491,3 +491,53 @@ test "the reports agree with the model whatever arrives between any two steps of
   )
   compare([:interrupted_sweep(:annex, [none, none, :atlas], between_steps)])
 }
+
+// ## The spelling of points of failure
+
+// The ways to type each letter are written out, so that this doesn't rest on the Unicode library.
+table Letter | spellings: Str {
+  e          | "e E"
+  e_acute    | "é É e\u{301} E\u{301}"
+  e_two      | "ệ Ệ e\u{323}\u{302} e\u{302}\u{323} Ê\u{323}"
+  a_ring     | "å Å \u{212b} a\u{30a}"
+  sharp_s    | "ß ẞ ss SS"
+  sigma      | "σ ς Σ"
+  han        | "한 \u{1112}\u{1161}\u{11ab}"
+  one        | "1"
+}
+
+table Invisible | characters: Str {
+  nothing       | ""
+  soft_hyphen   | "\u{ad}"
+  zero_width    | "\u{200b}"
+  byte_order    | "\u{feff}"
+}
+
+data Typing { spelling: u8, after: Invisible }
+
+fn typed(letters: [Letter], typings: [Typing]) -> Text {
+  var word = Text()
+  for position, letter in letters {
+    spellings = letter.spellings.words().list()
+    typing = typings[position]
+    word.add("{spellings[Int(typing.spelling) % spellings.size]}{typing.after.characters}")
+  }
+
+  word
+}
+
+test "two points of failure are one exactly when they have the same letters" (
+  letters: [Letter; 3],
+  last: Letter?,
+  at_vault: [Typing; 3],
+  at_annex: [Typing; 3],
+) {
+  others = [letters[0], letters[1], last else letters[2]]
+  var server = Server {}
+  for step in healthy_library() { _ = server.apply(step) }
+
+  expect server.ask("LOCATION vault {typed(letters, at_vault)}") == "OK\n"
+  expect server.ask("LOCATION annex {typed(others, at_annex)}") == "OK\n"
+  independent = if others == letters { 4 } else { 5 }
+  expect server.ask("WORK atlas").starts_with("OK 5 atlas independent={independent} ")
+}
