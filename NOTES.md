@@ -26,7 +26,7 @@ SPEC.md is a brief, so these were decided without the owner.
 - A copy that's placed under the name of a file that has been reported takes on that report.
 - Reports on files that a complete sweep didn't find are forgotten. A complete sweep of no files declares all of the location's copies missing.
 - A work has one copy at a location at most, and a curator can't give two copies there the same name.
-- Case is ignored in points of failure, and matters in the names of works, locations and files.
+- Points of failure are compared without regard to case, invisible characters, or whether an accent was typed as one character or two. Case goes by Unicode's default rules, so the Turkish `I` and `ı` differ. The names of works, locations and files are compared exactly.
 - A location can't be removed. To retire one, unplace its copies.
 - Works that tie in the ranking go by name, and sources that tie go by location. Each page is worked out afresh, so lines can move between pages.
 - The quotas are 1,000 locations, 32 points of failure for each, and 64 copies of a work. A line may have 16,384 bytes, a file's name 7,000 as replies show it, and any other name or checksum 200. A page ends early once it has 4 MiB.

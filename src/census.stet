@@ -4,7 +4,7 @@ part proofs/ranking
 import ./copies { Replica, Work }
 import ./health { agrees, Condition, Evidence, Window }
 import ./independence { Holding }
-import ./names { Label }
+import ./names { PointKey }
 import ./repairs
 import ./state { State }
 
@@ -12,11 +12,11 @@ import ./state { State }
 pub type Census {
   pub readonly state: read State,
   pub readonly recent: Window,
-  points_of_failure: Map<Text, List<Label>>,
+  points_of_failure: Map<Text, List<PointKey>>,
 }
   // The points that are kept here for speed are the table's own.
   claim every name, points in @points_of_failure {
-    @state.locations.row(name) is some(site) and site.points_of_failure == points
+    @state.locations.row(name) is some(site) and site.point_keys() == points
   }
 
 pub fn Census.new(state: State, recent: Window) -> Census {
@@ -26,7 +26,7 @@ pub fn Census.new(state: State, recent: Window) -> Census {
   Census {
     state,
     recent,
-    points_of_failure: Map.of(sites, ((name, site)) => (name, site.points_of_failure)),
+    points_of_failure: Map.of(sites, ((name, site)) => (name, site.point_keys())),
   }
 }
 
@@ -43,7 +43,7 @@ pub data Assessment {
 // on.
 spec fn holding(state: State, replica: Replica, deposited: Str, recent: Window) -> Holding {
   Holding {
-    points_of_failure: state.locations.row(replica.location)?.points_of_failure else [],
+    points_of_failure: state.locations.row(replica.location)?.point_keys() else [],
     is_healthy: state.files.row((replica.location, replica.name)) is some(seen)
       and seen.checksum is some(found)
       and found == deposited

@@ -1,10 +1,10 @@
 // How many of a work's healthy copies count, given what their locations have in common.
 part proofs/chains
 
-import ./names { Label }
+import ./names { PointKey }
 
 // One copy of the work. A location has one at most.
-pub data Holding { points_of_failure: [Label], is_healthy: Bool }
+pub data Holding { points_of_failure: [PointKey], is_healthy: Bool }
 
 spec fn have_common_point(a: Holding, b: Holding) -> Bool {
   any point in a.points_of_failure { b.points_of_failure.has(point) }

@@ -1,6 +1,6 @@
 // Each copy is written as its points of failure, after a "!" if it isn't healthy.
 fn count(copies: [Str]) -> Int {
-  points = copies.map(text => text.trim_prefix("!").words().map(word => Label(word)))
+  points = copies.map(text => text.trim_prefix("!").words().map(names.point_key))
   var holdings = List<Holding>()
   for index, text in copies {
     holdings.push(Holding {

@@ -1,4 +1,4 @@
-// The words that requests are made of, each in the one spelling that's stored and compared.
+// The words that requests are made of, and the spellings in which they're stored and compared.
 import unicode
 
 // The name of a work, a location or a point of failure.
@@ -17,8 +17,25 @@ pub fn label(word: Str) -> Label? {
   if word.chars.all(is_plain) { Label.of(word) } else { none }
 }
 
-// Case is ignored, or "Annex" and "annex" would pass for two buildings.
+// A point of failure is kept and shown in lower case, but compared by its key.
 pub fn point_of_failure(word: Str) -> Label? { label(unicode.lower(word)) }
+
+// What all the ways to type one point of failure have in common.
+pub type PointKey = distinct Text
+
+// Case, invisible characters and how an accent was typed are ignored, or one building would pass
+// for two.
+pub fn point_key(point: Str) -> PointKey {
+  claim never panics
+  claim terminates
+
+  var visible = Text()
+  for character in point.chars {
+    if not unicode.is_default_ignorable(character) { visible.push_char(character) }
+  }
+
+  PointKey(unicode.name_key(visible))
+}
 
 // A checksum is any word. Case is ignored in hex, but not in other forms, such as base 64.
 pub fn checksum(word: Str) -> Checksum? {

@@ -3,7 +3,7 @@ import server/saved_state
 import server/store
 import ./copies { Replica, Sighting, Work }
 import ./health { Evidence }
-import ./names { FileName, Label }
+import ./names { FileName, Label, PointKey }
 import ./rejection { Rejection }
 import ./sweeps { Sweep }
 
@@ -16,6 +16,8 @@ pub data Location {
   bookmark: Bookmark = :copies(""),
   last_ended: Moment? = none,  // when a sweep last reported all of its files
 }
+
+pub fn Location.point_keys(self) -> List<PointKey> { @points_of_failure.map(names.point_key) }
 
 pub data WorkIndexes {
   checksum: store.Index<Text>,
