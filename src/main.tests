@@ -1,4 +1,5 @@
 // These tests run the real main on a simulated network, disk and clock.
+import fake_net
 import tasks
 import server/scenarios {
   checkpoint, send_sigterm, set_disk_fault, close, day, move_clock, power_loss, start, wait,
@@ -123,6 +124,50 @@ test "a token that's nearly right is refused like any other" {
       expect reply.bytes() == "ERR denied\n" and reply.is_closed()
       close("a")
     }
+  })
+}
+
+// Only a public address is limited, and only a token of under 16 bytes is refused for it.
+fn with_short_tokens(scenario: fn()) {
+  settings: List<Text> = [
+    "--listen",
+    "127.0.0.1:8090",
+    "CURATORS=ann:short,bob:{token("bob")}",
+    "SCANNERS=vault:brief,annex:{token("annex")}",
+  ]
+  scenarios.run(main, settings: settings.map(setting => setting[..]), () => {
+    fake_net.at(fake_net.nth_address(1))
+    scenario()
+  })
+}
+
+// The scene's named connections are all local, so this makes its own.
+fn signs_in(with_token: Str) -> Bool {
+  :ok(socket) = Net.connect("127.0.0.1", 8090) else panic("the server is listening")
+  _ = Net.write(socket, "AUTH {with_token}\n")
+  var reply = List<u8>()
+  _ = Net.read(socket, edit reply, 99)
+  reply == "OK\n"
+}
+
+test "a client that signs in often isn't locked out" {
+  with_short_tokens(() => {
+    good = each("short", "brief")
+    for _ in 0..50 { expect signs_in(good) }
+  })
+}
+
+test "after 30 wrong tries, an address has to wait, unless its token is too long to guess" {
+  with_short_tokens(() => {
+    good = each("short", "brief")
+    for _ in 0..29 { expect not signs_in("wrong") }
+
+    expect signs_in(good)
+    expect not signs_in("wrong")
+    expect not signs_in(good)
+    expect signs_in(token("bob")) and signs_in(token("annex"))
+    wait(3s)
+    expect signs_in(good)
   })
 }
 
