@@ -1,5 +1,6 @@
 // Who a client is. A token doesn't change while the server runs, so it's checked only once.
 import net
+import server/auth
 import server/auth_throttle
 import server/config
 import ./rejection { Rejection }
@@ -23,21 +24,21 @@ pub fn Accounts.sign_in(self, socket: net.Conn, token: Str) -> Role {
   // A role is given only for a token that was found in that role's list, and a scanner's is for the
   // location beside it.
   claim if succeeds {
-    any auth_throttle.verify_token_text(_, tried, list) returned :valid(name) {
+    any auth.verify_token_text(tried, list) returned some(owner) {
       tried == token and match result {
         :curator => identical(list, @curators)
-        :scanner(location) => identical(list, @scanners) and location == name
+        :scanner(location) => identical(list, @scanners) and location == owner.id
       }
     }
   }
 
-  match auth_throttle.verify_token_text(socket, token, @scanners) {
-    :valid(location) => return :scanner(location)
-    :invalid | :try_later => {}
-  }
+  // Both lists are checked in one try, or a good token would count as a wrong one for the other.
+  origin = auth_throttle.from_conn(socket).unless_long_token_text(token)
+  :valid(role) = auth_throttle.attempt(origin, () => @role_of(token)) else fail Rejection.denied
+  role
+}
 
-  match auth_throttle.verify_token_text(socket, token, @curators) {
-    :valid(_) => :curator
-    :invalid | :try_later => fail Rejection.denied
-  }
+fn Accounts.role_of(self, token: Str) -> Role? {
+  if auth.verify_token_text(token, @scanners) is some(owner) { return :scanner(owner.id) }
+  if auth.verify_token_text(token, @curators) is not none { :curator } else { none }
 }
