@@ -533,6 +533,15 @@ test "a renamed file is followed, and later damage is found under its new name" 
   })
 }
 
+test "a location that's within its quota can have all of its files renamed" {
+  with_library(() => {
+    sweep("vault", ["aa a", "bb b", "cc c"])
+    sweep("vault", ["aa new/a", "bb new/b", "cc new/c"])
+    expect copy_at("vault", "atlas") == "new/a healthy"
+    expect ask("ann", "STRAYS vault") == "OK 1 1\nnew/c cc"
+  })
+}
+
 test "two files that swap names are both followed" {
   with_library(() => {
     sweep("vault", ["bb a", "aa b"])
