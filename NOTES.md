@@ -29,5 +29,6 @@ SPEC.md is a brief, so these were decided without the owner.
 - Points of failure are compared without regard to case, invisible characters, or whether an accent was typed as one character or two. Case goes by Unicode's default rules, so the Turkish `I` and `ı` differ. The names of works, locations and files are compared exactly.
 - A location can't be removed. To retire one, unplace its copies.
 - Works that tie in the ranking go by name, and sources that tie go by location. Each page is worked out afresh, so lines can move between pages.
+- A name that has gone is kept until a sweep ends. So a location that has `--max-files` names may still add new ones in a sweep's first `--max-files` reports, up to twice that many names in all.
 - The quotas are 1,000 locations, 32 points of failure for each, and 64 copies of a work. A line may have 16,384 bytes, a file's name 7,000 as replies show it, and any other name or checksum 200. A page ends early once it has 4 MiB.
 - A client is disconnected after 30 seconds of silence before it signs in, and after a day once it has.

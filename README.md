@@ -13,7 +13,7 @@ Each scanner's token is listed under the name of its location. Make real tokens 
 |-|-|-|
 | `--data DIR` | `data` | Where the census is saved |
 | `--recent-days N` | 90 | How long a verified copy counts for |
-| `--max-files N` | 10,000,000 | How many file names are kept for one location |
+| `--max-files N` | 10,000,000 | How many files one location may have |
 
 The census is held in memory too. A million works with three copies each took 1.6 GB, and 13 s to restart. The server took 40,000 reports a second, and RISKS and REPAIRS took 1 to 4 s, while other clients carried on.
 

@@ -23,7 +23,7 @@ pub fn run_batch(
   batch: [Command],
   role: Role,
   now: Moment,
-  max_files: Int,
+  max_files: Size,
 ) -> Replies {
   proved require every command in batch { may_give(role, command) }
 
@@ -60,7 +60,7 @@ spec fn loses_nothing(after: State, before: State) -> Bool {
 }
 
 // Returns the reply. A report on a file has none, so that a scanner can stream without reading.
-fn run(edit state: State, command: Command, now: Moment, max_files: Int) -> Text {
+fn run(edit state: State, command: Command, now: Moment, max_files: Size) -> Text {
   // **Rejections.** A command that's rejected changes nothing.
   claim if fails { identical(state, old state) }
   claim loses_nothing(state, old state)

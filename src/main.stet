@@ -18,7 +18,7 @@ data Options is cli.Cli {
   listen: net.Address,           // where scanners and curators connect
   data: cli.File?,               // the folder that holds the census (data by default)
   recent_days: Days = 90,        // how long a verified copy counts for
-  max_files: Size = 10_000_000,  // how many file names are kept for one location
+  max_files: Size = 10_000_000,  // how many files one location may have
 }
 
 fn run_listener(address: net.Address, settings: talk.Settings) {

@@ -20,7 +20,7 @@ pub fn begin(edit state: State, location: Str) -> Size {
 }
 
 // The report replaces any earlier one on that file. `max_files` is the location's quota.
-pub fn record(edit state: State, location: Str, report: FileReport, now: Moment, max_files: Int) {
+pub fn record(edit state: State, location: Str, report: FileReport, now: Moment, max_files: Size) {
   // The next report of the open sweep is always taken, quota permitting, and saved as it was sent.
   claim succeeds
     == ((old state).locations.row(location) is some(site)
@@ -28,7 +28,7 @@ pub fn record(edit state: State, location: Str, report: FileReport, now: Moment,
       and report.sweep == site.sweep.number
       and report.position == site.sweep.reports + 1
       and ((old state).files.has((location, report.name))
-        or (old state).files.count_under(location) < max_files))
+        or has_room((old state).files.count_under(location), report.position, max_files)))
   claim if succeeds {
     state.files.row((location, report.name))
         == some(Sighting { checksum: report.checksum, sweep: report.sweep, at: now })
@@ -39,11 +39,25 @@ pub fn record(edit state: State, location: Str, report: FileReport, now: Moment,
   var site = state.location(location)
   site.sweep.count_report(report.sweep, report.position)
   is_new = not state.files.has((location, report.name))
-  if is_new and state.files.count_under(location) >= max_files { fail Rejection.quota }
+  if is_new and not has_room(state.files.count_under(location), report.position, max_files) {
+    fail Rejection.quota
+  }
 
   sighting = Sighting { checksum: report.checksum, sweep: report.sweep, at: now }
   state.files.put((location, report.name), sighting)
   state.locations.put(location, site)
+}
+
+// Whether a location that has `kept` names may add one, by its sweep's report at `position`. A name
+// that has gone is kept until a sweep ends, so a sweep that's within the quota gets room of its
+// own.
+fn has_room(kept: Size, position: Size, max_files: Size) -> Bool {
+  // A sweep that began within the quota, and has added a name with each report, can fill it again.
+  claim if kept < max_files + position and position <= max_files { result }
+  claim if kept < max_files { result }
+  claim if result { kept < 2 * max_files }
+
+  kept < max_files or (position <= max_files and kept < 2 * max_files)
 }
 
 // What the sweep has reported still stands.

@@ -29,7 +29,7 @@ pub const options: listener.Options = listener.Options {
   files_per_connection: 0,
 }
 
-pub data Settings { accounts: Accounts, recent_period: Duration, max_files: Int }
+pub data Settings { accounts: Accounts, recent_period: Duration, max_files: Size }
 
 pub fn handle_connection(edit connection: listener.Connection, settings: Settings) {
   // Nothing is answered before sign-in, or in any role but the one that the token gave.
