@@ -49,6 +49,9 @@ pub fn deposit(edit state: State, id: Label, checksum: Checksum, needed: Needed)
 }
 
 pub fn withdraw(edit state: State, id: Label) {
+  claim succeeds == (old state).works.has(id)
+  claim state.works.row(id) is none
+
   if not state.works.has(id) { fail Rejection.no_work }
   state.works.remove(id)
 }
@@ -71,6 +74,10 @@ pub fn place(edit state: State, id: Label, location: Label, name: FileName) {
     }
   }
 
+  claim if succeeds {
+    keeps_the_rest(state.works.row(id), (old state).works.row(id), location)
+  }
+
   var work = state.work(id)
   placed_after = state.location(location).sweep.number
   if work.position_at(location) is some(position) {
@@ -86,7 +93,21 @@ pub fn place(edit state: State, id: Label, location: Label, name: FileName) {
 }
 
 pub fn unplace(edit state: State, id: Label, location: Label) {
+  claim if succeeds {
+    keeps_the_rest(state.works.row(id), (old state).works.row(id), location)
+  }
+
   var work = state.work(id)
   _ = work.copies.remove(work.position_at(location) else fail Rejection.no_copy)
   state.works.put(id, work)
+}
+
+// The work has the same deposit record, and the same copies at every other location.
+spec fn keeps_the_rest(after: Work?, before: Work?, location: Str) -> Bool {
+  was = before else return false
+  work = after else return false
+  work.checksum == was.checksum
+    and work.needed == was.needed
+    and (every replica in was.copies { replica.location == location or work.copies.has(replica) })
+    and every replica in work.copies { replica.location == location or was.copies.has(replica) }
 }

@@ -59,11 +59,32 @@ spec fn loses_nothing(after: State, before: State) -> Bool {
   }
 }
 
+// **Reach.** Only FILE writes a report, and a command changes only the rows that it names.
+spec fn changes_only_its_rows(command: Command, after: State, before: State) -> Bool {
+  match command {
+    :deposit(id, _, _) | :withdraw(id) | :place(id, _, _) | :unplace(id, _) => identical(
+      after,
+      State { ..before, works: after.works },
+    ) and after.works.differs_only_at(before.works, id)
+    :location(name, _) => changes_only_location(after, before, name)
+    :begin(location) | :abandon(location, _) => changes_only_location(after, before, location)
+    :file(location, report) => identical(after.works, before.works)
+      and after.locations.differs_only_at(before.locations, location)
+      and after.files.differs_only_at(before.files, (location, report.name))
+  }
+}
+
+spec fn changes_only_location(after: State, before: State, location: Str) -> Bool {
+  identical(after, State { ..before, locations: after.locations })
+    and after.locations.differs_only_at(before.locations, location)
+}
+
 // Returns the reply. A report on a file has none, so that a scanner can stream without reading.
 fn run(edit state: State, command: Command, now: Moment, max_files: Size) -> Text {
   // **Rejections.** A command that's rejected changes nothing.
   claim if fails { identical(state, old state) }
   claim loses_nothing(state, old state)
+  claim changes_only_its_rows(command, state, old state)
   claim if command is :begin(location) | :file(location, _) | :abandon(location, _) {
     identical(state.works, (old state).works) and state.differs_only_in_scans(old state, location)
   }

@@ -12,6 +12,11 @@ pub fn step(edit state: State, location: Str, size: Size) {
     differs_only_in_copy(state.works.row(id), (old state).works.row(id), location)
   }
 
+  // It may forget a report, but never writes one, so it can't make a copy look freshly verified.
+  claim every key: (Text, Text) {
+    state.files.row(key) is none or state.files.row(key) == (old state).files.row(key)
+  }
+
   claim state.has_only_shown_losses(old state)
   claim state.keeps_sweeps(old state) and state.keeps_reports(old state)
 
