@@ -124,6 +124,20 @@ pub spec fn lines_owed(state: State, work: Work, concern: Concern, recent: Windo
   }
 }
 
+// How many lines the whole list has.
+pub spec fn total_owed(state: State, concern: Concern, recent: Window) -> Int {
+  lines_for(state.works.contents(), state, concern, recent)
+}
+
+spec fn lines_for(
+  works: SpecMap<Text, Work>,
+  state: State,
+  concern: Concern,
+  recent: Window,
+) -> Int {
+  works.entry_list().sum(entry => lines_owed(state, entry.value, concern, recent))
+}
+
 pub spec fn is_listed(state: State, id: Str, concern: Concern, recent: Window) -> Bool {
   state.works.row(id) is some(work) and lines_owed(state, work, concern, recent) > 0
 }
@@ -154,8 +168,15 @@ pub fn Census.rank(self, wanted: Int, concern: Concern) -> Ranking {
     }
   }
 
+  claim result.total == total_owed(@state, concern, @recent)
+
   var ranks = List<Rank>(), total = 0
+  spec var uncounted = @state.works.contents()
   for row in @state.works.all() {
+    invariant every id: Text { uncounted.get(id) == _rest.rows_left().get(id) }
+    invariant total + lines_for(uncounted, @state, concern, @recent)
+      == total_owed(@state, concern, @recent)
+
     invariant every rank in ranks {
       is_listed(@state, rank.id, concern, @recent)
         and rank == rank_of(@state, rank.id, @recent)
@@ -173,6 +194,8 @@ pub fn Census.rank(self, wanted: Int, concern: Concern) -> Ranking {
     assessment = @assess(row.value())
     lines = assessment.line_count(concern)
     prove lines == lines_owed(@state, row.value(), concern, @recent)
+    proof one_work_less(uncounted, row.key(), @state, concern, @recent)
+    spec uncounted = uncounted.without(row.key())
     if lines == 0 { continue }
     total += lines
     ranks.push(Rank {
@@ -186,6 +209,7 @@ pub fn Census.rank(self, wanted: Int, concern: Concern) -> Ranking {
     if ranks.size >= 2 * wanted { keep_first(edit ranks, wanted) }
   }
 
+  proof no_works_left(uncounted, @state, concern, @recent)
   keep_first(edit ranks, wanted)
   Ranking { ids: ranks.map(rank => rank.id), total }
 }

@@ -7,17 +7,16 @@ import ./listing
 import ./repairs
 import ./state { State }
 
-// The reply is a page, and each of its lines is true.
+// The reply is a page that has the list's total, and each of its lines is true.
 pub spec fn is_true_page(reply: Str, state: State, concern: Concern, recent: Window) -> Bool {
   any lines: List<Text> {
-    any total: Int {
-      reply.bytes == listing.page_text(lines, total) and every line in lines {
+    reply.bytes == listing.page_text(lines, census.total_owed(state, concern, recent))
+      and every line in lines {
         match concern {
           :risks => is_risk(line, state, recent)
           :repairs => is_proposal(line, state, recent)
         }
       }
-    }
   }
 }
 

@@ -32,3 +32,22 @@ proof fn cut_keeps_the_best(sorted: [Rank], rank: Rank, count: Int) {
   require every at in 0..min(count, sorted.size) { sorted[at] != rank }
   claim sorted.size >= count and every at in 0..count { sorted[at] < rank }
 }
+
+proof fn one_work_less(
+  works: SpecMap<Text, Work>,
+  id: Text,
+  state: State,
+  concern: Concern,
+  recent: Window,
+) {
+  claim if works.get(id) is some(work) {
+    lines_for(works, state, concern, recent)
+      == lines_for(works.without(id), state, concern, recent)
+        + lines_owed(state, work, concern, recent)
+  }
+}
+
+proof fn no_works_left(works: SpecMap<Text, Work>, state: State, concern: Concern, recent: Window) {
+  require every id: Text { works.get(id) is none }
+  claim lines_for(works, state, concern, recent) == 0
+}
