@@ -149,25 +149,31 @@ pub spec fn is_more_urgent(state: State, id: Str, other_id: Str, recent: Window)
     < (independent_copies(state, other, recent), intact_copies(state, other), work.needed, other_id)
 }
 
+// **Ranking.** These are the `wanted` most urgent works of the list, in order, or all that it has.
+pub spec fn is_ranking(
+  ids: [Text],
+  state: State,
+  concern: Concern,
+  wanted: Int,
+  recent: Window,
+) -> Bool {
+  ids.size <= wanted
+    and (every id in ids { is_listed(state, id, concern, recent) })
+    and (every i in 0..ids.size {
+      every j in 0..i { is_more_urgent(state, ids[j], ids[i], recent) }
+    })
+    and every id: Text {
+      if is_listed(state, id, concern, recent) and not ids.has(id) {
+        ids.size == wanted and every ranked in ids { is_more_urgent(state, ranked, id, recent) }
+      }
+    }
+}
+
 // Returns up to `wanted` works, from those that the list has any lines for.
 pub fn Census.rank(self, wanted: Int, concern: Concern) -> Ranking {
   require wanted >= 0
 
-  // **Ranking.** These are the most urgent works of the list, in order.
-  claim every id in result.ids { is_listed(@state, id, concern, @recent) }
-  claim every i in 0..result.ids.size {
-    every j in 0..i {
-      is_more_urgent(@state, result.ids[j], result.ids[i], @recent)
-    }
-  }
-
-  claim every id: Text {
-    if is_listed(@state, id, concern, @recent) and not result.ids.has(id) {
-      result.ids.size == wanted
-        and every ranked in result.ids { is_more_urgent(@state, ranked, id, @recent) }
-    }
-  }
-
+  claim is_ranking(result.ids, @state, concern, wanted, @recent)
   claim result.total == total_owed(@state, concern, @recent)
 
   var ranks = List<Rank>(), total = 0

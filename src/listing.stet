@@ -11,10 +11,20 @@ pub data Page { size: PageSize = 100, skip: Size = 0 }
 pub fn Page.end(self) -> Int { @skip + @size }
 
 pub type Listing {
-  page: Page,
+  pub readonly page: Page,
   pub readonly offered: Int = 0,
   pub readonly lines: List<Text> = [],
   bytes: Int = 0,
+}
+  claim @bytes == size_of(@lines)
+  claim is_filled(@page, @lines, @offered)
+
+spec fn size_of(lines: [Text]) -> Int { lines.sum(line => line.size + 1) }
+
+// There are as many lines as the page takes from a list of `count`, or else they come to 4 MiB.
+pub spec fn is_filled(page: Page, lines: [Text], count: Int) -> Bool {
+  due = min(max(count - page.skip, 0), page.size)
+  count >= 0 and (lines.size == due or (lines.size < due and size_of(lines) >= 4 << 20))
 }
 
 pub fn Listing.new(page: Page) -> Listing { Listing { page } }

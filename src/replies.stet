@@ -3,7 +3,7 @@
 import ./census { Concern }
 import ./copies { Work }
 import ./health { agrees, Evidence, Window }
-import ./listing
+import ./listing { Page }
 import ./repairs
 import ./state { State }
 
@@ -24,10 +24,24 @@ pub spec fn is_true_page(reply: Str, state: State, concern: Concern, recent: Win
 
 // The line names a work that's short of independent copies, and has its numbers right.
 pub spec fn is_risk(line: Str, state: State, recent: Window) -> Bool {
-  any id: Text {
-    state.works.row(id) is some(work)
-      and census.independent_copies(state, work, recent) < work.needed
-      and line.bytes == "{id} ".bytes + summary_text(state, work, recent)
+  any id: Text { is_risk_of(line, id, state, recent) }
+}
+
+pub spec fn is_risk_of(line: Str, id: Str, state: State, recent: Window) -> Bool {
+  state.works.row(id) is some(work)
+    and census.independent_copies(state, work, recent) < work.needed
+    and line.bytes == "{id} ".bytes + summary_text(state, work, recent)
+}
+
+// The page has each work that falls on it, in its place in the ranking.
+pub spec fn is_risks_page(reply: Str, state: State, page: Page, recent: Window) -> Bool {
+  any ids: List<Text> {
+    any lines: List<Text> {
+      census.is_ranking(ids, state, :risks, page.skip + page.size, recent)
+        and reply.bytes == listing.page_text(lines, census.total_owed(state, :risks, recent))
+        and listing.is_filled(page, lines, ids.size)
+        and every at, line in lines { is_risk_of(line, ids[page.skip + at], state, recent) }
+    }
   }
 }
 

@@ -13,8 +13,10 @@ import ./sweeps { Sweep }
 // Returns the reply.
 pub fn run(state: State, query: Query, recent: Window) -> Text {
   // **Replies.** Every line of RISKS and REPAIRS is true of the tables.
-  claim if query is :risks(_) {
-    succeeds and replies.is_true_page(result, state, :risks, recent)
+  claim if query is :risks(page) {
+    succeeds
+      and replies.is_true_page(result, state, :risks, recent)
+      and replies.is_risks_page(result, state, page, recent)
   }
 
   claim if query is :repairs(_) {
@@ -72,12 +74,16 @@ fn describe(assessment: Assessment, position: Int) -> Text {
 
 fn risks(state: State, page: Page, recent: Window) -> Text {
   claim replies.is_true_page(result, state, :risks, recent)
+  claim replies.is_risks_page(result, state, page, recent)
 
   survey = Census(state, recent)
   ranking = survey.rank(page.end(), :risks)
   var list = Listing(page)
-  for id in ranking.ids {
-    invariant every line in list.lines { replies.is_risk(line, state, recent) }
+  for rank, id in ranking.ids {
+    invariant list.page == page and list.offered == rank
+    invariant every at, line in list.lines {
+      replies.is_risk_of(line, ranking.ids[page.skip + at], state, recent)
+    }
 
     list.offer(() => "{id} {summary(survey.assess(ranked_work(state, id)))}")
   }
