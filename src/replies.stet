@@ -1,33 +1,16 @@
 // What the reports have to say, in terms of the tables. Only claims use this, and it's written
 // apart from the code that builds the replies, so that one slip can't change both.
-import ./census { Concern }
+import ./census
 import ./copies { Work }
 import ./health { agrees, Evidence, Window }
 import ./listing { Page }
 import ./repairs
 import ./state { State }
 
-// The reply is a page that has the list's total, and each of its lines is true.
-pub spec fn is_true_page(reply: Str, state: State, concern: Concern, recent: Window) -> Bool {
-  any lines: List<Text> {
-    reply.bytes == listing.page_text(lines, census.total_owed(state, concern, recent))
-      and every line in lines {
-        match concern {
-          :risks => is_risk(line, state, recent)
-          :repairs => is_proposal(line, state, recent)
-        }
-      }
-  }
-}
-
 // ## RISKS
 
 // The line names a work that's short of independent copies, and has its numbers right.
-pub spec fn is_risk(line: Str, state: State, recent: Window) -> Bool {
-  any id: Text { is_risk_of(line, id, state, recent) }
-}
-
-pub spec fn is_risk_of(line: Str, id: Str, state: State, recent: Window) -> Bool {
+pub spec fn is_risk(line: Str, id: Str, state: State, recent: Window) -> Bool {
   state.works.row(id) is some(work)
     and census.independent_copies(state, work, recent) < work.needed
     and line.bytes == "{id} ".bytes + summary_text(state, work, recent)
@@ -40,7 +23,7 @@ pub spec fn is_risks_page(reply: Str, state: State, page: Page, recent: Window) 
       census.is_ranking(ids, state, :risks, page.skip + page.size, recent)
         and reply.bytes == listing.page_text(lines, census.total_owed(state, :risks, recent))
         and listing.is_filled(page, lines, ids.size)
-        and every at, line in lines { is_risk_of(line, ids[page.skip + at], state, recent) }
+        and every at, line in lines { is_risk(line, ids[page.skip + at], state, recent) }
     }
   }
 }
@@ -52,16 +35,58 @@ spec fn summary_text(state: State, work: Work, recent: Window) -> [u8] {
 
 // ## REPAIRS
 
-pub spec fn is_proposal(line: Str, state: State, recent: Window) -> Bool {
-  any id: Text {
-    state.works.row(id) is some(work) and any position in 0..work.copies.size {
-      proposes(line, id, census.all_known(state, work), position, work.checksum, recent)
+// One of a work's bad copies.
+pub spec data Fault { id: Text, position: Int }
+
+// The bad ones among the work's first `count` copies.
+pub spec fn faults_among(copies: [Evidence], count: Int, id: Text, deposited: Str) -> [Fault] {
+  bad = range_list(0, count)
+    .filter(at => copies.get(at) is some(known) and repairs.is_bad(known, deposited))
+  bad.map(position => Fault { id, position })
+}
+
+pub spec fn faults_of(state: State, id: Text) -> [Fault] {
+  work = state.works.row(id) else return []
+  faults_among(census.all_known(state, work), work.copies.size, id, work.checksum)
+}
+
+spec fn is_proposal(line: Str, fault: Fault, state: State, recent: Window) -> Bool {
+  state.works.row(fault.id) is some(work)
+    and proposes(
+      line,
+      fault.id,
+      census.all_known(state, work),
+      fault.position,
+      work.checksum,
+      recent,
+    )
+}
+
+// The page has each bad copy that falls on it, in its work's place in the ranking. Every ranked
+// work has a line, so it takes no more works than lines to reach the end of the page.
+pub spec fn is_repairs_page(reply: Str, state: State, page: Page, recent: Window) -> Bool {
+  any ids: List<Text> {
+    any lines: List<Text> {
+      census.is_ranking(ids, state, :repairs, page.skip + page.size, recent)
+        and reply.bytes == listing.page_text(lines, census.total_owed(state, :repairs, recent))
+        and shows_faults(lines, ids.flat_map(id => faults_of(state, id)), page, state, recent)
     }
   }
 }
 
+pub spec fn shows_faults(
+  lines: [Text],
+  faults: [Fault],
+  page: Page,
+  state: State,
+  recent: Window,
+) -> Bool {
+  listing.is_filled(page, lines, faults.size)
+    and every at, line in lines { is_proposal(line, faults[page.skip + at], state, recent) }
+}
+
 // The line names a bad copy, and then the source that's chosen from among the same work's copies.
-pub spec fn proposes(
+spec fn proposes(
   line: Str,
   id: Str,
   copies: [Evidence],

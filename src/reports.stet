@@ -12,15 +12,13 @@ import ./sweeps { Sweep }
 
 // Returns the reply.
 pub fn run(state: State, query: Query, recent: Window) -> Text {
-  // **Replies.** Every line of RISKS and REPAIRS is true of the tables.
+  // **Replies.** RISKS and REPAIRS have just the lines that the tables call for.
   claim if query is :risks(page) {
-    succeeds
-      and replies.is_true_page(result, state, :risks, recent)
-      and replies.is_risks_page(result, state, page, recent)
+    succeeds and replies.is_risks_page(result, state, page, recent)
   }
 
-  claim if query is :repairs(_) {
-    succeeds and replies.is_true_page(result, state, :repairs, recent)
+  claim if query is :repairs(page) {
+    succeeds and replies.is_repairs_page(result, state, page, recent)
   }
 
   match query {
@@ -73,7 +71,6 @@ fn describe(assessment: Assessment, position: Int) -> Text {
 }
 
 fn risks(state: State, page: Page, recent: Window) -> Text {
-  claim replies.is_true_page(result, state, :risks, recent)
   claim replies.is_risks_page(result, state, page, recent)
 
   survey = Census(state, recent)
@@ -82,7 +79,7 @@ fn risks(state: State, page: Page, recent: Window) -> Text {
   for rank, id in ranking.ids {
     invariant list.page == page and list.offered == rank
     invariant every at, line in list.lines {
-      replies.is_risk_of(line, ranking.ids[page.skip + at], state, recent)
+      replies.is_risk(line, ranking.ids[page.skip + at], state, recent)
     }
 
     list.offer(() => "{id} {summary(survey.assess(ranked_work(state, id)))}")
@@ -92,13 +89,16 @@ fn risks(state: State, page: Page, recent: Window) -> Text {
 }
 
 fn proposals(state: State, page: Page, recent: Window) -> Text {
-  claim replies.is_true_page(result, state, :repairs, recent)
+  claim replies.is_repairs_page(result, state, page, recent)
 
   survey = Census(state, recent)
   ranking = survey.rank(page.end(), :repairs)
   var list = Listing(page)
-  for id in ranking.ids {
-    invariant every line in list.lines { replies.is_proposal(line, state, recent) }
+  spec var faults: [replies.Fault] = []
+  for rank, id in ranking.ids {
+    invariant faults == ranking.ids[..rank].flat_map(done => replies.faults_of(state, done))
+    invariant list.page == page and list.offered == faults.size
+    invariant replies.shows_faults(list.lines, faults, page, state, recent)
 
     work = ranked_work(state, id)
     assessment = survey.assess(work)
@@ -109,11 +109,16 @@ fn proposals(state: State, page: Page, recent: Window) -> Text {
       "no_source"
     }
 
+    spec earlier = faults
     for position, condition in assessment.conditions {
-      invariant every line in list.lines { replies.is_proposal(line, state, recent) }
+      invariant faults
+        == earlier + replies.faults_among(assessment.evidence, position, id, work.checksum)
+      invariant list.page == page and list.offered == faults.size
+      invariant replies.shows_faults(list.lines, faults, page, state, recent)
 
       if repairs.needs_repair(condition) {
         list.offer(() => "{id} {describe(assessment, position)} {advice}")
+        spec faults = faults + [replies.Fault { id, position }]
       }
     }
   }
