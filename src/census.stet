@@ -89,6 +89,7 @@ pub fn Census.assess(self, work: Work) -> Assessment {
     })
   }
 
+  prove holdings == work.copies.map(replica => holding(@state, replica, work.checksum, @recent))
   Assessment {
     independent: independence.counted_copies(holdings).size,
     intact: conditions.count(condition => condition is :healthy | :stale),

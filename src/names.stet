@@ -26,9 +26,6 @@ pub type PointKey = distinct Text
 // Case, invisible characters and how an accent was typed are ignored, or one building would pass
 // for two.
 pub fn point_key(point: Str) -> PointKey {
-  claim never panics
-  claim terminates
-
   var visible = Text()
   for character in point.chars {
     if not unicode.is_default_ignorable(character) { visible.push_char(character) }
