@@ -78,9 +78,6 @@ pub fn Census.assess(self, work: Work) -> Assessment {
   var holdings = List<Holding>()
   for position, replica in work.copies {
     invariant holdings.size == position
-    invariant every at in 0..position {
-      holdings[at] == holding(@state, work.copies[at], work.checksum, @recent)
-    }
 
     points = @points_of_failure.get(replica.location) else panic("a location is never removed")
     holdings.push(Holding {

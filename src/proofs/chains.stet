@@ -75,7 +75,6 @@ proof fn merge_joins_only_linked(holdings: [Holding], before: [Int], after: [Int
 
   claim joins_only_linked(holdings, after)
 
-  prove have_common_point(holdings[j], holdings[i])
   prove every a in 0..after.size {
     every b in 0..after.size {
       if after[a] == after[b] { are_linked(holdings, a, b) }
@@ -88,7 +87,7 @@ proof fn merge_joins_only_linked(holdings: [Holding], before: [Int], after: [Int
     } else if before[a] == before[j] and before[b] == before[i] {
       // The same chain, from its other end.
       link_extends(holdings, a, j, i)
-      links_join(holdings, a, i, b)
+      links_join(holdings, a, i, b)  // The chain from a to i goes on to b.
     }
   }
 }
