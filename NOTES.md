@@ -7,6 +7,10 @@ SPEC.md is a brief, so these were decided without the owner.
 - **Does sharing pass along a chain?** If A shares a building with B, and B shares a tape robot with C, a work that's placed in all three counts one copy, even while B's is damaged. Otherwise losing B's copy would make the work look safer. A location where the work isn't placed links nothing.
 - **How many copies are enough, and how recent is recent?** Each deposit record says how many. Recent is 90 days, unless the operator sets another period.
 - **May a copy that wasn't verified recently be a repair source?** Only if its last report matched the deposit record and there's no healthy copy. The proposal then says `stale`.
+- **Which forms of checksum do the scanners send?** Case is ignored in `AB12` and `md5:AB12`. It matters in `0xAB12` and `AB12-3`, so those show as damaged if a scanner writes them in the other case. It's ignored in the whole of `Zm9v:1024`, though that begins in base 64. The alternative is a list of known forms, but records that are already saved in lower case would have to be deposited again.
+- **Where does a copy go when another work's file was renamed over it?** Both copies then have that name. While the file is good, REPAIRS says `misfiled`. If it's later damaged or lost, REPAIRS lists both under the one name, and the second repair would overwrite the first, unless a curator places one elsewhere. The alternative is to leave the moved copy `missing` under its old name, though a good file of it exists.
+- **Can the server's clock be trusted?** It is. A report that was taken while the clock was a year fast is stale once the clock is put right, but a year later it counts as recent, if no report has replaced it. The alternative is to discard reports that are dated in the future, and then a clock that's wrongly set back would discard good ones.
+- **May one scanner use up the memory?** It can, since `--max-files` counts names and not their bytes. That stops other locations adding files, and only a complete sweep of its own frees what it stored. The alternatives are a quota in bytes, or a curator's request that clears a location's reports.
 
 ## Rules that always hold
 1. A file is declared missing only after a complete sweep fails to find it, under any name.

@@ -17,6 +17,8 @@ Each scanner's token is listed under the name of its location. Make real tokens 
 
 The census is held in memory too. A million works with three copies each took 1.6 GB, and 13 s to restart. The server took 40,000 reports a second, and RISKS and REPAIRS took 1 to 4 s, while other clients carried on.
 
+Once three quarters of the memory is in use, a write that adds data fails, whoever sent it, and a sweep that found renamed files stays `settling`. Restart with more memory, and sweeps go on from where they were. The same goes for `ERR quota` and a larger `--max-files`.
+
 ## An example
 In bash, while the server runs:
 
@@ -47,7 +49,7 @@ The vault's copy is damaged, and the annex's has been renamed, so the last comma
 ## The protocol
 A request is one line of words in UTF-8, and the first must be `AUTH token`. A reply is `OK …` or `ERR reason`, and [src/rejection.stet](src/rejection.stet) explains each reason but `down`. A list is `OK n …` and then n lines. Requests may be sent without waiting for replies, which is much faster.
 
-In a file's name, write `%`, spaces, control characters and bytes that aren't UTF-8 as `%XX`. A checksum is any word, and must be written as it was deposited, apart from the case of hex.
+In a file's name, write `%`, spaces, control characters and bytes that aren't UTF-8 as `%XX`. A checksum is any word, and must be written as it was deposited, except that its case is ignored if it's all hex, or all hex after its last colon.
 
 A rejected request changes nothing. After `ERR down` or a lost connection, those that weren't answered may or may not have been saved. The server closes the connection after `ERR denied`, `ERR syntax`, `ERR down`, and any error of a scanner's.
 
@@ -60,7 +62,7 @@ A rejected request changes nothing. After `ERR down` or a lost connection, those
 | `END sweep reports` | `OK` | Says that every file has been reported. The reply comes once the renamed and missing files are worked out. It may be repeated |
 | `ABANDON sweep` | `OK` | Gives the sweep up. Its reports stand, but it declares nothing missing |
 
-A sweep stays open through lost connections and restarts. To resume one, ask `SWEEP`, and go on from the next report. A scanner that can't tell which files it has reported must abandon the sweep.
+A sweep stays open through lost connections and restarts. To resume one, ask `SWEEP`, and go on from the next report. A scanner that can't tell which files it has reported must abandon the sweep. After an error, never END a sweep that has left files out, since those would be declared missing.
 
 To confirm a repair without waiting for a whole sweep, report the file again in the open one, or in a new one that you then abandon.
 
@@ -101,22 +103,24 @@ The proofs take the store's word for what its tables and indexes do, and say not
 **Proved of RISKS and REPAIRS,** from the tables to the text of the reply:
 - Each line of REPAIRS names a bad copy and its condition. The copy after `from` is one of the same work's, and its latest report matches the deposit record. It's the healthy copy that was verified last, or a stale one if none is healthy. A line says `no_source` only if no copy matches.
 - Each line of RISKS names a work that's short of independent copies, and has its numbers right. `independent` is exactly the number of groups that have a healthy copy, where copies are in one group if a chain of their locations' shared points links them.
+- The total is right, and the page has every line that falls on it, in order of urgency, unless it has reached 4 MiB.
 - Each copy's condition is the one in the table above, going by the latest report on its own name from its own location.
 
 **Proved of the functions that decide them:**
-- The ranking has the most urgent works in order, and leaves out none that's more urgent than one it has.
 - A sweep begins exactly when the last is over, and only the open one can be abandoned. It takes its reports only in order, and ends only when the scanner's total is the number that arrived. The next report is always saved as it was parsed, quota permitting.
 - When settling reaches a copy that the sweep should have found and didn't, it shows as missing at once. Any copy that was placed before the sweep began is renamed exactly when the sweep found its checksum elsewhere and its own name has gone, or has another work's file. So a rename never hides damage.
 - A client has the role whose list had its token. A scanner's requests are all for its own location, and neither they nor the settling of its sweep change a deposit record, any points of failure, or another location's sweep, reports or copies.
 - A command or an END that's rejected changes nothing in the tables.
-- DEPOSIT never changes a work's checksum, or gives a new work another's.
+- Of the commands, END and settling, only FILE writes a report. A command changes only the work, location or file that it names.
+- DEPOSIT never changes a work's checksum, or gives a new work another's. PLACE and UNPLACE change neither the deposit record nor the copies at other locations, and WITHDRAW removes the work.
 
 **Only tested, against a plain model** with five locations and three works, where requests also arrive between the steps of settling:
-- That every line of the ranking reaches its page, in order, and that the totals are right. A reply with no lines would satisfy the proofs above.
 - That settling reaches every copy and file, and finishes.
-- The replies to WORK and STRAYS, the sweeps in LOCATIONS, what WITHDRAW and UNPLACE remove, and how ties between sources or renamed files are broken.
+- The replies to WORK and STRAYS, the sweeps in LOCATIONS, that UNPLACE removes its copy, and how ties between sources or renamed files are broken.
 
-**Only tested, by example:** checking a token, that a good token or a curator's valid request is accepted, reading a request's words, the spelling of names and checksums, the quotas, and that the recent period comes from the clock and `--recent-days`. Races, and that whatever was confirmed survives a crash, a power failure or a full disk, are tested on a simulated machine. test/library.py takes the built server through an audit of 20,000 works.
+**Only tested, on generated cases:** that the different ways to type a point of failure count as one point, and that a location within its quota can be swept however its files change between complete sweeps.
+
+**Only tested, by example:** checking a token, the limit on wrong tries, that a good token or a curator's valid request is accepted, reading a request's words, the spelling of names and checksums, the quotas, and that the recent period comes from the clock and `--recent-days`. Races, and that whatever was confirmed survives a crash, a power failure or a full disk, are tested on a simulated machine. test/library.py takes the built server through an audit of 20,000 works.
 
 ## The code
 - **talk** handles a connection, with **access** for sign-in and **protocol** and **names** for parsing.

@@ -34,7 +34,8 @@ pub fn point_key(point: Str) -> PointKey {
   PointKey(unicode.name_key(visible))
 }
 
-// A checksum is any word. Case is ignored in hex, but not in other forms, such as base 64.
+// A checksum is any word. Its case is ignored if it's hex after its last colon, if it has one, but
+// not in other forms, such as base 64.
 pub fn checksum(word: Str) -> Checksum? {
   if word == unreadable or not word.chars.all(is_plain) { return none }
   (before, after) = word.cut_last(':')
