@@ -28,6 +28,7 @@ pub fn step(edit state: State, location: Str, size: Size) {
       for id in ids {
         invariant state.has_only_shown_losses(old state)
         invariant keeps_own_reports(state, old state, location, site.sweep)
+        invariant state.differs_only_in_scans(old state, location)  // This shortens the search.
 
         settle_copy(edit state, id, location, site.sweep)
       }
@@ -36,7 +37,11 @@ pub fn step(edit state: State, location: Str, size: Size) {
     }
     :files(after) => {
       keys = state.files.all().under(location).after((location, after)).limit(size).keys()
-      for (_, name) in keys { forget_if_gone(edit state, location, name, site.sweep) }
+      for (_, name) in keys {
+        invariant state.differs_only_in_scans(old state, location)  // This shortens the search.
+
+        forget_if_gone(edit state, location, name, site.sweep)
+      }
 
       if keys.last() is some((_, last)) {
         site.bookmark = :files(last)
