@@ -659,6 +659,114 @@ test "a stale source is a last resort, and one bad report rules it out before it
   })
 }
 
+// ## Copies that share a name
+
+// At vault, atlas.tar has been renamed over bible.tar, so both works' copies there have that name.
+fn with_shared_name(scenario: fn()) {
+  with_server(() => {
+    var lines: List<Text> = ["LOCATION vault", "LOCATION cloud"]
+    for (work, checksum) in [("atlas", "aa"), ("bible", "bb"), ("codex", "cc")] {
+      lines.push("DEPOSIT {work} {checksum} 2")
+      for location in ["vault", "cloud"] { lines.push("PLACE {work} {location} {work}.tar") }
+    }
+
+    expect ask("ann", lines.join("\n")) == lines.map(_ => "OK").join("\n")
+    sweep("cloud", ["aa atlas.tar", "bb bible.tar", "cc codex.tar"])
+    sweep("vault", ["aa bible.tar", "cc codex.tar"])
+    scenario()
+  })
+}
+
+fn expect_repairs(lines: [Str]) {
+  expect ask("ann", "REPAIRS") == "OK {lines.size} {lines.size}\n{lines.join("\n")}".trim_end()
+}
+
+test "a copy isn't restored over another work's good copy, which still counts" {
+  with_shared_name(() => {
+    expect_repairs(["bible vault bible.tar misfiled shares_name atlas"])
+    expect ask("ann", "WORK atlas").starts_with("OK 2 aa independent=2 needed=2 intact=2\n")
+  })
+}
+
+test "two bad copies aren't restored to one name, before or after a restart" {
+  with_shared_name(() => {
+    condition = each("damaged", "unreadable", "missing")
+    match condition {
+      "damaged" => sweep("vault", ["ff bible.tar", "cc codex.tar"])
+      "unreadable" => sweep("vault", ["- bible.tar", "cc codex.tar"])
+      else => sweep("vault", ["cc codex.tar"])
+    }
+
+    atlas = "atlas vault bible.tar {condition} shares_name bible"
+    bible = "bible vault bible.tar {condition} shares_name atlas"
+    expect_repairs([atlas, bible])
+    power_loss()
+    start([])
+    expect_repairs([atlas, bible])
+  })
+}
+
+test "a source is proposed again once a curator leaves the name to one copy" {
+  with_shared_name(() => {
+    sweep("vault", ["ff bible.tar", "cc codex.tar"])
+    request = each("PLACE atlas vault atlas.tar", "UNPLACE atlas vault", "WITHDRAW atlas")
+    expect ask("ann", request) == "OK"
+    expect_repairs(["bible vault bible.tar damaged from cloud bible.tar healthy"])
+  })
+}
+
+test "a source is proposed again once a sweep follows the other copy to a new name" {
+  with_shared_name(() => {
+    sweep("vault", ["aa atlas.tar", "cc codex.tar"])
+    expect_repairs(["bible vault bible.tar missing from cloud bible.tar healthy"])
+  })
+}
+
+test "a work that has no source says so, even if its copy shares a name" {
+  with_shared_name(() => {
+    sweep("vault", ["ff bible.tar", "cc codex.tar"])
+    expect ask("ann", "UNPLACE bible cloud") == "OK"
+    expect_repairs([
+      "bible vault bible.tar damaged no_source",
+      "atlas vault bible.tar damaged shares_name bible",
+    ])
+  })
+}
+
+test "a repair that no complete sweep has seen yet isn't undone" {
+  with_shared_name(() => {
+    expect ask("vault", "BEGIN\nFILE 2 1 aa atlas.tar\nFILE 2 2 bb bible.tar\nABANDON 2")
+      == "OK 2\nOK"
+    expect_repairs(["atlas vault bible.tar misfiled shares_name bible"])
+    sweep("vault", ["aa atlas.tar", "bb bible.tar", "cc codex.tar"])
+    expect_repairs([])
+  })
+}
+
+test "of several other works that have the name, the first is given, on any page" {
+  with_shared_name(() => {
+    sweep("vault", ["cc bible.tar"])
+    sweep("vault", ["ff bible.tar"])
+    last = "codex vault bible.tar damaged shares_name atlas"
+    expect_repairs([
+      "atlas vault bible.tar damaged shares_name bible",
+      "bible vault bible.tar damaged shares_name atlas",
+      last,
+    ])
+    expect ask("ann", "REPAIRS 1 2") == "OK 1 3\n{last}"
+  })
+}
+
+test "a good copy that shares its name is still a source" {
+  with_shared_name(() => {
+    expect ask("cloud", "BEGIN\nFILE 2 1 ff atlas.tar\nABANDON 2") == "OK 2\nOK"
+    expect_repairs([
+      "atlas cloud atlas.tar damaged from vault bible.tar healthy",
+      "bible vault bible.tar misfiled shares_name atlas",
+    ])
+  })
+}
+
 // ## Clients at the same time, and trouble with the machine
 
 fn ask_at_once(name: Str, requests: [Str]) -> List<Text> {
