@@ -50,18 +50,6 @@ pub spec fn faults_of(state: State, id: Text) -> [Fault] {
   faults_among(census.all_known(state, work), work.copies.size, id, work.checksum)
 }
 
-spec fn is_proposal(line: Str, fault: Fault, state: State, recent: Window) -> Bool {
-  state.works.row(fault.id) is some(work)
-    and proposes(
-      line,
-      fault.id,
-      census.all_known(state, work),
-      fault.position,
-      work.checksum,
-      recent,
-    )
-}
-
 // The page has each bad copy that falls on it, in its work's place in the ranking. Every ranked
 // work has a line, so it takes no more works than lines to reach the end of the page.
 pub spec fn is_repairs_page(reply: Str, state: State, page: Page, recent: Window) -> Bool {
@@ -85,24 +73,49 @@ pub spec fn shows_faults(
     and every at, line in lines { is_proposal(line, faults[page.skip + at], state, recent) }
 }
 
-// The line names a bad copy, and then the source that's chosen from among the same work's copies.
-spec fn proposes(
-  line: Str,
-  id: Str,
-  copies: [Evidence],
-  position: Int,
-  deposited: Str,
-  recent: Window,
-) -> Bool {
-  bad = copies.get(position) else return false
-  if not repairs.is_bad(bad, deposited) { return false }
+// The line names a bad copy, and then says what to do about it.
+spec fn is_proposal(line: Str, fault: Fault, state: State, recent: Window) -> Bool {
+  work = state.works.row(fault.id) else return false
+  copies = census.all_known(state, work)
+  bad = copies.get(fault.position) else return false
+  if not repairs.is_bad(bad, work.checksum) { return false }
 
-  start = "{id} ".bytes + copy_text(bad, deposited, recent)
-  chosen =
-    repairs.source(copies, deposited, recent) else return line.bytes == start + " no_source".bytes
+  start = "{fault.id} ".bytes + copy_text(bad, work.checksum, recent)
+  chosen = repairs.source(copies, work.checksum, recent)
+    else return line.bytes == start + " no_source".bytes
+  if state.is_name_shared(fault.id, bad.replica) {
+    return any other: Text {
+      state.is_first_sharer(other, fault.id, bad.replica)
+        and line.bytes == start + " shares_name {other}".bytes
+    }
+  }
+
   good = copies.get(chosen) else return false
-  agrees(good, deposited)
-    and line.bytes == start + " from ".bytes + copy_text(good, deposited, recent)
+  agrees(good, work.checksum)
+    and line.bytes == start + " from ".bytes + copy_text(good, work.checksum, recent)
+}
+
+// **Overwriting.** A line that has `from` after its bad copy is about no other work's file.
+pub proof fn no_repair_overwrites_another_work(
+  line: Str,
+  fault: Fault,
+  state: State,
+  recent: Window,
+  rest: [u8],
+) {
+  require is_proposal(line, fault, state, recent)
+  claim if state.works.row(fault.id) is some(work)
+      and census.all_known(state, work).get(fault.position) is some(bad)
+      and line.bytes
+        == "{fault.id} ".bytes + copy_text(bad, work.checksum, recent) + " from ".bytes + rest {
+    every id: Text {
+      if id != fault.id and state.works.row(id) is some(other) {
+        every replica in other.copies {
+          replica.location != bad.replica.location or replica.name != bad.replica.name
+        }
+      }
+    }
+  }
 }
 
 spec fn copy_text(known: Evidence, deposited: Str, recent: Window) -> [u8] {

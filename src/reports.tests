@@ -275,15 +275,23 @@ fn Model.repairs(self) -> List<Text> {
   for title in @by_urgency() {
     intact = @sites(title).filter(site => @condition(title, site) is "healthy" | "stale")
     source = intact.min_by(site => -@seen[(site, @placed[(title, site)].name)].day)
-    advice = if source is some(site) { "from {@describe(title, site)}" } else { "no_source" }
     for site in @sites(title) {
       if @condition(title, site) is not "healthy" | "stale" | "unverified" {
-        lines.push("{title.name} {@describe(title, site)} {advice}")
+        lines.push("{title.name} {@describe(title, site)} {@advice(title, site, source)}")
       }
     }
   }
 
   lines
+}
+
+fn Model.advice(self, title: Title, site: Site, source: Site?) -> Text {
+  good = source else return "no_source"
+  name = @placed[(title, site)].name
+  sharers =
+    Title.all.filter(other => other != title and @placed.get((other, site))?.name == some(name))
+  if sharers.first() is some(other) { return "shares_name {other.name}" }
+  "from {@describe(title, good)}"
 }
 
 // ## The real code, without its network and disk
@@ -438,6 +446,27 @@ fn Server.expect_list(edit self, request: Str, lines: [Text], skip: Int) {
   expect @ask("{request} 1 {skip}") == page_of(lines, 1, skip)
 }
 
+// A curator works down the list, and restores each file that has a source. Whatever the list's
+// rules are, that has to leave those copies healthy, and every other copy as it was.
+fn Model.expect_harmless(self, repairs_reply: Str) {
+  var after = copy self, restored = Set<(Title, Site)>()
+  for line in repairs_reply.lines() {
+    words = line.words().list()
+    [work, location, file, _, "from", ..] = words else continue
+    title = Title.from_name(work) else panic("no such work")
+    site = Site.from_name(location) else panic("no such location")
+    name = Name.from_name(file) else panic("no such file")
+    content = Content.from_name(work) else panic("a work's checksum is its name")
+    after.seen[(site, name)] = Seen { content, day: @day }
+    restored.add((title, site))
+  }
+
+  for (title, site), _ in @placed {
+    expected = if restored.has((title, site)) { Text("healthy") } else { @condition(title, site) }
+    expect after.condition(title, site) == expected
+  }
+}
+
 fn compare(moves: [Move]) {
   var server = Server {}, model = Model {}
   for step in healthy_library() {
@@ -450,6 +479,7 @@ fn compare(moves: [Move]) {
     expect server.ask("LOCATIONS").lines()[1..].map(line => line.words().list()[..5].join(" "))
       == Site.all.map(site => model.progress(site))
     server.expect_list("RISKS", model.risks(), index % 3)
+    model.expect_harmless(server.ask("REPAIRS"))
     server.expect_list("REPAIRS", model.repairs(), index % 4)
     for site in Site.all {
       server.expect_list("STRAYS {site.name}", model.strays(site), index % 2)

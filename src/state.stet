@@ -206,6 +206,23 @@ pub fn State.is_claimed(self, location: Str, name: Str) -> Bool {
   @works.count_by(it => it.file, (location, name)) > 0
 }
 
+// Whether `other` is a work besides `id`, and has a copy at this one's location and by its name.
+pub spec fn State.is_sharer(self, other: Str, id: Str, replica: Replica) -> Bool {
+  other != id and @works.row(other) is some(work) and any theirs in work.copies {
+    theirs.location == replica.location and theirs.name == replica.name
+  }
+}
+
+pub spec fn State.is_name_shared(self, id: Str, replica: Replica) -> Bool {
+  any other: Text { @is_sharer(other, id, replica) }
+}
+
+pub spec fn State.is_first_sharer(self, first: Str, id: Str, replica: Replica) -> Bool {
+  @is_sharer(first, id, replica) and every other: Text {
+    if @is_sharer(other, id, replica) { first <= other }
+  }
+}
+
 // **Reports.** A copy is judged by the report on its own name, from its own location.
 pub spec fn State.known_of(self, replica: Replica, deposited: Str) -> Evidence {
   sighting = @files.row((replica.location, replica.name))
