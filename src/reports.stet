@@ -103,12 +103,6 @@ fn proposals(state: State, page: Page, recent: Window) -> Text {
     work = ranked_work(state, id)
     assessment = survey.assess(work)
     source = repairs.source(assessment.evidence, work.checksum, recent)
-    advice = if source is some(chosen) {
-      "from {describe(assessment, chosen)}"
-    } else {
-      "no_source"
-    }
-
     spec earlier = faults
     for position, condition in assessment.conditions {
       invariant faults
@@ -117,13 +111,25 @@ fn proposals(state: State, page: Page, recent: Window) -> Text {
       invariant replies.shows_faults(list.lines, faults, page, state, recent)
 
       if repairs.needs_repair(condition) {
-        list.offer(() => "{id} {describe(assessment, position)} {advice}")
+        list.offer(() => proposal(state, id, assessment, position, source))
         spec faults = faults + [replies.Fault { id, position }]
       }
     }
   }
 
   list.reply(ranking.total)
+}
+
+// The line for the bad copy at `position`. Only a curator can say which work keeps a name that's
+// shared, so no repair is proposed to one.
+fn proposal(state: State, id: Str, assessment: Assessment, position: Int, source: Int?) -> Text {
+  fault = "{id} {describe(assessment, position)}"
+  chosen = source else return "{fault} no_source"
+  if state.first_sharer(id, assessment.evidence[position].replica) is some(other) {
+    return "{fault} shares_name {other}"
+  }
+
+  "{fault} from {describe(assessment, chosen)}"
 }
 
 fn ranked_work(state: State, id: Str) -> Work {

@@ -31,6 +31,12 @@ pub WorkIndexes is store.Indexes<Text, Work> {
       @checksum.has(key) == ((old @checksum).has(key) or key == work.checksum)
     }
 
+    claim every key: (Text, Text) {
+      @file.has(key)
+        == ((old @file).has(key)
+          or any replica in work.copies { key == (replica.location, replica.name) })
+    }
+
     @checksum.add_unique(work.checksum)
     for replica in work.copies {
       @location.add(replica.location)
@@ -221,6 +227,19 @@ pub spec fn State.is_first_sharer(self, first: Str, id: Str, replica: Replica) -
   @is_sharer(first, id, replica) and every other: Text {
     if @is_sharer(other, id, replica) { first <= other }
   }
+}
+
+// Returns the first work, besides `id`, whose copy at this one's location has the same name. That
+// happens when one work's file is renamed over another's.
+pub fn State.first_sharer(self, id: Str, replica: Replica) -> Text? {
+  claim (result is not none) == @is_name_shared(id, replica)
+  claim if result is some(first) { @is_first_sharer(first, id, replica) }
+
+  for row in @works.all_with_key(it => it.file, (replica.location, replica.name)) {
+    if row.key() != id { return row.key() }
+  }
+
+  none
 }
 
 // **Reports.** A copy is judged by the report on its own name, from its own location.
