@@ -124,6 +124,21 @@ def check_reports():
     assert report.result() == ([proposal], str(WORKS))
 
 
+def check_shared_names():
+    curator, evens = Client("ann"), range(0, WORKS - 1, 2)
+    with timed("a sweep that finds every other file renamed over the next"):
+        sweep("annex", [f"{checksum(work)} masters/{work + 1}.tar" for work in evens])
+    with timed("REPAIRS, with those names shared"):
+        lines, _ = curator.page("REPAIRS 10000")
+    expected = []
+    for work in sorted((even + 1 for even in evens), key=str)[:5000]:
+        expected += [
+            f"work-{work} annex masters/{work}.tar misfiled shares_name work-{work - 1}",
+            f"work-{work} vault masters/{work}.tar missing from cloud moved/{work}.tar healthy",
+        ]
+    assert lines == expected
+
+
 def check_largest_work():
     curator = Client("ann")
     work, name = "w" * 200, "n" * 7000
@@ -148,6 +163,7 @@ try:
     with timed("a restart after a crash"):
         server = start()
     check_reports()
+    check_shared_names()
     check_largest_work()
     server.terminate()
     assert server.wait(30) == 0
