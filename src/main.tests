@@ -743,6 +743,22 @@ test "a repair that no complete sweep has seen yet isn't undone" {
   })
 }
 
+test "placing a copy elsewhere clears a shared name for good only if its file is moved too" {
+  with_shared_name(() => {
+    expect ask("ann", "PLACE atlas vault atlas.tar") == "OK"
+    expect copy_at("vault", "atlas") == "atlas.tar unverified"
+    expect_repairs(["bible vault bible.tar misfiled from cloud bible.tar healthy"])
+    is_moved = each(false, true)
+    if is_moved {
+      sweep("vault", ["aa atlas.tar", "bb bible.tar", "cc codex.tar"])
+      expect_repairs([])
+    } else {
+      sweep("vault", ["aa bible.tar", "cc codex.tar"])
+      expect_repairs(["bible vault bible.tar misfiled shares_name atlas"])
+    }
+  })
+}
+
 test "of several other works that have the name, the first is given, on any page" {
   with_shared_name(() => {
     sweep("vault", ["cc bible.tar"])
