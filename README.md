@@ -17,6 +17,8 @@ Each scanner's token is listed under the name of its location. Make real tokens 
 
 The census is held in memory too. A million works with three copies each took 1.6 GB, and 13 s to restart. The server took 40,000 reports a second, and RISKS and REPAIRS took 1 to 4 s, while other clients carried on.
 
+`--max-files` counts names and not their bytes, so set it to fit the memory. Each location may keep up to twice that many names, since old ones stay until a sweep ends. If the quota is too large, one scanner can use up the memory.
+
 Once three quarters of the memory is in use, a write that adds data fails, whoever sent it, and a sweep that found renamed files stays `settling`. Restart with more memory, and sweeps go on from where they were. The same goes for `ERR quota` and a larger `--max-files`.
 
 ## An example
@@ -64,7 +66,7 @@ A rejected request changes nothing. After `ERR down` or a lost connection, those
 
 A sweep stays open through lost connections and restarts. To resume one, ask `SWEEP`, and go on from the next report. A scanner that can't tell which files it has reported must abandon the sweep. After an error, never END a sweep that has left files out, since those would be declared missing.
 
-To confirm a repair without waiting for a whole sweep, report the file again in the open one, or in a new one that you then abandon.
+To confirm a repair without waiting for a whole sweep, report the file again in the open one, or in a new one that you then abandon. Only a sweep that ends follows a rename.
 
 ### Curators
 | Request | |
@@ -76,7 +78,7 @@ To confirm a repair without waiting for a whole sweep, report the file again in 
 | `LOCATIONS` | Lists `location sweep phase reports last-ended point…` |
 | `WORK work` | Replies `OK n checksum independent=… needed=… intact=…`, and lists `location name condition [seen=time] [was=former-name]` |
 | `RISKS [count [skip]]` | Lists `work independent=… needed=… intact=…` for each work with fewer independent copies than it needs |
-| `REPAIRS [count [skip]]` | Lists `work location name condition` for each bad copy, followed by `from location name condition` or by `no_source` |
+| `REPAIRS [count [skip]]` | Lists `work location name condition` for each bad copy, followed by `from location name condition`, `shares_name work` or `no_source` |
 | `STRAYS location [count [skip]]` | Lists `name checksum [matches=work]` for each file that isn't a work's copy |
 
 The last three reply `OK n total`, and list 100 lines unless you ask for more, up to 10,000.
@@ -93,6 +95,17 @@ The last three reply `OK n total`, and list 100 lines unless you ask for more, u
 | `unreadable` | The scanner couldn't read it | to repair |
 | `misfiled` | Another work's file has its name. Move that aside, and don't overwrite it | to repair |
 
+### Copies that share a name
+If one work's file is renamed over another's, both works' copies at that location then have the one name. Restoring either could overwrite the other, and the server can't know which should keep the name. So a bad copy's line names the other work in place of a source, or the first by name if there are several:
+
+    bible vault bible.tar misfiled shares_name atlas
+
+If the bad copy's work has no source, the line still ends `no_source`. A good copy that shares its name still counts, and may be a source.
+
+To clear it, decide which work keeps the name, and give the other copy a name of its own, as in `PLACE atlas vault atlas.tar`. If the file is that work's, move it there too, or the next complete sweep will follow it back. If it's not, restore that work there from a good copy, which `WORK atlas` shows: a copy whose new name has no report is `unverified`, and isn't in REPAIRS until a sweep finds it bad.
+
+The ordinary proposal returns as soon as the name is one copy's alone. That also happens if you UNPLACE the other copy or WITHDRAW its work, or if you only move its file and a complete sweep finds it.
+
 ## What's proved, and what's tested
 The proofs take the store's word for what its tables and indexes do, and say nothing of a call that panics.
 
@@ -101,7 +114,8 @@ The proofs take the store's word for what its tables and indexes do, and say not
 - No location is removed, and no sweep's number or count of reports goes back. A report is forgotten only when another sweep has ended without finding its file.
 
 **Proved of RISKS and REPAIRS,** from the tables to the text of the reply:
-- Each line of REPAIRS names a bad copy and its condition. The copy after `from` is one of the same work's, and its latest report matches the deposit record. It's the healthy copy that was verified last, or a stale one if none is healthy. A line says `no_source` only if no copy matches.
+- Each line of REPAIRS names a bad copy and its condition. The copy after `from` is one of the same work's, and its latest report matches the deposit record. It's the healthy copy that was verified last, or a stale one if none is healthy. A line says `no_source` exactly when no copy matches.
+- A line never proposes restoring a copy to a name that another work's copy has at that location. It says `shares_name` exactly when there's a source and such a work, and gives the first of them by name.
 - Each line of RISKS names a work that's short of independent copies, and has its numbers right. `independent` is exactly the number of groups that have a healthy copy, where copies are in one group if a chain of their locations' shared points links them.
 - The total is right, and the page has every line that falls on it, in order of urgency, unless it has reached 4 MiB.
 - Each copy's condition is the one in the table above, going by the latest report on its own name from its own location.
@@ -116,6 +130,7 @@ The proofs take the store's word for what its tables and indexes do, and say not
 
 **Only tested, against a plain model** with five locations and three works, where requests also arrive between the steps of settling:
 - That settling reaches every copy and file, and finishes.
+- That carrying out every proposal in REPAIRS leaves those copies healthy, and all others as they were.
 - The replies to WORK and STRAYS, the sweeps in LOCATIONS, that UNPLACE removes its copy, and how ties between sources or renamed files are broken.
 
 **Only tested, on generated cases:** that the different ways to type a point of failure count as one point, and that a location within its quota can be swept however its files change between complete sweeps.
