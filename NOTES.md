@@ -1,33 +1,38 @@
 # Notes
 
 ## Open questions
-None.
+- What if a PART or PLACE would give a part a name of over 7,000 bytes, which no scanner could report? For now it gets `ERR bad`, like any name that's too long. A sweep still follows a main file to such a folder, and those parts are then `missing` or `elsewhere`.
+- Is a main file followed when its name has one of its own work's parts, and not another work's file? For now it is, since both are `misfiled`.
 
 ## Rules that always hold
-1. A file is declared missing only after a complete sweep fails to find it, under any name.
+1. A file is declared missing only after a complete sweep fails to find it, under any name. The sweep must have begun after the copy was placed, and after the part was added, if it's a part.
 2. Copies that share a declared point of failure count as one.
-3. A copy that disagrees with the deposit record is never proposed as a repair source.
-4. A copy counts only if it was recently seen to match the deposit record.
+3. A proposed source always matches the record of the file that it repairs. The other files of its copy don't matter.
+4. A copy counts only if every one of its files recently matched at that location.
 5. Weeks of sweeping aren't lost: whatever the server has confirmed survives a dropped connection, a crash or a power failure.
 6. A scanner speaks only for its own location, and can't change a deposit record.
 7. A rejected request changes nothing.
-8. REPAIRS never proposes restoring a copy to a name that another work's copy has at that location.
-9. Every bad copy has its line in REPAIRS.
+8. REPAIRS never proposes restoring a file to a name that another file has at that location, even one of the same work's.
+9. Every bad file has its line in REPAIRS, even if an identical file is healthy.
 
 ## Other rules
-- A work is one file, such as a package, with one checksum. A work that's kept as loose files has to be deposited file by file. Two works can't have the same checksum, since nothing would say which of them a renamed file is.
+- A work is a main file and up to 10,000 parts. No other deposited file can have a main file's checksum, since nothing would say which of them a renamed file is. Parts may share theirs, so a part is never followed by itself.
+- A PART that breaks several rules gets the first of `no_work`, `deposited`, `duplicate`, `taken` and `quota`.
+- A path is joined to its folder as it's written, so `..` and a leading `/` mean nothing special.
 - Sharing passes along a chain. If A shares a building with B, and B shares a tape robot with C, a work that's placed in all three counts one copy, even while B's is damaged. A location where the work isn't placed links nothing.
 - Each deposit record says how many copies are enough. Recent is 90 days, unless the operator sets another period.
-- A stale copy is a source of last resort, for a work that has no healthy one.
+- A stale file is a source of last resort, when no copy has that file healthy.
 - A checksum must be sent as it was deposited. Case is ignored in `AB12`, `md5:AB12` and the whole of `Zm9v:1024`. It matters in `0xAB12` and `AB12-3`, so those show as damaged if a scanner writes them in the other case.
 - A report is dated when the server takes it, so a scanner should send it soon after it reads the file.
 - The server's clock is trusted. A report that's dated over an hour in the future, as after the clock is put right, is stale. It counts as recent once the clock reaches it, if no report has replaced it.
 - A report takes effect at once, but a rename is recognized only when a sweep ends. Until then the copy keeps its old name and report.
-- If several files could be the renamed copy, it's the first by name. A good spare beside a damaged copy is a stray, and the copy stays damaged.
+- When a sweep weighs where a copy has moved to, a part matches only if that same sweep found it there. That includes a part that was added during the sweep.
+- A good spare beside a damaged file is a stray, and the file stays damaged.
+- A file stays `missing` or `elsewhere` until its name is reported, the next complete sweep is settled, or its copy is placed under another name.
 - A file at a location where its work isn't placed is a stray, and doesn't count until a curator places it.
-- A copy that's placed under the name of a file that has been reported takes on that report.
+- A file that a PLACE or a PART puts under a name that has been reported takes on that report.
 - Reports on files that a complete sweep didn't find are forgotten. A complete sweep of no files declares all of the location's copies missing.
-- A work has one copy at a location at most, and a curator can't give two copies there the same name. A sweep can, since it follows a file that was renamed over another work's.
+- A work has one copy at a location at most, and a curator can't give two files there the same name. A sweep can, since it follows a main file wherever it was renamed to, and the parts go with it.
 - Points of failure are compared without regard to case, invisible characters, or whether an accent was typed as one character or two. Case goes by Unicode's default rules, so the Turkish `I` and `ı` differ. The names of works, locations and files are compared exactly.
 - A location can't be removed. To retire one, unplace its copies.
 - Works that tie in the ranking go by name, and sources that tie go by location. Each page is worked out afresh, so lines can move between pages.
