@@ -1,5 +1,5 @@
 // What curators declare. Each function makes all of its checks before its first edit.
-import ./copies { max_copies, Needed, Replica, Work }
+import ./copies { max_copies, max_parts, Needed, Part, Replica, Work }
 import ./names { Checksum, FileName, Label }
 import ./rejection { Rejection }
 import ./state { Location, State }
@@ -27,8 +27,8 @@ pub fn declare_location(edit state: State, name: Label, points_of_failure: List<
 
 // Adds a deposit record. A repeat can change how many copies are needed, but never the checksum.
 pub fn deposit(edit state: State, id: Label, checksum: Checksum, needed: Needed) {
-  // **Deposits.** A record keeps its checksum and its copies, and no two works get the same
-  // checksum.
+  // **Deposits.** A record keeps its checksum and its copies, and a new work never gets a checksum
+  // that any file has.
   claim if (old state).works.row(id) is some(was) {
     if succeeds {
       was.checksum == checksum and state.works.row(id) == some(Work { ..was, needed })
@@ -43,17 +43,42 @@ pub fn deposit(edit state: State, id: Label, checksum: Checksum, needed: Needed)
 
   var work = state.works.get(id) else Work { checksum, needed }
   if work.checksum != checksum { fail Rejection.deposited }
-  if state.work_with(checksum) is some(owner) and owner != id { fail Rejection.duplicate }
+  if not state.works.has(id) and state.work_with(checksum) is not none { fail Rejection.duplicate }
   work.needed = needed
   state.works.put(id, work)
+}
+
+// Adds a file to a work, and so to each of its copies. A repeat changes nothing.
+pub fn add_part(edit state: State, id: Label, path: FileName, checksum: Checksum) {
+  // **Parts.** A part keeps its checksum, and never gets a main file's.
+  claim if succeeds { state.parts.row((id, path))?.checksum == some(checksum) }
+  claim if (old state).parts.has((id, path)) {
+    identical(state, old state)
+  } else {
+    fails or not (old state).is_main_checksum(checksum)
+  }
+
+  if not state.works.has(id) { fail Rejection.no_work }
+  if state.parts.get((id, path)) is some(part) {
+    if part.checksum != checksum { fail Rejection.deposited }
+    return
+  }
+
+  if state.works.find(it => it.checksum, checksum) is not none { fail Rejection.duplicate }
+  if state.parts.count_under(id) >= max_parts { fail Rejection.quota }
+  state.parts.insert((id, path), Part { checksum })
 }
 
 pub fn withdraw(edit state: State, id: Label) {
   claim succeeds == (old state).works.has(id)
   claim state.works.row(id) is none
+  claim if succeeds {
+    every path: Text { state.parts.row((id, path)) is none }
+  }
 
   if not state.works.has(id) { fail Rejection.no_work }
   state.works.remove(id)
+  _ = state.parts.remove_range(:under(id))
 }
 
 // Says that a location should have a copy by this name, in place of any that it had by another.

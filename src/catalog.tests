@@ -18,3 +18,14 @@ test "a work's 65th copy is refused, but the others can still be moved" {
   place(edit state, "atlas", "0", "moved")
   expect state.work("atlas").copies.size == 64 and state.is_claimed("0", "moved")
 }
+
+test "a work's 10,001st part is refused, but the others can still be repeated" {
+  var state = State {}
+  deposit(edit state, "atlas", "aa", 1)
+  deposit(edit state, "atlas2", "bb", 1)
+  for number in 0..10_000 { add_part(edit state, "atlas", FileName("{number}"), "c0") }
+
+  expect add_part(edit state, "atlas", "more", "c0") fails :quota
+  add_part(edit state, "atlas", "0", "c0")
+  add_part(edit state, "atlas2", "more", "c0")
+}

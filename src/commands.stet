@@ -29,7 +29,7 @@ pub fn run_batch(
 
   // **Scanners.** A scanner can't change a deposit record, or anything at another location.
   claim if role is :scanner(location) {
-    identical(state.works, (old state).works) and state.differs_only_in_scans(old state, location)
+    state.has_same_catalog(old state) and state.differs_only_in_scans(old state, location)
   }
 
   claim loses_nothing(state, old state)
@@ -62,16 +62,24 @@ spec fn loses_nothing(after: State, before: State) -> Bool {
 // **Reach.** Only FILE writes a report, and a command changes only the rows that it names.
 spec fn changes_only_its_rows(command: Command, after: State, before: State) -> Bool {
   match command {
-    :deposit(id, _, _) | :withdraw(id) | :place(id, _, _) | :unplace(id, _) => identical(
-      after,
-      State { ..before, works: after.works },
-    ) and after.works.differs_only_at(before.works, id)
+    :deposit(id, _, _) | :place(id, _, _) | :unplace(id, _) =>
+      changes_only_work(after, before, id) and identical(after.parts, before.parts)
+    :part(id, path, _) =>
+      changes_only_work(after, before, id) and after.parts.differs_only_at(before.parts, (id, path))
+    :withdraw(id) => changes_only_work(after, before, id)
     :location(name, _) => changes_only_location(after, before, name)
     :begin(location) | :abandon(location, _) => changes_only_location(after, before, location)
-    :file(location, report) => identical(after.works, before.works)
+    :file(location, report) => after.has_same_catalog(before)
       and after.locations.differs_only_at(before.locations, location)
       and after.files.differs_only_at(before.files, (location, report.name))
   }
+}
+
+spec fn changes_only_work(after: State, before: State, id: Str) -> Bool {
+  identical(after.locations, before.locations)
+    and identical(after.files, before.files)
+    and after.works.differs_only_at(before.works, id)
+    and every key: (Text, Text) { key.0 == id or after.parts.row(key) == before.parts.row(key) }
 }
 
 spec fn changes_only_location(after: State, before: State, location: Str) -> Bool {
@@ -86,12 +94,13 @@ fn run(edit state: State, command: Command, now: Moment, max_files: Size) -> Tex
   claim loses_nothing(state, old state)
   claim changes_only_its_rows(command, state, old state)
   claim if command is :begin(location) | :file(location, _) | :abandon(location, _) {
-    identical(state.works, (old state).works) and state.differs_only_in_scans(old state, location)
+    state.has_same_catalog(old state) and state.differs_only_in_scans(old state, location)
   }
 
   match command {
     :location(name, points) => catalog.declare_location(edit state, name, points)
     :deposit(id, checksum, needed) => catalog.deposit(edit state, id, checksum, needed)
+    :part(id, path, checksum) => catalog.add_part(edit state, id, path, checksum)
     :withdraw(id) => catalog.withdraw(edit state, id)
     :place(id, location, name) => catalog.place(edit state, id, location, name)
     :unplace(id, location) => catalog.unplace(edit state, id, location)

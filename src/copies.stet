@@ -3,11 +3,16 @@ import ./names { Checksum, FileName, Label }
 import ./sweeps { Sweep }
 
 pub const max_copies = 64
+pub const max_parts = 10_000
 
 pub type Needed = Int where 1 <= it <= max_copies
 
 // A work's deposit record, and where its copies should be. A location has one of them at most.
+// The checksum is the main file's.
 pub data Work { checksum: Checksum, needed: Needed, copies: List<Replica> = [] }
+
+// One of a work's files, besides its main file.
+pub data Part { checksum: Checksum }
 
 // One copy of a work. (`Copy` is a trait of the language.)
 pub data Replica {
@@ -32,7 +37,7 @@ pub fn Work.is_missing_at(self, location: Str) -> Bool {
 // What's known of one copy when a sweep has ended.
 pub data Search {
   at_name: Sighting?,        // the latest report on the file that has the copy's name
-  is_name_reused: Bool,      // whether that file has another work's checksum
+  is_name_reused: Bool,      // whether that file has another deposited file's checksum
   matching_name: FileName?,  // a file that this sweep found with the work's checksum
 }
 

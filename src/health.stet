@@ -22,14 +22,14 @@ pub type Condition =
   | unverified  // No scanner has reported on it yet.
   | missing     // A complete sweep didn't find it, and it hasn't been reported since.
   | damaged     // Its checksum isn't the deposit record's.
-  | misfiled    // Another work's file has its name, and mustn't be overwritten.
+  | misfiled    // Another deposited file has its name, and mustn't be overwritten.
   | unreadable  // It's there, but the scanner couldn't read it.
 
 // A copy, with the latest report on the file that has its name.
 pub data Evidence {
   replica: Replica,
   sighting: Sighting?,
-  is_name_reused: Bool,  // whether that file has another work's checksum
+  is_name_reused: Bool,  // whether that file has another deposited file's checksum
 }
 
 pub spec fn agrees(evidence: Evidence, deposited: Str) -> Bool {
@@ -50,7 +50,7 @@ pub fn Evidence.condition(self, deposited: Str, recent: Window) -> Condition {
   claim (result is :healthy) == (agrees(self, deposited) and is_recent(self, recent))
   claim (result is :stale) == (agrees(self, deposited) and not is_recent(self, recent))
 
-  // **Faults.** Another work's file is never called damaged, which would have it overwritten.
+  // **Faults.** Another deposited file is never called damaged, which would have it overwritten.
   claim (result is :damaged) == (differs(self, deposited) and not @is_name_reused)
   claim (result is :misfiled) == (differs(self, deposited) and @is_name_reused)
   claim (result is :unreadable) == (@sighting is some(seen) and seen.checksum is none)

@@ -10,13 +10,11 @@ with scenarios
 
 fn token(name: Str) -> Text { "{name}-0123456789abcdef" }
 
-fn with_server(scenario: fn()) { with_options([], scenario) }
+fn with_server(scenario: fn()) { with_options(["--max-files", "5"], scenario) }
 
 fn with_options(options: [Str], scenario: fn()) {
   scanners = ["vault", "annex", "cloud"].map(name => "{name}:{token(name)}").join(",")
   settings: List<Text> = [
-    "--max-files",
-    "5",
     "--listen",
     "127.0.0.1:8090",
     "CURATORS=ann:{token("ann")}",
@@ -66,6 +64,7 @@ test "neither role can make the other's requests, even in the middle of a batch 
       "LOCATION vault main",
       "DEPOSIT atlas aa 1",
       "DEPOSIT codex cc 1",
+      "PART atlas p1 c1",
       "WITHDRAW atlas",
       "PLACE atlas vault x",
       "UNPLACE atlas vault",
@@ -218,6 +217,8 @@ test "a malformed argument is rejected, and changes nothing" {
       "DEPOSIT codex cc -1",
       "DEPOSIT codex cc 99999999999999999999",
       "PLACE atlas vault 100%",
+      "PART atlas 100% c1",
+      "PART atlas p1 -",
       "RISKS 10001",
     ] {
       expect ask("ann", line) == "ERR bad"
@@ -783,6 +784,81 @@ test "a good copy that shares its name is still a source" {
   })
 }
 
+// ## Works made of many files
+
+fn apply(lines: [Text]) {
+  expect ask("ann", lines.join("\n")) == lines.map(_ => "OK").join("\n")
+}
+
+const atlas_files: List<Text> = ["aa atlas/mets.xml", "c1 atlas/p1", "c0 atlas/p2", "c0 atlas/p3"]
+const bible_files: List<Text> = ["bb bible/mets.xml", "c2 bible/p1", "c0 bible/p2"]
+
+// Two books at two locations, which have both found all seven files good. The atlas got its parts
+// before it was placed, and the bible after.
+fn with_books(scenario: fn()) {
+  with_options([], () => {
+    apply(["LOCATION vault", "LOCATION cloud", "DEPOSIT atlas aa 2", "DEPOSIT bible bb 2"])
+    apply(["PART atlas p1 c1", "PART atlas p2 c0", "PART atlas p3 c0"])
+    apply(["PLACE atlas vault atlas/mets.xml", "PLACE atlas cloud atlas/mets.xml"])
+    apply(["PLACE bible vault bible/mets.xml", "PLACE bible cloud bible/mets.xml"])
+    apply(["PART bible p1 c2", "PART bible p2 c0"])
+    for location in ["vault", "cloud"] { sweep_books(location, [], []) }
+
+    scenario()
+  })
+}
+
+// Sweeps the seven files, apart from those whose names begin with one of `left_out`.
+fn sweep_books(location: Str, left_out: [Str], added: [Str]) {
+  kept =
+    (atlas_files + bible_files).filter(file => not left_out.any(name => file.contains(" {name}")))
+  sweep(location, kept.map(file => file[..]) + added)
+}
+
+test "a part keeps its checksum, which other parts may share but no main file may" {
+  with_books(() => {
+    for (request, reply) in [
+      ("PART atlas p1 c1", "OK"),
+      ("PART atlas %701 C1", "OK"),
+      ("PART atlas p1 c9", "ERR deposited"),
+      ("PART atlas p1 bb", "ERR deposited"),
+      ("PART atlas p4 bb", "ERR duplicate"),
+      ("PART atlas p4 aa", "ERR duplicate"),
+      ("DEPOSIT codex c0 1", "ERR duplicate"),
+      ("PART codex p1 c1", "ERR no_work"),
+    ] {
+      expect ask("ann", request) == reply
+    }
+
+    expect ask("ann", "RISKS") == "OK 0 0"
+  })
+}
+
+test "a work's parts outlast a new DEPOSIT or an UNPLACE, and go when it's withdrawn" {
+  with_books(() => {
+    apply(["DEPOSIT atlas aa 1", "UNPLACE atlas vault", "UNPLACE atlas cloud"])
+    expect ask("ann", "PART atlas p1 c9") == "ERR deposited"
+    apply(["WITHDRAW atlas", "DEPOSIT codex c1 1", "DEPOSIT atlas aa 1", "PART atlas p1 c9"])
+    expect ask("ann", "DEPOSIT diary c0 1") == "ERR duplicate"
+  })
+}
+
+test "a stray matches the first work that has a file with its checksum" {
+  with_books(() => {
+    sweep("vault", ["c0 x", "c2 y"])
+    expect ask("ann", "STRAYS vault") == "OK 2 2\nx c0 matches=atlas\ny c2 matches=bible"
+    apply(["WITHDRAW atlas"])
+    expect ask("ann", "STRAYS vault 1") == "OK 1 2\nx c0 matches=bible"
+  })
+}
+
+test "a file is misfiled if it has a part's checksum" {
+  with_books(() => {
+    sweep_books("vault", ["atlas/mets.xml"], [each("c1 atlas/mets.xml", "c2 atlas/mets.xml")])
+    expect copy_at("vault", "atlas") == "atlas/mets.xml misfiled"
+  })
+}
+
 // ## Clients at the same time, and trouble with the machine
 
 fn ask_at_once(name: Str, requests: [Str]) -> List<Text> {
@@ -834,6 +910,8 @@ test "of two curators who want the same checksum or the same name, only one gets
   with_library(() => {
     (first, second, refusal) = each(
       ("DEPOSIT codex cc 1", "DEPOSIT diary cc 1", "ERR duplicate"),
+      ("DEPOSIT codex cc 1", "PART atlas p1 cc", "ERR duplicate"),
+      ("PART atlas p1 c1", "PART atlas p1 c2", "ERR deposited"),
       ("PLACE atlas vault c", "PLACE bible vault c", "ERR taken"),
     )
     expect simulate(only: [], () => ask_at_once("ann", [first, second])).sorted() == [refusal, "OK"]

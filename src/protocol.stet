@@ -18,6 +18,7 @@ pub type Query =
 pub type Command =
   | location(name: Label, points_of_failure: List<Label>)
   | deposit(id: Label, checksum: Checksum, needed: Needed)
+  | part(id: Label, path: FileName, checksum: Checksum)
   | withdraw(id: Label)
   | place(id: Label, location: Label, name: FileName)
   | unplace(id: Label, location: Label)
@@ -67,6 +68,7 @@ fn curator_request(words: [Str]) -> Request {
   match words {
     ["LOCATION", name, ..] => :command(:location(label(name), words[2..].map(point_of_failure)))
     ["DEPOSIT", id, sum, count] => :command(:deposit(label(id), checksum(sum), needed(count)))
+    ["PART", id, path, sum] => :command(:part(label(id), file_name(path), checksum(sum)))
     ["WITHDRAW", id] => :command(:withdraw(label(id)))
     ["PLACE", id, location, name] => :command(:place(label(id), label(location), file_name(name)))
     ["UNPLACE", id, location] => :command(:unplace(label(id), label(location)))

@@ -6,8 +6,8 @@ pub type Rejection =
   | no_work      // No such work has been deposited.
   | no_location  // No such location has been declared.
   | no_copy      // The work isn't placed at that location.
-  | deposited    // The work has been deposited with another checksum.
-  | duplicate    // Another work has that checksum.
+  | deposited    // The work or the part has been deposited with another checksum.
+  | duplicate    // A main file would share its checksum with another file.
   | taken        // Another work's copy has that name at that location.
   | busy         // The location's latest sweep isn't over.
   | not_open     // That isn't the location's open sweep.

@@ -81,8 +81,7 @@ pub fn end(edit state: State, location: Str, number: Int, total: Int, now: Momen
 
   claim if fails { identical(state, old state) }
   claim identical(state.files, (old state).files)
-  claim identical(state.works, (old state).works)
-    and state.differs_only_in_scans(old state, location)
+  claim state.has_same_catalog(old state) and state.differs_only_in_scans(old state, location)
 
   var site = state.location(location)
   if site.sweep.has_ended_as(number, total) { return }

@@ -8,6 +8,7 @@ import ./sweeps { Sweep }
 pub fn step(edit state: State, location: Str, size: Size) {
   // Settling changes no deposit record, and nothing at another location.
   claim state.differs_only_in_scans(old state, location)
+  claim identical(state.parts, (old state).parts)
   claim every id: Text {
     differs_only_in_copy(state.works.row(id), (old state).works.row(id), location)
   }

@@ -1,7 +1,7 @@
 // The stored data, and the rules that every change to it has to follow.
 import server/saved_state
 import server/store
-import ./copies { Replica, Sighting, Work }
+import ./copies { Part, Replica, Sighting, Work }
 import ./health { Evidence }
 import ./names { FileName, Label, PointKey }
 import ./rejection { Rejection }
@@ -45,6 +45,12 @@ pub WorkIndexes is store.Indexes<Text, Work> {
   }
 }
 
+pub data PartIndexes { checksum: store.Index<Text> }
+
+pub PartIndexes is store.Indexes<(Text, Text), Part> {
+  fn add_keys(edit self, _key: (Text, Text), part: Part) { @checksum.add(part.checksum) }
+}
+
 pub data FileIndexes { checksum: store.Index<(Text, Text)> }  // within each location
 
 pub FileIndexes is store.Indexes<(Text, Text), Sighting> {
@@ -56,6 +62,10 @@ pub FileIndexes is store.Indexes<(Text, Text), Sighting> {
 pub data State {
   locations: store.Table<Text, Location> = store.Table(),
   works: store.Table<Text, Work, store.InMemory, WorkIndexes> = store.Table(),
+
+  // By work and path. They're kept apart from the work, so that adding one doesn't rewrite the
+  // rest.
+  parts: store.Table<(Text, Text), Part, store.InMemory, PartIndexes> = store.Table(),
 
   // Each file that scanners have reported, by location and name, whether or not it's a work's.
   files: store.Table<(Text, Text), Sighting, store.InMemory, FileIndexes> = store.Table(),
@@ -176,6 +186,10 @@ fn State.sweep_missed(self, replica: Replica, deposited: Str) -> Bool {
     and @name_found_with(replica.location, deposited, sweep.number) is none
 }
 
+pub spec fn State.has_same_catalog(self, before: State) -> Bool {
+  identical(@works, before.works) and identical(@parts, before.parts)
+}
+
 // Whether this is `before`, apart from one location's sweep and its reports on files.
 pub spec fn State.differs_only_in_scans(self, before: State, location: Str) -> Bool {
   every name: Text {
@@ -194,17 +208,23 @@ pub fn State.location(self, name: Str) -> Location {
 
 pub fn State.work(self, id: Str) -> Work { @works.get(id) else fail Rejection.no_work }
 
-pub spec fn State.is_deposited(self, checksum: Str) -> Bool {
+pub spec fn State.is_main_checksum(self, checksum: Str) -> Bool {
   any id: Text { @works.row(id) is some(work) and work.checksum == checksum }
 }
 
-// Returns the id of the work that was deposited with this checksum.
+pub spec fn State.is_deposited(self, checksum: Str) -> Bool {
+  @is_main_checksum(checksum)
+    or any key: (Text, Text) { @parts.row(key) is some(part) and part.checksum == checksum }
+}
+
+// Returns the work whose main file has this checksum, or else the first that has such a part.
 pub fn State.work_with(self, checksum: Str) -> Text? {
-  claim if result is some(id) { @works.row(id) is some(work) and work.checksum == checksum }
   claim (result is not none) == @is_deposited(checksum)
 
-  (id, _) = try @works.find(it => it.checksum, checksum)
-  id
+  if @works.find(it => it.checksum, checksum) is some((id, _)) { return id }
+  for row in @parts.all_with_key(it => it.checksum, checksum) { return row.key().0 }
+
+  none
 }
 
 // Whether some work's copy goes by this name.
