@@ -1,5 +1,6 @@
 // What curators declare. Each function makes all of its checks before its first edit.
 import ./copies { max_copies, max_parts, Needed, Part, Replica, Work }
+import ./folders
 import ./names { Checksum, FileName, Label }
 import ./rejection { Rejection }
 import ./state { Location, State }
@@ -58,15 +59,27 @@ pub fn add_part(edit state: State, id: Label, path: FileName, checksum: Checksum
     fails or not (old state).is_main_checksum(checksum)
   }
 
-  if not state.works.has(id) { fail Rejection.no_work }
+  work = state.work(id)
   if state.parts.get((id, path)) is some(part) {
     if part.checksum != checksum { fail Rejection.deposited }
     return
   }
 
   if state.works.find(it => it.checksum, checksum) is not none { fail Rejection.duplicate }
+  for replica in work.copies {
+    if state.is_claimed(replica.location, reportable_name(replica.name, path)) {
+      fail Rejection.taken
+    }
+  }
+
   if state.parts.count_under(id) >= max_parts { fail Rejection.quota }
   state.parts.insert((id, path), Part { checksum })
+  if not work.has_parts { state.works.put(id, Work { ..work, has_parts: true }) }
+}
+
+// A part's name has to be one that a scanner can report.
+fn reportable_name(main: FileName, path: FileName) -> FileName {
+  FileName.of(folders.part_name(main, path)) else fail Rejection.bad
 }
 
 pub fn withdraw(edit state: State, id: Label) {
@@ -110,11 +123,22 @@ pub fn place(edit state: State, id: Label, location: Label, name: FileName) {
     _ = work.copies.remove(position)
   }
 
-  if state.is_claimed(location, name) { fail Rejection.taken }
+  check_names_are_free(state, id, location, name)
   if work.copies.size >= max_copies { fail Rejection.quota }
   work.copies.push(Replica { location, name, placed_after })
   work.copies.sort_by(replica => replica.location[..])
   state.works.put(id, work)
+}
+
+// The work's earlier copy at this location is to be replaced, so its names count as free.
+fn check_names_are_free(state: State, id: Str, location: Str, main: FileName) {
+  if state.first_other_holder(id, location, main) is not none { fail Rejection.taken }
+  for (path, _) in state.parts_of(id) {
+    name = reportable_name(main, path)
+    if name == main or state.first_other_holder(id, location, name) is not none {
+      fail Rejection.taken
+    }
+  }
 }
 
 pub fn unplace(edit state: State, id: Label, location: Label) {
@@ -133,6 +157,7 @@ spec fn keeps_the_rest(after: Work?, before: Work?, location: Str) -> Bool {
   work = after else return false
   work.checksum == was.checksum
     and work.needed == was.needed
+    and work.has_parts == was.has_parts
     and (every replica in was.copies { replica.location == location or work.copies.has(replica) })
     and every replica in work.copies { replica.location == location or was.copies.has(replica) }
 }

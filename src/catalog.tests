@@ -29,3 +29,18 @@ test "a work's 10,001st part is refused, but the others can still be repeated" {
   add_part(edit state, "atlas", "0", "c0")
   add_part(edit state, "atlas2", "more", "c0")
 }
+
+test "long paths that end alike are told apart, in a folder that has several books" {
+  var state = State {}
+  ending = "x".repeat(600)
+  declare_location(edit state, "vault", [])
+  for id in ["a", "b", "c"] {
+    deposit(edit state, Label(id), Checksum(id), 1)
+    add_part(edit state, Label(id), FileName(id), "c0")
+    place(edit state, Label(id), "vault", FileName("{id}.xml"))
+  }
+
+  add_part(edit state, "a", FileName("1{ending}"), "c0")
+  add_part(edit state, "b", FileName("2{ending}"), "c0")
+  expect add_part(edit state, "c", FileName("2{ending}"), "c0") fails :taken
+}

@@ -1,4 +1,5 @@
 // A work, and its copies.
+import ./folders
 import ./names { Checksum, FileName, Label }
 import ./sweeps { Sweep }
 
@@ -9,7 +10,12 @@ pub type Needed = Int where 1 <= it <= max_copies
 
 // A work's deposit record, and where its copies should be. A location has one of them at most.
 // The checksum is the main file's.
-pub data Work { checksum: Checksum, needed: Needed, copies: List<Replica> = [] }
+pub data Work {
+  checksum: Checksum,
+  needed: Needed,
+  copies: List<Replica> = [],
+  has_parts: Bool = false,  // so that a work of one file costs nothing in the index of folders
+}
 
 // One of a work's files, besides its main file.
 pub data Part { checksum: Checksum }
@@ -17,7 +23,7 @@ pub data Part { checksum: Checksum }
 // One copy of a work. (`Copy` is a trait of the language.)
 pub data Replica {
   location: Label,
-  name: FileName,
+  name: FileName,  // its main file's
   placed_after: Size,  // the number of the last sweep that began before the copy was placed
   former_name: FileName? = none,  // its name before a sweep last found it renamed
   is_missing: Bool = false,  // whether the last complete sweep failed to find it
@@ -28,6 +34,13 @@ pub data Sighting { checksum: Checksum?, sweep: Size, at: Moment }
 
 pub fn Work.position_at(self, location: Str) -> Int? {
   @copies.find_where(replica => replica.location == location)
+}
+
+pub fn Work.has_parts_in(self, location: Str, folder: Str) -> Bool {
+  @has_parts
+    and @copies.any(
+      replica => replica.location == location and folders.folder_of(replica.name) == folder
+    )
 }
 
 pub fn Work.is_missing_at(self, location: Str) -> Bool {

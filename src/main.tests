@@ -825,6 +825,8 @@ test "a part keeps its checksum, which other parts may share but no main file ma
       ("PART atlas p4 bb", "ERR duplicate"),
       ("PART atlas p4 aa", "ERR duplicate"),
       ("DEPOSIT codex c0 1", "ERR duplicate"),
+      ("PART atlas mets.xml c9", "ERR taken"),
+      ("PLACE bible vault atlas/bible.xml", "ERR taken"),
       ("PART codex p1 c1", "ERR no_work"),
     ] {
       expect ask("ann", request) == reply
@@ -840,6 +842,53 @@ test "a work's parts outlast a new DEPOSIT or an UNPLACE, and go when it's withd
     expect ask("ann", "PART atlas p1 c9") == "ERR deposited"
     apply(["WITHDRAW atlas", "DEPOSIT codex c1 1", "DEPOSIT atlas aa 1", "PART atlas p1 c9"])
     expect ask("ann", "DEPOSIT diary c0 1") == "ERR duplicate"
+  })
+}
+
+test "no PART or PLACE gives two files one name, wherever their folders end" {
+  with_books(() => {
+    apply(["DEPOSIT codex cc 1", "PLACE codex vault mets.xml", "PART codex atlas/ocr/p1 c3"])
+    apply(["DEPOSIT diary dd 1", "PART diary mets.xml c4"])
+    before = everything()
+    for request in [
+      "PART codex atlas/p1 c1",
+      "PART codex bible/mets.xml c1",
+      "PART atlas ocr/p1 c3",
+      "PLACE codex cloud atlas/p2",
+      "PLACE bible vault atlas/ocr/mets.xml",
+      "PLACE atlas vault atlas/p1",
+      "PLACE diary vault diary/mets.xml",
+      "PLACE diary vault atlas/diary.xml",
+    ] {
+      expect ask("ann", request) == "ERR taken"
+    }
+
+    expect everything() == before
+  })
+}
+
+test "books may share a folder, and a copy may take the names that it gives up" {
+  with_books(() => {
+    apply(["DEPOSIT codex cc 1", "PART codex p4 c0", "PLACE codex vault atlas/codex.xml"])
+    apply(["PLACE atlas vault atlas/new.xml", "PLACE codex cloud bible/codex.xml"])
+    apply(["PART atlas ocr/x c3", "PLACE atlas vault atlas/ocr/x", "PART codex p1/ c0"])
+  })
+}
+
+test "a part can't be given a name that's too long to report" {
+  with_books(() => {
+    expect ask("ann", "PART atlas {"x".repeat(6_995)} c3") == "ERR bad"
+    apply(["PART atlas {"x".repeat(6_994)} c3"])
+    expect ask("ann", "PLACE atlas vault atlas2/mets.xml") == "ERR bad"
+  })
+}
+
+test "a part isn't a stray where its work is placed" {
+  with_books(() => {
+    expect ask("ann", "STRAYS vault") == "OK 0 0"
+    apply(["UNPLACE bible vault"])
+    expect ask("ann", "STRAYS vault 9 1")
+      == "OK 2 3\nbible/p1 c2 matches=bible\nbible/p2 c0 matches=atlas"
   })
 }
 
@@ -913,6 +962,7 @@ test "of two curators who want the same checksum or the same name, only one gets
       ("DEPOSIT codex cc 1", "PART atlas p1 cc", "ERR duplicate"),
       ("PART atlas p1 c1", "PART atlas p1 c2", "ERR deposited"),
       ("PLACE atlas vault c", "PLACE bible vault c", "ERR taken"),
+      ("PART atlas c c1", "PLACE bible vault c", "ERR taken"),
     )
     expect simulate(only: [], () => ask_at_once("ann", [first, second])).sorted() == [refusal, "OK"]
   })

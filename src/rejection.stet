@@ -8,7 +8,7 @@ pub type Rejection =
   | no_copy      // The work isn't placed at that location.
   | deposited    // The work or the part has been deposited with another checksum.
   | duplicate    // A main file would share its checksum with another file.
-  | taken        // Another work's copy has that name at that location.
+  | taken        // Two files would have one name at a location.
   | busy         // The location's latest sweep isn't over.
   | not_open     // That isn't the location's open sweep.
   | order        // The report's number isn't the next one.

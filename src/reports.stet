@@ -136,7 +136,7 @@ fn ranked_work(state: State, id: Str) -> Work {
   state.works.get(id) else panic("the ranking is of this same state")
 }
 
-// The files that aren't any work's copy, such as one that was renamed and then damaged.
+// The files that aren't in any work's copy, such as one that was renamed and then damaged.
 fn strays(state: State, location: Str, page: Page) -> Text {
   _ = state.location(location)
   var list = Listing(page)

@@ -60,6 +60,7 @@ spec fn differs_only_in_copy(after: Work?, before: Work?, location: Str) -> Bool
   work = after else return false
   work.checksum == was.checksum
     and work.needed == was.needed
+    and work.has_parts == was.has_parts
     and work.copies.size == was.copies.size
     and every position, replica in was.copies {
       if replica.location == location {

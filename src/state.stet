@@ -1,7 +1,10 @@
 // The stored data, and the rules that every change to it has to follow.
+part holders
+
 import server/saved_state
 import server/store
 import ./copies { Part, Replica, Sighting, Work }
+import ./folders
 import ./health { Evidence }
 import ./names { FileName, Label, PointKey }
 import ./rejection { Rejection }
@@ -22,7 +25,8 @@ pub fn Location.point_keys(self) -> List<PointKey> { @points_of_failure.map(name
 pub data WorkIndexes {
   checksum: store.Index<Text>,
   location: store.Index<Text>,
-  file: store.Index<(Text, Text)>,  // each copy's location and name
+  file: store.Index<(Text, Text)>,    // each copy's location and name
+  folder: store.Index<(Text, Text)>,  // each copy's location and folder, if the work has parts
 }
 
 pub WorkIndexes is store.Indexes<Text, Work> {
@@ -37,19 +41,32 @@ pub WorkIndexes is store.Indexes<Text, Work> {
           or any replica in work.copies { key == (replica.location, replica.name) })
     }
 
+    claim every key: (Text, Text) {
+      @folder.has(key) == ((old @folder).has(key) or work.has_parts_in(key.0, key.1))
+    }
+
     @checksum.add_unique(work.checksum)
     for replica in work.copies {
       @location.add(replica.location)
       @file.add((replica.location, replica.name))
+      if work.has_parts {
+        @folder.add((replica.location, folders.folder_of(replica.name)))
+      }
     }
   }
 }
 
-pub data PartIndexes { checksum: store.Index<Text> }
+pub data PartIndexes { checksum: store.Index<Text>, path: store.Index<Text> }
 
 pub PartIndexes is store.Indexes<(Text, Text), Part> {
-  fn add_keys(edit self, _key: (Text, Text), part: Part) { @checksum.add(part.checksum) }
+  fn add_keys(edit self, key: (Text, Text), part: Part) {
+    @checksum.add(part.checksum)
+    @path.add(path_key(key.1))
+  }
 }
+
+// An index's key and its row's have 8,192 bytes between them, so a long path can't be in both.
+fn path_key(path: Str) -> Str { path.last_bytes(500) }
 
 pub data FileIndexes { checksum: store.Index<(Text, Text)> }  // within each location
 
@@ -208,6 +225,11 @@ pub fn State.location(self, name: Str) -> Location {
 
 pub fn State.work(self, id: Str) -> Work { @works.get(id) else fail Rejection.no_work }
 
+// Returns a work's parts, in the order of their paths.
+pub fn State.parts_of(self, id: Str) -> List<(FileName, Part)> {
+  @parts.all().under(id).to_list().map(((key, part)) => (FileName(key.1), part))
+}
+
 pub spec fn State.is_main_checksum(self, checksum: Str) -> Bool {
   any id: Text { @works.row(id) is some(work) and work.checksum == checksum }
 }
@@ -225,11 +247,6 @@ pub fn State.work_with(self, checksum: Str) -> Text? {
   for row in @parts.all_with_key(it => it.checksum, checksum) { return row.key().0 }
 
   none
-}
-
-// Whether some work's copy goes by this name.
-pub fn State.is_claimed(self, location: Str, name: Str) -> Bool {
-  @works.count_by(it => it.file, (location, name)) > 0
 }
 
 // Whether `other` is a work besides `id`, and has a copy at this one's location and by its name.
