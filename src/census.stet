@@ -1,8 +1,8 @@
 // Assesses works, and ranks them by how near they are to being lost.
 part proofs/ranking
 
-import ./copies { Replica, Work }
-import ./health { agrees, Condition, Evidence, Window }
+import ./copies { Record, Replica, Work }
+import ./health { agrees, Condition, Window }
 import ./independence { Holding }
 import ./names { PointKey }
 import ./repairs
@@ -30,51 +30,84 @@ pub fn Census.new(state: State, recent: Window) -> Census {
   }
 }
 
-// `evidence` and `conditions` are in the order of the work's copies.
+// One file of one copy, by their positions among the work's copies and files.
+pub data Slot { position: Int, file: Int }
+
 pub data Assessment {
-  evidence: List<Evidence>,
-  conditions: List<Condition>,
+  conditions: List<Condition>,  // of each copy
+  faults: List<Slot>,  // the files that need repair
   independent: Size,  // healthy copies, counting those that share a point of failure as one
-  intact: Size,       // copies that matched when they were last reported, however long ago
+  intact: Size,  // copies whose files matched when they were last reported, however long ago
   needed: Size,
 }
 
-// What the tables say of a copy: whether it's healthy, and what its location was declared to depend
-// on.
-spec fn holding(state: State, replica: Replica, deposited: Str, recent: Window) -> Holding {
+// What the tables say of a copy: whether all of its files are healthy, and what its location was
+// declared to depend on.
+spec fn holding(state: State, replica: Replica, files: [Record], recent: Window) -> Holding {
   Holding {
     points_of_failure: state.locations.row(replica.location)?.point_keys() else [],
-    is_healthy: state.files.row((replica.location, replica.name)) is some(seen)
-      and seen.checksum is some(found)
-      and found == deposited
-      and recent.earliest <= seen.at <= recent.latest,
+    is_healthy: every file in files {
+      state.files.row((replica.location, replica.name_of(file))) is some(seen)
+        and seen.checksum is some(found)
+        and found == file.checksum
+        and recent.earliest <= seen.at <= recent.latest
+    },
   }
 }
 
-pub spec fn all_known(state: State, work: Work) -> [Evidence] {
-  work.copies.map(replica => state.known_of(replica, work.checksum))
-}
-
-pub spec fn independent_copies(state: State, work: Work, recent: Window) -> Int {
+pub spec fn independent_copies(state: State, id: Str, work: Work, recent: Window) -> Int {
   independence.independent_count(
-    work.copies.map(replica => holding(state, replica, work.checksum, recent))
+    work.copies.map(replica => holding(state, replica, state.files_of(id, work), recent))
   )
 }
 
-pub spec fn intact_copies(state: State, work: Work) -> Int {
-  all_known(state, work).count(known => agrees(known, work.checksum))
+pub spec fn intact_copies(state: State, id: Str, work: Work) -> Int {
+  work.copies.count(replica => is_intact(state, id, work, replica))
 }
 
-pub fn Census.assess(self, work: Work) -> Assessment {
-  // **Assessment.** Each copy is judged by its own report, and by its own location's points.
-  claim result.evidence == all_known(@state, work)
-  claim result.conditions == result.evidence.map(known => known.condition(work.checksum, @recent))
-  claim result.independent == independent_copies(@state, work, @recent)
-  claim result.intact == intact_copies(@state, work)
+spec fn is_intact(state: State, id: Str, work: Work, replica: Replica) -> Bool {
+  every file in state.files_of(id, work) { agrees(state.known_of(replica, file), file.checksum) }
+}
+
+pub spec fn is_bad_slot(state: State, id: Str, work: Work, slot: Slot) -> Bool {
+  work.copies.get(slot.position) is some(replica)
+    and state.files_of(id, work).get(slot.file) is some(file)
+    and repairs.is_bad(state.known_of(replica, file), file.checksum)
+}
+
+// These are all of the work's bad files, by copy and then by file.
+pub spec fn bad_slots(state: State, id: Str, work: Work) -> [Slot] {
+  all_slots(work.copies.size, state.files_of(id, work).size)
+    .filter(slot => is_bad_slot(state, id, work, slot))
+}
+
+spec fn all_slots(copy_count: Size, file_count: Size) -> [Slot] {
+  range_list(0, copy_count)
+    .flat_map(position => range_list(0, file_count).map(file => Slot { position, file }))
+}
+
+pub fn Census.condition(self, replica: Replica, file: Record) -> Condition {
+  @state.evidence(replica, file).condition(file.checksum, @recent)
+}
+
+pub fn Census.assess(self, id: Str, work: Work) -> Assessment {
+  // **Assessment.** Each copy is judged by its own files' reports, and by its own location's
+  // points.
+  claim result.faults == bad_slots(@state, id, work)
+  claim result.independent == independent_copies(@state, id, work, @recent)
+  claim result.intact == intact_copies(@state, id, work)
   claim result.needed == work.needed
 
-  evidence = work.copies.map(replica => @state.evidence(replica, work.checksum))
-  conditions = evidence.map(known => known.condition(work.checksum, @recent))
+  files = @state.files_of(id, work)
+  var conditions = List<Condition>(), faults = List<Slot>()
+  for position, replica in work.copies {
+    of_files = files.map(file => @condition(replica, file))
+    conditions.push(health.worst(of_files))
+    for file, condition in of_files {
+      if repairs.needs_repair(condition) { faults.push(Slot { position, file }) }
+    }
+  }
+
   var holdings = List<Holding>()
   for position, replica in work.copies {
     invariant holdings.size == position
@@ -86,12 +119,12 @@ pub fn Census.assess(self, work: Work) -> Assessment {
     })
   }
 
-  prove holdings == work.copies.map(replica => holding(@state, replica, work.checksum, @recent))
+  prove holdings == work.copies.map(replica => holding(@state, replica, files, @recent))
   Assessment {
     independent: independence.counted_copies(holdings).size,
     intact: conditions.count(condition => condition is :healthy | :stale),
     needed: work.needed,
-    evidence,
+    faults,
     conditions,
   }
 }
@@ -102,7 +135,7 @@ pub type Concern = risks | repairs
 fn Assessment.line_count(self, concern: Concern) -> Int {
   match concern {
     :risks => if @independent < @needed { 1 } else { 0 }
-    :repairs => @conditions.count(condition => repairs.needs_repair(condition))
+    :repairs => @faults.size
   }
 }
 
@@ -114,11 +147,11 @@ Rank is Ordered
 // The most urgent works in a list, and how many lines the whole list has.
 pub data Ranking { ids: List<Text>, total: Int }
 
-// RISKS has a line for a work that's short of copies, and REPAIRS has one for each bad copy.
-pub spec fn lines_owed(state: State, work: Work, concern: Concern, recent: Window) -> Int {
+// RISKS has a line for a work that's short of copies, and REPAIRS has one for each bad file.
+pub spec fn lines_owed(state: State, id: Str, work: Work, concern: Concern, recent: Window) -> Int {
   match concern {
-    :risks => Int(independent_copies(state, work, recent) < work.needed)
-    :repairs => all_known(state, work).count(known => repairs.is_bad(known, work.checksum))
+    :risks => Int(independent_copies(state, id, work, recent) < work.needed)
+    :repairs => bad_slots(state, id, work).size
   }
 }
 
@@ -133,18 +166,23 @@ spec fn lines_for(
   concern: Concern,
   recent: Window,
 ) -> Int {
-  works.entry_list().sum(entry => lines_owed(state, entry.value, concern, recent))
+  works.entry_list().sum(entry => lines_owed(state, entry.key, entry.value, concern, recent))
 }
 
 pub spec fn is_listed(state: State, id: Str, concern: Concern, recent: Window) -> Bool {
-  state.works.row(id) is some(work) and lines_owed(state, work, concern, recent) > 0
+  state.works.row(id) is some(work) and lines_owed(state, id, work, concern, recent) > 0
 }
 
 pub spec fn is_more_urgent(state: State, id: Str, other_id: Str, recent: Window) -> Bool {
   work = state.works.row(id) else return false
   other = state.works.row(other_id) else return false
-  (independent_copies(state, work, recent), intact_copies(state, work), other.needed, id)
-    < (independent_copies(state, other, recent), intact_copies(state, other), work.needed, other_id)
+  (independent_copies(state, id, work, recent), intact_copies(state, id, work), other.needed, id)
+    < (
+      independent_copies(state, other_id, other, recent),
+      intact_copies(state, other_id, other),
+      work.needed,
+      other_id,
+    )
 }
 
 // **Ranking.** These are the `wanted` most urgent works of the list, in order, or all that it has.
@@ -195,18 +233,19 @@ pub fn Census.rank(self, wanted: Int, concern: Concern) -> Ranking {
       }
     }
 
-    assessment = @assess(row.value())
+    id = row.key()
+    assessment = @assess(id, row.value())
     lines = assessment.line_count(concern)
-    prove lines == lines_owed(@state, row.value(), concern, @recent)
-    proof one_work_less(uncounted, row.key(), @state, concern, @recent)
-    spec uncounted = uncounted.without(row.key())
+    prove lines == lines_owed(@state, id, row.value(), concern, @recent)
+    proof one_work_less(uncounted, id, @state, concern, @recent)
+    spec uncounted = uncounted.without(id)
     if lines == 0 { continue }
     total += lines
     ranks.push(Rank {
       independent: assessment.independent,
       intact: assessment.intact,
       minus_needed: -assessment.needed,
-      id: row.key(),
+      id,
     })
 
     // Memory stays in proportion to the pages so far, and not to the whole library.

@@ -20,6 +20,11 @@ pub data Work {
 // One of a work's files, besides its main file.
 pub data Part { checksum: Checksum }
 
+// What any one of a work's files was deposited as. The main file has no path.
+pub data Record { path: FileName?, checksum: Checksum }
+
+pub fn Work.main_file(self) -> Record { Record { path: none, checksum: @checksum } }
+
 // One copy of a work. (`Copy` is a trait of the language.)
 pub data Replica {
   location: Label,
@@ -27,6 +32,10 @@ pub data Replica {
   placed_after: Size,  // the number of the last sweep that began before the copy was placed
   former_name: FileName? = none,  // its name before a sweep last found it renamed
   is_missing: Bool = false,  // whether the last complete sweep failed to find it
+}
+
+pub fn Replica.name_of(self, file: Record) -> Text {
+  if file.path is some(path) { folders.part_name(@name, path) } else { Text(@name) }
 }
 
 // A scanner's latest report on a file. It has no checksum if the file couldn't be read.

@@ -1,6 +1,6 @@
-// What the latest report says about a copy. This is worked out whenever it's asked for, and never
+// What the latest report says about a file. This is worked out whenever it's asked for, and never
 // stored, so it can't fall behind the clock or the catalog.
-import ./copies { Replica, Sighting }
+import ./copies { Sighting }
 
 // The server's clock may be set back this far without making the latest reports stale.
 const clock_slack = 1h
@@ -16,18 +16,32 @@ pub fn recent_window(now: Moment, period: Duration) -> Window {
   Window { earliest: now - period, latest: now + clock_slack }
 }
 
+// These are in order, from the worst.
 pub type Condition =
-  | healthy     // It matched the deposit record recently.
-  | stale       // It matched when it was last reported, but that wasn't recently.
-  | unverified  // No scanner has reported on it yet.
   | missing     // A complete sweep didn't find it, and it hasn't been reported since.
   | damaged     // Its checksum isn't the deposit record's.
-  | misfiled    // Another deposited file has its name, and mustn't be overwritten.
   | unreadable  // It's there, but the scanner couldn't read it.
+  | misfiled    // Another deposited file has its name, and mustn't be overwritten.
+  | unverified  // No scanner has reported on it yet.
+  | stale       // It matched when it was last reported, but that wasn't recently.
+  | healthy     // It matched the deposit record recently.
 
-// A copy, with the latest report on the file that has its name.
+// Returns a copy's condition, given those of its files.
+pub fn worst(conditions: [Condition]) -> Condition {
+  require not conditions.is_empty()
+
+  claim conditions.has(result) and every other in conditions { Int(result) <= Int(other) }
+
+  // **Whole copies.** No file's trouble is hidden by the others.
+  claim (result is :healthy) == conditions.all(other => other is :healthy)
+  claim (result is :healthy | :stale) == conditions.all(other => other is :healthy | :stale)
+
+  conditions.min_by(condition => Int(condition)) else panic("a copy has its main file")
+}
+
+// What's known of one file of a copy, including the latest report on its name.
 pub data Evidence {
-  replica: Replica,
+  is_missing: Bool,  // whether the last complete sweep failed to find it
   sighting: Sighting?,
   is_name_reused: Bool,  // whether that file has another deposited file's checksum
 }
@@ -46,7 +60,7 @@ pub spec fn is_recent(evidence: Evidence, recent: Window) -> Bool {
 }
 
 pub fn Evidence.condition(self, deposited: Str, recent: Window) -> Condition {
-  // **Health.** A copy is healthy exactly when its latest report is recent and matches.
+  // **Health.** A file is healthy exactly when its latest report is recent and matches.
   claim (result is :healthy) == (agrees(self, deposited) and is_recent(self, recent))
   claim (result is :stale) == (agrees(self, deposited) and not is_recent(self, recent))
 
@@ -54,10 +68,10 @@ pub fn Evidence.condition(self, deposited: Str, recent: Window) -> Condition {
   claim (result is :damaged) == (differs(self, deposited) and not @is_name_reused)
   claim (result is :misfiled) == (differs(self, deposited) and @is_name_reused)
   claim (result is :unreadable) == (@sighting is some(seen) and seen.checksum is none)
-  claim (result is :missing) == (@sighting is none and @replica.is_missing)
-  claim (result is :unverified) == (@sighting is none and not @replica.is_missing)
+  claim (result is :missing) == (@sighting is none and @is_missing)
+  claim (result is :unverified) == (@sighting is none and not @is_missing)
 
-  seen = @sighting else return if @replica.is_missing { :missing } else { :unverified }
+  seen = @sighting else return if @is_missing { :missing } else { :unverified }
   checksum = seen.checksum else return :unreadable
   if checksum != deposited {
     return if @is_name_reused { :misfiled } else { :damaged }

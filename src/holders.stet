@@ -31,6 +31,44 @@ pub fn State.is_claimed(self, location: Str, name: Str) -> Bool {
     or @first_with_part_at(location, name, except: none) is not none
 }
 
+// Whether the work `other` has another file by the name that this one has in a copy of `id`. Within
+// a copy, one of the two has to be the main file, since no two parts have one path.
+pub spec fn State.is_sharer(self, other: Str, id: Str, replica: Replica, file: Record) -> Bool {
+  name = replica.name_of(file)
+  if other != id { return @has_file_at(other, replica.location, name) }
+  name == replica.name and any path: Text {
+    folders.is_joined(name, folders.folder_of(name), path) and @parts.row((id, path)) is not none
+  }
+}
+
+pub spec fn State.is_name_shared(self, id: Str, replica: Replica, file: Record) -> Bool {
+  any other: Text { @is_sharer(other, id, replica, file) }
+}
+
+pub spec fn State.is_first_sharer(
+  self,
+  first: Str,
+  id: Str,
+  replica: Replica,
+  file: Record,
+) -> Bool {
+  @is_sharer(first, id, replica, file) and every other: Text {
+    if @is_sharer(other, id, replica, file) { first <= other }
+  }
+}
+
+// Returns the first work, which may be `id` itself, that has another file by this one's name. That
+// happens when a main file is renamed over another file, or takes its parts into another's folder.
+pub fn State.first_sharer(self, id: Str, replica: Replica, file: Record) -> Text? {
+  claim (result is not none) == @is_name_shared(id, replica, file)
+  claim if result is some(first) { @is_first_sharer(first, id, replica, file) }
+
+  name = replica.name_of(file)
+  other = @first_other_holder(id, replica.location, name)
+  is_shared_within = name == replica.name and @parts.has((id, name[folders.folder_of(name).size..]))
+  if is_shared_within { first_of(Text(id), other) } else { other }
+}
+
 // Returns the first work, besides `id`, that has a file by this name.
 pub fn State.first_other_holder(self, id: Str, location: Str, name: Str) -> Text? {
   claim if result is some(first) { first != id and @has_file_at(first, location, name) }

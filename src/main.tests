@@ -908,6 +908,74 @@ test "a file is misfiled if it has a part's checksum" {
   })
 }
 
+test "two copies that each have a bad file don't count, but mend each other" {
+  with_books(() => {
+    sweep_books("vault", ["atlas/p1"], ["ff atlas/p1"])
+    sweep_books("cloud", ["atlas/p3"], ["- atlas/p3"])
+    expect ask("ann", "RISKS") == "OK 1 1\natlas independent=0 needed=2 intact=0"
+    for _ in 0..2 {
+      expect_repairs([
+        "atlas cloud atlas/p3 unreadable from vault atlas/p3 healthy",
+        "atlas vault atlas/p1 damaged from cloud atlas/p1 healthy",
+      ])
+      power_loss()
+      start([])
+    }
+  })
+}
+
+test "an identical file neither excuses a bad one nor is its source" {
+  with_books(() => {
+    for location in ["vault", "cloud"] { sweep_books(location, ["atlas/p2"], ["ff atlas/p2"]) }
+
+    expect_repairs([
+      "atlas cloud atlas/p2 damaged no_source",
+      "atlas vault atlas/p2 damaged no_source",
+    ])
+  })
+}
+
+test "a copy has the worst of its files' conditions" {
+  with_books(() => {
+    move_clock(day * 100)
+    _ = ask("vault", "BEGIN\nFILE 2 1 aa atlas/mets.xml\nFILE 2 2 c1 atlas/p1\nSWEEP")
+    expect copy_at("vault", "atlas") == "atlas/mets.xml stale"
+    expect ask("ann", "WORK atlas").starts_with("OK 2 aa independent=0 needed=2 intact=2\n")
+    apply(["PART atlas p0 c3"])
+    expect copy_at("vault", "atlas") == "atlas/mets.xml unverified"
+    for index, (file, condition) in [
+      ("c0 atlas/p1", "misfiled"),
+      ("- atlas/p3", "unreadable"),
+      ("ff atlas/p2", "damaged"),
+    ] {
+      _ = ask("vault", "FILE 2 {index + 3} {file}\nSWEEP")
+      expect copy_at("vault", "atlas") == "atlas/mets.xml {condition}"
+    }
+  })
+}
+
+test "a main file that's renamed over its own part shares that name" {
+  with_books(() => {
+    sweep_books("vault", ["atlas/mets.xml", "atlas/p1"], ["aa atlas/p1"])
+    expect_repairs(["atlas vault atlas/p1 misfiled shares_name atlas"])
+    sweep_books("vault", ["atlas/mets.xml"], [])
+    expect_repairs(["atlas vault atlas/p1 misfiled shares_name atlas"])
+    apply(["PLACE atlas vault atlas/mets.xml"])
+    expect_repairs([])
+  })
+}
+
+test "a folder that replaces another isn't overwritten" {
+  with_books(() => {
+    sweep("vault", ["aa bible/mets.xml", "c1 bible/p1", "c0 bible/p2", "c0 bible/p3"])
+    expect ask("ann", "WORK atlas").starts_with("OK 2 aa independent=2 needed=2 intact=2\n")
+    expect_repairs([
+      "bible vault bible/mets.xml misfiled shares_name atlas",
+      "bible vault bible/p1 misfiled shares_name atlas",
+    ])
+  })
+}
+
 // ## Clients at the same time, and trouble with the machine
 
 fn ask_at_once(name: Str, requests: [Str]) -> List<Text> {

@@ -1,29 +1,26 @@
-// Which copies need repair, and which copy to repair them from.
+// Which files need repair, and which copy to repair them from.
 import ./health { agrees, is_recent, Condition, Evidence, Window }
 
-// A copy that's only stale or unverified needs a sweep, and not a repair.
+// A file that's only stale or unverified needs a sweep, and not a repair.
 pub table needs_repair(condition: Condition) -> Bool {
   :missing or :damaged or :misfiled or :unreadable => true
   :healthy or :stale or :unverified                => false
 }
 
-// A scanner has reported something other than the deposit record, or a sweep didn't find the copy.
+// A scanner has reported something other than the deposit record, or a sweep didn't find the file.
 pub spec fn is_bad(evidence: Evidence, deposited: Str) -> Bool {
-  if evidence.sighting is none {
-    evidence.replica.is_missing
-  } else {
-    not agrees(evidence, deposited)
-  }
+  if evidence.sighting is none { evidence.is_missing } else { not agrees(evidence, deposited) }
 }
 
-// **Repairs.** No bad copy is overlooked, and none that may be good is listed to be overwritten.
-pub proof fn just_bad_copies_need_repair(evidence: Evidence, deposited: Str, recent: Window) {
+// **Repairs.** No bad file is overlooked, and none that may be good is listed to be overwritten.
+pub proof fn just_bad_files_need_repair(evidence: Evidence, deposited: Str, recent: Window) {
   claim needs_repair(evidence.condition(deposited, recent)) == is_bad(evidence, deposited)
 }
 
-// Returns the position of the copy that was verified last, among the healthy ones if there are any.
+// Given one file in each of a work's copies, returns the position of the one that was verified
+// last, among the healthy ones if there are any.
 pub fn source(copies: [Evidence], deposited: Str, recent: Window) -> Int? {
-  // **Sources.** A copy that disagrees with the deposit record is never proposed.
+  // **Sources.** A file that disagrees with its deposit record is never proposed.
   claim if result is some(chosen) {
     0 <= chosen < copies.size and agrees(copies[chosen], deposited)
   }

@@ -1,8 +1,8 @@
 // What the reports have to say, in terms of the tables. Only claims use this, and it's written
 // apart from the code that builds the replies, so that one slip can't change both.
-import ./census
-import ./copies { Work }
-import ./health { agrees, Evidence, Window }
+import ./census { Slot }
+import ./copies { Record, Replica, Work }
+import ./health { agrees, Window }
 import ./listing { Page }
 import ./repairs
 import ./state { State }
@@ -12,8 +12,8 @@ import ./state { State }
 // The line names a work that's short of independent copies, and has its numbers right.
 pub spec fn is_risk(line: Str, id: Str, state: State, recent: Window) -> Bool {
   state.works.row(id) is some(work)
-    and census.independent_copies(state, work, recent) < work.needed
-    and line.bytes == "{id} ".bytes + summary_text(state, work, recent)
+    and census.independent_copies(state, id, work, recent) < work.needed
+    and line.bytes == "{id} ".bytes + summary_text(state, id, work, recent)
 }
 
 // The page has each work that falls on it, in its place in the ranking.
@@ -28,29 +28,22 @@ pub spec fn is_risks_page(reply: Str, state: State, page: Page, recent: Window) 
   }
 }
 
-spec fn summary_text(state: State, work: Work, recent: Window) -> [u8] {
-  independent = census.independent_copies(state, work, recent)
-  "independent={independent} needed={work.needed} intact={census.intact_copies(state, work)}".bytes
+spec fn summary_text(state: State, id: Str, work: Work, recent: Window) -> [u8] {
+  independent = census.independent_copies(state, id, work, recent)
+  "independent={independent} needed={work.needed} intact={census.intact_copies(state, id, work)}".bytes
 }
 
 // ## REPAIRS
 
-// One of a work's bad copies.
-pub spec data Fault { id: Text, position: Int }
-
-// The bad ones among the work's first `count` copies.
-pub spec fn faults_among(copies: [Evidence], count: Int, id: Text, deposited: Str) -> [Fault] {
-  bad = range_list(0, count)
-    .filter(at => copies.get(at) is some(known) and repairs.is_bad(known, deposited))
-  bad.map(position => Fault { id, position })
-}
+// One of a work's bad files.
+pub spec data Fault { id: Text, slot: Slot }
 
 pub spec fn faults_of(state: State, id: Text) -> [Fault] {
   work = state.works.row(id) else return []
-  faults_among(census.all_known(state, work), work.copies.size, id, work.checksum)
+  census.bad_slots(state, id, work).map(slot => Fault { id, slot })
 }
 
-// The page has each bad copy that falls on it, in its work's place in the ranking. Every ranked
+// The page has each bad file that falls on it, in its work's place in the ranking. Every ranked
 // work has a line, so it takes no more works than lines to reach the end of the page.
 pub spec fn is_repairs_page(reply: Str, state: State, page: Page, recent: Window) -> Bool {
   any ids: List<Text> {
@@ -73,30 +66,31 @@ pub spec fn shows_faults(
     and every at, line in lines { is_proposal(line, faults[page.skip + at], state, recent) }
 }
 
-// The line names a bad copy, and then says what to do about it.
+// The line names a bad file, and then says what to do about it.
 spec fn is_proposal(line: Str, fault: Fault, state: State, recent: Window) -> Bool {
   work = state.works.row(fault.id) else return false
-  copies = census.all_known(state, work)
-  bad = copies.get(fault.position) else return false
-  if not repairs.is_bad(bad, work.checksum) { return false }
+  file = state.files_of(fault.id, work).get(fault.slot.file) else return false
+  bad = work.copies.get(fault.slot.position) else return false
+  if not repairs.is_bad(state.known_of(bad, file), file.checksum) { return false }
 
-  start = "{fault.id} ".bytes + copy_text(bad, work.checksum, recent)
-  chosen = repairs.source(copies, work.checksum, recent)
+  start = "{fault.id} ".bytes + file_text(state, bad, file, recent)
+  in_each_copy = work.copies.map(replica => state.known_of(replica, file))
+  chosen = repairs.source(in_each_copy, file.checksum, recent)
     else return line.bytes == start + " no_source".bytes
-  if state.is_name_shared(fault.id, bad.replica) {
+  if state.is_name_shared(fault.id, bad, file) {
     return any other: Text {
-      state.is_first_sharer(other, fault.id, bad.replica)
+      state.is_first_sharer(other, fault.id, bad, file)
         and line.bytes == start + " shares_name {other}".bytes
     }
   }
 
-  good = copies.get(chosen) else return false
-  agrees(good, work.checksum)
-    and line.bytes == start + " from ".bytes + copy_text(good, work.checksum, recent)
+  good = work.copies.get(chosen) else return false
+  agrees(state.known_of(good, file), file.checksum)
+    and line.bytes == start + " from ".bytes + file_text(state, good, file, recent)
 }
 
-// **Overwriting.** A line that has `from` after its bad copy is about no other work's file.
-pub proof fn no_repair_overwrites_another_work(
+// **Overwriting.** A line that has `from` after its bad file is about no other file.
+pub proof fn no_repair_overwrites_another_file(
   line: Str,
   fault: Fault,
   state: State,
@@ -105,19 +99,23 @@ pub proof fn no_repair_overwrites_another_work(
 ) {
   require is_proposal(line, fault, state, recent)
   claim if state.works.row(fault.id) is some(work)
-      and census.all_known(state, work).get(fault.position) is some(bad)
+      and state.files_of(fault.id, work).get(fault.slot.file) is some(file)
+      and work.copies.get(fault.slot.position) is some(bad)
       and line.bytes
-        == "{fault.id} ".bytes + copy_text(bad, work.checksum, recent) + " from ".bytes + rest {
+        == "{fault.id} ".bytes + file_text(state, bad, file, recent) + " from ".bytes + rest {
     every id: Text {
       if id != fault.id and state.works.row(id) is some(other) {
         every replica in other.copies {
-          replica.location != bad.replica.location or replica.name != bad.replica.name
+          every theirs in state.files_of(id, other) {
+            replica.location != bad.location or replica.name_of(theirs) != bad.name_of(file)
+          }
         }
       }
     }
   }
 }
 
-spec fn copy_text(known: Evidence, deposited: Str, recent: Window) -> [u8] {
-  "{known.replica.location} {known.replica.name} {known.condition(deposited, recent).name}".bytes
+spec fn file_text(state: State, replica: Replica, file: Record, recent: Window) -> [u8] {
+  condition = state.known_of(replica, file).condition(file.checksum, recent)
+  "{replica.location} {replica.name_of(file)} {condition.name}".bytes
 }

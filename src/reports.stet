@@ -1,6 +1,6 @@
 // Answers the requests that only read.
 import ./census { Assessment, Census }
-import ./copies { Sighting, Work }
+import ./copies { Record, Replica, Sighting, Work }
 import ./health { Window }
 import ./listing { Listing, Page }
 import ./names
@@ -48,12 +48,15 @@ fn locations(state: State) -> Text {
 
 fn copies_of(state: State, id: Str, recent: Window) -> Text {
   work = state.work(id)
-  assessment = Census(state, recent).assess(work)
+  assessment = Census(state, recent).assess(id, work)
   var reply = "OK {work.copies.size} {work.checksum} {summary(assessment)}\n"
-  for position, evidence in assessment.evidence {
-    reply.add(describe(assessment, position))
-    if evidence.sighting is some(seen) { reply.add(" seen={seen.at}") }
-    if evidence.replica.former_name is some(name) { reply.add(" was={name}") }
+  for position, replica in work.copies {
+    reply.add("{replica.location} {replica.name} {assessment.conditions[position].name}")
+    if state.files.get((replica.location, replica.name)) is some(seen) {
+      reply.add(" seen={seen.at}")
+    }
+
+    if replica.former_name is some(name) { reply.add(" was={name}") }
     reply.add("\n")
   }
 
@@ -62,12 +65,6 @@ fn copies_of(state: State, id: Str, recent: Window) -> Text {
 
 fn summary(assessment: Assessment) -> Text {
   "independent={assessment.independent} needed={assessment.needed} intact={assessment.intact}"
-}
-
-// Where a copy is, and its condition.
-fn describe(assessment: Assessment, position: Int) -> Text {
-  replica = assessment.evidence[position].replica
-  "{replica.location} {replica.name} {assessment.conditions[position].name}"
 }
 
 fn risks(state: State, page: Page, recent: Window) -> Text {
@@ -82,7 +79,7 @@ fn risks(state: State, page: Page, recent: Window) -> Text {
       replies.is_risk(line, ranking.ids[page.skip + at], state, recent)
     }
 
-    list.offer(() => "{id} {summary(survey.assess(ranked_work(state, id)))}")
+    list.offer(() => "{id} {summary(survey.assess(id, ranked_work(state, id)))}")
   }
 
   list.reply(ranking.total)
@@ -101,35 +98,39 @@ fn proposals(state: State, page: Page, recent: Window) -> Text {
     invariant replies.shows_faults(list.lines, faults, page, state, recent)
 
     work = ranked_work(state, id)
-    assessment = survey.assess(work)
-    source = repairs.source(assessment.evidence, work.checksum, recent)
+    files = state.files_of(id, work)
+    slots = survey.assess(id, work).faults
     spec earlier = faults
-    for position, condition in assessment.conditions {
-      invariant faults
-        == earlier + replies.faults_among(assessment.evidence, position, id, work.checksum)
+    for done, slot in slots {
+      invariant faults == earlier + replies.faults_of(state, id)[..done]
       invariant list.page == page and list.offered == faults.size
       invariant replies.shows_faults(list.lines, faults, page, state, recent)
 
-      if repairs.needs_repair(condition) {
-        list.offer(() => proposal(state, id, assessment, position, source))
-        spec faults = faults + [replies.Fault { id, position }]
-      }
+      list.offer(() => proposal(survey, id, work, work.copies[slot.position], files[slot.file]))
+      spec faults = faults + [replies.Fault { id, slot }]
     }
   }
 
   list.reply(ranking.total)
 }
 
-// The line for the bad copy at `position`. Only a curator can say which work keeps a name that's
-// shared, so no repair is proposed to one.
-fn proposal(state: State, id: Str, assessment: Assessment, position: Int, source: Int?) -> Text {
-  fault = "{id} {describe(assessment, position)}"
-  chosen = source else return "{fault} no_source"
-  if state.first_sharer(id, assessment.evidence[position].replica) is some(other) {
+// The line for a bad file. Only a curator can say which file keeps a name that's shared, so no
+// repair is proposed to one.
+fn proposal(survey: Census, id: Str, work: Work, bad: Replica, file: Record) -> Text {
+  fault = "{id} {describe(survey, bad, file)}"
+  in_each_copy = work.copies.map(replica => survey.state.evidence(replica, file))
+  chosen =
+    repairs.source(in_each_copy, file.checksum, survey.recent) else return "{fault} no_source"
+  if survey.state.first_sharer(id, bad, file) is some(other) {
     return "{fault} shares_name {other}"
   }
 
-  "{fault} from {describe(assessment, chosen)}"
+  "{fault} from {describe(survey, work.copies[chosen], file)}"
+}
+
+// Where a file of a copy is, and its condition.
+fn describe(survey: Census, replica: Replica, file: Record) -> Text {
+  "{replica.location} {replica.name_of(file)} {survey.condition(replica, file).name}"
 }
 
 fn ranked_work(state: State, id: Str) -> Work {

@@ -1,6 +1,6 @@
 // Draws the conclusions from a complete sweep. A location may have millions of files, so this goes
 // in steps, each a change of its own that saves where it got to. Anyone may take the next step.
-import ./copies { Replica, Search, Work }
+import ./copies { Record, Replica, Search, Work }
 import ./state { State }
 import ./sweeps { Sweep }
 
@@ -84,17 +84,18 @@ spec fn keeps_own_reports(after: State, before: State, location: Str, sweep: Swe
 spec fn is_settled(
   settled: Replica,
   replica: Replica,
-  deposited: Str,
+  main: Record,
   after: State,
   before: State,
   sweep: Sweep,
 ) -> Bool {
+  deposited = main.checksum
   if sweep.number <= replica.placed_after { return settled == replica }
   if before.is_lost(replica, deposited) {
-    return settled.is_missing and after.known_of(settled, deposited).sighting is none
+    return settled.is_missing and after.known_of(settled, main).sighting is none
   }
 
-  known = before.known_of(replica, deposited)
+  known = before.known_of(replica, main)
   has_own_name = known.sighting?.sweep == some(sweep.number) and not known.is_name_reused
   has_match = any name: Text {
     before.was_found(replica.location, name, deposited, sweep.number)
@@ -114,12 +115,12 @@ fn settle_copy(edit state: State, id: Str, location: Str, sweep: Sweep) {
     and state.works.row(id) is some(now)
     and was.position_at(location) is some(at)
     and now.copies.get(at) is some(after)
-    and is_settled(after, was.copies[at], was.checksum, state, old state, sweep)
+    and is_settled(after, was.copies[at], was.main_file(), state, old state, sweep)
 
   var work = state.works.get(id) else panic("the index has only works that exist")
   position = work.position_at(location) else panic("the index has only works that are placed here")
   replica = work.copies[position]
-  evidence = state.evidence(replica, work.checksum)
+  evidence = state.evidence(replica, work.main_file())
   settled = replica.after_sweep(sweep, Search {
     at_name: evidence.sighting,
     is_name_reused: evidence.is_name_reused,

@@ -3,7 +3,7 @@ part holders
 
 import server/saved_state
 import server/store
-import ./copies { Part, Replica, Sighting, Work }
+import ./copies { Part, Record, Replica, Sighting, Work }
 import ./folders
 import ./health { Evidence }
 import ./names { FileName, Label, PointKey }
@@ -230,6 +230,24 @@ pub fn State.parts_of(self, id: Str) -> List<(FileName, Part)> {
   @parts.all().under(id).to_list().map(((key, part)) => (FileName(key.1), part))
 }
 
+// **Files.** A work's files are its main file, and then each of its parts, by path.
+pub fn State.files_of(self, id: Str, work: Work) -> List<Record> {
+  claim result.first() == some(work.main_file())
+  claim every file in result[1..] {
+    file.path is some(path) and @parts.row((id, path))?.checksum == some(file.checksum)
+  }
+
+  claim every path: FileName {
+    if @parts.row((id, path)) is some(part) { result.has(Record { path, checksum: part.checksum }) }
+  }
+
+  claim every i in 2..result.size {
+    result[i - 1].path is some(earlier) and result[i].path is some(later) and earlier < later
+  }
+
+  [work.main_file()] + @parts_of(id).map(((path, part)) => Record { path, checksum: part.checksum })
+}
+
 pub spec fn State.is_main_checksum(self, checksum: Str) -> Bool {
   any id: Text { @works.row(id) is some(work) and work.checksum == checksum }
 }
@@ -249,57 +267,27 @@ pub fn State.work_with(self, checksum: Str) -> Text? {
   none
 }
 
-// Whether `other` is a work besides `id`, and has a copy at this one's location and by its name.
-pub spec fn State.is_sharer(self, other: Str, id: Str, replica: Replica) -> Bool {
-  other != id and @works.row(other) is some(work) and any theirs in work.copies {
-    theirs.location == replica.location and theirs.name == replica.name
-  }
-}
-
-pub spec fn State.is_name_shared(self, id: Str, replica: Replica) -> Bool {
-  any other: Text { @is_sharer(other, id, replica) }
-}
-
-pub spec fn State.is_first_sharer(self, first: Str, id: Str, replica: Replica) -> Bool {
-  @is_sharer(first, id, replica) and every other: Text {
-    if @is_sharer(other, id, replica) { first <= other }
-  }
-}
-
-// Returns the first work, besides `id`, whose copy at this one's location has the same name. That
-// happens when one work's file is renamed over another's.
-pub fn State.first_sharer(self, id: Str, replica: Replica) -> Text? {
-  claim (result is not none) == @is_name_shared(id, replica)
-  claim if result is some(first) { @is_first_sharer(first, id, replica) }
-
-  for row in @works.all_with_key(it => it.file, (replica.location, replica.name)) {
-    if row.key() != id { return row.key() }
-  }
-
-  none
-}
-
-// **Reports.** A copy is judged by the report on its own name, from its own location.
-pub spec fn State.known_of(self, replica: Replica, deposited: Str) -> Evidence {
-  sighting = @files.row((replica.location, replica.name))
+// **Reports.** A file is judged by the report on its own name, from its own location.
+pub spec fn State.known_of(self, replica: Replica, file: Record) -> Evidence {
+  sighting = @files.row((replica.location, replica.name_of(file)))
   Evidence {
-    replica,
+    is_missing: file.path is none and replica.is_missing,
     sighting,
     is_name_reused: sighting?.checksum is some(found)
-      and found != deposited
+      and found != file.checksum
       and @is_deposited(found),
   }
 }
 
-pub fn State.evidence(self, replica: Replica, deposited: Str) -> Evidence {
-  claim result == @known_of(replica, deposited)
+pub fn State.evidence(self, replica: Replica, file: Record) -> Evidence {
+  claim result == @known_of(replica, file)
 
-  sighting = @files.get((replica.location, replica.name))
+  sighting = @files.get((replica.location, replica.name_of(file)))
   is_name_reused = sighting is some(seen)
     and seen.checksum is some(checksum)
-    and checksum != deposited
+    and checksum != file.checksum
     and @work_with(checksum) is not none
-  Evidence { replica, sighting, is_name_reused }
+  Evidence { is_missing: file.path is none and replica.is_missing, sighting, is_name_reused }
 }
 
 // Returns the first name under which a sweep found this checksum.

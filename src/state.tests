@@ -33,7 +33,7 @@ test "a missing copy isn't shown by its old report while its sweep is being sett
   scanning.end(edit state, "vault", scanning.begin(edit state, "vault"), 0, Moment.epoch())
   settling.step(edit state, "vault", 1)
   expect state.is_settling("vault")
-  evidence = state.evidence(state.work("atlas").copies[0], "aa")
-  expect evidence.replica.is_missing and evidence.sighting is none
+  evidence = state.evidence(state.work("atlas").copies[0], state.work("atlas").main_file())
+  expect evidence.is_missing and evidence.sighting is none
   expect scanning.begin(edit state, "vault") fails :busy
 }

@@ -4,8 +4,8 @@ part of census
 spec fn rank_of(state: State, id: Text, recent: Window) -> Rank {
   work = state.works.row(id) else return Rank { independent: 0, intact: 0, minus_needed: 0, id }
   Rank {
-    independent: independent_copies(state, work, recent),
-    intact: intact_copies(state, work),
+    independent: independent_copies(state, id, work, recent),
+    intact: intact_copies(state, id, work),
     minus_needed: -work.needed,
     id,
   }
@@ -43,7 +43,7 @@ proof fn one_work_less(
   claim if works.get(id) is some(work) {
     lines_for(works, state, concern, recent)
       == lines_for(works.without(id), state, concern, recent)
-        + lines_owed(state, work, concern, recent)
+        + lines_owed(state, id, work, concern, recent)
   }
 }
 
