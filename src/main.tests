@@ -70,6 +70,7 @@ test "neither role can make the other's requests, even in the middle of a batch 
       "UNPLACE atlas vault",
       "LOCATIONS",
       "WORK atlas",
+      "PARTS atlas vault",
       "RISKS",
       "REPAIRS",
       "STRAYS vault",
@@ -813,6 +814,24 @@ fn sweep_books(location: Str, left_out: [Str], added: [Str]) {
   kept =
     (atlas_files + bible_files).filter(file => not left_out.any(name => file.contains(" {name}")))
   sweep(location, kept.map(file => file[..]) + added)
+}
+
+test "PARTS lists a copy's main file, and then its parts by path" {
+  with_books(() => {
+    files = [
+      "atlas/mets.xml aa healthy",
+      "atlas/p1 c1 healthy",
+      "atlas/p2 c0 healthy",
+      "atlas/p3 c0 healthy",
+    ]
+    expect ask("ann", "PARTS atlas vault") == "OK 4 4\n{files.join("\n")}"
+    expect ask("ann", "PARTS atlas vault 1 3") == "OK 1 4\n{files[3]}"
+    expect ask("ann", "PARTS atlas annex\nPARTS codex vault\nPARTS atlas vault 0")
+      == "ERR no_copy\nERR no_work\nERR bad"
+
+    apply(["PART atlas a%2fb%20c c3"])
+    expect ask("ann", "PARTS atlas vault 2") == "OK 2 5\n{files[0]}\natlas/a/b%20c c3 unverified"
+  })
 }
 
 test "a part keeps its checksum, which other parts may share but no main file may" {

@@ -10,6 +10,7 @@ pub type Request = query(Query) | command(Command) | end(location: Text, sweep: 
 pub type Query =
   | locations
   | work(id: Label)
+  | parts(id: Label, location: Label, page: Page)
   | risks(Page)
   | repairs(Page)
   | strays(location: Label, page: Page)
@@ -74,6 +75,7 @@ fn curator_request(words: [Str]) -> Request {
     ["UNPLACE", id, location] => :command(:unplace(label(id), label(location)))
     ["LOCATIONS"] => :query(:locations)
     ["WORK", id] => :query(:work(label(id)))
+    ["PARTS", id, location, ..] => :query(:parts(label(id), label(location), page(words[3..])))
     ["RISKS", ..] => :query(:risks(page(words[1..])))
     ["REPAIRS", ..] => :query(:repairs(page(words[1..])))
     ["STRAYS", location, ..] => :query(:strays(label(location), page(words[2..])))

@@ -5,6 +5,7 @@ import ./health { Window }
 import ./listing { Listing, Page }
 import ./names
 import ./protocol { Query }
+import ./rejection { Rejection }
 import ./repairs
 import ./replies
 import ./state { State }
@@ -27,6 +28,7 @@ pub fn run(state: State, query: Query, recent: Window) -> Text {
     :repairs(page) => proposals(state, page, recent)
     :strays(location, page) => strays(state, location, page)
     :work(id) => copies_of(state, id, recent)
+    :parts(id, location, page) => files_of_copy(state, id, location, page, recent)
     :sweep(location) => "OK {progress(state.location(location).sweep)}\n"
   }
 }
@@ -61,6 +63,20 @@ fn copies_of(state: State, id: Str, recent: Window) -> Text {
   }
 
   reply
+}
+
+fn files_of_copy(state: State, id: Str, location: Str, page: Page, recent: Window) -> Text {
+  work = state.work(id)
+  replica = work.copies[work.position_at(location) else fail Rejection.no_copy]
+  survey = Census(state, recent)
+  var list = Listing(page)
+  for file in state.files_of(id, work) {
+    list.offer(
+      () => "{replica.name_of(file)} {file.checksum} {survey.condition(replica, file).name}"
+    )
+  }
+
+  list.reply(list.offered)
 }
 
 fn summary(assessment: Assessment) -> Text {
