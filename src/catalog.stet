@@ -59,6 +59,16 @@ pub fn add_part(edit state: State, id: Label, path: FileName, checksum: Checksum
     fails or not (old state).is_main_checksum(checksum)
   }
 
+  // No sweep that has already begun can say that a new part is missing.
+  claim if succeeds and not (old state).parts.has((id, path)) {
+    state.parts.row((id, path)) is some(part)
+      and state.works.row(id) is some(work)
+      and every replica in work.copies {
+        state.locations.row(replica.location) is some(site)
+          and part.added_after.has((replica.location, site.sweep.number))
+      }
+  }
+
   work = state.work(id)
   if state.parts.get((id, path)) is some(part) {
     if part.checksum != checksum { fail Rejection.deposited }
@@ -73,7 +83,9 @@ pub fn add_part(edit state: State, id: Label, path: FileName, checksum: Checksum
   }
 
   if state.parts.count_under(id) >= max_parts { fail Rejection.quota }
-  state.parts.insert((id, path), Part { checksum })
+  added_after =
+    work.copies.map(replica => (replica.location, state.location(replica.location).sweep.number))
+  state.parts.insert((id, path), Part { checksum, added_after })
   if not work.has_parts { state.works.put(id, Work { ..work, has_parts: true }) }
 }
 
@@ -92,6 +104,7 @@ pub fn withdraw(edit state: State, id: Label) {
   if not state.works.has(id) { fail Rejection.no_work }
   state.works.remove(id)
   _ = state.parts.remove_range(:under(id))
+  _ = state.absences.remove_range(:under(id))
 }
 
 // Says that a location should have a copy by this name, in place of any that it had by another.
@@ -128,6 +141,7 @@ pub fn place(edit state: State, id: Label, location: Label, name: FileName) {
   work.copies.push(Replica { location, name, placed_after })
   work.copies.sort_by(replica => replica.location[..])
   state.works.put(id, work)
+  _ = state.absences.remove_range(:under((id, location)))
 }
 
 // The work's earlier copy at this location is to be replaced, so its names count as free.
@@ -149,6 +163,7 @@ pub fn unplace(edit state: State, id: Label, location: Label) {
   var work = state.work(id)
   _ = work.copies.remove(work.position_at(location) else fail Rejection.no_copy)
   state.works.put(id, work)
+  _ = state.absences.remove_range(:under((id, location)))
 }
 
 // The work has the same deposit record, and the same copies at every other location.

@@ -66,13 +66,15 @@ pub spec fn intact_copies(state: State, id: Str, work: Work) -> Int {
 }
 
 spec fn is_intact(state: State, id: Str, work: Work, replica: Replica) -> Bool {
-  every file in state.files_of(id, work) { agrees(state.known_of(replica, file), file.checksum) }
+  every file in state.files_of(id, work) {
+    agrees(state.known_of(id, replica, file), file.checksum)
+  }
 }
 
 pub spec fn is_bad_slot(state: State, id: Str, work: Work, slot: Slot) -> Bool {
   work.copies.get(slot.position) is some(replica)
     and state.files_of(id, work).get(slot.file) is some(file)
-    and repairs.is_bad(state.known_of(replica, file), file.checksum)
+    and repairs.is_bad(state.known_of(id, replica, file), file.checksum)
 }
 
 // These are all of the work's bad files, by copy and then by file.
@@ -86,8 +88,8 @@ spec fn all_slots(copy_count: Size, file_count: Size) -> [Slot] {
     .flat_map(position => range_list(0, file_count).map(file => Slot { position, file }))
 }
 
-pub fn Census.condition(self, replica: Replica, file: Record) -> Condition {
-  @state.evidence(replica, file).condition(file.checksum, @recent)
+pub fn Census.condition(self, id: Str, replica: Replica, file: Record) -> Condition {
+  @state.evidence(id, replica, file).condition(file.checksum, @recent)
 }
 
 pub fn Census.assess(self, id: Str, work: Work) -> Assessment {
@@ -101,7 +103,7 @@ pub fn Census.assess(self, id: Str, work: Work) -> Assessment {
   files = @state.files_of(id, work)
   var conditions = List<Condition>(), faults = List<Slot>()
   for position, replica in work.copies {
-    of_files = files.map(file => @condition(replica, file))
+    of_files = files.map(file => @condition(id, replica, file))
     conditions.push(health.worst(of_files))
     for file, condition in of_files {
       if repairs.needs_repair(condition) { faults.push(Slot { position, file }) }

@@ -52,7 +52,7 @@ pub fn run_batch(
   replies
 }
 
-// No command declares a copy missing, sets a sweep back or forgets a report.
+// No command declares a file missing, sets a sweep back or forgets a report.
 spec fn loses_nothing(after: State, before: State) -> Bool {
   after.has_no_new_losses(before) and after.keeps_sweeps(before) and every key: (Text, Text) {
     before.files.row(key) is none or after.files.row(key) is not none
@@ -79,6 +79,9 @@ spec fn changes_only_work(after: State, before: State, id: Str) -> Bool {
   identical(after.locations, before.locations)
     and identical(after.files, before.files)
     and after.works.differs_only_at(before.works, id)
+    and (every key: (Text, Text, Text) {
+      key.0 == id or after.absences.row(key) == before.absences.row(key)
+    })
     and every key: (Text, Text) { key.0 == id or after.parts.row(key) == before.parts.row(key) }
 }
 

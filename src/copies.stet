@@ -18,7 +18,15 @@ pub data Work {
 }
 
 // One of a work's files, besides its main file.
-pub data Part { checksum: Checksum }
+pub data Part {
+  checksum: Checksum,
+
+  // For each location that had a copy when the part was added, the last sweep that had begun there.
+  added_after: List<(Label, Size)>,
+}
+
+// What a complete sweep says of a file whose name it didn't find, by whether it found its checksum.
+pub type Absence = missing | elsewhere
 
 // What any one of a work's files was deposited as. The main file has no path.
 pub data Record { path: FileName?, checksum: Checksum }
@@ -34,6 +42,11 @@ pub data Replica {
   is_missing: Bool = false,  // whether the last complete sweep failed to find it
 }
 
+// What the last complete sweep said of the main file, if it didn't find its name.
+pub fn Replica.absence(self) -> Absence? {
+  if @is_missing { :missing } else { none }
+}
+
 pub fn Replica.name_of(self, file: Record) -> Text {
   if file.path is some(path) { folders.part_name(@name, path) } else { Text(@name) }
 }
@@ -44,6 +57,8 @@ pub data Sighting { checksum: Checksum?, sweep: Size, at: Moment }
 pub fn Work.position_at(self, location: Str) -> Int? {
   @copies.find_where(replica => replica.location == location)
 }
+
+pub fn Work.copy_at(self, location: Str) -> Replica? { @copies[try @position_at(location)] }
 
 pub fn Work.has_parts_in(self, location: Str, folder: Str) -> Bool {
   @has_parts
@@ -97,4 +112,11 @@ pub fn Replica.after_sweep(self, sweep: Sweep, search: Search) -> Replica {
   }
 
   Replica { ..self, is_missing: not is_name_found }
+}
+
+// Whether the sweep has ended, and began after both the PLACE and the PART.
+pub fn Part.is_covered(self, replica: Replica, sweep: Sweep) -> Bool {
+  sweep.phase is :settling
+    and sweep.number > replica.placed_after
+    and @added_after.all(((location, last)) => location != replica.location or sweep.number > last)
 }

@@ -1,6 +1,6 @@
 // What the latest report says about a file. This is worked out whenever it's asked for, and never
 // stored, so it can't fall behind the clock or the catalog.
-import ./copies { Sighting }
+import ./copies { Absence, Sighting }
 
 // The server's clock may be set back this far without making the latest reports stale.
 const clock_slack = 1h
@@ -22,6 +22,7 @@ pub type Condition =
   | damaged     // Its checksum isn't the deposit record's.
   | unreadable  // It's there, but the scanner couldn't read it.
   | misfiled    // Another deposited file has its name, and mustn't be overwritten.
+  | elsewhere   // The same as missing, but that sweep found its checksum under another name.
   | unverified  // No scanner has reported on it yet.
   | stale       // It matched when it was last reported, but that wasn't recently.
   | healthy     // It matched the deposit record recently.
@@ -41,7 +42,7 @@ pub fn worst(conditions: [Condition]) -> Condition {
 
 // What's known of one file of a copy, including the latest report on its name.
 pub data Evidence {
-  is_missing: Bool,  // whether the last complete sweep failed to find it
+  absence: Absence?,  // if the last complete sweep didn't find its name
   sighting: Sighting?,
   is_name_reused: Bool,  // whether that file has another deposited file's checksum
 }
@@ -68,10 +69,16 @@ pub fn Evidence.condition(self, deposited: Str, recent: Window) -> Condition {
   claim (result is :damaged) == (differs(self, deposited) and not @is_name_reused)
   claim (result is :misfiled) == (differs(self, deposited) and @is_name_reused)
   claim (result is :unreadable) == (@sighting is some(seen) and seen.checksum is none)
-  claim (result is :missing) == (@sighting is none and @is_missing)
-  claim (result is :unverified) == (@sighting is none and not @is_missing)
+  claim (result is :missing) == (@sighting is none and @absence is some(:missing))
+  claim (result is :elsewhere) == (@sighting is none and @absence is some(:elsewhere))
+  claim (result is :unverified) == (@sighting is none and @absence is none)
 
-  seen = @sighting else return if @is_missing { :missing } else { :unverified }
+  seen = @sighting else return match @absence {
+    some(:missing) => :missing
+    some(:elsewhere) => :elsewhere
+    none => :unverified
+  }
+
   checksum = seen.checksum else return :unreadable
   if checksum != deposited {
     return if @is_name_reused { :misfiled } else { :damaged }

@@ -995,6 +995,57 @@ test "a folder that replaces another isn't overwritten" {
   })
 }
 
+test "a part that goes astray is missing or elsewhere, and isn't followed" {
+  with_books(() => {
+    sweep_books("vault", ["atlas/p1", "atlas/p3", "bible/p1"], ["c2 tmp/x"])
+    expect ask("ann", "WORK atlas").contains("\nvault atlas/mets.xml missing seen=")
+    expect ask("ann", "STRAYS vault") == "OK 1 1\ntmp/x c2 matches=bible"
+    for _ in 0..2 {
+      expect_repairs([
+        "atlas vault atlas/p1 missing from cloud atlas/p1 healthy",
+        "atlas vault atlas/p3 elsewhere from cloud atlas/p3 healthy",
+        "bible vault bible/p1 elsewhere from cloud bible/p1 healthy",
+      ])
+      power_loss()
+      start([])
+    }
+  })
+}
+
+test "a sweep can't miss a part that was added after it began" {
+  with_books(() => {
+    expect ask("vault", "BEGIN") == "OK 2"
+    apply(["PART atlas ocr/p1 c3"])
+    var lines = Text()
+    for index, file in atlas_files + bible_files { lines.add("FILE 2 {index + 1} {file}\n") }
+
+    expect ask("vault", "{lines}END 2 7") == "OK"
+    expect ask("ann", "RISKS") == "OK 1 1\natlas independent=0 needed=2 intact=0"
+    for location in ["vault", "cloud"] {
+      expect copy_at(location, "atlas") == "atlas/mets.xml unverified"
+    }
+
+    expect_repairs([])
+    sweep_books("vault", [], [])
+    expect_repairs(["atlas vault atlas/ocr/p1 missing no_source"])
+  })
+}
+
+test "a part stays missing through a repeated PART or PLACE, but not in a new copy" {
+  with_books(() => {
+    sweep_books("vault", ["atlas/p1"], [])
+    apply(["PART atlas p1 c1", "PLACE atlas vault atlas/mets.xml"])
+    expect copy_at("vault", "atlas") == "atlas/mets.xml missing"
+    requests = each(
+      "PLACE atlas vault x/mets.xml",
+      "UNPLACE atlas vault",
+      "WITHDRAW atlas;DEPOSIT atlas aa 2;PART atlas p1 c1",
+    )
+    apply("{requests};PLACE atlas vault atlas/mets.xml".split(';').map(line => Text(line)))
+    expect copy_at("vault", "atlas") == "atlas/mets.xml unverified"
+  })
+}
+
 // ## Clients at the same time, and trouble with the machine
 
 fn ask_at_once(name: Str, requests: [Str]) -> List<Text> {
@@ -1039,6 +1090,17 @@ test "a copy that's placed while a sweep is being settled isn't declared missing
     )
     expect ask("vault", "SWEEP") == "OK 1 complete 0"
     expect copy_at("vault", "atlas") == "a2 unverified"
+  })
+}
+
+test "a part that's added while a sweep is being settled isn't declared missing" {
+  with_library(() => {
+    _ = ask("vault", "BEGIN\nFILE 1 1 aa a\nSWEEP")
+    _ = simulate(
+      only: [],
+      () => tasks.all(() => ask("vault", "END 1 1"), () => ask("ann", "PART atlas p1 c1")),
+    )
+    expect ask("ann", "PARTS atlas vault") == "OK 2 2\na aa healthy\np1 c1 unverified"
   })
 }
 

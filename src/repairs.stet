@@ -3,13 +3,17 @@ import ./health { agrees, is_recent, Condition, Evidence, Window }
 
 // A file that's only stale or unverified needs a sweep, and not a repair.
 pub table needs_repair(condition: Condition) -> Bool {
-  :missing or :damaged or :misfiled or :unreadable => true
-  :healthy or :stale or :unverified                => false
+  :missing or :damaged or :misfiled or :unreadable or :elsewhere => true
+  :healthy or :stale or :unverified                              => false
 }
 
 // A scanner has reported something other than the deposit record, or a sweep didn't find the file.
 pub spec fn is_bad(evidence: Evidence, deposited: Str) -> Bool {
-  if evidence.sighting is none { evidence.is_missing } else { not agrees(evidence, deposited) }
+  if evidence.sighting is none {
+    evidence.absence is not none
+  } else {
+    not agrees(evidence, deposited)
+  }
 }
 
 // **Repairs.** No bad file is overlooked, and none that may be good is listed to be overwritten.

@@ -71,10 +71,10 @@ spec fn is_proposal(line: Str, fault: Fault, state: State, recent: Window) -> Bo
   work = state.works.row(fault.id) else return false
   file = state.files_of(fault.id, work).get(fault.slot.file) else return false
   bad = work.copies.get(fault.slot.position) else return false
-  if not repairs.is_bad(state.known_of(bad, file), file.checksum) { return false }
+  if not repairs.is_bad(state.known_of(fault.id, bad, file), file.checksum) { return false }
 
-  start = "{fault.id} ".bytes + file_text(state, bad, file, recent)
-  in_each_copy = work.copies.map(replica => state.known_of(replica, file))
+  start = "{fault.id} ".bytes + file_text(state, fault.id, bad, file, recent)
+  in_each_copy = work.copies.map(replica => state.known_of(fault.id, replica, file))
   chosen = repairs.source(in_each_copy, file.checksum, recent)
     else return line.bytes == start + " no_source".bytes
   if state.is_name_shared(fault.id, bad, file) {
@@ -85,8 +85,8 @@ spec fn is_proposal(line: Str, fault: Fault, state: State, recent: Window) -> Bo
   }
 
   good = work.copies.get(chosen) else return false
-  agrees(state.known_of(good, file), file.checksum)
-    and line.bytes == start + " from ".bytes + file_text(state, good, file, recent)
+  agrees(state.known_of(fault.id, good, file), file.checksum)
+    and line.bytes == start + " from ".bytes + file_text(state, fault.id, good, file, recent)
 }
 
 // **Overwriting.** A line that has `from` after its bad file is about no other file.
@@ -102,7 +102,10 @@ pub proof fn no_repair_overwrites_another_file(
       and state.files_of(fault.id, work).get(fault.slot.file) is some(file)
       and work.copies.get(fault.slot.position) is some(bad)
       and line.bytes
-        == "{fault.id} ".bytes + file_text(state, bad, file, recent) + " from ".bytes + rest {
+        == "{fault.id} ".bytes
+          + file_text(state, fault.id, bad, file, recent)
+          + " from ".bytes
+          + rest {
     every id: Text {
       if id != fault.id and state.works.row(id) is some(other) {
         every replica in other.copies {
@@ -115,7 +118,7 @@ pub proof fn no_repair_overwrites_another_file(
   }
 }
 
-spec fn file_text(state: State, replica: Replica, file: Record, recent: Window) -> [u8] {
-  condition = state.known_of(replica, file).condition(file.checksum, recent)
+spec fn file_text(state: State, id: Str, replica: Replica, file: Record, recent: Window) -> [u8] {
+  condition = state.known_of(id, replica, file).condition(file.checksum, recent)
   "{replica.location} {replica.name_of(file)} {condition.name}".bytes
 }

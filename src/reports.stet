@@ -67,12 +67,12 @@ fn copies_of(state: State, id: Str, recent: Window) -> Text {
 
 fn files_of_copy(state: State, id: Str, location: Str, page: Page, recent: Window) -> Text {
   work = state.work(id)
-  replica = work.copies[work.position_at(location) else fail Rejection.no_copy]
+  replica = work.copy_at(location) else fail Rejection.no_copy
   survey = Census(state, recent)
   var list = Listing(page)
   for file in state.files_of(id, work) {
     list.offer(
-      () => "{replica.name_of(file)} {file.checksum} {survey.condition(replica, file).name}"
+      () => "{replica.name_of(file)} {file.checksum} {survey.condition(id, replica, file).name}"
     )
   }
 
@@ -133,20 +133,20 @@ fn proposals(state: State, page: Page, recent: Window) -> Text {
 // The line for a bad file. Only a curator can say which file keeps a name that's shared, so no
 // repair is proposed to one.
 fn proposal(survey: Census, id: Str, work: Work, bad: Replica, file: Record) -> Text {
-  fault = "{id} {describe(survey, bad, file)}"
-  in_each_copy = work.copies.map(replica => survey.state.evidence(replica, file))
+  fault = "{id} {describe(survey, id, bad, file)}"
+  in_each_copy = work.copies.map(replica => survey.state.evidence(id, replica, file))
   chosen =
     repairs.source(in_each_copy, file.checksum, survey.recent) else return "{fault} no_source"
   if survey.state.first_sharer(id, bad, file) is some(other) {
     return "{fault} shares_name {other}"
   }
 
-  "{fault} from {describe(survey, work.copies[chosen], file)}"
+  "{fault} from {describe(survey, id, work.copies[chosen], file)}"
 }
 
 // Where a file of a copy is, and its condition.
-fn describe(survey: Census, replica: Replica, file: Record) -> Text {
-  "{replica.location} {replica.name_of(file)} {survey.condition(replica, file).name}"
+fn describe(survey: Census, id: Str, replica: Replica, file: Record) -> Text {
+  "{replica.location} {replica.name_of(file)} {survey.condition(id, replica, file).name}"
 }
 
 fn ranked_work(state: State, id: Str) -> Work {

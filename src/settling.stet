@@ -1,10 +1,12 @@
 // Draws the conclusions from a complete sweep. A location may have millions of files, so this goes
 // in steps, each a change of its own that saves where it got to. Anyone may take the next step.
-import ./copies { Record, Replica, Search, Work }
+import ./copies { Part, Record, Replica, Search, Work }
+import ./folders
+import ./names { FileName }
 import ./state { State }
 import ./sweeps { Sweep }
 
-// Looks at up to `size` rows: first the location's copies, and then its files.
+// Looks at about `size` rows: first the location's copies, and then its files.
 pub fn step(edit state: State, location: Str, size: Size) {
   // Settling changes no deposit record, and nothing at another location.
   claim state.differs_only_in_scans(old state, location)
@@ -13,19 +15,23 @@ pub fn step(edit state: State, location: Str, size: Size) {
     differs_only_in_copy(state.works.row(id), (old state).works.row(id), location)
   }
 
+  claim every key: (Text, Text, Text) {
+    key.1 == location or state.absences.row(key) == (old state).absences.row(key)
+  }
+
   // It may forget a report, but never writes one, so it can't make a copy look freshly verified.
   claim every key: (Text, Text) {
     state.files.row(key) is none or state.files.row(key) == (old state).files.row(key)
   }
 
-  claim state.has_only_shown_losses(old state)
+  claim state.has_only_shown_losses(old state) and state.has_only_shown_absences(old state)
   claim state.keeps_sweeps(old state) and state.keeps_reports(old state)
 
   var site = state.location(location)
   if site.sweep.phase is not :settling { return }
   match copy site.bookmark {
     :copies(after) => {
-      ids = state.works.all_with_key(it => it.location, location).after(after).limit(size).keys()
+      ids = next_works(state, location, after, size)
       for id in ids {
         invariant state.has_only_shown_losses(old state)
         invariant keeps_own_reports(state, old state, location, site.sweep)
@@ -55,6 +61,19 @@ pub fn step(edit state: State, location: Str, size: Size) {
   state.locations.put(location, site)
 }
 
+// Returns the works to settle next, until they have `size` files. A copy is settled all at once.
+fn next_works(state: State, location: Str, after: Str, size: Size) -> List<Text> {
+  var ids = List<Text>(), files = 0
+  for row in state.works.all_with_key(it => it.location, location).after(after) {
+    if files >= size { break }
+    id = row.key()
+    files += 1 + state.parts.count_under(id)
+    ids.push(id)
+  }
+
+  ids
+}
+
 spec fn differs_only_in_copy(after: Work?, before: Work?, location: Str) -> Bool {
   was = before else return after is none
   work = after else return false
@@ -82,6 +101,7 @@ spec fn keeps_own_reports(after: State, before: State, location: Str, sweep: Swe
 
 // **Verdicts.** A copy that's lost shows as missing at once, and one that has moved is followed.
 spec fn is_settled(
+  id: Str,
   settled: Replica,
   replica: Replica,
   main: Record,
@@ -92,10 +112,10 @@ spec fn is_settled(
   deposited = main.checksum
   if sweep.number <= replica.placed_after { return settled == replica }
   if before.is_lost(replica, deposited) {
-    return settled.is_missing and after.known_of(settled, main).sighting is none
+    return settled.is_missing and after.known_of(id, settled, main).sighting is none
   }
 
-  known = before.known_of(replica, main)
+  known = before.known_of(id, replica, main)
   has_own_name = known.sighting?.sweep == some(sweep.number) and not known.is_name_reused
   has_match = any name: Text {
     before.was_found(replica.location, name, deposited, sweep.number)
@@ -115,12 +135,12 @@ fn settle_copy(edit state: State, id: Str, location: Str, sweep: Sweep) {
     and state.works.row(id) is some(now)
     and was.position_at(location) is some(at)
     and now.copies.get(at) is some(after)
-    and is_settled(after, was.copies[at], was.main_file(), state, old state, sweep)
+    and is_settled(id, after, was.copies[at], was.main_file(), state, old state, sweep)
 
   var work = state.works.get(id) else panic("the index has only works that exist")
   position = work.position_at(location) else panic("the index has only works that are placed here")
   replica = work.copies[position]
-  evidence = state.evidence(replica, work.main_file())
+  evidence = state.evidence(id, replica, work.main_file())
   settled = replica.after_sweep(sweep, Search {
     at_name: evidence.sighting,
     is_name_reused: evidence.is_name_reused,
@@ -133,6 +153,22 @@ fn settle_copy(edit state: State, id: Str, location: Str, sweep: Sweep) {
     work.copies[position] = settled
     state.works.put(id, work)
   }
+
+  for (path, part) in state.parts_of(id) { settle_part(edit state, id, settled, path, part, sweep) }
+}
+
+fn settle_part(
+  edit state: State,
+  id: Str,
+  replica: Replica,
+  path: FileName,
+  part: Part,
+  sweep: Sweep,
+) {
+  key = (id, replica.location, path)
+  absence = state.absence_shown(replica, path, part) else return state.absences.remove(key)
+  forget_if_gone(edit state, replica.location, folders.part_name(replica.name, path), sweep)
+  if state.absences.get(key) != some(absence) { state.absences.put(key, absence) }
 }
 
 fn forget_if_gone(edit state: State, location: Str, name: Str, sweep: Sweep) {

@@ -3,7 +3,7 @@ part holders
 
 import server/saved_state
 import server/store
-import ./copies { Part, Record, Replica, Sighting, Work }
+import ./copies { Absence, Part, Record, Replica, Sighting, Work }
 import ./folders
 import ./health { Evidence }
 import ./names { FileName, Label, PointKey }
@@ -68,11 +68,13 @@ pub PartIndexes is store.Indexes<(Text, Text), Part> {
 // An index's key and its row's have 8,192 bytes between them, so a long path can't be in both.
 fn path_key(path: Str) -> Str { path.last_bytes(500) }
 
-pub data FileIndexes { checksum: store.Index<(Text, Text)> }  // within each location
+// By location, checksum and sweep. Every book may have the same blank page, and a search for one
+// mustn't have to pass all of those that an earlier sweep reported.
+pub data FileIndexes { checksum: store.Index<(Text, Text, Int)> }
 
 pub FileIndexes is store.Indexes<(Text, Text), Sighting> {
   fn add_keys(edit self, key: (Text, Text), sighting: Sighting) {
-    if sighting.checksum is some(checksum) { @checksum.add((key.0, checksum)) }
+    if sighting.checksum is some(checksum) { @checksum.add((key.0, checksum, sighting.sweep)) }
   }
 }
 
@@ -83,6 +85,9 @@ pub data State {
   // By work and path. They're kept apart from the work, so that adding one doesn't rewrite the
   // rest.
   parts: store.Table<(Text, Text), Part, store.InMemory, PartIndexes> = store.Table(),
+
+  // The parts whose names the last complete sweep didn't find, by work, location and path.
+  absences: store.Table<(Text, Text, Text), Absence> = store.Table(),
 
   // Each file that scanners have reported, by location and name, whether or not it's a work's.
   files: store.Table<(Text, Text), Sighting, store.InMemory, FileIndexes> = store.Table(),
@@ -101,9 +106,16 @@ pub State is saved_state.Stored {
     )
     proved require kept_losses_shown
 
+    kept_absences_shown = tx.keeps_rule(
+      "only a complete sweep that didn't find a part's name declares it missing or elsewhere",
+      are_absences_shown(before, after),
+    )
+    proved require kept_absences_shown
+
     // These are proved of every change, including any that's added later, and never run.
     if not tx.skips_proof {
       proved require after.has_only_shown_losses(before)
+      proved require after.has_only_shown_absences(before)
       proved require after.keeps_sweeps(before)
       proved require after.keeps_reports(before)
     }
@@ -147,17 +159,20 @@ pub spec fn State.has_only_shown_losses(self, before: State) -> Bool {
   }
 }
 
-// Every missing copy was there before, just as it is.
+// Every missing copy, and every part's absence, was there before, just as it is.
 pub spec fn State.has_no_new_losses(self, before: State) -> Bool {
-  every id: Text {
-    if @works.row(id) is some(work) {
-      every replica in work.copies {
-        if replica.is_missing {
-          before.works.row(id) is some(earlier) and earlier.copies.has(replica)
+  (every key: (Text, Text, Text) {
+    @absences.row(key) is none or @absences.row(key) == before.absences.row(key)
+  })
+    and every id: Text {
+      if @works.row(id) is some(work) {
+        every replica in work.copies {
+          if replica.is_missing {
+            before.works.row(id) is some(earlier) and earlier.copies.has(replica)
+          }
         }
       }
     }
-  }
 }
 
 // A sweep that began after the copy was placed has ended, and found neither its name nor its
@@ -203,8 +218,74 @@ fn State.sweep_missed(self, replica: Replica, deposited: Str) -> Bool {
     and @name_found_with(replica.location, deposited, sweep.number) is none
 }
 
+// **Absent parts.** A part becomes missing or elsewhere only as `is_absent` has it.
+pub spec fn State.has_only_shown_absences(self, before: State) -> Bool {
+  every key: (Text, Text, Text) {
+    if @absences.row(key) is some(absence) and before.absences.row(key) != some(absence) {
+      @works.row(key.0) is some(work)
+        and work.copy_at(key.1) is some(replica)
+        and before.parts.row((key.0, key.2)) is some(part)
+        and FileName.of(key.2) is some(path)
+        and before.is_absent(absence, replica, path, part)
+    }
+  }
+}
+
+// A sweep that began after both the PLACE and the PART has ended, and didn't find the part's name.
+// The part is elsewhere if that sweep found its checksum, and otherwise missing.
+pub spec fn State.is_absent(
+  self,
+  absence: Absence,
+  replica: Replica,
+  path: FileName,
+  part: Part,
+) -> Bool {
+  sweep = @locations.row(replica.location)?.sweep else return false
+  sweep.phase is :settling
+    and sweep.number > replica.placed_after
+    and (every (location, last) in part.added_after {
+      location != replica.location or sweep.number > last
+    })
+    and @files.row((replica.location, folders.part_name(replica.name, path)))?.sweep
+      != some(sweep.number)
+    and (absence is :elsewhere) == any name: Text {
+      @was_found(replica.location, name, part.checksum, sweep.number)
+    }
+}
+
+fn are_absences_shown(before: State, after: State) -> Bool {
+  claim if after.has_only_shown_absences(before) { result }
+
+  after.absences.all_changes(before.absences, ((id, location, path), was, now) => {
+    if now is none or now == was { return true }
+    work = after.works.get(id) else return false
+    replica = work.copy_at(location) else return false
+    part = before.parts.get((id, path)) else return false
+    before.absence_shown(replica, FileName.of(path) else return false, part) == now
+  })
+}
+
+// Returns what the sweep that's being settled says of a part, if it didn't find its name.
+pub fn State.absence_shown(self, replica: Replica, path: FileName, part: Part) -> Absence? {
+  claim every absence: Absence {
+    (result == some(absence)) == @is_absent(absence, replica, path, part)
+  }
+
+  sweep = (try @locations.get(replica.location)).sweep
+  if not part.is_covered(replica, sweep) { return none }
+  name = folders.part_name(replica.name, path)
+  if @files.get((replica.location, name))?.sweep == some(sweep.number) { return none }
+  if @name_found_with(replica.location, part.checksum, sweep.number) is none {
+    :missing
+  } else {
+    :elsewhere
+  }
+}
+
 pub spec fn State.has_same_catalog(self, before: State) -> Bool {
-  identical(@works, before.works) and identical(@parts, before.parts)
+  identical(@works, before.works)
+    and identical(@parts, before.parts)
+    and identical(@absences, before.absences)
 }
 
 // Whether this is `before`, apart from one location's sweep and its reports on files.
@@ -268,10 +349,14 @@ pub fn State.work_with(self, checksum: Str) -> Text? {
 }
 
 // **Reports.** A file is judged by the report on its own name, from its own location.
-pub spec fn State.known_of(self, replica: Replica, file: Record) -> Evidence {
+pub spec fn State.known_of(self, id: Str, replica: Replica, file: Record) -> Evidence {
   sighting = @files.row((replica.location, replica.name_of(file)))
   Evidence {
-    is_missing: file.path is none and replica.is_missing,
+    absence: if file.path is some(path) {
+      @absences.row((id, replica.location, path))
+    } else {
+      replica.absence()
+    },
     sighting,
     is_name_reused: sighting?.checksum is some(found)
       and found != file.checksum
@@ -279,15 +364,21 @@ pub spec fn State.known_of(self, replica: Replica, file: Record) -> Evidence {
   }
 }
 
-pub fn State.evidence(self, replica: Replica, file: Record) -> Evidence {
-  claim result == @known_of(replica, file)
+pub fn State.evidence(self, id: Str, replica: Replica, file: Record) -> Evidence {
+  claim result == @known_of(id, replica, file)
 
   sighting = @files.get((replica.location, replica.name_of(file)))
   is_name_reused = sighting is some(seen)
     and seen.checksum is some(checksum)
     and checksum != file.checksum
     and @work_with(checksum) is not none
-  Evidence { is_missing: file.path is none and replica.is_missing, sighting, is_name_reused }
+  absence = if file.path is some(path) {
+    @absences.get((id, replica.location, path))
+  } else {
+    replica.absence()
+  }
+
+  Evidence { absence, sighting, is_name_reused }
 }
 
 // Returns the first name under which a sweep found this checksum.
@@ -297,8 +388,8 @@ pub fn State.name_found_with(self, location: Str, checksum: Str, sweep: Int) -> 
     every name: Text { not @was_found(location, name, checksum, sweep) }
   }
 
-  for row in @files.all_with_key(it => it.checksum, (location, checksum)) {
-    if row.value().sweep == sweep { return FileName(row.key().1) }
+  for row in @files.all_with_key(it => it.checksum, (location, checksum, sweep)) {
+    return FileName(row.key().1)
   }
 
   none

@@ -33,7 +33,41 @@ test "a missing copy isn't shown by its old report while its sweep is being sett
   scanning.end(edit state, "vault", scanning.begin(edit state, "vault"), 0, Moment.epoch())
   settling.step(edit state, "vault", 1)
   expect state.is_settling("vault")
-  evidence = state.evidence(state.work("atlas").copies[0], state.work("atlas").main_file())
-  expect evidence.is_missing and evidence.sighting is none
+  evidence = state.evidence("atlas", state.work("atlas").copies[0], state.work("atlas").main_file())
+  expect evidence.absence is some(:missing) and evidence.sighting is none
   expect scanning.begin(edit state, "vault") fails :busy
+}
+
+test "the store refuses to save a part as missing or elsewhere, unless a complete sweep showed it" {
+  name: FileName = each("p1", "x")
+  checksum: names.Checksum = each("c1", "xx")
+  absence = each(Absence.all)
+  (has_ended, is_late) = each((true, false), (false, false), (true, true))
+  var before = library("a", "aa", false)
+  if not is_late { scanning.abandon(edit before, "vault", 1) }
+  catalog.add_part(edit before, "atlas", "p1", "c1")
+  if not is_late { _ = scanning.begin(edit before, "vault") }
+  sweep = before.location("vault").sweep
+  report = FileReport { sweep: sweep.number, position: sweep.reports + 1, checksum, name }
+  scanning.record(edit before, "vault", report, Moment.epoch(), 9)
+  if has_ended {
+    scanning.end(edit before, "vault", sweep.number, report.position, Moment.epoch())
+  }
+
+  var after = copy before
+  after.absences.put(("atlas", "vault", "p1"), absence)
+  expect are_absences_shown(before, after)
+    == (has_ended and not is_late and name == "x" and (absence is :elsewhere) == (checksum == "c1"))
+}
+
+test "a step of settling counts a book's parts among its rows" {
+  var state = library("a", "aa", false)
+  scanning.abandon(edit state, "vault", 1)
+  catalog.add_part(edit state, "atlas", "p1", "c1")
+  catalog.deposit(edit state, "bible", "bb", 1)
+  catalog.place(edit state, "bible", "vault", "b")
+  scanning.end(edit state, "vault", scanning.begin(edit state, "vault"), 0, Moment.epoch())
+  settling.step(edit state, "vault", 2)
+  expect state.absences.get(("atlas", "vault", "p1")) is some(:missing)
+  expect not state.work("bible").is_missing_at("vault")
 }
