@@ -39,12 +39,13 @@ pub data Replica {
   name: FileName,  // its main file's
   placed_after: Size,  // the number of the last sweep that began before the copy was placed
   former_name: FileName? = none,  // its name before a sweep last found it renamed
-  is_missing: Bool = false,  // whether the last complete sweep failed to find it
+  is_missing: Bool = false,  // whether the last complete sweep failed to find its main file
+  is_elsewhere: Bool = false,  // whether that sweep found it only apart from the copy's parts
 }
 
 // What the last complete sweep said of the main file, if it didn't find its name.
 pub fn Replica.absence(self) -> Absence? {
-  if @is_missing { :missing } else { none }
+  if @is_missing { :missing } else if @is_elsewhere { :elsewhere } else { none }
 }
 
 pub fn Replica.name_of(self, file: Record) -> Text {
@@ -71,11 +72,12 @@ pub fn Work.is_missing_at(self, location: Str) -> Bool {
   @copies.any(replica => replica.location == location and replica.is_missing)
 }
 
-// What's known of one copy when a sweep has ended.
+// What's known of one copy's main file when a sweep has ended.
 pub data Search {
-  at_name: Sighting?,        // the latest report on the file that has the copy's name
-  is_name_reused: Bool,      // whether that file has another deposited file's checksum
-  matching_name: FileName?,  // a file that this sweep found with the work's checksum
+  at_name: Sighting?,         // the latest report on the file that has the copy's name
+  is_name_reused: Bool,       // whether that file has another deposited file's checksum
+  matching_name: FileName?,   // a file that this sweep found with the work's checksum
+  has_more_parts_here: Bool,  // whether more parts match where the copy is than beside that file
 }
 
 // Returns the copy as a sweep leaves it.
@@ -88,13 +90,21 @@ pub fn Replica.after_sweep(self, sweep: Sweep, search: Search) -> Replica {
   claim if not is_covered { result == self }
   claim if is_covered {
     result.is_missing == (not was_at_name and search.matching_name is none)
+      and result.is_elsewhere
+        == (not was_at_name and search.matching_name is not none and search.has_more_parts_here)
   }
 
   // **Renaming.** A copy takes only the name of a file that matches, and never to hide damage. It
-  // always does if its own name has gone, or another work's file has taken it.
+  // always does if its own name has gone, or another deposited file has taken it, unless fewer of
+  // its parts would match.
   claim result.name == @name or search.matching_name == some(result.name)
-  claim if was_at_name and not search.is_name_reused { result.name == @name }
-  claim if is_covered and (not was_at_name or search.is_name_reused) {
+  claim if (was_at_name and not search.is_name_reused) or search.has_more_parts_here {
+    result.name == @name
+  }
+
+  claim if is_covered
+      and (not was_at_name or search.is_name_reused)
+      and not search.has_more_parts_here {
     if search.matching_name is some(name) {
       result.name == name and result.former_name == some(@name)
     }
@@ -107,11 +117,13 @@ pub fn Replica.after_sweep(self, sweep: Sweep, search: Search) -> Replica {
   if sweep.phase is not :settling or sweep.number <= @placed_after { return self }
 
   is_name_found = search.at_name?.sweep == some(sweep.number)
-  if (not is_name_found or search.is_name_reused) and search.matching_name is some(name) {
-    return Replica { ..self, name, former_name: @name, is_missing: false }
+  name = search.matching_name
+    else return Replica { ..self, is_missing: not is_name_found, is_elsewhere: false }
+  if (not is_name_found or search.is_name_reused) and not search.has_more_parts_here {
+    return Replica { ..self, name, former_name: @name, is_missing: false, is_elsewhere: false }
   }
 
-  Replica { ..self, is_missing: not is_name_found }
+  Replica { ..self, is_missing: false, is_elsewhere: not is_name_found }
 }
 
 // Whether the sweep has ended, and began after both the PLACE and the PART.

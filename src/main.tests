@@ -1046,6 +1046,82 @@ test "a part stays missing through a repeated PART or PLACE, but not in a new co
   })
 }
 
+// ## Moved folders
+
+const moved_parts: [Str] = ["c1 new/atlas/p1", "c0 new/atlas/p2", "c0 new/atlas/p3"]
+
+test "a folder that moves is followed, and not the spare manifest that comes first by name" {
+  with_books(() => {
+    sweep_books("vault", ["atlas/"], moved_parts + ["aa new/atlas/mets.xml", "aa bak/mets.xml"])
+    expect ask("ann", "RISKS") == "OK 0 0"
+    expect copy_at("vault", "atlas") == "new/atlas/mets.xml healthy"
+    expect ask("ann", "WORK atlas").ends_with(" was=atlas/mets.xml")
+    expect ask("ann", "STRAYS vault") == "OK 1 1\nbak/mets.xml aa matches=atlas"
+  })
+}
+
+test "a manifest that moves alone isn't followed" {
+  with_books(() => {
+    sweep_books("vault", ["atlas/mets.xml"], ["aa trash/mets.xml"])
+    expect ask("ann", "STRAYS vault") == "OK 1 1\ntrash/mets.xml aa matches=atlas"
+    expect_repairs(["atlas vault atlas/mets.xml elsewhere from cloud atlas/mets.xml healthy"])
+    sweep_books("vault", ["atlas/mets.xml"], [])
+    expect_repairs(["atlas vault atlas/mets.xml missing from cloud atlas/mets.xml healthy"])
+  })
+}
+
+test "a copy moves if as many parts match, to the first of the names that tie" {
+  with_books(() => {
+    sweep("vault", ["c1 atlas/p1", "aa y/mets.xml", "c0 y/p2", "aa x/mets.xml", "c0 x/p3"])
+    expect copy_at("vault", "atlas") == "x/mets.xml elsewhere"
+  })
+}
+
+test "a folder that moves with a damaged manifest has to be placed again" {
+  with_books(() => {
+    sweep_books("vault", ["atlas/"], moved_parts + ["ff new/atlas/mets.xml"])
+    expect_repairs([
+      "atlas vault atlas/mets.xml missing from cloud atlas/mets.xml healthy",
+      "atlas vault atlas/p1 elsewhere from cloud atlas/p1 healthy",
+      "atlas vault atlas/p2 elsewhere from cloud atlas/p2 healthy",
+      "atlas vault atlas/p3 elsewhere from cloud atlas/p3 healthy",
+    ])
+    apply(["PLACE atlas vault new/atlas/mets.xml"])
+    expect_repairs(["atlas vault new/atlas/mets.xml damaged from cloud atlas/mets.xml healthy"])
+  })
+}
+
+test "a main file is followed to a folder that makes its parts' names too long to report" {
+  with_books(() => {
+    folder = "f".repeat(6_990)
+    path = "p".repeat(6_990)
+    apply(["PART bible {path} c3", "PART atlas {path} c3"])
+    sweep_books("cloud", [], ["c3 atlas/{path}", "c3 bible/{path}"])
+    sweep_books("vault", ["bible/"], ["c3 atlas/{path}", "bb {folder}/mets.xml", "c2 {folder}/p1"])
+    expect_repairs([
+      "bible vault {folder}/p2 elsewhere from cloud bible/p2 healthy",
+      "bible vault {folder}/{path} elsewhere from cloud bible/{path} healthy",
+    ])
+  })
+}
+
+// This runs many times, with a crash, a power failure or a bad disk at each write in turn.
+test "whatever fails, a folder's move and its lost parts are saved together" {
+  set_time_limit(120s)
+  with_books(() => {
+    _ = ask("vault", "BEGIN\nFILE 2 1 aa x/mets.xml\nFILE 2 2 c0 x/p2\nSWEEP")
+    reply = simulate(() => ask("vault", "END 2 2"))
+
+    wait(15s)
+    progress = ask("vault", "SWEEP")
+    if reply == "OK" { expect progress == "OK 2 complete 2" }
+    expect (progress, ask("ann", "PARTS atlas vault 3")) is (
+      "OK 2 open 2",
+      "OK 3 4\natlas/mets.xml aa healthy\natlas/p1 c1 healthy\natlas/p2 c0 healthy",
+    ) | ("OK 2 complete 2", "OK 3 4\nx/mets.xml aa healthy\nx/p1 c1 missing\nx/p2 c0 healthy")
+  })
+}
+
 // ## Clients at the same time, and trouble with the machine
 
 fn ask_at_once(name: Str, requests: [Str]) -> List<Text> {

@@ -116,16 +116,34 @@ spec fn is_settled(
   }
 
   known = before.known_of(id, replica, main)
-  has_own_name = known.sighting?.sweep == some(sweep.number) and not known.is_name_reused
-  has_match = any name: Text {
-    before.was_found(replica.location, name, deposited, sweep.number)
+  was_at_name = known.sighting?.sweep == some(sweep.number)
+  if settled.is_missing { return false }
+  if was_at_name and not known.is_name_reused {
+    return settled.name == replica.name and not settled.is_elsewhere
   }
 
-  not settled.is_missing
-    and if has_match and not has_own_name {
-      after.was_found(replica.location, settled.name, deposited, sweep.number)
-    } else {
-      settled.name == replica.name
+  // It stays only if every name that has its main file would match fewer parts.
+  parts = before.parts_of(id)
+  here = before.matching_parts(replica.location, replica.name, parts, sweep.number)
+  stays = every name: FileName {
+    if before.was_found(replica.location, name, deposited, sweep.number) {
+      before.matching_parts(replica.location, name, parts, sweep.number) < here
+    }
+  }
+
+  if stays {
+    return settled.name == replica.name
+      and settled.is_elsewhere == not was_at_name
+      and (was_at_name or after.known_of(id, settled, main).sighting is none)
+  }
+
+  there = before.matching_parts(replica.location, settled.name, parts, sweep.number)
+  not settled.is_elsewhere
+    and after.was_found(replica.location, settled.name, deposited, sweep.number)
+    and every name: FileName {
+      if before.was_found(replica.location, name, deposited, sweep.number) {
+        before.matching_parts(replica.location, name, parts, sweep.number) <= there
+      }
     }
 }
 
@@ -140,21 +158,49 @@ fn settle_copy(edit state: State, id: Str, location: Str, sweep: Sweep) {
   var work = state.works.get(id) else panic("the index has only works that exist")
   position = work.position_at(location) else panic("the index has only works that are placed here")
   replica = work.copies[position]
-  evidence = state.evidence(id, replica, work.main_file())
-  settled = replica.after_sweep(sweep, Search {
-    at_name: evidence.sighting,
-    is_name_reused: evidence.is_name_reused,
-    matching_name: state.name_found_with(location, work.checksum, sweep.number),
-  })
+  parts = state.parts_of(id)
+  settled =
+    replica.after_sweep(sweep, search(state, id, replica, work.main_file(), parts, sweep.number))
 
   // An older report mustn't outlast the verdict, even until the step that reaches its file.
-  if settled.is_missing { forget_if_gone(edit state, location, replica.name, sweep) }
+  if settled.absence() is not none { forget_if_gone(edit state, location, replica.name, sweep) }
   if settled != replica {
     work.copies[position] = settled
     state.works.put(id, work)
   }
 
-  for (path, part) in state.parts_of(id) { settle_part(edit state, id, settled, path, part, sweep) }
+  for (path, part) in parts { settle_part(edit state, id, settled, path, part, sweep) }
+}
+
+// A main file that's in its place isn't looked for, since each of its spares costs a look at every
+// part.
+fn search(
+  state: State,
+  id: Str,
+  replica: Replica,
+  main: Record,
+  parts: [(FileName, Part)],
+  sweep: Int,
+) -> Search {
+  location = replica.location
+  known = state.evidence(id, replica, main)
+  unmatched = Search {
+    at_name: known.sighting,
+    is_name_reused: known.is_name_reused,
+    matching_name: none,
+    has_more_parts_here: false,
+  }
+
+  if known.sighting?.sweep == some(sweep) and not known.is_name_reused { return unmatched }
+  names = state.names_found_with(location, main.checksum, sweep)
+  best =
+    names.max_by(name => state.matching_parts(location, name, parts, sweep)) else return unmatched
+  Search {
+    ..unmatched,
+    matching_name: best,
+    has_more_parts_here: state.matching_parts(location, replica.name, parts, sweep)
+      > state.matching_parts(location, best, parts, sweep),
+  }
 }
 
 fn settle_part(

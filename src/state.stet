@@ -395,6 +395,39 @@ pub fn State.name_found_with(self, location: Str, checksum: Str, sweep: Int) -> 
   none
 }
 
+// Returns all of those names, in order.
+pub fn State.names_found_with(self, location: Str, checksum: Str, sweep: Int) -> List<FileName> {
+  claim every name in result { @was_found(location, name, checksum, sweep) }
+  claim every name: Text {
+    if @was_found(location, name, checksum, sweep) {
+      any found in result { found == name }
+    }
+  }
+
+  @files
+    .all_with_key(it => it.checksum, (location, checksum, sweep))
+    .keys()
+    .map(key => FileName(key.1))
+}
+
+// How many of the parts a sweep found good beside a main file of this name.
+pub fn State.matching_parts(
+  self,
+  location: Str,
+  main: FileName,
+  parts: [(FileName, Part)],
+  sweep: Int,
+) -> Int {
+  claim result == parts.count(
+    ((path, part)) => @was_found(location, folders.part_name(main, path), part.checksum, sweep)
+  )
+
+  parts.count(((path, part)) => {
+    seen = @files.get((location, folders.part_name(main, path))) else return false
+    seen.sweep == sweep and seen.checksum == some(part.checksum)
+  })
+}
+
 pub fn State.is_settling(self, location: Str) -> Bool {
   @locations.get(location) is some(site) and site.sweep.phase is :settling
 }
