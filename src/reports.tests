@@ -10,16 +10,36 @@ import ./settling
 // and one name begins with another, as keys next to a bookmark may. A work's checksum is its name.
 type Site = annex | annex2 | cloud | tape | vault
 type Title = atlas | atlas2 | bible
-type Name = a | ab | b
-type Content = atlas | atlas2 | bible | junk | unreadable
+type Content = atlas | atlas2 | bible | blank | junk | page | unreadable
 type Point = grid | main | north | robot
 type Wanted = Int where 1 <= it <= 6
+
+table Name | text: Str {
+  a        | "a"
+  ab       | "ab"
+  b        | "b"
+  d_a      | "d/a"
+  d_ab     | "d/ab"
+  d_b      | "d/b"
+  d_e_a    | "d/e/a"
+  e_a      | "e/a"
+  e_ab     | "e/ab"
+  e_b      | "e/b"
+}
+
+// With these, a part can have the name of a main file, or of a part that's in another folder.
+table Leaf | text: Str {
+  ab       | "ab"
+  b        | "b"
+  e_a      | "e/a"
+}
 
 type Rows = Int where 1 <= it <= 3
 
 type Step =
   | declare(Site, Point?, Point?)
   | deposit(Title, Wanted)
+  | part(Title, Leaf, Content)
   | withdraw(Title)
   | place(Title, Site, Name)
   | unplace(Title, Site)
@@ -45,11 +65,20 @@ table Slip        | verb: Str | sweep_error: Int | count_error: Int {
 
 // ## The model
 
+// A work's files go by their paths, and the main file's is empty.
 data Placed {
-  name: Name,
-  former_name: Name? = none,
-  is_in_sweep: Bool = false,
-  is_missing: Bool = false,
+  name: Text,
+  former_name: Text? = none,
+  in_sweep: Set<Text> = Set(),      // the files that it had when the latest sweep began
+  absent: Map<Text, Text> = Map(),  // each is "missing" or "elsewhere"
+}
+
+fn Placed.name_of(self, path: Str) -> Text {
+  if path == "" { return @name }
+  var steps = @name.split('/').list()
+  _ = steps.pop()
+  steps.push(path)
+  steps.join("/")
 }
 
 data Seen { content: Content, day: Int }
@@ -58,7 +87,7 @@ data Scan {
   number: Int = 0,
   phase: Text = "idle",
   reports: Int = 0,
-  found: Set<Name> = Set(),
+  found: Set<Text> = Set(),
   last_ended: Text = "never",
   settled_to: Text = "",  // the last work or file that has been looked at
   is_at_files: Bool = false,
@@ -68,8 +97,9 @@ data Model {
   day: Int = 0,
   points: Set<(Site, Point)> = Set(),
   needed: Map<Title, Int> = Map(),  // for each work that's deposited
+  parts: Map<(Title, Text), Content> = Map(),
   placed: Map<(Title, Site), Placed> = Map(),
-  seen: Map<(Site, Name), Seen> = Map(),
+  seen: Map<(Site, Text), Seen> = Map(),
   scans: List<Scan> = Site.all.map(_ => Scan {}),
 }
 
@@ -80,15 +110,26 @@ fn Model.apply(edit self, step: Step) -> Bool {
       @points.retain(((at, _)) => at != site)
       for point in [first, second].filter_map(point => point) { @points.add((site, point)) }
     }
-    :deposit(title, needed) => @needed[title] = needed
+    :deposit(title, needed) => {
+      if @parts.any((_, content) => content.name == title.name) { return false }
+      @needed[title] = needed
+    }
+    :part(title, leaf, content) => return @add_part(title, leaf.text, content)
     :withdraw(title) => {
       @placed.retain(((work, _), _) => work != title)
+      @parts.retain(((work, _), _) => work != title)
       return @needed.swap_remove(title) is not none
     }
     :place(title, site, name) => {
-      if @placed.get((title, site))?.name == some(name) { return true }
-      if not @needed.has(title) or @is_taken(site, name) { return false }
-      @placed[(title, site)] = Placed { name }
+      if @placed.get((title, site)) is some(placed) and placed.name == name.text { return true }
+      if not @needed.has(title) { return false }
+      var after = copy self
+      after.placed[(title, site)] = Placed { name: name.text }
+      if after.paths(title).any(path => after.sharer(title, site, path) is not none) {
+        return false
+      }
+
+      @placed = after.placed
     }
     :unplace(title, site) => return @placed.swap_remove((title, site)) is not none
     :begin(site) => return @begin(site)
@@ -96,8 +137,8 @@ fn Model.apply(edit self, step: Step) -> Bool {
       edit scan = @scans[Int(site)]
       if scan.phase != "open" { return false }
       scan.reports += 1
-      scan.found.add(name)
-      @seen[(site, name)] = Seen { content, day: @day }
+      scan.found.add(name.text)
+      @seen[(site, name.text)] = Seen { content, day: @day }
     }
     :end(site) => {
       edit scan = @scans[Int(site)]
@@ -122,8 +163,42 @@ fn Model.apply(edit self, step: Step) -> Bool {
 
 fn date(day: Int) -> Text { "{Moment.epoch() + 24h * day}" }
 
-fn Model.is_taken(self, site: Site, name: Name) -> Bool {
-  @placed.any(((_, at), placed) => at == site and placed.name == name)
+fn Model.add_part(edit self, title: Title, path: Str, content: Content) -> Bool {
+  if @parts.get((title, path)) is some(deposited) { return deposited == content }
+  if not @needed.has(title) or content is :unreadable { return false }
+  if @needed.any((work, _) => work.name == content.name) { return false }
+  var after = copy self
+  after.parts[(title, path)] = content
+  if @sites(title).any(site => after.sharer(title, site, path) is not none) { return false }
+  @parts = after.parts
+  true
+}
+
+fn Model.paths(self, title: Title) -> List<Text> {
+  [Text("")] + Leaf.all.map(leaf => Text(leaf.text)).filter(path => @parts.has((title, path)))
+}
+
+fn Model.deposited(self, title: Title, path: Str) -> Content {
+  @parts.get((title, path))
+    else Content.from_name(title.name)
+    else panic("a work's checksum is its name")
+}
+
+fn Model.files_named(self, site: Site, name: Str) -> List<(Title, Text)> {
+  Title.all.flat_map(title => {
+    placed = @placed.get((title, site)) else return List<(Title, Text)>()
+    @paths(title).filter(path => placed.name_of(path) == name).map(path => (title, path))
+  })
+}
+
+// Returns the first work that has another file by this one's name.
+fn Model.sharer(self, title: Title, site: Site, path: Str) -> Title? {
+  named = @files_named(site, @placed[(title, site)].name_of(path))
+  named.first_where(((work, theirs)) => work != title or theirs != path).map(((work, _)) => work)
+}
+
+fn Model.reported(self, site: Site) -> List<Text> {
+  Name.all.map(name => Text(name.text)).filter(name => @seen.has((site, name)))
 }
 
 fn Model.begin(edit self, site: Site) -> Bool {
@@ -131,7 +206,8 @@ fn Model.begin(edit self, site: Site) -> Bool {
   if phase is "open" | "settling" { return false }
   @scans[Int(site)] = Scan { number: number + 1, phase: "open", last_ended }
   for title in Title.all {
-    if edit @placed.get((title, site)) is some(placed) { placed.is_in_sweep = true }
+    paths = @paths(title)
+    if edit @placed.get((title, site)) is some(placed) { placed.in_sweep = Set.of(paths) }
   }
 
   true
@@ -142,16 +218,19 @@ fn Model.settle(edit self, site: Site, rows: Int) {
   var scan = @scans[Int(site)]
   if scan.phase != "settling" { return }
   if scan.is_at_files {
-    names = Name.all.filter(name => name.name > scan.settled_to and @seen.has((site, name)))
+    names = @reported(site).filter(name => name > scan.settled_to)
     for name in names.first_items(rows) {
       if not scan.found.has(name) { _ = @seen.swap_remove((site, name)) }
-      scan.settled_to = name.name
+      scan.settled_to = name
     }
 
     if names.is_empty() { scan.phase = "complete" }
   } else {
     titles = Title.all.filter(title => title.name > scan.settled_to and @placed.has((title, site)))
-    for title in titles.first_items(rows) {
+    var files = 0
+    for title in titles {
+      if files >= rows { break }
+      files += @paths(title).size
       @settle_copy(title, site, scan.found)
       scan.settled_to = title.name
     }
@@ -162,21 +241,39 @@ fn Model.settle(edit self, site: Site, rows: Int) {
   @scans[Int(site)] = scan
 }
 
-fn Model.settle_copy(edit self, title: Title, site: Site, found: Set<Name>) {
+fn Model.settle_copy(edit self, title: Title, site: Site, found: Set<Text>) {
   var placed = @placed[(title, site)]
-  if not placed.is_in_sweep { return }
-  if not found.has(placed.name) or @condition(title, site) == "misfiled" {
-    matching =
-      Name.all.filter(name => found.has(name) and @seen[(site, name)].content.name == title.name)
-    if matching.first() is some(name) {
+  if not placed.in_sweep.has("") { return }
+  if not found.has(placed.name) or @file_condition(title, site, "") == "misfiled" {
+    ranked = @found_with(site, found, @deposited(title, ""))
+      .map(name => (-@good_parts(title, site, found, name), name))
+      .sorted()
+    if ranked.first() is some((minus_good, name))
+        and -minus_good >= @good_parts(title, site, found, placed.name) {
       placed.former_name = placed.name
       placed.name = name
     }
   }
 
-  placed.is_missing = not found.has(placed.name)
-  if placed.is_missing { _ = @seen.swap_remove((site, placed.name)) }
+  placed.absent = Map()
+  for path in placed.in_sweep {
+    if found.has(placed.name_of(path)) { continue }
+    is_lost = @found_with(site, found, @deposited(title, path)).is_empty()
+    placed.absent[path] = if is_lost { "missing" } else { "elsewhere" }
+    _ = @seen.swap_remove((site, placed.name_of(path)))
+  }
+
   @placed[(title, site)] = placed
+}
+
+fn Model.found_with(self, site: Site, found: Set<Text>, content: Content) -> List<Text> {
+  found.keys().filter(name => @seen[(site, name)].content == content)
+}
+
+fn Model.good_parts(self, title: Title, site: Site, found: Set<Text>, name: Text) -> Int {
+  @paths(title)[1..].count(path => {
+    @found_with(site, found, @deposited(title, path)).has(Placed { name }.name_of(path))
+  })
 }
 
 fn Model.progress(self, site: Site) -> Text {
@@ -185,17 +282,33 @@ fn Model.progress(self, site: Site) -> Text {
 }
 
 fn Model.condition(self, title: Title, site: Site) -> Text {
-  placed = @placed.get((title, site)) else return "absent"
-  seen = @seen.get((site, placed.name))
-    else return if placed.is_missing { "missing" } else { "unverified" }
+  if not @placed.has((title, site)) { return "absent" }
+  conditions = @paths(title).map(path => @file_condition(title, site, path))
+  order = "missing damaged unreadable misfiled elsewhere unverified stale healthy"
+  order.words().first_where(word => conditions.has(word)) else panic("it has a main file")
+}
+
+fn Model.file_condition(self, title: Title, site: Site, path: Str) -> Text {
+  placed = @placed[(title, site)]
+  seen =
+    @seen.get((site, placed.name_of(path))) else return placed.absent.get(path) else "unverified"
   if seen.content is :unreadable { return "unreadable" }
-  owner = @owner(seen.content) else return "damaged"
-  if owner != title { return "misfiled" }
+  if @owner(seen.content) is none { return "damaged" }
+  if seen.content != @deposited(title, path) { return "misfiled" }
   if @day - seen.day <= 90 { "healthy" } else { "stale" }
 }
 
 fn Model.owner(self, content: Content) -> Title? {
-  Title.all.first_where(title => title.name == content.name and @needed.has(title))
+  Title.all.first_where(
+    title => @needed.has(title) and @paths(title).any(path => @deposited(title, path) == content)
+  )
+}
+
+fn Model.files(self, title: Title, site: Site) -> List<Text> {
+  @paths(title).map(path => {
+    name = @placed[(title, site)].name_of(path)
+    "{name} {@deposited(title, path).name} {@file_condition(title, site, path)}"
+  })
 }
 
 fn Model.sites(self, title: Title) -> List<Site> {
@@ -224,8 +337,8 @@ fn Model.intact(self, title: Title) -> Int {
   Site.all.count(site => @condition(title, site) is "healthy" | "stale")
 }
 
-fn Model.describe(self, title: Title, site: Site) -> Text {
-  "{site.name} {@placed[(title, site)].name.name} {@condition(title, site)}"
+fn Model.describe(self, title: Title, site: Site, path: Str) -> Text {
+  "{site.name} {@placed[(title, site)].name_of(path)} {@file_condition(title, site, path)}"
 }
 
 fn Model.summary(self, title: Title) -> Text {
@@ -237,10 +350,10 @@ fn Model.work(self, title: Title) -> Text {
   var reply = "OK {@sites(title).size} {title.name} {@summary(title)}\n"
   for site in @sites(title) {
     placed = @placed[(title, site)]
-    reply.add(@describe(title, site))
+    reply.add("{site.name} {placed.name} {@condition(title, site)}")
     if @seen.get((site, placed.name)) is some(seen) { reply.add(" seen={date(seen.day)}") }
 
-    if placed.former_name is some(name) { reply.add(" was={name.name}") }
+    if placed.former_name is some(name) { reply.add(" was={name}") }
     reply.add("\n")
   }
 
@@ -258,10 +371,10 @@ fn Model.risks(self) -> List<Text> {
 }
 
 fn Model.strays(self, site: Site) -> List<Text> {
-  Name.all.filter_map(name => {
-    content = (try @seen.get((site, name))).content
-    if @is_taken(site, name) { return none }
-    line = "{name.name} {content.checksum()}"
+  @reported(site).filter_map(name => {
+    content = @seen[(site, name)].content
+    if not @files_named(site, name).is_empty() { return none }
+    line = "{name} {content.checksum()}"
     some(if @owner(content) is some(title) { "{line} matches={title.name}" } else { line })
   })
 }
@@ -273,11 +386,11 @@ fn Content.checksum(self) -> Str {
 fn Model.repairs(self) -> List<Text> {
   var lines = List<Text>()
   for title in @by_urgency() {
-    intact = @sites(title).filter(site => @condition(title, site) is "healthy" | "stale")
-    source = intact.min_by(site => -@seen[(site, @placed[(title, site)].name)].day)
     for site in @sites(title) {
-      if @condition(title, site) is not "healthy" | "stale" | "unverified" {
-        lines.push("{title.name} {@describe(title, site)} {@advice(title, site, source)}")
+      for path in @paths(title) {
+        if @file_condition(title, site, path) is not "healthy" | "stale" | "unverified" {
+          lines.push("{title.name} {@describe(title, site, path)} {@advice(title, site, path)}")
+        }
       }
     }
   }
@@ -285,13 +398,12 @@ fn Model.repairs(self) -> List<Text> {
   lines
 }
 
-fn Model.advice(self, title: Title, site: Site, source: Site?) -> Text {
-  good = source else return "no_source"
-  name = @placed[(title, site)].name
-  sharers =
-    Title.all.filter(other => other != title and @placed.get((other, site))?.name == some(name))
-  if sharers.first() is some(other) { return "shares_name {other.name}" }
-  "from {@describe(title, good)}"
+fn Model.advice(self, title: Title, site: Site, path: Str) -> Text {
+  intact = @sites(title).filter(other => @file_condition(title, other, path) is "healthy" | "stale")
+  good = intact.min_by(other => -@seen[(other, @placed[(title, other)].name_of(path))].day)
+    else return "no_source"
+  if @sharer(title, site, path) is some(other) { return "shares_name {other.name}" }
+  "from {@describe(title, good, path)}"
 }
 
 // ## The real code, without its network and disk
@@ -341,12 +453,13 @@ fn Server.apply(edit self, step: Step) -> Text {
     :declare(site, first, second) =>
       return @ask("LOCATION {site.name} {first?.name else ""} {second?.name else ""}")
     :deposit(title, needed) => return @ask("DEPOSIT {title.name} {title.name} {needed}")
+    :part(title, leaf, content) => return @ask("PART {title.name} {leaf.text} {content.checksum()}")
     :withdraw(title) => return @ask("WITHDRAW {title.name}")
-    :place(title, site, name) => return @ask("PLACE {title.name} {site.name} {name.name}")
+    :place(title, site, name) => return @ask("PLACE {title.name} {site.name} {name.text}")
     :unplace(title, site) => return @ask("UNPLACE {title.name} {site.name}")
     :begin(site) => return @ask("BEGIN", :scanner(site.name))
     :report(site, name, content) =>
-      return @scan(site, "FILE", count_error: 1, file: "{content.checksum()} {name.name}")
+      return @scan(site, "FILE", count_error: 1, file: "{content.checksum()} {name.text}")
     :end(site) => return @scan(site, "END")
     :abandon(site) => return @scan(site, "ABANDON")
     :slip(site, slip) => return @scan(site, slip.verb, slip.sweep_error, slip.count_error)
@@ -386,6 +499,7 @@ type Move =
 
 type Interruption =
   | deposit(Title)
+  | part(Title, Leaf, Content)
   | withdraw(Title)
   | place(Title, Name)
   | unplace(Title)
@@ -397,6 +511,7 @@ type Interruption =
 fn Interruption.at(self, site: Site) -> Step {
   match self {
     :deposit(title) => :deposit(title, 2)
+    :part(title, leaf, content) => :part(title, leaf, content)
     :withdraw(title) => :withdraw(title)
     :place(title, name) => :place(title, site, name)
     :unplace(title) => :unplace(title, site)
@@ -423,7 +538,7 @@ fn steps_of(move: Move) -> List<Step> {
 fn sweep_steps(site: Site, contents: [Content?], between_steps: [Interruption?]) -> List<Step> {
   var steps: List<Step> = [:finish_settling(site), :begin(site)]
   for name in Name.all {
-    if contents[Int(name)] is some(content) { steps.push(:report(site, name, content)) }
+    if contents.get(Int(name)) is some(some(content)) { steps.push(:report(site, name, content)) }
   }
 
   steps.push(:end(site))
@@ -446,35 +561,39 @@ fn Server.expect_list(edit self, request: Str, lines: [Text], skip: Int) {
   expect @ask("{request} 1 {skip}") == page_of(lines, 1, skip)
 }
 
-// A curator works down the list, and restores each file that has a source. Whatever the list's
-// rules are, that has to leave those copies healthy, and every other copy as it was.
+// A curator works down the list, and copies each source over its bad file. Whatever the list's
+// rules are, that has to leave those files healthy, and every other file as it was.
 fn Model.expect_harmless(self, repairs_reply: Str) {
-  var after = copy self, restored = Set<(Title, Site)>()
+  var after = copy self, restored = Set<(Title, Site, Text)>()
   for line in repairs_reply.lines() {
     words = line.words().list()
-    [work, location, file, _, "from", ..] = words else continue
+    [work, location, name, _, "from", source_location, source_name, _] = words else continue
     title = Title.from_name(work) else panic("no such work")
     site = Site.from_name(location) else panic("no such location")
-    name = Name.from_name(file) else panic("no such file")
-    content = Content.from_name(work) else panic("a work's checksum is its name")
-    after.seen[(site, name)] = Seen { content, day: @day }
-    restored.add((title, site))
+    source = Site.from_name(source_location) else panic("no such location")
+    after.seen[(site, name)] = Seen { content: @seen[(source, source_name)].content, day: @day }
+    restored.add((title, site, name))
   }
 
-  for (title, site), _ in @placed {
-    expected = if restored.has((title, site)) { Text("healthy") } else { @condition(title, site) }
-    expect after.condition(title, site) == expected
+  for (title, site), placed in @placed {
+    for path in @paths(title) {
+      is_restored = restored.has((title, site, placed.name_of(path)))
+      expected = if is_restored { Text("healthy") } else { @file_condition(title, site, path) }
+      expect after.file_condition(title, site, path) == expected
+    }
   }
 }
 
-fn compare(moves: [Move]) {
+fn compare(moves: [Move]) { compare_from(healthy_library(), moves.flat_map(steps_of)) }
+
+fn compare_from(library: [Step], steps: [Step]) {
   var server = Server {}, model = Model {}
-  for step in healthy_library() {
+  for step in library {
     _ = server.apply(step)
     _ = model.apply(step)
   }
 
-  for index, step in moves.flat_map(steps_of) {
+  for index, step in steps {
     expect server.apply(step).starts_with("ERR") == not model.apply(step)
     expect server.ask("LOCATIONS").lines()[1..].map(line => line.words().list()[..5].join(" "))
       == Site.all.map(site => model.progress(site))
@@ -486,6 +605,11 @@ fn compare(moves: [Move]) {
     }
 
     for title in Title.all { expect server.ask("WORK {title.name}") == model.work(title) }
+
+    for (title, site), _ in model.placed {
+      expect server.ask("PARTS {title.name} {site.name}")
+        == page_of(model.files(title, site), 100, 0)
+    }
   }
 }
 
@@ -520,6 +644,102 @@ test "the reports agree with the model whatever arrives between any two steps of
     :abandon,
   )
   compare([:interrupted_sweep(:annex, [none, none, :atlas], between_steps)])
+}
+
+// ## Books
+
+// The atlas is in d/ and the bible in e/, and each has a blank page. atlas2 is one file, at the
+// top.
+const shelved: [Content?; 10] = [
+  :atlas2,
+  none,
+  none,
+  :atlas,
+  :page,
+  :blank,
+  none,
+  :bible,
+  none,
+  :blank,
+]
+
+fn book_library() -> List<Step> {
+  var steps = Title.all.map(title => Step.deposit(title, 2))
+  steps.append([:part(:atlas, :ab, :page), :part(:atlas, :b, :blank), :part(:bible, :b, :blank)])
+  for site in Site.all { steps.push(:declare(site, none, none)) }
+
+  for site in [Site.annex, :cloud, :vault] {
+    steps.append([
+      :place(:atlas, site, :d_a),
+      :place(:atlas2, site, :a),
+      :place(:bible, site, :e_a),
+    ])
+    steps.append(sweep_steps(site, shelved, []))
+  }
+
+  steps
+}
+
+table Folder | names: [Name; 3] {
+  top        | [:a, :ab, :b]
+  d          | [:d_a, :d_ab, :d_b]
+  e          | [:e_a, :e_ab, :e_b]
+}
+
+// How a sweep's files differ from those that were shelved.
+type Mishap =
+  | move_folder(from: Folder, to: Folder, leaves_old: Bool)
+  | move_file(from: Name, to: Name, leaves_old: Bool)
+  | overwrite(Name, Content?)
+
+// These are all at two locations, so that they often build on each other.
+type BookMove =
+  | one(at_vault: Bool, Interruption)
+  | wait_50_days
+  | sweep(
+    at_vault: Bool,
+    mishaps: [Mishap?; 4],
+    after_begin: Interruption?,
+    between_steps: [Interruption?; 2],
+  )
+
+fn after_mishaps(mishaps: [Mishap?]) -> [Content?; 10] {
+  var contents = shelved
+  for mishap in mishaps.filter_map(mishap => mishap) {
+    match mishap {
+      :move_folder(from, to, leaves_old) => for at in 0..3 {
+        move_file(edit contents, from.names[at], to.names[at], leaves_old)
+      }
+      :move_file(from, to, leaves_old) => move_file(edit contents, from, to, leaves_old)
+      :overwrite(name, content) => contents[Int(name)] = content
+    }
+  }
+
+  contents
+}
+
+fn move_file(edit contents: [Content?; 10], from: Name, to: Name, leaves_old: Bool) {
+  content = contents[Int(from)] else return
+  if not leaves_old { contents[Int(from)] = none }
+  contents[Int(to)] = content
+}
+
+fn book_steps(move: BookMove) -> List<Step> {
+  match move {
+    :one(at_vault, request) => [request.at(if at_vault { :vault } else { :cloud })]
+    :wait_50_days => [:wait_50_days]
+    :sweep(at_vault, mishaps, after_begin, between_steps) => {
+      site: Site = if at_vault { :vault } else { :cloud }
+      var steps = sweep_steps(site, after_mishaps(mishaps), between_steps)
+      if after_begin is some(request) { steps.insert(2, request.at(site)) }
+      steps
+    }
+  }
+}
+
+test "the reports on books agree with the model after every step" (moves: List<BookMove>) {
+  set_time_limit(120s)
+  compare_from(book_library(), moves.flat_map(book_steps))
 }
 
 // ## The spelling of points of failure
