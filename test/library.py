@@ -26,10 +26,10 @@ def checksum(work):
     return "sha256:" + hashlib.sha256(str(work).encode()).hexdigest()
 
 
-def start():
+def start(data="data"):
     scanners = ",".join(f"{name}:{token(name)}" for name in LOCATIONS)
     server = subprocess.Popen(
-        [os.environ["PROGRAM"], "--listen", f"127.0.0.1:{PORT}"],
+        [os.environ["PROGRAM"], "--listen", f"127.0.0.1:{PORT}", "--data", data],
         env={**os.environ, "CURATORS": f"ann:{token('ann')}", "SCANNERS": scanners},
         stdout=subprocess.PIPE,
     )
@@ -155,6 +155,66 @@ def check_largest_work():
     assert curator.page("STRAYS vault") == ([f"{name} {'c' * 200} matches={work}"], "1")
 
 
+def check_books():
+    """As many files as the audit had, in books of 500 that all have the same blank pages."""
+    curator, books = Client("ann"), range(WORKS // 500)
+    pages = [f"p{page:03}.tif" for page in range(499)]
+
+    def content(book, page):
+        return checksum("blank" if page.endswith("0.tif") else (book, page))
+
+    def shelved(shelf):
+        files = [f"{checksum((book,))} {shelf}/{book}/mets.xml" for book in books]
+        return files + [f"{content(b, p)} {shelf}/{b}/{p}" for b in books for p in pages]
+
+    with timed(f"deposit {len(books)} books, and place each three times"):
+        lines = [f"LOCATION {name} {name}-building" for name in LOCATIONS]
+        for book in books:
+            parts = [f"PART book-{book} {page} {content(book, page)}" for page in pages]
+            places = [f"PLACE book-{book} {name} books/{book}/mets.xml" for name in LOCATIONS]
+            lines.append(f"DEPOSIT book-{book} {checksum((book,))} 3")
+            lines += parts + places if book % 2 else places + parts
+        curator.apply(lines)
+
+    with timed("three sweeps at once"), ThreadPoolExecutor() as pool:
+        list(pool.map(lambda name: sweep(name, shelved("books")), LOCATIONS))
+    with timed("a sweep that finds every folder moved"):
+        sweep("cloud", shelved("moved"))
+    with timed("RISKS"):
+        assert curator.page("RISKS") == ([], "0")
+    with timed("STRAYS"):
+        assert curator.page("STRAYS cloud") == ([], "0")
+    with timed("a sweep that finds nothing"):
+        sweep("vault", [])
+    with timed("the last page of REPAIRS"):
+        lines, total = curator.page(f"REPAIRS 10000 {len(books) * 500 - 1}")
+    last = max(map(str, books))
+    bad, good = f"vault books/{last}/p498.tif", f"cloud moved/{last}/p498.tif"
+    assert lines == [f"book-{last} {bad} missing from {good} healthy"]
+    assert total == str(len(books) * 500)
+
+
+def check_largest_book():
+    curator, paths = Client("ann"), [f"{page:05}".rjust(200, "p") for page in range(10_000)]
+    places = [f"shelf-{place}" for place in range(63)] + ["annex"]
+    with timed("a book with the most parts and copies"):
+        curator.apply(["DEPOSIT tome tome 64"] + [f"LOCATION {place}" for place in places[:-1]])
+        curator.apply([f"PLACE tome {place} tome/mets.xml" for place in places[:32]])
+        curator.apply([f"PART tome {path} blank" for path in paths])
+        curator.apply([f"PLACE tome {place} tome/mets.xml" for place in places[32:]])
+    assert curator.ask("PART tome more blank") == "ERR quota"
+    with timed("a sweep that finds all but one of its parts moved, and 100 spare manifests"):
+        spares = [f"tome {spare}/mets.xml" for spare in range(100)]
+        sweep("annex", spares + ["tome x/mets.xml"] + [f"blank x/{path}" for path in paths[1:]])
+    with timed("its WORK and PARTS"):
+        assert curator.page("WORK tome")[0][0].startswith("annex x/mets.xml elsewhere ")
+        lines, total = curator.page("PARTS tome annex 10000 1")
+    expected = [f"x/{path} blank healthy" for path in paths]
+    assert (lines, total) == ([f"x/{paths[0]} blank elsewhere"] + expected[1:], "10001")
+    with timed("its WITHDRAW"):
+        curator.apply(["WITHDRAW tome"])
+
+
 server = start()
 try:
     audit()
@@ -165,6 +225,12 @@ try:
     check_reports()
     check_shared_names()
     check_largest_work()
+    server.terminate()
+    assert server.wait(30) == 0
+
+    server = start("books")
+    check_books()
+    check_largest_book()
     server.terminate()
     assert server.wait(30) == 0
 finally:
