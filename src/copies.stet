@@ -53,7 +53,12 @@ pub fn Replica.name_of(self, file: Record) -> Text {
 }
 
 // A scanner's latest report on a file. It has no checksum if the file couldn't be read.
-pub data Sighting { checksum: Checksum?, sweep: Size, at: Moment }
+pub data Sighting {
+  checksum: Checksum?,
+  sweep: Size,
+  at: Moment,
+  is_common: Bool = false,  // whether several parts had its checksum, which only chooses its index
+}
 
 pub fn Work.position_at(self, location: Str) -> Int? {
   @copies.find_where(replica => replica.location == location)

@@ -98,6 +98,7 @@ fn State.first_with_part_at(self, location: Str, name: Str, except: Str?) -> Tex
     }
   }
 
+  if @parts.size() == 0 { return none }
   var found = @first_with_part_in(location, "", name, except)
   for at, byte in name.bytes {
     if byte != '/' { continue }

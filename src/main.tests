@@ -984,6 +984,13 @@ test "a main file that's renamed over its own part shares that name" {
   })
 }
 
+test "of the works that share a part's name, its own is given only if it's the first" {
+  with_books(() => {
+    sweep("vault", ["aa bible/mets.xml", "bb bible/p1"])
+    expect ask("ann", "REPAIRS").contains("\nbible vault bible/p1 misfiled shares_name atlas\n")
+  })
+}
+
 test "a folder that replaces another isn't overwritten" {
   with_books(() => {
     sweep("vault", ["aa bible/mets.xml", "c1 bible/p1", "c0 bible/p2", "c0 bible/p3"])
@@ -1074,6 +1081,13 @@ test "a copy moves if as many parts match, to the first of the names that tie" {
   with_books(() => {
     sweep("vault", ["c1 atlas/p1", "aa y/mets.xml", "c0 y/p2", "aa x/mets.xml", "c0 x/p3"])
     expect copy_at("vault", "atlas") == "x/mets.xml elsewhere"
+  })
+}
+
+test "parts that were found only by an earlier sweep don't hold a copy back" {
+  with_books(() => {
+    sweep("vault", ["aa x/mets.xml"])
+    expect copy_at("vault", "atlas") == "x/mets.xml missing"
   })
 }
 

@@ -30,8 +30,8 @@ pub fn record(edit state: State, location: Str, report: FileReport, now: Moment,
       and ((old state).files.has((location, report.name))
         or has_room((old state).files.count_under(location), report.position, max_files)))
   claim if succeeds {
-    state.files.row((location, report.name))
-        == some(Sighting { checksum: report.checksum, sweep: report.sweep, at: now })
+    state.files.row((location, report.name)) is some(seen)
+      and (seen.checksum, seen.sweep, seen.at) == (report.checksum, report.sweep, now)
       and state.files.differs_only_at((old state).files, (location, report.name))
       and state.locations.row(location)?.sweep.reports == some(report.position)
   }
@@ -43,7 +43,8 @@ pub fn record(edit state: State, location: Str, report: FileReport, now: Moment,
     fail Rejection.quota
   }
 
-  sighting = Sighting { checksum: report.checksum, sweep: report.sweep, at: now }
+  is_common = report.checksum is some(checksum) and state.is_common(checksum)
+  sighting = Sighting { checksum: report.checksum, sweep: report.sweep, at: now, is_common }
   state.files.put((location, report.name), sighting)
   state.locations.put(location, site)
 }

@@ -68,13 +68,19 @@ pub PartIndexes is store.Indexes<(Text, Text), Part> {
 // An index's key and its row's have 8,192 bytes between them, so a long path can't be in both.
 fn path_key(path: Str) -> Str { path.last_bytes(500) }
 
-// By location, checksum and sweep. Every book may have the same blank page, and a search for one
-// mustn't have to pass all of those that an earlier sweep reported.
-pub data FileIndexes { checksum: store.Index<(Text, Text, Int)> }
+// A report is in one of these, by its location and checksum. Every book may have the same blank
+// page, and a search for that mustn't have to pass all that earlier sweeps reported. So a common
+// file goes by its sweep too. The rest don't, since each report would then have to move its key.
+pub data FileIndexes { checksum: store.Index<(Text, Text)>, common: store.Index<(Text, Text, Int)> }
 
 pub FileIndexes is store.Indexes<(Text, Text), Sighting> {
   fn add_keys(edit self, key: (Text, Text), sighting: Sighting) {
-    if sighting.checksum is some(checksum) { @checksum.add((key.0, checksum, sighting.sweep)) }
+    checksum = sighting.checksum else return
+    if sighting.is_common {
+      @common.add((key.0, checksum, sighting.sweep))
+    } else {
+      @checksum.add((key.0, checksum))
+    }
   }
 }
 
@@ -215,7 +221,7 @@ fn State.sweep_missed(self, replica: Replica, deposited: Str) -> Bool {
   sweep.phase is :settling
     and sweep.number > replica.placed_after
     and @files.get((replica.location, replica.name))?.sweep != some(sweep.number)
-    and @name_found_with(replica.location, deposited, sweep.number) is none
+    and not @has_found(replica.location, deposited, sweep.number)
 }
 
 // **Absent parts.** A part becomes missing or elsewhere only as `is_absent` has it.
@@ -275,11 +281,7 @@ pub fn State.absence_shown(self, replica: Replica, path: FileName, part: Part) -
   if not part.is_covered(replica, sweep) { return none }
   name = folders.part_name(replica.name, path)
   if @files.get((replica.location, name))?.sweep == some(sweep.number) { return none }
-  if @name_found_with(replica.location, part.checksum, sweep.number) is none {
-    :missing
-  } else {
-    :elsewhere
-  }
+  if @has_found(replica.location, part.checksum, sweep.number) { :elsewhere } else { :missing }
 }
 
 pub spec fn State.has_same_catalog(self, before: State) -> Bool {
@@ -381,21 +383,24 @@ pub fn State.evidence(self, id: Str, replica: Replica, file: Record) -> Evidence
   Evidence { absence, sighting, is_name_reused }
 }
 
-// Returns the first name under which a sweep found this checksum.
-pub fn State.name_found_with(self, location: Str, checksum: Str, sweep: Int) -> FileName? {
-  claim if result is some(name) { @was_found(location, name, checksum, sweep) }
-  claim if result is none {
-    every name: Text { not @was_found(location, name, checksum, sweep) }
-  }
-
-  for row in @files.all_with_key(it => it.checksum, (location, checksum, sweep)) {
-    return FileName(row.key().1)
-  }
-
-  none
+pub fn State.is_common(self, checksum: Str) -> Bool {
+  @parts.size() > 0 and @parts.count_by(it => it.checksum, checksum) > 1
 }
 
-// Returns all of those names, in order.
+// Whether a sweep found this checksum under any name.
+fn State.has_found(self, location: Str, checksum: Str, sweep: Int) -> Bool {
+  claim result == any name: Text { @was_found(location, name, checksum, sweep) }
+
+  for _ in @files.all_with_key(it => it.common, (location, checksum, sweep)) { return true }
+
+  for row in @files.all_with_key(it => it.checksum, (location, checksum)) {
+    if row.value().sweep == sweep { return true }
+  }
+
+  false
+}
+
+// Returns the names under which a sweep found this checksum, in order.
 pub fn State.names_found_with(self, location: Str, checksum: Str, sweep: Int) -> List<FileName> {
   claim every name in result { @was_found(location, name, checksum, sweep) }
   claim every name: Text {
@@ -404,10 +409,12 @@ pub fn State.names_found_with(self, location: Str, checksum: Str, sweep: Int) ->
     }
   }
 
-  @files
-    .all_with_key(it => it.checksum, (location, checksum, sweep))
-    .keys()
-    .map(key => FileName(key.1))
+  var keys = @files.all_with_key(it => it.common, (location, checksum, sweep)).keys()
+  for row in @files.all_with_key(it => it.checksum, (location, checksum)) {
+    if row.value().sweep == sweep { keys.push(row.key()) }
+  }
+
+  keys.map(key => FileName(key.1)).sorted()
 }
 
 // How many of the parts a sweep found good beside a main file of this name.
