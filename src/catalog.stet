@@ -98,7 +98,7 @@ pub fn withdraw(edit state: State, id: Label) {
   claim succeeds == (old state).works.has(id)
   claim state.works.row(id) is none
   claim if succeeds {
-    every path: Text { state.parts.row((id, path)) is none }
+    every path: FileName { state.parts.row((id, path)) is none }
   }
 
   if not state.works.has(id) { fail Rejection.no_work }

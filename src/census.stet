@@ -46,12 +46,19 @@ pub data Assessment {
 spec fn holding(state: State, replica: Replica, files: [Record], recent: Window) -> Holding {
   Holding {
     points_of_failure: state.locations.row(replica.location)?.point_keys() else [],
-    is_healthy: every file in files {
-      state.files.row((replica.location, replica.name_of(file))) is some(seen)
-        and seen.checksum is some(found)
-        and found == file.checksum
-        and recent.earliest <= seen.at <= recent.latest
-    },
+    is_healthy: is_verified(state, replica, files, recent),
+  }
+}
+
+// **Counting.** Every one of the files recently matched at the copy's location.
+spec fn is_verified(state: State, replica: Replica, files: [Record], recent: Window) -> Bool {
+  opaque
+
+  every file in files {
+    state.files.row((replica.location, replica.name_of(file))) is some(seen)
+      and seen.checksum is some(found)
+      and found == file.checksum
+      and recent.earliest <= seen.at <= recent.latest
   }
 }
 
@@ -66,29 +73,54 @@ pub spec fn intact_copies(state: State, id: Str, work: Work) -> Int {
 }
 
 spec fn is_intact(state: State, id: Str, work: Work, replica: Replica) -> Bool {
+  opaque
+
   every file in state.files_of(id, work) {
     agrees(state.known_of(id, replica, file), file.checksum)
   }
 }
 
-pub spec fn is_bad_slot(state: State, id: Str, work: Work, slot: Slot) -> Bool {
-  work.copies.get(slot.position) is some(replica)
-    and state.files_of(id, work).get(slot.file) is some(file)
+pub spec fn is_bad_file(state: State, id: Str, work: Work, position: Int, at: Int) -> Bool {
+  work.copies.get(position) is some(replica)
+    and state.files_of(id, work).get(at) is some(file)
     and repairs.is_bad(state.known_of(id, replica, file), file.checksum)
 }
 
-// These are all of the work's bad files, by copy and then by file.
+// The work's bad files, by copy and then by file.
 pub spec fn bad_slots(state: State, id: Str, work: Work) -> [Slot] {
-  all_slots(work.copies.size, state.files_of(id, work).size)
-    .filter(slot => is_bad_slot(state, id, work, slot))
+  range_list(0, work.copies.size).flat_map(position => bad_slots_at(state, id, work, position))
 }
 
-spec fn all_slots(copy_count: Size, file_count: Size) -> [Slot] {
-  range_list(0, copy_count)
-    .flat_map(position => range_list(0, file_count).map(file => Slot { position, file }))
+spec fn bad_slots_at(state: State, id: Str, work: Work, position: Int) -> [Slot] {
+  bad_among(state, id, work, position, state.files_of(id, work).size)
+}
+
+// The bad ones among a copy's first `count` files.
+spec fn bad_among(state: State, id: Str, work: Work, position: Int, count: Int) -> [Slot] {
+  range_list(0, count)
+    .filter(file => is_bad_file(state, id, work, position, file))
+    .map(file => Slot { position, file })
+}
+
+// **Faults.** Every bad file is listed, whatever any other file is like.
+pub proof fn just_bad_files_are_listed(state: State, id: Str, work: Work, slot: Slot) {
+  claim bad_slots(state, id, work).has(slot)
+    == is_bad_file(state, id, work, slot.position, slot.file)
+
+  if is_bad_file(state, id, work, slot.position, slot.file) {
+    spec count = state.files_of(id, work).size
+    prove range_list(0, count)[slot.file] == slot.file
+    prove range_list(0, count)
+      .filter(file => is_bad_file(state, id, work, slot.position, file))
+      .has(slot.file)
+    prove bad_slots_at(state, id, work, slot.position).has(slot)
+    prove range_list(0, work.copies.size)[slot.position] == slot.position
+  }
 }
 
 pub fn Census.condition(self, id: Str, replica: Replica, file: Record) -> Condition {
+  claim result == @state.known_of(id, replica, file).condition(file.checksum, @recent)
+
   @state.evidence(id, replica, file).condition(file.checksum, @recent)
 }
 
@@ -103,9 +135,23 @@ pub fn Census.assess(self, id: Str, work: Work) -> Assessment {
   files = @state.files_of(id, work)
   var conditions = List<Condition>(), faults = List<Slot>()
   for position, replica in work.copies {
+    invariant conditions.size == position
+    invariant every at, condition in conditions {
+      (condition is :healthy) == is_verified(@state, work.copies[at], files, @recent)
+        and (condition is :healthy | :stale) == is_intact(@state, id, work, work.copies[at])
+    }
+
+    invariant faults == range_list(0, position).flat_map(at => bad_slots_at(@state, id, work, at))
+
     of_files = files.map(file => @condition(id, replica, file))
+    prove of_files.all(one => one is :healthy) == is_verified(@state, replica, files, @recent)
+    prove of_files.all(one => one is :healthy | :stale) == is_intact(@state, id, work, replica)
     conditions.push(health.worst(of_files))
+    spec earlier = faults
     for file, condition in of_files {
+      invariant faults == earlier + bad_among(@state, id, work, position, file)
+
+      prove repairs.needs_repair(condition) == is_bad_file(@state, id, work, position, file)
       if repairs.needs_repair(condition) { faults.push(Slot { position, file }) }
     }
   }
@@ -113,6 +159,9 @@ pub fn Census.assess(self, id: Str, work: Work) -> Assessment {
   var holdings = List<Holding>()
   for position, replica in work.copies {
     invariant holdings.size == position
+    invariant every at, held in holdings {
+      held == holding(@state, work.copies[at], files, @recent)
+    }
 
     points = @points_of_failure.get(replica.location) else panic("a location is never removed")
     holdings.push(Holding {

@@ -1,6 +1,7 @@
 // Carries out the requests that write.
 import ./access { Role }
 import ./catalog
+import ./names { FileName }
 import ./protocol { may_give, Command }
 import ./rejection { Rejection }
 import ./scanning
@@ -33,6 +34,7 @@ pub fn run_batch(
   }
 
   claim loses_nothing(state, old state)
+  claim if (old state).marks_books() { state.marks_books() }
 
   // A curator's commands are all tried, and a scanner's only up to the first that's rejected.
   claim before run { role is :curator or run never failed }
@@ -79,10 +81,10 @@ spec fn changes_only_work(after: State, before: State, id: Str) -> Bool {
   identical(after.locations, before.locations)
     and identical(after.files, before.files)
     and after.works.differs_only_at(before.works, id)
-    and (every key: (Text, Text, Text) {
+    and (every key: (Text, Text, FileName) {
       key.0 == id or after.absences.row(key) == before.absences.row(key)
     })
-    and every key: (Text, Text) { key.0 == id or after.parts.row(key) == before.parts.row(key) }
+    and every key: (Text, FileName) { key.0 == id or after.parts.row(key) == before.parts.row(key) }
 }
 
 spec fn changes_only_location(after: State, before: State, location: Str) -> Bool {
@@ -95,6 +97,8 @@ fn run(edit state: State, command: Command, now: Moment, max_files: Size) -> Tex
   // **Rejections.** A command that's rejected changes nothing.
   claim if fails { identical(state, old state) }
   claim loses_nothing(state, old state)
+  claim if (old state).marks_books() { state.marks_books() }
+  claim never fails Rejection.syntax
   claim changes_only_its_rows(command, state, old state)
   claim if command is :begin(location) | :file(location, _) | :abandon(location, _) {
     state.has_same_catalog(old state) and state.differs_only_in_scans(old state, location)

@@ -9,13 +9,13 @@ pub spec fn State.has_main_at(self, id: Str, location: Str, name: Str) -> Bool {
 
 pub spec fn State.has_part_at(self, id: Str, location: Str, name: Str) -> Bool {
   any folder: Text {
-    any path: Text {
+    any path: FileName {
       folders.is_joined(name, folder, path) and @has_part_in(id, location, folder, path)
     }
   }
 }
 
-spec fn State.has_part_in(self, id: Str, location: Str, folder: Str, path: Str) -> Bool {
+spec fn State.has_part_in(self, id: Str, location: Str, folder: Str, path: FileName) -> Bool {
   @parts.row((id, path)) is not none
     and @works.row(id) is some(work)
     and work.has_parts_in(location, folder)
@@ -27,6 +27,8 @@ pub spec fn State.has_file_at(self, id: Str, location: Str, name: Str) -> Bool {
 
 // Whether some work's file goes by this name.
 pub fn State.is_claimed(self, location: Str, name: Str) -> Bool {
+  claim result == any id: Text { @has_file_at(id, location, name) }
+
   @works.count_by(it => it.file, (location, name)) > 0
     or @first_with_part_at(location, name, except: none) is not none
 }
@@ -36,7 +38,7 @@ pub fn State.is_claimed(self, location: Str, name: Str) -> Bool {
 pub spec fn State.is_sharer(self, other: Str, id: Str, replica: Replica, file: Record) -> Bool {
   name = replica.name_of(file)
   if other != id { return @has_file_at(other, replica.location, name) }
-  name == replica.name and any path: Text {
+  name == replica.name and any path: FileName {
     folders.is_joined(name, folders.folder_of(name), path) and @parts.row((id, path)) is not none
   }
 }
@@ -65,7 +67,9 @@ pub fn State.first_sharer(self, id: Str, replica: Replica, file: Record) -> Text
 
   name = replica.name_of(file)
   other = @first_other_holder(id, replica.location, name)
-  is_shared_within = name == replica.name and @parts.has((id, name[folders.folder_of(name).size..]))
+  is_shared_within = name == replica.name
+    and FileName.of(name[folders.folder_of(name).size..]) is some(path)
+    and @parts.has((id, path))
   if is_shared_within { first_of(Text(id), other) } else { other }
 }
 
@@ -99,17 +103,60 @@ fn State.first_with_part_at(self, location: Str, name: Str, except: Str?) -> Tex
   }
 
   if @parts.size() == 0 { return none }
-  var found = @first_with_part_in(location, "", name, except)
+  var found = if FileName.of(name) is some(path) {
+    @first_with_part_in(location, "", path, except)
+  } else {
+    none
+  }
+
   for at, byte in name.bytes {
+    invariant if found is some(first) {
+      not is_named(first, except) and @has_part_at(first, location, name)
+    }
+
+    invariant every id: Text {
+      every folder: Text {
+        every path: FileName {
+          if folder.size <= at
+              and folders.is_joined(name, folder, path)
+              and not is_named(id, except)
+              and @has_part_in(id, location, folder, path) {
+            found is some(first) and first <= id
+          }
+        }
+      }
+    }
+
+    prove every id: Text {
+      every folder: Text {
+        every path: FileName {
+          if folder.size == at + 1
+              and folders.is_joined(name, folder, path)
+              and @has_part_in(id, location, folder, path) {
+            byte == '/'
+              and folder.bytes == name.bytes[..at + 1]
+              and path.bytes == name.bytes[at + 1..]
+          }
+        }
+      }
+    }
+
     if byte != '/' { continue }
-    found = first_of(found, @first_with_part_in(location, name[..at + 1], name[at + 1..], except))
+    path = FileName.of(name[at + 1..]) else continue
+    found = first_of(found, @first_with_part_in(location, name[..at + 1], path, except))
   }
 
   found
 }
 
 // Many books may be in one folder, and many may have one path, so this goes through the fewer.
-fn State.first_with_part_in(self, location: Str, folder: Str, path: Str, except: Str?) -> Text? {
+fn State.first_with_part_in(
+  self,
+  location: Str,
+  folder: Str,
+  path: FileName,
+  except: Str?,
+) -> Text? {
   claim if result is some(first) {
     not is_named(first, except) and @has_part_in(first, location, folder, path)
   }

@@ -902,6 +902,15 @@ test "a part can't be given a name that's too long to report" {
   })
 }
 
+test "a name may end in a slash" {
+  with_books(() => {
+    apply(["PLACE atlas vault atlas/"])
+    sweep_books("vault", ["atlas/mets.xml"], ["ff atlas/", "ff bible/"])
+    expect ask("ann", "STRAYS vault") == "OK 1 1\nbible/ ff"
+    expect_repairs(["atlas vault atlas/ damaged from cloud atlas/mets.xml healthy"])
+  })
+}
+
 test "a part isn't a stray where its work is placed" {
   with_books(() => {
     expect ask("ann", "STRAYS vault") == "OK 0 0"

@@ -71,22 +71,35 @@ spec fn is_proposal(line: Str, fault: Fault, state: State, recent: Window) -> Bo
   work = state.works.row(fault.id) else return false
   file = state.files_of(fault.id, work).get(fault.slot.file) else return false
   bad = work.copies.get(fault.slot.position) else return false
-  if not repairs.is_bad(state.known_of(fault.id, bad, file), file.checksum) { return false }
+  repairs.is_bad(state.known_of(fault.id, bad, file), file.checksum)
+    and is_advice(line, fault.id, work, bad, file, state, recent)
+}
 
-  start = "{fault.id} ".bytes + file_text(state, fault.id, bad, file, recent)
-  in_each_copy = work.copies.map(replica => state.known_of(fault.id, replica, file))
+pub spec fn is_advice(
+  line: Str,
+  id: Str,
+  work: Work,
+  bad: Replica,
+  file: Record,
+  state: State,
+  recent: Window,
+) -> Bool {
+  opaque
+
+  start = "{id} ".bytes + file_text(state, id, bad, file, recent)
+  in_each_copy = work.copies.map(replica => state.known_of(id, replica, file))
   chosen = repairs.source(in_each_copy, file.checksum, recent)
     else return line.bytes == start + " no_source".bytes
-  if state.is_name_shared(fault.id, bad, file) {
+  if state.is_name_shared(id, bad, file) {
     return any other: Text {
-      state.is_first_sharer(other, fault.id, bad, file)
+      state.is_first_sharer(other, id, bad, file)
         and line.bytes == start + " shares_name {other}".bytes
     }
   }
 
   good = work.copies.get(chosen) else return false
-  agrees(state.known_of(fault.id, good, file), file.checksum)
-    and line.bytes == start + " from ".bytes + file_text(state, fault.id, good, file, recent)
+  agrees(state.known_of(id, good, file), file.checksum)
+    and line.bytes == start + " from ".bytes + file_text(state, id, good, file, recent)
 }
 
 // **Overwriting.** A line that has `from` after its bad file is about no other file.
@@ -97,7 +110,9 @@ pub proof fn no_repair_overwrites_another_file(
   recent: Window,
   rest: [u8],
 ) {
-  require is_proposal(line, fault, state, recent)
+  require fault.id.size <= Size.max_items(),
+    is_proposal(line, fault, state, recent),
+    state.marks_books()
   claim if state.works.row(fault.id) is some(work)
       and state.files_of(fault.id, work).get(fault.slot.file) is some(file)
       and work.copies.get(fault.slot.position) is some(bad)

@@ -122,6 +122,10 @@ fn proposals(state: State, page: Page, recent: Window) -> Text {
       invariant list.page == page and list.offered == faults.size
       invariant replies.shows_faults(list.lines, faults, page, state, recent)
 
+      prove census.is_bad_file(state, id, work, slot.position, slot.file) by {
+        census.just_bad_files_are_listed(state, id, work, slot)
+      }
+
       list.offer(() => proposal(survey, id, work, work.copies[slot.position], files[slot.file]))
       spec faults = faults + [replies.Fault { id, slot }]
     }
@@ -133,6 +137,8 @@ fn proposals(state: State, page: Page, recent: Window) -> Text {
 // The line for a bad file. Only a curator can say which file keeps a name that's shared, so no
 // repair is proposed to one.
 fn proposal(survey: Census, id: Str, work: Work, bad: Replica, file: Record) -> Text {
+  claim replies.is_advice(result, id, work, bad, file, survey.state, survey.recent)
+
   fault = "{id} {describe(survey, id, bad, file)}"
   in_each_copy = work.copies.map(replica => survey.state.evidence(id, replica, file))
   chosen =

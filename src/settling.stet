@@ -1,6 +1,8 @@
 // Draws the conclusions from a complete sweep. A location may have millions of files, so this goes
 // in steps, each a change of its own that saves where it got to. Anyone may take the next step.
-import ./copies { Part, Record, Replica, Search, Work }
+part proofs/settling
+
+import ./copies { Absence, Part, Record, Replica, Search, Work }
 import ./folders
 import ./names { FileName }
 import ./state { State }
@@ -15,7 +17,7 @@ pub fn step(edit state: State, location: Str, size: Size) {
     differs_only_in_copy(state.works.row(id), (old state).works.row(id), location)
   }
 
-  claim every key: (Text, Text, Text) {
+  claim every key: (Text, Text, FileName) {
     key.1 == location or state.absences.row(key) == (old state).absences.row(key)
   }
 
@@ -25,6 +27,7 @@ pub fn step(edit state: State, location: Str, size: Size) {
   }
 
   claim state.has_only_shown_losses(old state) and state.has_only_shown_absences(old state)
+  claim if (old state).marks_books() { state.marks_books() }
   claim state.keeps_sweeps(old state) and state.keeps_reports(old state)
 
   var site = state.location(location)
@@ -34,10 +37,21 @@ pub fn step(edit state: State, location: Str, size: Size) {
       ids = next_works(state, location, after, size)
       for id in ids {
         invariant state.has_only_shown_losses(old state)
-        invariant keeps_own_reports(state, old state, location, site.sweep)
-        invariant state.differs_only_in_scans(old state, location)  // This shortens the search.
+        invariant only_forgets(state, old state, location, site.sweep)
+        invariant state.has_only_shown_absences(old state)
+        invariant identical(state.parts, (old state).parts)
+          and identical(state.locations, (old state).locations)
+        invariant every key: (Text, Text, FileName) {
+          key.1 == location or state.absences.row(key) == (old state).absences.row(key)
+        }
 
+        invariant every other: Text {
+          differs_only_in_copy(state.works.row(other), (old state).works.row(other), location)
+        }
+
+        spec unsettled = state
         settle_copy(edit state, id, location, site.sweep)
+        proof absences_stay_shown(old state, unsettled, state, id, location, site.sweep)
       }
 
       site.bookmark = if ids.last() is some(last) { :copies(last) } else { :files("") }
@@ -45,7 +59,7 @@ pub fn step(edit state: State, location: Str, size: Size) {
     :files(after) => {
       keys = state.files.all().under(location).after((location, after)).limit(size).keys()
       for (_, name) in keys {
-        invariant state.differs_only_in_scans(old state, location)  // This shortens the search.
+        invariant only_forgets(state, old state, location, site.sweep)
 
         forget_if_gone(edit state, location, name, site.sweep)
       }
@@ -90,12 +104,13 @@ spec fn differs_only_in_copy(after: Work?, before: Work?, location: Str) -> Bool
     }
 }
 
-// The sweep's own reports are all as they were.
-spec fn keeps_own_reports(after: State, before: State, location: Str, sweep: Sweep) -> Bool {
-  every name: Text {
-    after.files.row((location, name)) == before.files.row((location, name))
-      or (after.files.row((location, name)) is none
-        and before.files.row((location, name))?.sweep != some(sweep.number))
+// The reports are all as they were, but for some from earlier sweeps of this location.
+spec fn only_forgets(after: State, before: State, location: Str, sweep: Sweep) -> Bool {
+  every key: (Text, Text) {
+    after.files.row(key) == before.files.row(key)
+      or (after.files.row(key) is none
+        and key.0 == location
+        and before.files.row(key)?.sweep != some(sweep.number))
   }
 }
 
@@ -147,6 +162,37 @@ spec fn is_settled(
     }
 }
 
+// **Parts.** Each is missing or elsewhere exactly when the sweep shows that, and shows so at once.
+spec fn is_part_settled(
+  after: State,
+  before: State,
+  id: Str,
+  replica: Replica,
+  path: FileName,
+  part: Part,
+) -> Bool {
+  absence = after.absences.row((id, replica.location, path))
+  (absence is some(:missing)) == before.is_absent(:missing, replica, path, part)
+    and (absence is some(:elsewhere)) == before.is_absent(:elsewhere, replica, path, part)
+    and (absence is none
+      or after.files.row((replica.location, folders.part_name(replica.name, path))) is none)
+}
+
+spec fn are_parts_settled(after: State, before: State, id: Str, replica: Replica) -> Bool {
+  (every path: FileName {
+    if before.parts.row((id, path)) is some(part) {
+      is_part_settled(after, before, id, replica, path, part)
+    }
+  }) and keeps_other_absences(after, before, id, replica.location)
+}
+
+spec fn keeps_other_absences(after: State, before: State, id: Str, location: Str) -> Bool {
+  every key: (Text, Text, FileName) {
+    after.absences.row(key) == before.absences.row(key)
+      or (key.0 == id and key.1 == location and before.parts.row((id, key.2)) is not none)
+  }
+}
+
 fn settle_copy(edit state: State, id: Str, location: Str, sweep: Sweep) {
   proved require state.locations.row(location)?.sweep == some(sweep) and sweep.phase is :settling
   claim (old state).works.row(id) is some(was)
@@ -155,6 +201,17 @@ fn settle_copy(edit state: State, id: Str, location: Str, sweep: Sweep) {
     and now.copies.get(at) is some(after)
     and is_settled(id, after, was.copies[at], was.main_file(), state, old state, sweep)
 
+  claim state.works.row(id)?.copy_at(location) is some(replica)
+    and are_parts_settled(state, old state, id, replica)
+  claim state.has_only_shown_losses(old state) and only_forgets(state, old state, location, sweep)
+  claim identical(state.parts, (old state).parts)
+    and identical(state.locations, (old state).locations)
+  claim every other: Text {
+    other == id or state.works.row(other) == (old state).works.row(other)
+  }
+
+  claim differs_only_in_copy(state.works.row(id), (old state).works.row(id), location)
+
   var work = state.works.get(id) else panic("the index has only works that exist")
   position = work.position_at(location) else panic("the index has only works that are placed here")
   replica = work.copies[position]
@@ -162,14 +219,14 @@ fn settle_copy(edit state: State, id: Str, location: Str, sweep: Sweep) {
   settled =
     replica.after_sweep(sweep, search(state, id, replica, work.main_file(), parts, sweep.number))
 
+  settle_parts(edit state, id, settled, parts, sweep)
+
   // An older report mustn't outlast the verdict, even until the step that reaches its file.
   if settled.absence() is not none { forget_if_gone(edit state, location, replica.name, sweep) }
   if settled != replica {
     work.copies[position] = settled
     state.works.put(id, work)
   }
-
-  for (path, part) in parts { settle_part(edit state, id, settled, path, part, sweep) }
 }
 
 // A main file that's in its place isn't looked for, since each of its spares costs a look at every
@@ -203,6 +260,31 @@ fn search(
   }
 }
 
+fn settle_parts(
+  edit state: State,
+  id: Str,
+  replica: Replica,
+  parts: [(FileName, Part)],
+  sweep: Sweep,
+) {
+  proved require state.locations.row(replica.location)?.sweep == some(sweep)
+    and state.are_parts_of(id, parts)
+  claim are_parts_settled(state, old state, id, replica)
+  claim only_forgets(state, old state, replica.location, sweep)
+  claim identical(state, State { ..old state, absences: state.absences, files: state.files })
+
+  for done, (path, part) in parts {
+    invariant only_forgets(state, old state, replica.location, sweep)
+    invariant keeps_other_absences(state, old state, id, replica.location)
+    invariant every at in 0..done {
+      is_part_settled(state, old state, id, replica, parts[at].0, parts[at].1)
+    }
+
+    proof forgetting_keeps_verdicts(old state, state, replica.location, sweep)
+    settle_part(edit state, id, replica, path, part, sweep)
+  }
+}
+
 fn settle_part(
   edit state: State,
   id: Str,
@@ -211,6 +293,13 @@ fn settle_part(
   part: Part,
   sweep: Sweep,
 ) {
+  proved require state.locations.row(replica.location)?.sweep == some(sweep)
+  claim is_part_settled(state, old state, id, replica, path, part)
+  claim only_forgets(state, old state, replica.location, sweep)
+  claim every key: (Text, Text, FileName) {
+    key == (id, replica.location, path) or state.absences.row(key) == (old state).absences.row(key)
+  }
+
   key = (id, replica.location, path)
   absence = state.absence_shown(replica, path, part) else return state.absences.remove(key)
   forget_if_gone(edit state, replica.location, folders.part_name(replica.name, path), sweep)

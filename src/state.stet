@@ -58,8 +58,8 @@ pub WorkIndexes is store.Indexes<Text, Work> {
 
 pub data PartIndexes { checksum: store.Index<Text>, path: store.Index<Text> }
 
-pub PartIndexes is store.Indexes<(Text, Text), Part> {
-  fn add_keys(edit self, key: (Text, Text), part: Part) {
+pub PartIndexes is store.Indexes<(Text, FileName), Part> {
+  fn add_keys(edit self, key: (Text, FileName), part: Part) {
     @checksum.add(part.checksum)
     @path.add(path_key(key.1))
   }
@@ -90,10 +90,10 @@ pub data State {
 
   // By work and path. They're kept apart from the work, so that adding one doesn't rewrite the
   // rest.
-  parts: store.Table<(Text, Text), Part, store.InMemory, PartIndexes> = store.Table(),
+  parts: store.Table<(Text, FileName), Part, store.InMemory, PartIndexes> = store.Table(),
 
   // The parts whose names the last complete sweep didn't find, by work, location and path.
-  absences: store.Table<(Text, Text, Text), Absence> = store.Table(),
+  absences: store.Table<(Text, Text, FileName), Absence> = store.Table(),
 
   // Each file that scanners have reported, by location and name, whether or not it's a work's.
   files: store.Table<(Text, Text), Sighting, store.InMemory, FileIndexes> = store.Table(),
@@ -124,9 +124,19 @@ pub State is saved_state.Stored {
       proved require after.has_only_shown_absences(before)
       proved require after.keeps_sweeps(before)
       proved require after.keeps_reports(before)
+      proved require if before.marks_books() { after.marks_books() }
     }
   }
 }
+
+// **Books.** Each part belongs to a work that's marked as having parts, so its folders are indexed.
+pub spec fn State.marks_books(self) -> Bool {
+  every key: (Text, FileName) {
+    @parts.row(key) is none or (@works.row(key.0) is some(work) and work.has_parts)
+  }
+}
+
+pub proof fn new_state_marks_books() { claim State {}.marks_books() }
 
 // **Progress.** No location is removed, and no sweep goes back or loses count of a report.
 pub spec fn State.keeps_sweeps(self, before: State) -> Bool {
@@ -167,7 +177,7 @@ pub spec fn State.has_only_shown_losses(self, before: State) -> Bool {
 
 // Every missing copy, and every part's absence, was there before, just as it is.
 pub spec fn State.has_no_new_losses(self, before: State) -> Bool {
-  (every key: (Text, Text, Text) {
+  (every key: (Text, Text, FileName) {
     @absences.row(key) is none or @absences.row(key) == before.absences.row(key)
   })
     and every id: Text {
@@ -226,13 +236,12 @@ fn State.sweep_missed(self, replica: Replica, deposited: Str) -> Bool {
 
 // **Absent parts.** A part becomes missing or elsewhere only as `is_absent` has it.
 pub spec fn State.has_only_shown_absences(self, before: State) -> Bool {
-  every key: (Text, Text, Text) {
+  every key: (Text, Text, FileName) {
     if @absences.row(key) is some(absence) and before.absences.row(key) != some(absence) {
       @works.row(key.0) is some(work)
         and work.copy_at(key.1) is some(replica)
         and before.parts.row((key.0, key.2)) is some(part)
-        and FileName.of(key.2) is some(path)
-        and before.is_absent(absence, replica, path, part)
+        and before.is_absent(absence, replica, key.2, part)
     }
   }
 }
@@ -267,7 +276,7 @@ fn are_absences_shown(before: State, after: State) -> Bool {
     work = after.works.get(id) else return false
     replica = work.copy_at(location) else return false
     part = before.parts.get((id, path)) else return false
-    before.absence_shown(replica, FileName.of(path) else return false, part) == now
+    before.absence_shown(replica, path, part) == now
   })
 }
 
@@ -308,9 +317,18 @@ pub fn State.location(self, name: Str) -> Location {
 
 pub fn State.work(self, id: Str) -> Work { @works.get(id) else fail Rejection.no_work }
 
+pub spec fn State.are_parts_of(self, id: Str, parts: [(FileName, Part)]) -> Bool {
+  (every (path, part) in parts { @parts.row((id, path)) == some(part) }) and every path: FileName {
+    if @parts.row((id, path)) is some(part) { parts.has((path, part)) }
+  }
+}
+
 // Returns a work's parts, in the order of their paths.
 pub fn State.parts_of(self, id: Str) -> List<(FileName, Part)> {
-  @parts.all().under(id).to_list().map(((key, part)) => (FileName(key.1), part))
+  claim @are_parts_of(id, result)
+  claim every i in 1..result.size { result[i - 1].0 < result[i].0 }
+
+  @parts.all().under(id).to_list().map(((key, part)) => (key.1, part))
 }
 
 // **Files.** A work's files are its main file, and then each of its parts, by path.
@@ -337,7 +355,7 @@ pub spec fn State.is_main_checksum(self, checksum: Str) -> Bool {
 
 pub spec fn State.is_deposited(self, checksum: Str) -> Bool {
   @is_main_checksum(checksum)
-    or any key: (Text, Text) { @parts.row(key) is some(part) and part.checksum == checksum }
+    or any key: (Text, FileName) { @parts.row(key) is some(part) and part.checksum == checksum }
 }
 
 // Returns the work whose main file has this checksum, or else the first that has such a part.
@@ -345,6 +363,7 @@ pub fn State.work_with(self, checksum: Str) -> Text? {
   claim (result is not none) == @is_deposited(checksum)
 
   if @works.find(it => it.checksum, checksum) is some((id, _)) { return id }
+  if @parts.size() == 0 { return none }
   for row in @parts.all_with_key(it => it.checksum, checksum) { return row.key().0 }
 
   none
@@ -405,16 +424,41 @@ pub fn State.names_found_with(self, location: Str, checksum: Str, sweep: Int) ->
   claim every name in result { @was_found(location, name, checksum, sweep) }
   claim every name: Text {
     if @was_found(location, name, checksum, sweep) {
-      any found in result { found == name }
+      any one in result { one == name }
     }
   }
 
   var keys = @files.all_with_key(it => it.common, (location, checksum, sweep)).keys()
-  for row in @files.all_with_key(it => it.checksum, (location, checksum)) {
-    if row.value().sweep == sweep { keys.push(row.key()) }
+  prove every key in keys {
+    key.0 == location and @was_found(location, key.1, checksum, sweep)
   }
 
-  keys.map(key => FileName(key.1)).sorted()
+  keys.append(@files.all_with_key(it => it.checksum, (location, checksum)).keys())
+  prove every key in keys {
+    key.0 == location
+      and @files.row(key) is some(seen)
+      and seen.checksum is some(sum)
+      and sum == checksum
+  }
+
+  prove every name: Text {
+    if @was_found(location, name, checksum, sweep) { keys.has((location, name)) }
+  }
+
+  found = keys.filter(key => @files.get(key)?.sweep == some(sweep))
+  prove every key in found { @was_found(location, key.1, checksum, sweep) }
+  prove every name: Text {
+    if @was_found(location, name, checksum, sweep) { found.has((location, name)) }
+  }
+
+  unsorted = found.map(key => FileName(key.1))
+  prove every name: Text {
+    if @was_found(location, name, checksum, sweep) {
+      any one in unsorted { one == name }
+    }
+  }
+
+  unsorted.sorted()
 }
 
 // How many of the parts a sweep found good beside a main file of this name.

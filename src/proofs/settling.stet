@@ -1,0 +1,46 @@
+// Why each copy that a step settles is judged as it would have been when the step began.
+part of settling
+
+// What a sweep found doesn't depend on the reports of earlier ones.
+proof fn forgetting_keeps_verdicts(before: State, after: State, location: Str, sweep: Sweep) {
+  require only_forgets(after, before, location, sweep), identical(after.locations, before.locations)
+  require before.locations.row(location)?.sweep == some(sweep)
+  claim every absence: Absence {
+    every replica: Replica {
+      every path: FileName {
+        every part: Part {
+          if replica.location == location {
+            after.is_absent(absence, replica, path, part)
+              == before.is_absent(absence, replica, path, part)
+          }
+        }
+      }
+    }
+  }
+}
+
+proof fn absences_stay_shown(
+  first: State,
+  before: State,
+  after: State,
+  id: Str,
+  location: Str,
+  sweep: Sweep,
+) {
+  require only_forgets(before, first, location, sweep), identical(before.locations, first.locations)
+  require first.locations.row(location)?.sweep == some(sweep), identical(before.parts, first.parts)
+  require before.has_only_shown_absences(first)
+  require after.works.row(id)?.copy_at(location) is some(replica)
+    and are_parts_settled(after, before, id, replica)
+  require every other: Text {
+    other == id or after.works.row(other) == before.works.row(other)
+  }
+
+  require every key: (Text, Text, FileName) {
+    key.1 == location or before.absences.row(key) == first.absences.row(key)
+  }
+
+  claim after.has_only_shown_absences(first)
+
+  forgetting_keeps_verdicts(first, before, location, sweep)
+}
