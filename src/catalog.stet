@@ -59,6 +59,17 @@ pub fn add_part(edit state: State, id: Label, path: FileName, checksum: Checksum
     fails or not (old state).is_main_checksum(checksum)
   }
 
+  // **Names.** A new part never gets a name that a file has at any of the work's locations.
+  claim if succeeds
+      and not (old state).parts.has((id, path))
+      and state.works.row(id) is some(work) {
+    every replica in work.copies {
+      every other: Text {
+        not (old state).has_file_at(other, replica.location, folders.part_name(replica.name, path))
+      }
+    }
+  }
+
   // No sweep that has already begun can say that a new part is missing.
   claim if succeeds and not (old state).parts.has((id, path)) {
     state.parts.row((id, path)) is some(part)
@@ -120,13 +131,19 @@ pub fn place(edit state: State, id: Label, location: Label, name: FileName) {
       and state.works.row(id) is some(work) {
     every replica in work.copies {
       was.copies.has(replica)
-        or (not replica.is_missing
+        or (replica.absence() is none
           and some(replica.placed_after) == state.locations.row(replica.location)?.sweep.number)
     }
   }
 
   claim if succeeds {
     keeps_the_rest(state.works.row(id), (old state).works.row(id), location)
+  }
+
+  // Unless nothing changes, the copy's names were free, and none of its parts is absent.
+  claim if succeeds and not (old state).has_main_at(id, location, name) {
+    are_names_free(old state, id, location, name)
+      and every path: FileName { state.absences.row((id, location, path)) is none }
   }
 
   var work = state.work(id)
@@ -145,7 +162,21 @@ pub fn place(edit state: State, id: Label, location: Label, name: FileName) {
 }
 
 // The work's earlier copy at this location is to be replaced, so its names count as free.
+spec fn are_names_free(state: State, id: Str, location: Str, main: FileName) -> Bool {
+  is_free(state, id, location, main) and every path: FileName {
+    name = folders.part_name(main, path)
+    state.parts.row((id, path)) is none or (name != main and is_free(state, id, location, name))
+  }
+}
+
+spec fn is_free(state: State, id: Str, location: Str, name: Str) -> Bool {
+  every other: Text { other == id or not state.has_file_at(other, location, name) }
+}
+
 fn check_names_are_free(state: State, id: Str, location: Str, main: FileName) {
+  claim if succeeds { are_names_free(state, id, location, main) }
+  claim if fails Rejection.taken { not are_names_free(state, id, location, main) }
+
   if state.first_other_holder(id, location, main) is not none { fail Rejection.taken }
   for (path, _) in state.parts_of(id) {
     name = reportable_name(main, path)

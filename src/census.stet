@@ -80,6 +80,22 @@ spec fn is_intact(state: State, id: Str, work: Work, replica: Replica) -> Bool {
   }
 }
 
+// One of the copy's files has this condition, and none has a worse one.
+spec fn is_worst(
+  condition: Condition,
+  state: State,
+  id: Str,
+  work: Work,
+  replica: Replica,
+  recent: Window,
+) -> Bool {
+  opaque
+
+  of_files = state.files_of(id, work)
+    .map(file => state.known_of(id, replica, file).condition(file.checksum, recent))
+  of_files.has(condition) and every other in of_files { Int(condition) <= Int(other) }
+}
+
 pub spec fn is_bad_file(state: State, id: Str, work: Work, position: Int, at: Int) -> Bool {
   work.copies.get(position) is some(replica)
     and state.files_of(id, work).get(at) is some(file)
@@ -131,11 +147,19 @@ pub fn Census.assess(self, id: Str, work: Work) -> Assessment {
   claim result.independent == independent_copies(@state, id, work, @recent)
   claim result.intact == intact_copies(@state, id, work)
   claim result.needed == work.needed
+  claim result.conditions.size == work.copies.size
+  claim every at, condition in result.conditions {
+    is_worst(condition, @state, id, work, work.copies[at], @recent)
+  }
 
   files = @state.files_of(id, work)
   var conditions = List<Condition>(), faults = List<Slot>()
   for position, replica in work.copies {
     invariant conditions.size == position
+    invariant every at, condition in conditions {
+      is_worst(condition, @state, id, work, work.copies[at], @recent)
+    }
+
     invariant every at, condition in conditions {
       (condition is :healthy) == is_verified(@state, work.copies[at], files, @recent)
         and (condition is :healthy | :stale) == is_intact(@state, id, work, work.copies[at])

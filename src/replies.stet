@@ -121,15 +121,18 @@ pub proof fn no_repair_overwrites_another_file(
           + file_text(state, fault.id, bad, file, recent)
           + " from ".bytes
           + rest {
-    every id: Text {
-      if id != fault.id and state.works.row(id) is some(other) {
-        every replica in other.copies {
-          every theirs in state.files_of(id, other) {
-            replica.location != bad.location or replica.name_of(theirs) != bad.name_of(file)
+    (every theirs in state.files_of(fault.id, work) {
+      theirs.path == file.path or bad.name_of(theirs) != bad.name_of(file)
+    })
+      and every id: Text {
+        if id != fault.id and state.works.row(id) is some(other) {
+          every replica in other.copies {
+            every theirs in state.files_of(id, other) {
+              replica.location != bad.location or replica.name_of(theirs) != bad.name_of(file)
+            }
           }
         }
       }
-    }
   }
 }
 

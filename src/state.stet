@@ -361,6 +361,11 @@ pub spec fn State.is_deposited(self, checksum: Str) -> Bool {
 // Returns the work whose main file has this checksum, or else the first that has such a part.
 pub fn State.work_with(self, checksum: Str) -> Text? {
   claim (result is not none) == @is_deposited(checksum)
+  claim if result is some(id) {
+    (@works.row(id) is some(work) and work.checksum == checksum) or any path: FileName {
+      @parts.row((id, path)) is some(part) and part.checksum == checksum
+    }
+  }
 
   if @works.find(it => it.checksum, checksum) is some((id, _)) { return id }
   if @parts.size() == 0 { return none }
