@@ -129,7 +129,6 @@ pub proof fn just_bad_files_are_listed(state: State, id: Str, work: Work, slot: 
     prove range_list(0, count)
       .filter(file => is_bad_file(state, id, work, slot.position, file))
       .has(slot.file)
-    prove bad_slots_at(state, id, work, slot.position).has(slot)
     prove range_list(0, work.copies.size)[slot.position] == slot.position
   }
 }

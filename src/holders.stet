@@ -110,10 +110,6 @@ fn State.first_with_part_at(self, location: Str, name: Str, except: Str?) -> Tex
   }
 
   for at, byte in name.bytes {
-    invariant if found is some(first) {
-      not is_named(first, except) and @has_part_at(first, location, name)
-    }
-
     invariant every id: Text {
       every folder: Text {
         every path: FileName {
@@ -122,20 +118,6 @@ fn State.first_with_part_at(self, location: Str, name: Str, except: Str?) -> Tex
               and not is_named(id, except)
               and @has_part_in(id, location, folder, path) {
             found is some(first) and first <= id
-          }
-        }
-      }
-    }
-
-    prove every id: Text {
-      every folder: Text {
-        every path: FileName {
-          if folder.size == at + 1
-              and folders.is_joined(name, folder, path)
-              and @has_part_in(id, location, folder, path) {
-            byte == '/'
-              and folder.bytes == name.bytes[..at + 1]
-              and path.bytes == name.bytes[at + 1..]
           }
         }
       }

@@ -37,17 +37,6 @@ pub fn step(edit state: State, location: Str, size: Size) {
       ids = next_works(state, location, after, size)
       for id in ids {
         invariant state.has_only_shown_losses(old state)
-        invariant only_forgets(state, old state, location, site.sweep)
-        invariant state.has_only_shown_absences(old state)
-        invariant identical(state.parts, (old state).parts)
-          and identical(state.locations, (old state).locations)
-        invariant every key: (Text, Text, FileName) {
-          key.1 == location or state.absences.row(key) == (old state).absences.row(key)
-        }
-
-        invariant every other: Text {
-          differs_only_in_copy(state.works.row(other), (old state).works.row(other), location)
-        }
 
         spec unsettled = state
         settle_copy(edit state, id, location, site.sweep)
@@ -280,7 +269,6 @@ fn settle_parts(
       is_part_settled(state, old state, id, replica, parts[at].0, parts[at].1)
     }
 
-    proof forgetting_keeps_verdicts(old state, state, replica.location, sweep)
     settle_part(edit state, id, replica, path, part, sweep)
   }
 }

@@ -1,24 +1,6 @@
 // Why each copy that a step settles is judged as it would have been when the step began.
 part of settling
 
-// What a sweep found doesn't depend on the reports of earlier ones.
-proof fn forgetting_keeps_verdicts(before: State, after: State, location: Str, sweep: Sweep) {
-  require only_forgets(after, before, location, sweep), identical(after.locations, before.locations)
-  require before.locations.row(location)?.sweep == some(sweep)
-  claim every absence: Absence {
-    every replica: Replica {
-      every path: FileName {
-        every part: Part {
-          if replica.location == location {
-            after.is_absent(absence, replica, path, part)
-              == before.is_absent(absence, replica, path, part)
-          }
-        }
-      }
-    }
-  }
-}
-
 proof fn absences_stay_shown(
   first: State,
   before: State,
@@ -41,6 +23,4 @@ proof fn absences_stay_shown(
   }
 
   claim after.has_only_shown_absences(first)
-
-  forgetting_keeps_verdicts(first, before, location, sweep)
 }
