@@ -31,7 +31,7 @@
 - A file stays `missing` or `elsewhere` until its name is reported, the next complete sweep is settled, or its copy is placed under another name.
 - A file at a location where its work isn't placed is a stray, and doesn't count until a curator places it.
 - A file that a PLACE or a PART puts under a name that has been reported takes on that report.
-- Reports on files that a complete sweep didn't find are forgotten. A complete sweep of no files declares all of the location's copies missing.
+- Reports on files that a complete sweep didn't find are forgotten. A complete sweep of no files declares all of the location's files missing.
 - A work has one copy at a location at most, and a curator can't give two files there the same name. A sweep can, since it follows a main file wherever it was renamed to, and the parts go with it.
 - Points of failure are compared without regard to case, invisible characters, or whether an accent was typed as one character or two. Case goes by Unicode's default rules, so the Turkish `I` and `ı` differ. The names of works, locations and files are compared exactly.
 - A location can't be removed. To retire one, unplace its copies.

@@ -1,5 +1,5 @@
 # Preserved Copy Census
-A TCP server that collects storage audit reports. Scanners at each storage location stream file names and checksums to it. It compares them with the deposit records, follows renamed files, and tells curators which works are short of recently verified, independent copies, and which copy to repair each bad one from. It never touches the files themselves.
+A TCP server that collects storage audit reports. Scanners at each storage location stream file names and checksums to it. It compares them with the deposit records, follows renamed files, and tells curators which works are short of recently verified, independent copies, and which copy to repair each bad file from. It never touches the files themselves.
 
 ## Running it
     stet build
@@ -15,7 +15,9 @@ Each scanner's token is listed under the name of its location. Make real tokens 
 | `--recent-days N` | 90 | How long a verified copy counts for |
 | `--max-files N` | 10,000,000 | How many files one location may have |
 
-The census is held in memory too. A million works with three copies each took 1.6 GB, and 13 s to restart. The server took 40,000 reports a second, and RISKS and REPAIRS took 1 to 4 s, while other clients carried on.
+The census is held in memory too. A million works with three copies each took 1.6 GB, and 13 s to restart. The server took 40,000 reports a second, and RISKS and REPAIRS took 1 to 4 s, while other clients carried on. Books of 500 pages load and sweep about as fast as that many single files.
+
+Data from before PART still opens. An older build won't open a census that has parts.
 
 `--max-files` counts names and not their bytes, so set it to fit the memory. Each location may keep up to twice that many names, since old ones stay until a sweep ends. If the quota is too large, one scanner can use up the memory.
 
@@ -73,72 +75,89 @@ To confirm a repair without waiting for a whole sweep, report the file again in 
 |-|-|
 | `LOCATION location point…` | Declares a location and its points of failure, such as a building or a tape robot, in place of those that it had |
 | `DEPOSIT work checksum needed` | Adds a deposit record, or changes how many independent copies the work needs |
-| `PLACE work location name` | Says that the location should have a copy by that name |
-| `UNPLACE work location`, `WITHDRAW work` | Forgets one copy, or the whole work |
+| `PART work path checksum` | Adds another file to the work, before or after PLACE |
+| `PLACE work location name` | Says that the location should have a copy, whose main file has that name |
+| `UNPLACE work location`, `WITHDRAW work` | Forgets one copy, or the whole work and its parts |
 | `LOCATIONS` | Lists `location sweep phase reports last-ended point…` |
 | `WORK work` | Replies `OK n checksum independent=… needed=… intact=…`, and lists `location name condition [seen=time] [was=former-name]` |
+| `PARTS work location [count [skip]]` | Lists `name checksum condition` for the copy's main file and then its parts, by path, with their deposited checksums |
 | `RISKS [count [skip]]` | Lists `work independent=… needed=… intact=…` for each work with fewer independent copies than it needs |
-| `REPAIRS [count [skip]]` | Lists `work location name condition` for each bad copy, followed by `from location name condition`, `shares_name work` or `no_source` |
-| `STRAYS location [count [skip]]` | Lists `name checksum [matches=work]` for each file that isn't a work's copy |
+| `REPAIRS [count [skip]]` | Lists `work location name condition` for each bad file, followed by `from location name condition`, `shares_name work` or `no_source` |
+| `STRAYS location [count [skip]]` | Lists `name checksum [matches=work]` for each file that isn't in a work's copy. The work is the first that has a file with that checksum |
 
-The last three reply `OK n total`, and list 100 lines unless you ask for more, up to 10,000.
+The last four reply `OK n total`, and list 100 lines unless you ask for more, up to 10,000.
 
-`independent` counts healthy copies, and those that share a point of failure as one. `intact` counts every healthy or stale copy. RISKS and REPAIRS put first the works with the fewest independent copies, then the fewest intact, and then the most needed. The source is the healthy copy that was verified last, or failing that a stale one.
+`independent` counts healthy copies, and those that share a point of failure as one. `intact` counts every healthy or stale copy. RISKS and REPAIRS put first the works with the fewest independent copies, then the fewest intact, and then the most needed. A work's lines in REPAIRS go by location, and then as in PARTS. The source is the same file in another copy, whatever that copy's other files are like: the healthy one that was verified last, or failing that a stale one.
+
+Each file has its own condition. A copy's, which WORK shows and the counts go by, is the first in this table that any of its files has.
 
 | Condition | | In REPAIRS |
 |-|-|-|
-| `healthy` | It matched the deposit record recently | as a source |
-| `stale` | It matched, but not recently | as a last resort |
-| `unverified` | It hasn't been reported yet | no |
 | `missing` | A complete sweep found neither its name nor its checksum | to repair |
 | `damaged` | Its checksum is wrong | to repair |
 | `unreadable` | The scanner couldn't read it | to repair |
-| `misfiled` | Another work's file has its name. Move that aside, and don't overwrite it | to repair |
+| `misfiled` | Another deposited file has its name. Move that aside, and don't overwrite it | to repair |
+| `elsewhere` | A complete sweep didn't find its name, but found its checksum under another | to repair |
+| `unverified` | It hasn't been reported yet | no |
+| `stale` | It matched, but not recently | as a last resort |
+| `healthy` | It matched the deposit record recently | as a source |
 
-### Copies that share a name
-If one work's file is renamed over another's, both works' copies at that location then have the one name. Restoring either could overwrite the other, and the server can't know which should keep the name. So a bad copy's line names the other work in place of a source, or the first by name if there are several:
+### Works made of many files
+The file that DEPOSIT and PLACE name, such as a manifest, is the work's main file, and WORK's `seen` and `was` are about that one. A work may also have 10,000 parts. A part's name at a location is the main file's through its last `/`, followed by the path, so this book has books/atlas/ocr/p1.txt:
+
+    DEPOSIT atlas md5:9e107d9d 2
+    PART atlas ocr/p1.txt md5:0cc175b9
+    PLACE atlas vault books/atlas/mets.xml
+
+Repeating a PART changes nothing, and another checksum for that path gets `ERR deposited`. Only WITHDRAW removes parts. Parts may share a checksum, but a main file may not (`ERR duplicate`). A PART or PLACE that would give two files one name at a location gets `ERR taken`. A new part makes the work's copies `unverified` until it's reported.
+
+A part is never followed by itself. When a sweep finds the main file's name gone or `misfiled`, and its checksum under other names, the copy moves to the one where the most parts match, or the first by name of those that tie. If more parts match where the copy is, it stays. So a folder that moves with a damaged main file isn't followed, and needs a PLACE.
+
+### Files that share a name
+If a main file is renamed over another file, or takes its parts into another book's folder, two files at that location then have one name. Restoring either could overwrite the other, and the server can't know which should keep the name. So a bad file's line names the other file's work in place of a source, or the first by name if there are several. That may be its own work:
 
     bible vault bible.tar misfiled shares_name atlas
 
-If the bad copy's work has no source, the line still ends `no_source`. A good copy that shares its name still counts, and may be a source.
+If the bad file has no source, the line still ends `no_source`. A good file that shares its name still counts, and may be a source.
 
 To clear it, decide which work keeps the name, and give the other copy a name of its own, as in `PLACE atlas vault atlas.tar`. If the file is that work's, move it there too, or the next complete sweep will follow it back. If it's not, restore that work there from a good copy, which `WORK atlas` shows: a copy whose new name has no report is `unverified`, and isn't in REPAIRS until a sweep finds it bad.
 
-The ordinary proposal returns as soon as the name is one copy's alone. That also happens if you UNPLACE the other copy or WITHDRAW its work, or if you only move its file and a complete sweep finds it.
+The ordinary proposal returns as soon as the name is one file's alone. That also happens if you UNPLACE the other copy or WITHDRAW its work, or if you only move its file and a complete sweep finds it.
 
 ## What's proved, and what's tested
 The proofs take the store's word for what its tables and indexes do, and say nothing of a call that panics.
 
 **Proved of every change to the tables,** including any that's added later:
-- A copy is marked missing only by a sweep that has ended, that began after the copy was placed, and that found neither its name nor its checksum. This is also checked before each change is saved.
+- A main file is marked missing only by a sweep that has ended, that began after the copy was placed, and that found neither its name nor its checksum. A part is marked missing or elsewhere only by one that also began after its PART and didn't find its name, and elsewhere only if that found its checksum. These are also checked before each change is saved.
 - No location is removed, and no sweep's number or count of reports goes back. A report is forgotten only when another sweep has ended without finding its file.
 
 **Proved of RISKS and REPAIRS,** from the tables to the text of the reply:
-- Each line of REPAIRS names a bad copy and its condition. The copy after `from` is one of the same work's, and its latest report matches the deposit record. It's the healthy copy that was verified last, or a stale one if none is healthy. A line says `no_source` exactly when no copy matches.
-- A line never proposes restoring a copy to a name that another work's copy has at that location. It says `shares_name` exactly when there's a source and such a work, and gives the first of them by name.
-- Each line of RISKS names a work that's short of independent copies, and has its numbers right. `independent` is exactly the number of groups that have a healthy copy, where copies are in one group if a chain of their locations' shared points links them.
+- Each line of REPAIRS names a bad file and its condition, and every bad file has one, whatever any other file is like. After `from` comes the same file in one of the work's copies, and its latest report matches that file's record. It's the healthy one that was verified last, or a stale one if none is healthy. A line says `no_source` exactly when that file matches in no copy.
+- A line never proposes restoring a file to a name that another file has at that location, in its own copy or another work's. It says `shares_name` exactly when there's a source and such a file, and gives the first of their works by name.
+- Each line of RISKS names a work that's short of independent copies, and has its numbers right. `independent` is exactly the number of groups that have a copy whose files all recently matched at its location, where copies are in one group if a chain of their locations' shared points links them.
 - The total is right, and the page has every line that falls on it, in order of urgency, unless it has reached 4 MiB.
-- Each copy's condition is the one in the table above, going by the latest report on its own name from its own location.
+- Each file's condition is the one in the table above, going by the latest report on its own name from its own location.
 
 **Proved of the functions that decide them:**
 - A sweep begins exactly when the last is over, and only the open one can be abandoned. It takes its reports only in order, and ends only when the scanner's total is the number that arrived. The next report is always saved as it was parsed, quota permitting.
-- When settling reaches a copy that the sweep should have found and didn't, it shows as missing at once. Any copy that was placed before the sweep began is renamed exactly when the sweep found its checksum elsewhere and its own name has gone, or has another work's file. So a rename never hides damage.
-- A client has the role whose list had its token. A scanner's requests are all for its own location, and neither they nor the settling of its sweep change a deposit record, any points of failure, or another location's sweep, reports or copies.
+- When settling reaches a copy, each file that the sweep should have found and didn't shows as missing or elsewhere at once. Any copy that was placed before the sweep began moves exactly when its main file's name has gone or is misfiled, and the sweep found that checksum under a name where at least as many parts match. It takes a name where the most do. So a rename never hides a damaged main file.
+- A copy's condition is the worst of its files'.
+- A client has the role whose list had its token. A scanner's requests are all for its own location, and neither they nor the settling of its sweep change a deposit record, a part, any points of failure, or another location's sweep, reports or copies.
 - A command or an END that's rejected changes nothing in the tables.
 - Of the commands, END and settling, only FILE writes a report. A command changes only the work, location or file that it names.
-- DEPOSIT never changes a work's checksum, or gives a new work another's. PLACE and UNPLACE change neither the deposit record nor the copies at other locations, and WITHDRAW removes the work.
+- DEPOSIT never changes a work's checksum, or gives a new work one that any file has. PART never changes a part's checksum, or gives a new part a main file's. Neither a new part nor a newly placed copy gets a name that another file has. PLACE and UNPLACE change neither the deposit record, the parts nor the copies at other locations, and WITHDRAW removes the work and its parts.
 
-**Only tested, against a plain model** with five locations and three works, where requests also arrive between the steps of settling:
+**Only tested, against a plain model** with five locations and three works of up to three parts, where requests also arrive between the steps of settling:
 - That settling reaches every copy and file, and finishes.
-- That carrying out every proposal in REPAIRS leaves those copies healthy, and all others as they were.
-- The replies to WORK and STRAYS, the sweeps in LOCATIONS, that UNPLACE removes its copy, and how ties between sources or renamed files are broken.
+- That carrying out every proposal in REPAIRS leaves those files healthy, and all others as they were.
+- The replies to WORK, PARTS and STRAYS, the sweeps in LOCATIONS, that UNPLACE removes its copy, and how ties between sources or renamed files are broken.
 
 **Only tested, on generated cases:** that the different ways to type a point of failure count as one point, and that a location within its quota can be swept however its files change between complete sweeps.
 
-**Only tested, by example:** checking a token, the limit on wrong tries, that a good token or a curator's valid request is accepted, reading a request's words, the spelling of names and checksums, the quotas, and that the recent period comes from the clock and `--recent-days`. Races, and that whatever was confirmed survives a crash, a power failure or a full disk, are tested on a simulated machine. test/library.py takes the built server through an audit of 20,000 works.
+**Only tested, by example:** checking a token, the limit on wrong tries, that a good token or a curator's valid request is accepted, reading a request's words, the spelling of names and checksums, the quotas, and that the recent period comes from the clock and `--recent-days`. Races, and that whatever was confirmed survives a crash, a power failure or a full disk, are tested on a simulated machine. test/library.py takes the built server through an audit of 20,000 works, one of 40 books of 500 files, and a book with the most parts and copies.
 
 ## The code
 - **talk** handles a connection, with **access** for sign-in and **protocol** and **names** for parsing.
-- **commands** carries out writes through **catalog** and **scanning**, and **settling** finishes a sweep. **state** has the tables, and the rules for every change.
+- **commands** carries out writes through **catalog** and **scanning**, and **settling** finishes a sweep. **state** has the tables, and the rules for every change. Its part **holders** finds which works have a file by some name, which **folders** gives each part.
 - **reports** answers reads, with **census** to assess and rank works, and **listing** for pages. **replies** says what RISKS and REPAIRS have to contain, for the claims.
 - The decisions are in **sweeps**, **copies**, **health**, **independence** and **repairs**, and the longer proofs in src/proofs/.
