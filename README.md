@@ -15,7 +15,7 @@ Each scanner's token is listed under the name of its location. Make real tokens 
 | `--recent-days N` | 90 | How long a verified copy counts for |
 | `--max-files N` | 10,000,000 | How many files one location may have |
 
-The census is held in memory too. A million works with three copies each took 1.6 GB, and 13 s to restart. The server took 40,000 reports a second, and RISKS and REPAIRS took 1 to 4 s, while other clients carried on. Books of 500 pages load and sweep about as fast as that many single files.
+The census is held in memory too. A million works with three copies each took 1.6 GB, and 13 s to restart. The server took 40,000 reports a second, and RISKS and REPAIRS took 1 to 4 s, while other clients carried on. Books of 500 pages load and sweep about as fast as that many single files. Very deep folders are slow: placing 10,000 parts took 0.07 s under 20 folders, 1 s under 300 and a minute under 3,400, and other writes wait meanwhile.
 
 Data from before PART still opens. An older build won't open a census that has parts.
 
