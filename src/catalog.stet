@@ -1,12 +1,13 @@
 // What curators declare. Each function makes all of its checks before its first edit.
 import ./copies { max_copies, max_parts, Needed, Part, Replica, Work }
 import ./folders
-import ./names { Checksum, FileName, Label }
+import ./names { Checksum, FileName, FolderName, Label }
 import ./rejection { Rejection }
 import ./state { Location, State }
 
 const max_locations = 1_000
 const max_points_of_failure = 32
+const max_ignored_folders = 32
 
 // Adds a location, or replaces the points of failure of one that exists.
 pub fn declare_location(edit state: State, name: Label, points_of_failure: List<Label>) {
@@ -24,6 +25,26 @@ pub fn declare_location(edit state: State, name: Label, points_of_failure: List<
   var location = state.locations.get(name) else Location {}
   location.points_of_failure = points_of_failure
   state.locations.put(name, location)
+}
+
+// Replaces a location's ignored folders.
+pub fn ignore(edit state: State, location: Label, given: List<FolderName>) {
+  // The folders that count are just the ones last given, each once and in order.
+  claim if succeeds {
+    saved = state.ignored_at(location)
+    (every folder: FolderName { saved.has(folder) == given.has(folder) })
+      and every i in 1..saved.size { saved[i - 1] < saved[i] }
+  }
+
+  _ = state.location(location)
+  var ignored = given.sorted()
+  ignored.dedup()
+  if ignored.size > max_ignored_folders { fail Rejection.quota }
+  if ignored.is_empty() {
+    state.ignored.remove(location)
+  } else {
+    state.ignored.put(location, ignored)
+  }
 }
 
 // Adds a deposit record. A repeat can change how many copies are needed, but never the checksum.

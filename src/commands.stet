@@ -70,6 +70,8 @@ spec fn changes_only_its_rows(command: Command, after: State, before: State) -> 
       changes_only_work(after, before, id) and after.parts.differs_only_at(before.parts, (id, path))
     :withdraw(id) => changes_only_work(after, before, id)
     :location(name, _) => changes_only_location(after, before, name)
+    :ignore(location, _) => identical(after, State { ..before, ignored: after.ignored })
+      and after.ignored.differs_only_at(before.ignored, location)
     :begin(location) | :abandon(location, _) => changes_only_location(after, before, location)
     :file(location, report) => after.has_same_catalog(before)
       and after.locations.differs_only_at(before.locations, location)
@@ -80,6 +82,7 @@ spec fn changes_only_its_rows(command: Command, after: State, before: State) -> 
 spec fn changes_only_work(after: State, before: State, id: Str) -> Bool {
   identical(after.locations, before.locations)
     and identical(after.files, before.files)
+    and identical(after.ignored, before.ignored)
     and after.works.differs_only_at(before.works, id)
     and (every key: (Text, Text, FileName) {
       key.0 == id or after.absences.row(key) == before.absences.row(key)
@@ -106,6 +109,7 @@ fn run(edit state: State, command: Command, now: Moment, max_files: Size) -> Tex
 
   match command {
     :location(name, points) => catalog.declare_location(edit state, name, points)
+    :ignore(location, folders) => catalog.ignore(edit state, location, folders)
     :deposit(id, checksum, needed) => catalog.deposit(edit state, id, checksum, needed)
     :part(id, path, checksum) => catalog.add_part(edit state, id, path, checksum)
     :withdraw(id) => catalog.withdraw(edit state, id)

@@ -53,7 +53,7 @@ test "only a curator's token lets a client change the catalog" {
 
 // All that a curator can see of the library in `with_library`.
 fn everything() -> Text {
-  ask("ann", "LOCATIONS\nWORK atlas\nWORK bible\nRISKS\nSTRAYS vault\nSTRAYS annex")
+  ask("ann", "LOCATIONS\nWORK atlas\nWORK bible\nRISKS\nSTRAYS vault\nSTRAYS annex\nIGNORED vault")
 }
 
 test "neither role can make the other's requests, even in the middle of a batch of its own" {
@@ -62,6 +62,7 @@ test "neither role can make the other's requests, even in the middle of a batch 
     before = everything()
     for line in [
       "LOCATION vault main",
+      "IGNORE vault tmp/",
       "DEPOSIT atlas aa 1",
       "DEPOSIT codex cc 1",
       "PART atlas p1 c1",
@@ -69,6 +70,7 @@ test "neither role can make the other's requests, even in the middle of a batch 
       "PLACE atlas vault x",
       "UNPLACE atlas vault",
       "LOCATIONS",
+      "IGNORED vault",
       "WORK atlas",
       "PARTS atlas vault",
       "RISKS",
@@ -191,7 +193,7 @@ test "a client may be silent for hours, but only once it has signed in" {
 
 test "a line that isn't a request closes the connection, and the lines after it aren't run" {
   with_server(() => {
-    line = each("HELLO", "LOCATION", "x".repeat(20_000))
+    line = each("HELLO", "LOCATION", "IGNORE", "IGNORED vault tmp/", "x".repeat(20_000))
     reply = write_bytes("a", "AUTH {token("ann")}\n{line}\nLOCATION vault\n", 1s)
     expect reply.bytes() == "OK\nERR syntax\n"
     expect reply.is_closed()
@@ -214,6 +216,8 @@ test "a malformed argument is rejected, and changes nothing" {
     before = everything()
     for line in [
       "LOCATION vault main \u{1b}",
+      "IGNORE vault tmp/ 100%/",
+      "IGNORE vault {"x".repeat(7_000)}/",
       "DEPOSIT codex - 1",
       "DEPOSIT codex cc -1",
       "DEPOSIT codex cc 99999999999999999999",
@@ -1142,6 +1146,94 @@ test "whatever fails, a folder's move and its lost parts are saved together" {
       "OK 2 open 2",
       "OK 3 4\natlas/mets.xml aa healthy\natlas/p1 c1 healthy\natlas/p2 c0 healthy",
     ) | ("OK 2 complete 2", "OK 3 4\nx/mets.xml aa healthy\nx/p1 c1 missing\nx/p2 c0 healthy")
+  })
+}
+
+// ## Ignored folders
+
+const atlas_in_place: [Str] = ["aa atlas/mets.xml", "c1 atlas/p1", "c2 atlas/p2"]
+
+// A book and a map at two locations, which have both found all four files good. Then vault has been
+// told to ignore its trash and its snapshots.
+fn with_ignored_folders(scenario: fn()) {
+  with_options([], () => {
+    apply(["DEPOSIT atlas aa 2", "PART atlas p1 c1", "PART atlas p2 c2", "DEPOSIT map bb 2"])
+    for location in ["vault", "cloud"] {
+      apply(["LOCATION {location}", "PLACE atlas {location} atlas/mets.xml"])
+      apply(["PLACE map {location} map.tar"])
+      sweep(location, atlas_in_place + ["bb map.tar"])
+    }
+
+    apply(["IGNORE vault .trash/ .snapshot/"])
+    scenario()
+  })
+}
+
+fn numbered_folders(count: Size) -> Text { List.filled_by(count, i => "d{i + 1}/").join(" ") }
+
+test "ignored folders are saved, and only an IGNORE that's accepted replaces them" {
+  with_ignored_folders(() => {
+    expect ask("ann", "IGNORED cloud") == "OK 0"
+    expect ask("ann", "IGNORED vault") == "OK 2\n.snapshot/\n.trash/"
+    for (request, reply) in [
+      ("IGNORE vault tmp/ .trash", "ERR bad"),
+      ("IGNORE vault {numbered_folders(33)}", "ERR quota"),
+      ("IGNORE annex tmp/", "ERR no_location"),
+      ("IGNORE annex", "ERR no_location"),
+      ("IGNORE annex {numbered_folders(33)}", "ERR no_location"),
+      ("IGNORED annex", "ERR no_location"),
+      ("LOCATION vault west-building", "OK"),
+    ] {
+      expect ask("ann", request) == reply
+    }
+
+    power_loss()
+    start([])
+    expect ask("ann", "IGNORED vault") == "OK 2\n.snapshot/\n.trash/"
+    expect ask("ann", "IGNORE vault old%20bin/ old%20bin/\nIGNORED vault") == "OK\nOK 1\nold%20bin/"
+    expect ask("ann", "IGNORE vault\nIGNORED vault") == "OK\nOK 0"
+  })
+}
+
+test "a folder that's given twice counts once toward the quota, however it's escaped" {
+  with_ignored_folders(() => {
+    apply(["IGNORE vault {numbered_folders(32)} d1/ %642%2f"])
+    expect ask("ann", "IGNORED vault").starts_with("OK 32\nd1/\nd10/\n")
+  })
+}
+
+test "IGNORED lists folders in the order that STRAYS has for names" {
+  with_ignored_folders(() => {
+    given = [
+      "é/",
+      "a/b/",
+      "a%20b/",
+      "a/",
+      "B/",
+      "a!/",
+      "%ff/",
+      "a.b/",
+      "/",
+      "\u{10000}/",
+      "\u{ff21}/",
+    ]
+    sweep("cloud", given.map(folder => "ee {folder}").map(file => file[..]))
+    strays = ask("ann", "STRAYS cloud").lines()[1..].map(line => Text(line.trim_suffix(" ee")))
+    apply(["IGNORE vault {given.join(" ")}"])
+    expect ask("ann", "IGNORED vault") == "OK {given.size}\n{strays.join("\n")}"
+  })
+}
+
+// This runs many times, with a crash, a power failure or a bad disk at each write in turn.
+test "whatever fails, a location has all of its old ignored folders or all of its new ones" {
+  set_time_limit(120s)
+  with_ignored_folders(() => {
+    reply = simulate(() => ask("ann", "IGNORE vault b/ a/"))
+
+    wait(15s)
+    ignored = ask("ann", "IGNORED vault")
+    if reply == "OK" { expect ignored == "OK 2\na/\nb/" }
+    expect ignored is "OK 2\na/\nb/" | "OK 2\n.snapshot/\n.trash/"
   })
 }
 

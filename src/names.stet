@@ -13,6 +13,9 @@ pub const unreadable = "-"
 // With a location and a checksum beside it, it has to fit in a store's key of 8,192 bytes.
 pub type FileName = Text where 1 <= it.size <= 7_000
 
+// A file is in a folder if its name begins with the folder's.
+pub type FolderName = Text where 1 <= it.size <= 7_000 and it.ends_with("/")
+
 pub fn label(word: Str) -> Label? {
   if word.chars.all(is_plain) { Label.of(word) } else { none }
 }
@@ -62,6 +65,8 @@ pub fn file_name(word: Str) -> FileName? {
 
   FileName.of(name)
 }
+
+pub fn folder_name(word: Str) -> FolderName? { FolderName.of(try file_name(word)) }
 
 // Whether a character can be shown as it is, inside one word of a reply.
 fn is_plain(character: Char) -> Bool {

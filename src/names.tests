@@ -10,6 +10,10 @@ expect file_name("maps/%c3%89cosse%2e%20tif") == some("maps/Écosse.%20tif")
 expect file_name("a%0a%25%ff%1b") == some("a%0A%25%FF%1B")
 expect file_name("100%") is none
 
+expect folder_name("old%20b%69n%2f") == some("old%20bin/")
+expect folder_name(".trash") is none
+expect folder_name("100%/") is none
+
 // The quota is on the name as replies show it.
 expect file_name("%00".repeat(2_333)) is not none
 expect file_name("%00".repeat(2_334)) is none

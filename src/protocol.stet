@@ -2,13 +2,14 @@
 import ./access { Role }
 import ./copies { Needed }
 import ./listing { Page, PageSize }
-import ./names { Checksum, FileName, Label }
+import ./names { Checksum, FileName, FolderName, Label }
 import ./rejection { Rejection }
 
 pub type Request = query(Query) | command(Command) | end(location: Text, sweep: Size, total: Size)
 
 pub type Query =
   | locations
+  | ignored(location: Label)
   | work(id: Label)
   | parts(id: Label, location: Label, page: Page)
   | risks(Page)
@@ -18,6 +19,7 @@ pub type Query =
 
 pub type Command =
   | location(name: Label, points_of_failure: List<Label>)
+  | ignore(location: Label, folders: List<FolderName>)
   | deposit(id: Label, checksum: Checksum, needed: Needed)
   | part(id: Label, path: FileName, checksum: Checksum)
   | withdraw(id: Label)
@@ -68,12 +70,14 @@ fn split(line: [u8]) -> List<Str> { (line.utf8() else fail Rejection.syntax).wor
 fn curator_request(words: [Str]) -> Request {
   match words {
     ["LOCATION", name, ..] => :command(:location(label(name), words[2..].map(point_of_failure)))
+    ["IGNORE", location, ..] => :command(:ignore(label(location), words[2..].map(folder_name)))
     ["DEPOSIT", id, sum, count] => :command(:deposit(label(id), checksum(sum), needed(count)))
     ["PART", id, path, sum] => :command(:part(label(id), file_name(path), checksum(sum)))
     ["WITHDRAW", id] => :command(:withdraw(label(id)))
     ["PLACE", id, location, name] => :command(:place(label(id), label(location), file_name(name)))
     ["UNPLACE", id, location] => :command(:unplace(label(id), label(location)))
     ["LOCATIONS"] => :query(:locations)
+    ["IGNORED", location] => :query(:ignored(label(location)))
     ["WORK", id] => :query(:work(label(id)))
     ["PARTS", id, location, ..] => :query(:parts(label(id), label(location), page(words[3..])))
     ["RISKS", ..] => :query(:risks(page(words[1..])))
@@ -106,6 +110,8 @@ fn point_of_failure(word: Str) -> Label { names.point_of_failure(word) else fail
 fn checksum(word: Str) -> Checksum { names.checksum(word) else fail Rejection.bad }
 
 fn file_name(word: Str) -> FileName { names.file_name(word) else fail Rejection.bad }
+
+fn folder_name(word: Str) -> FolderName { names.folder_name(word) else fail Rejection.bad }
 
 fn number(word: Str) -> Size {
   Size.of(word.parse_digits(10) else fail Rejection.bad) else fail Rejection.bad

@@ -24,6 +24,7 @@ pub fn run(state: State, query: Query, recent: Window) -> Text {
 
   match query {
     :locations => locations(state)
+    :ignored(location) => ignored_folders(state, location)
     :risks(page) => risks(state, page, recent)
     :repairs(page) => proposals(state, page, recent)
     :strays(location, page) => strays(state, location, page)
@@ -44,6 +45,15 @@ fn locations(state: State) -> Text {
     for point in site.points_of_failure { reply.add(" {point}") }
     reply.add("\n")
   }
+
+  reply
+}
+
+fn ignored_folders(state: State, location: Str) -> Text {
+  _ = state.location(location)
+  ignored = state.ignored_at(location)
+  var reply = "OK {ignored.size}\n"
+  for folder in ignored { reply.add("{folder}\n") }
 
   reply
 }

@@ -6,7 +6,7 @@ import server/store
 import ./copies { Absence, Part, Record, Replica, Sighting, Work }
 import ./folders
 import ./health { Evidence }
-import ./names { FileName, Label, PointKey }
+import ./names { FileName, FolderName, Label, PointKey }
 import ./rejection { Rejection }
 import ./sweeps { Sweep }
 
@@ -97,6 +97,10 @@ pub data State {
 
   // Each file that scanners have reported, by location and name, whether or not it's a work's.
   files: store.Table<(Text, Text), Sighting, store.InMemory, FileIndexes> = store.Table(),
+
+  // The folders of each location that ignores any, in order. They're kept apart from the location,
+  // which each report rewrites.
+  ignored: store.Table<Text, List<FolderName>> = store.Table(),
 }
 
 pub State is store.Tables
@@ -297,6 +301,7 @@ pub spec fn State.has_same_catalog(self, before: State) -> Bool {
   identical(@works, before.works)
     and identical(@parts, before.parts)
     and identical(@absences, before.absences)
+    and identical(@ignored, before.ignored)
 }
 
 // Whether this is `before`, apart from one location's sweep and its reports on files.
@@ -314,6 +319,8 @@ pub spec fn State.differs_only_in_scans(self, before: State, location: Str) -> B
 pub fn State.location(self, name: Str) -> Location {
   @locations.get(name) else fail Rejection.no_location
 }
+
+pub fn State.ignored_at(self, location: Str) -> List<FolderName> { @ignored.get(location) else [] }
 
 pub fn State.work(self, id: Str) -> Work { @works.get(id) else fail Rejection.no_work }
 
