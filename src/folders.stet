@@ -1,5 +1,16 @@
-// How a part gets its name at a location, from its path and the name of its copy's main file.
-import ./names { FileName }
+// Which folders a file is in, and how a part gets its name at a location, from its path and the
+// name of its copy's main file.
+import ./names { FileName, FolderName }
+
+pub fn is_in_any(name: Str, folders: [FolderName]) -> Bool {
+  folders.any(folder => name.starts_with(folder))
+}
+
+expect is_in_any(".trash/old/x", [".snapshot/", ".trash/"])
+expect is_in_any(".trash/", [".trash/"])
+expect not is_in_any(".trash", [".trash/"])
+expect not is_in_any(".Trash/x", [".trash/"])
+expect not is_in_any("x", ["/"])
 
 // Returns a name through its last `/`, or nothing if it has none.
 pub fn folder_of(name: Str) -> Str {

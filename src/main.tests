@@ -1237,6 +1237,26 @@ test "whatever fails, a location has all of its old ignored folders or all of it
   })
 }
 
+test "STRAYS leaves out the files in a location's own ignored folders, for as long as they are" {
+  with_ignored_folders(() => {
+    others = ["bb .snapshot/mon/map.tar", "ee .trash/x", "ee .trashcan/x", "ee atlas/.trash/x"]
+    for location in ["vault", "cloud"] { sweep(location, atlas_in_place + ["bb map.tar"] + others) }
+
+    expect ask("ann", "STRAYS vault") == "OK 2 2\n.trashcan/x ee\natlas/.trash/x ee"
+    expect ask("ann", "STRAYS vault 1 1") == "OK 1 2\natlas/.trash/x ee"
+    all_four = """
+      OK 4 4
+      .snapshot/mon/map.tar bb matches=map
+      .trash/x ee
+      .trashcan/x ee
+      atlas/.trash/x ee
+      """
+    expect ask("ann", "STRAYS cloud") == all_four
+    apply(["IGNORE vault"])
+    expect ask("ann", "STRAYS vault") == all_four
+  })
+}
+
 // ## Clients at the same time, and trouble with the machine
 
 fn ask_at_once(name: Str, requests: [Str]) -> List<Text> {

@@ -1,6 +1,7 @@
 // Answers the requests that only read.
 import ./census { Assessment, Census }
 import ./copies { Record, Replica, Sighting, Work }
+import ./folders
 import ./health { Window }
 import ./listing { Listing, Page }
 import ./names
@@ -169,13 +170,16 @@ fn ranked_work(state: State, id: Str) -> Work {
   state.works.get(id) else panic("the ranking is of this same state")
 }
 
-// The files that aren't in any work's copy, such as one that was renamed and then damaged.
+// The files that aren't in any work's copy or an ignored folder, such as one that was renamed and
+// then damaged.
 fn strays(state: State, location: Str, page: Page) -> Text {
   _ = state.location(location)
+  ignored = state.ignored_at(location)
   var list = Listing(page)
   for row in state.files.all().under(location) {
     (_, name) = row.key()
-    if not state.is_claimed(location, name) { list.offer(() => stray(state, name, row.value())) }
+    if folders.is_in_any(name, ignored) or state.is_claimed(location, name) { continue }
+    list.offer(() => stray(state, name, row.value()))
   }
 
   list.reply(list.offered)
