@@ -40,7 +40,7 @@ pub data Replica {
   placed_after: Size,  // the number of the last sweep that began before the copy was placed
   former_name: FileName? = none,  // its name before a sweep last found it renamed
   is_missing: Bool = false,  // whether the last complete sweep failed to find its main file
-  is_elsewhere: Bool = false,  // whether that sweep found it only apart from the copy's parts
+  is_elsewhere: Bool = false,  // whether that sweep found it only where the copy couldn't follow
 }
 
 // What the last complete sweep said of the main file, if it didn't find its name.
@@ -81,12 +81,15 @@ pub fn Work.is_missing_at(self, location: Str) -> Bool {
 pub data Search {
   at_name: Sighting?,         // the latest report on the file that has the copy's name
   is_name_reused: Bool,       // whether that file has another deposited file's checksum
-  matching_name: FileName?,   // a file that this sweep found with the work's checksum
+  is_found: Bool,             // whether this sweep found the work's checksum, in any folder
+  matching_name: FileName?,   // such a file, which isn't in an ignored folder
   has_more_parts_here: Bool,  // whether more parts match where the copy is than beside that file
 }
 
 // Returns the copy as a sweep leaves it.
 pub fn Replica.after_sweep(self, sweep: Sweep, search: Search) -> Replica {
+  proved require search.is_found or search.matching_name is none
+
   spec is_covered = sweep.phase is :settling and sweep.number > @placed_after
   spec was_at_name = search.at_name is some(seen) and seen.sweep == sweep.number
 
@@ -94,9 +97,11 @@ pub fn Replica.after_sweep(self, sweep: Sweep, search: Search) -> Replica {
   // and it does so exactly when it found neither its name nor its checksum.
   claim if not is_covered { result == self }
   claim if is_covered {
-    result.is_missing == (not was_at_name and search.matching_name is none)
+    result.is_missing == (not was_at_name and not search.is_found)
       and result.is_elsewhere
-        == (not was_at_name and search.matching_name is not none and search.has_more_parts_here)
+        == (not was_at_name
+          and search.is_found
+          and (search.matching_name is none or search.has_more_parts_here))
   }
 
   // **Renaming.** A copy takes only the name of a file that matches, and never to hide damage. It
@@ -122,9 +127,13 @@ pub fn Replica.after_sweep(self, sweep: Sweep, search: Search) -> Replica {
   if sweep.phase is not :settling or sweep.number <= @placed_after { return self }
 
   is_name_found = search.at_name?.sweep == some(sweep.number)
-  name = search.matching_name
-    else return Replica { ..self, is_missing: not is_name_found, is_elsewhere: false }
-  if (not is_name_found or search.is_name_reused) and not search.has_more_parts_here {
+  if not search.is_found {
+    return Replica { ..self, is_missing: not is_name_found, is_elsewhere: false }
+  }
+
+  if search.matching_name is some(name)
+      and (not is_name_found or search.is_name_reused)
+      and not search.has_more_parts_here {
     return Replica { ..self, name, former_name: @name, is_missing: false, is_elsewhere: false }
   }
 

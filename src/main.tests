@@ -1257,6 +1257,110 @@ test "STRAYS leaves out the files in a location's own ignored folders, for as lo
   })
 }
 
+// Returns WORK's reply, with T for each time.
+fn work_without_times(work: Str) -> Text {
+  ask("ann", "WORK {work}")
+    .lines()
+    .map(line => {
+      line.words().map(word => if word.starts_with("seen=") { "seen=T" } else { word }).join(" ")
+    })
+    .join("\n")
+}
+
+const map_moved: [Str] = ["bb .snapshot/mon/map.tar", "bb maps/map.tar"]
+
+test "a sweep passes over the names in its own location's ignored folders" {
+  with_ignored_folders(() => {
+    for location in ["vault", "cloud"] { sweep(location, atlas_in_place + map_moved) }
+
+    expect work_without_times("map") == """
+      OK 2 bb independent=2 needed=2 intact=2
+      cloud .snapshot/mon/map.tar healthy seen=T was=map.tar
+      vault maps/map.tar healthy seen=T was=map.tar
+      """
+  })
+}
+
+test "a book that was damaged as it moved is followed, and not its good snapshot" {
+  with_ignored_folders(() => {
+    sweep("vault", [
+      "aa .snapshot/mon/atlas/mets.xml",
+      "c1 .snapshot/mon/atlas/p1",
+      "c2 .snapshot/mon/atlas/p2",
+      "aa new/atlas/mets.xml",
+      "ff new/atlas/p1",
+      "c2 new/atlas/p2",
+      "bb map.tar",
+    ])
+    expect ask("ann", "STRAYS vault") == "OK 0 0"
+    expect_repairs(["atlas vault new/atlas/p1 damaged from cloud atlas/p1 healthy"])
+  })
+}
+
+test "IGNORE applies to a sweep that's open, even to what it has already reported" {
+  with_ignored_folders(() => {
+    var reports = Text()
+    for index, file in atlas_in_place + map_moved { reports.add("FILE 2 {index + 1} {file}\n") }
+
+    (before, after) = each(("", reports[..]), (reports[..], ""))
+    expect ask("cloud", "BEGIN\n{before}SWEEP").starts_with("OK 2\nOK 2 open ")
+    apply(["IGNORE cloud .snapshot/"])
+    expect ask("cloud", "{after}END 2 5") == "OK"
+    expect work_without_times("map").lines()[1] == "cloud maps/map.tar healthy seen=T was=map.tar"
+  })
+}
+
+test "a copy that's in an ignored folder stays placed, and its reports count" {
+  with_ignored_folders(() => {
+    apply(["IGNORE vault atlas/"])
+    expect ask("ann", "RISKS") == "OK 0 0"
+    sweep("vault", ["aa atlas/mets.xml", "ff atlas/p1", "c2 atlas/p2", "bb map.tar"])
+    expect_repairs(["atlas vault atlas/p1 damaged from cloud atlas/p1 healthy"])
+  })
+}
+
+test "a curator may place a copy in an ignored folder, which a sweep follows only out of it" {
+  with_ignored_folders(() => {
+    apply(["PLACE map vault .trash/map.tar"])
+    sweep("vault", atlas_in_place + ["bb .trash/map.tar", "bb map.tar"])
+    expect copy_at("vault", "map") == ".trash/map.tar healthy"
+    sweep("vault", atlas_in_place + ["bb .trash/old.tar"])
+    expect copy_at("vault", "map") == ".trash/map.tar elsewhere"
+    sweep("vault", atlas_in_place + ["bb .trash/old.tar", "bb map.tar"])
+    expect copy_at("vault", "map") == "map.tar healthy"
+  })
+}
+
+test "a file that's found only in an ignored folder needs repair, but isn't missing" {
+  with_ignored_folders(() => {
+    trashed = ["aa atlas/mets.xml", "c1 .trash/p1", "c2 atlas/p2", "bb .trash/map.tar"]
+    sweep("vault", trashed)
+    part = "atlas vault atlas/p1 elsewhere from cloud atlas/p1 healthy"
+    main_file = "map vault map.tar elsewhere from cloud map.tar healthy"
+    expect_repairs([part, main_file])
+
+    apply(["IGNORE vault"])
+    expect_repairs([part, main_file])
+    sweep("vault", trashed)
+    expect copy_at("vault", "map") == ".trash/map.tar healthy"
+  })
+}
+
+test "a misfiled main file stays so if its checksum is found only in an ignored folder" {
+  with_ignored_folders(() => {
+    sweep("vault", atlas_in_place + ["c1 map.tar", "bb .trash/map.tar"])
+    expect_repairs(["map vault map.tar misfiled from cloud map.tar healthy"])
+  })
+}
+
+test "parts in an ignored folder still count when a sweep weighs where their copy is" {
+  with_ignored_folders(() => {
+    apply(["IGNORE vault atlas/"])
+    sweep("vault", ["aa new/mets.xml", "c1 atlas/p1", "c2 atlas/p2", "bb map.tar"])
+    expect copy_at("vault", "atlas") == "atlas/mets.xml elsewhere"
+  })
+}
+
 // ## Clients at the same time, and trouble with the machine
 
 fn ask_at_once(name: Str, requests: [Str]) -> List<Text> {
@@ -1312,6 +1416,23 @@ test "a part that's added while a sweep is being settled isn't declared missing"
       () => tasks.all(() => ask("vault", "END 1 1"), () => ask("ann", "PART atlas p1 c1")),
     )
     expect ask("ann", "PARTS atlas vault") == "OK 2 2\na aa healthy\np1 c1 unverified"
+  })
+}
+
+test "an IGNORE that races with the end of a sweep applies to all of a copy or to none" {
+  with_ignored_folders(() => {
+    _ = ask("cloud", "BEGIN\nFILE 2 1 aa .trash/mets.xml\nFILE 2 2 c1 .trash/p1\nSWEEP")
+    replies = simulate(
+      only: [],
+      () => tasks.all(() => ask("cloud", "END 2 2"), () => ask("ann", "IGNORE cloud .trash/")),
+    )
+    expect replies == ("OK", "OK")
+    expect ask("ann", "IGNORED cloud\nSTRAYS cloud") == "OK 1\n.trash/\nOK 0 0"
+    expect ask(
+      "ann",
+      "PARTS atlas cloud 2",
+    ) is "OK 2 3\natlas/mets.xml aa elsewhere\natlas/p1 c1 elsewhere"
+      | "OK 2 3\n.trash/mets.xml aa healthy\n.trash/p1 c1 healthy"
   })
 }
 

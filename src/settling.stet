@@ -233,16 +233,23 @@ fn search(
   unmatched = Search {
     at_name: known.sighting,
     is_name_reused: known.is_name_reused,
+    is_found: false,
     matching_name: none,
     has_more_parts_here: false,
   }
 
   if known.sighting?.sweep == some(sweep) and not known.is_name_reused { return unmatched }
-  names = state.names_found_with(location, main.checksum, sweep)
-  best =
-    names.max_by(name => state.matching_parts(location, name, parts, sweep)) else return unmatched
+  found = state.names_found_with(location, main.checksum, sweep)
+  if found.is_empty() { return unmatched }
+
+  // A file in an ignored folder isn't followed, but the sweep did find it, so it isn't missing.
+  ignored = state.ignored_at(location)
+  names = found.filter(name => not folders.is_in_any(name, ignored))
+  best = names.max_by(name => state.matching_parts(location, name, parts, sweep))
+    else return Search { ..unmatched, is_found: true }
   Search {
     ..unmatched,
+    is_found: true,
     matching_name: best,
     has_more_parts_here: state.matching_parts(location, replica.name, parts, sweep)
       > state.matching_parts(location, best, parts, sweep),
