@@ -34,10 +34,18 @@ table Leaf | text: Str {
   e_a      | "e/a"
 }
 
+// One is inside another, and ends as a third does.
+table Ignorable | text: Str {
+  d             | "d/"
+  d_e           | "d/e/"
+  e             | "e/"
+}
+
 type Rows = Int where 1 <= it <= 3
 
 type Step =
   | declare(Site, Point?, Point?)
+  | ignore(Site, Ignorable?, Ignorable?)
   | deposit(Title, Wanted)
   | part(Title, Leaf, Content)
   | withdraw(Title)
@@ -96,6 +104,7 @@ data Scan {
 data Model {
   day: Int = 0,
   points: Set<(Site, Point)> = Set(),
+  ignored: Set<(Site, Ignorable)> = Set(),
   needed: Map<Title, Int> = Map(),  // for each work that's deposited
   parts: Map<(Title, Text), Content> = Map(),
   placed: Map<(Title, Site), Placed> = Map(),
@@ -109,6 +118,10 @@ fn Model.apply(edit self, step: Step) -> Bool {
     :declare(site, first, second) => {
       @points.retain(((at, _)) => at != site)
       for point in [first, second].filter_map(point => point) { @points.add((site, point)) }
+    }
+    :ignore(site, first, second) => {
+      @ignored.retain(((at, _)) => at != site)
+      for folder in [first, second].filter_map(folder => folder) { @ignored.add((site, folder)) }
     }
     :deposit(title, needed) => {
       if @parts.any((_, content) => content.name == title.name) { return false }
@@ -201,6 +214,14 @@ fn Model.reported(self, site: Site) -> List<Text> {
   Name.all.map(name => Text(name.text)).filter(name => @seen.has((site, name)))
 }
 
+fn Model.ignored_folders(self, site: Site) -> List<Text> {
+  Ignorable.all.filter(folder => @ignored.has((site, folder))).map(folder => Text(folder.text))
+}
+
+fn Model.is_ignored(self, site: Site, name: Str) -> Bool {
+  @ignored_folders(site).any(folder => name.first_bytes(folder.size) == folder)
+}
+
 fn Model.begin(edit self, site: Site) -> Bool {
   Scan { number, phase, last_ended, .. } = copy @scans[Int(site)]
   if phase is "open" | "settling" { return false }
@@ -246,6 +267,7 @@ fn Model.settle_copy(edit self, title: Title, site: Site, found: Set<Text>) {
   if not placed.in_sweep.has("") { return }
   if not found.has(placed.name) or @file_condition(title, site, "") == "misfiled" {
     ranked = @found_with(site, found, @deposited(title, ""))
+      .filter(name => not @is_ignored(site, name))
       .map(name => (-@good_parts(title, site, found, name), name))
       .sorted()
     if ranked.first() is some((minus_good, name))
@@ -373,7 +395,7 @@ fn Model.risks(self) -> List<Text> {
 fn Model.strays(self, site: Site) -> List<Text> {
   @reported(site).filter_map(name => {
     content = @seen[(site, name)].content
-    if not @files_named(site, name).is_empty() { return none }
+    if @is_ignored(site, name) or not @files_named(site, name).is_empty() { return none }
     line = "{name} {content.checksum()}"
     some(if @owner(content) is some(title) { "{line} matches={title.name}" } else { line })
   })
@@ -452,6 +474,8 @@ fn Server.apply(edit self, step: Step) -> Text {
   match step {
     :declare(site, first, second) =>
       return @ask("LOCATION {site.name} {first?.name else ""} {second?.name else ""}")
+    :ignore(site, first, second) =>
+      return @ask("IGNORE {site.name} {first?.text else ""} {second?.text else ""}")
     :deposit(title, needed) => return @ask("DEPOSIT {title.name} {title.name} {needed}")
     :part(title, leaf, content) => return @ask("PART {title.name} {leaf.text} {content.checksum()}")
     :withdraw(title) => return @ask("WITHDRAW {title.name}")
@@ -498,6 +522,7 @@ type Move =
   | interrupted_sweep(Site, contents: [Content?; 3], between_steps: [Interruption?; 6])
 
 type Interruption =
+  | ignore(Ignorable?, Ignorable?)
   | deposit(Title)
   | part(Title, Leaf, Content)
   | withdraw(Title)
@@ -510,6 +535,7 @@ type Interruption =
 
 fn Interruption.at(self, site: Site) -> Step {
   match self {
+    :ignore(first, second) => :ignore(site, first, second)
     :deposit(title) => :deposit(title, 2)
     :part(title, leaf, content) => :part(title, leaf, content)
     :withdraw(title) => :withdraw(title)
@@ -602,6 +628,9 @@ fn compare_from(library: [Step], steps: [Step]) {
     server.expect_list("REPAIRS", model.repairs(), index % 4)
     for site in Site.all {
       server.expect_list("STRAYS {site.name}", model.strays(site), index % 2)
+      ignored = model.ignored_folders(site)
+      expect server.ask("IGNORED {site.name}").lines().map(line => Text(line))
+        == ["OK {ignored.size}"] + ignored
     }
 
     for title in Title.all { expect server.ask("WORK {title.name}") == model.work(title) }
@@ -740,6 +769,40 @@ fn book_steps(move: BookMove) -> List<Step> {
 test "the reports on books agree with the model after every step" (moves: List<BookMove>) {
   set_time_limit(120s)
   compare_from(book_library(), moves.flat_map(book_steps))
+}
+
+// Both locations have the same mishaps, and only vault ignores anything.
+test "the reports on books agree with the model where folders are ignored" (
+  first: Ignorable,
+  second: Ignorable?,
+  sweeps: [[Mishap?; 4]; 2],
+) {
+  set_time_limit(120s)
+  var steps: List<Step> = [:ignore(:vault, first, second)]
+  for mishaps in sweeps {
+    for site in [Site.cloud, :vault] { steps.append(sweep_steps(site, after_mishaps(mishaps), [])) }
+  }
+
+  compare_from(book_library(), steps)
+}
+
+// The atlas and the bible have swapped folders, and atlas2 has gone to d/e/.
+test "the reports agree with the model if IGNORE arrives between any two steps of settling" {
+  var between_steps: [Interruption?; 4] = [none; 4]
+  between_steps[each(0..4)] = :ignore(each(Ignorable.all), none)
+  contents: [Content?; 10] = [
+    none,
+    none,
+    none,
+    :bible,
+    none,
+    :blank,
+    :atlas2,
+    :atlas,
+    :page,
+    :blank,
+  ]
+  compare_from(book_library(), sweep_steps(:vault, contents, between_steps))
 }
 
 // ## The spelling of points of failure
