@@ -194,6 +194,30 @@ def check_books():
     assert total == str(len(books) * 500)
 
 
+def check_ignored_folders():
+    """The most folders, as long as one line can hold, with a snapshot of every work in the last."""
+    curator = Client("ann")
+    folders = [f"{number:02}/".rjust(510, ".") for number in range(32)]
+    with timed(f"deposit {WORKS} works, and ignore the most folders"):
+        lines = ["LOCATION vault", "IGNORE vault " + " ".join(reversed(folders))]
+        for work in range(WORKS):
+            lines.append(f"DEPOSIT work-{work} {checksum(work)} 1")
+            lines.append(f"PLACE work-{work} vault masters/{work}.tar")
+        curator.apply(lines)
+    assert curator.ask("IGNORED vault") == "OK 32"
+    assert [curator.reply() for _ in folders] == folders
+    with timed("a sweep that finds a snapshot of every file, and all but the first moved"):
+        sweep("vault", files_in(f"{folders[-1]}mon") + files_in("moved")[1:])
+    with timed("STRAYS"):
+        assert curator.page("STRAYS vault") == ([], "0")
+    lost = "work-0 vault masters/0.tar elsewhere no_source"
+    assert curator.page("REPAIRS") == ([lost], "1")
+    curator.apply([f"IGNORE vault {'x' * 6999}/"])
+    with timed("STRAYS, once the snapshots aren't ignored"):
+        first = f"{folders[-1]}mon/0.tar {checksum(0)} matches=work-0"
+        assert curator.page("STRAYS vault 1") == ([first], str(WORKS))
+
+
 def check_largest_book():
     curator, paths = Client("ann"), [f"{page:05}".rjust(200, "p") for page in range(10_000)]
     places = [f"shelf-{place}" for place in range(63)] + ["annex"]
@@ -231,6 +255,11 @@ try:
     server = start("books")
     check_books()
     check_largest_book()
+    server.terminate()
+    assert server.wait(30) == 0
+
+    server = start("snapshots")
+    check_ignored_folders()
     server.terminate()
     assert server.wait(30) == 0
 finally:
