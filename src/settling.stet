@@ -12,10 +12,12 @@ import ./sweeps { Sweep }
 pub fn step(edit state: State, location: Str, size: Size) {
   // Settling changes no deposit record, and nothing at another location.
   claim state.differs_only_in_scans(old state, location)
-  claim identical(state.parts, (old state).parts)
+  claim identical(state.parts, (old state).parts) and identical(state.ignored, (old state).ignored)
   claim every id: Text {
     differs_only_in_copy(state.works.row(id), (old state).works.row(id), location)
   }
+
+  claim every id: Text { stays_out_of_ignored(state, old state, id) }
 
   claim every key: (Text, Text, FileName) {
     key.1 == location or state.absences.row(key) == (old state).absences.row(key)
@@ -93,6 +95,16 @@ spec fn differs_only_in_copy(after: Work?, before: Work?, location: Str) -> Bool
     }
 }
 
+// **Ignored folders.** A copy whose main file is in one had that name before.
+spec fn stays_out_of_ignored(after: State, before: State, id: Str) -> Bool {
+  was = before.works.row(id) else return true
+  work = after.works.row(id) else return true
+  every position, replica in work.copies {
+    not before.is_ignored(replica.location, replica.name)
+      or was.copies.get(position)?.name == some(replica.name)
+  }
+}
+
 // The reports are all as they were, but for some from earlier sweeps of this location.
 spec fn only_forgets(after: State, before: State, location: Str, sweep: Sweep) -> Bool {
   every key: (Text, Text) {
@@ -101,6 +113,11 @@ spec fn only_forgets(after: State, before: State, location: Str, sweep: Sweep) -
         and key.0 == location
         and before.files.row(key)?.sweep != some(sweep.number))
   }
+}
+
+// The sweep found the copy's main file under this name, which isn't in an ignored folder.
+spec fn may_move_to(state: State, location: Str, name: Str, deposited: Str, sweep: Sweep) -> Bool {
+  state.was_found(location, name, deposited, sweep.number) and not state.is_ignored(location, name)
 }
 
 // **Verdicts.** A copy that's lost shows as missing at once, and one that has moved is followed.
@@ -126,11 +143,11 @@ spec fn is_settled(
     return settled.name == replica.name and not settled.is_elsewhere
   }
 
-  // It stays only if every name that has its main file would match fewer parts.
+  // It stays only if every name that it may move to would match fewer parts.
   parts = before.parts_of(id)
   here = before.matching_parts(replica.location, replica.name, parts, sweep.number)
   stays = every name: FileName {
-    if before.was_found(replica.location, name, deposited, sweep.number) {
+    if may_move_to(before, replica.location, name, deposited, sweep) {
       before.matching_parts(replica.location, name, parts, sweep.number) < here
     }
   }
@@ -143,9 +160,9 @@ spec fn is_settled(
 
   there = before.matching_parts(replica.location, settled.name, parts, sweep.number)
   not settled.is_elsewhere
-    and after.was_found(replica.location, settled.name, deposited, sweep.number)
+    and may_move_to(after, replica.location, settled.name, deposited, sweep)
     and every name: FileName {
-      if before.was_found(replica.location, name, deposited, sweep.number) {
+      if may_move_to(before, replica.location, name, deposited, sweep) {
         before.matching_parts(replica.location, name, parts, sweep.number) <= there
       }
     }
@@ -195,6 +212,8 @@ fn settle_copy(edit state: State, id: Str, location: Str, sweep: Sweep) {
   claim state.has_only_shown_losses(old state) and only_forgets(state, old state, location, sweep)
   claim identical(state.parts, (old state).parts)
     and identical(state.locations, (old state).locations)
+    and identical(state.ignored, (old state).ignored)
+  claim stays_out_of_ignored(state, old state, id)
   claim every other: Text {
     other == id or state.works.row(other) == (old state).works.row(other)
   }

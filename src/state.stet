@@ -320,6 +320,12 @@ pub fn State.location(self, name: Str) -> Location {
   @locations.get(name) else fail Rejection.no_location
 }
 
+// **Ignored folders.** Only a location's own count there.
+pub spec fn State.is_ignored(self, location: Str, name: Str) -> Bool {
+  @ignored.row(location) is some(ignored)
+    and any folder in ignored { name.bytes.starts_with(folder.bytes) }
+}
+
 pub fn State.ignored_at(self, location: Str) -> List<FolderName> { @ignored.get(location) else [] }
 
 pub fn State.work(self, id: Str) -> Work { @works.get(id) else fail Rejection.no_work }
