@@ -17,7 +17,7 @@ Each scanner's token is listed under the name of its location. Make real tokens 
 
 The census is held in memory too. A million works with three copies each took 1.6 GB, and 13 s to restart. The server took 40,000 reports a second, and RISKS and REPAIRS took 1 to 4 s, while other clients carried on. Books of 500 pages load and sweep about as fast as that many single files. Very deep folders are slow: placing 10,000 parts took 0.07 s under 20 folders, 1 s under 300 and a minute under 3,400, and other writes wait meanwhile.
 
-Data from before PART still opens. An older build won't open a census that has parts.
+Data from before PART or IGNORE still opens. A build from before PART won't open a census that has parts, and one from before IGNORE won't open it while any folder is ignored.
 
 `--max-files` counts names and not their bytes, so set it to fit the memory. Each location may keep up to twice that many names, since old ones stay until a sweep ends. If the quota is too large, one scanner can use up the memory.
 
@@ -74,16 +74,18 @@ To confirm a repair without waiting for a whole sweep, report the file again in 
 | Request | |
 |-|-|
 | `LOCATION location point…` | Declares a location and its points of failure, such as a building or a tape robot, in place of those that it had |
+| `IGNORE location folder…` | Sets the location's ignored folders, in place of those that it had. With no folders, it clears them |
 | `DEPOSIT work checksum needed` | Adds a deposit record, or changes how many independent copies the work needs |
 | `PART work path checksum` | Adds another file to the work, before or after PLACE |
 | `PLACE work location name` | Says that the location should have a copy, whose main file has that name |
 | `UNPLACE work location`, `WITHDRAW work` | Forgets one copy, or the whole work and its parts |
 | `LOCATIONS` | Lists `location sweep phase reports last-ended point…` |
+| `IGNORED location` | Lists the location's ignored folders, by name |
 | `WORK work` | Replies `OK n checksum independent=… needed=… intact=…`, and lists `location name condition [seen=time] [was=former-name]` |
 | `PARTS work location [count [skip]]` | Lists `name checksum condition` for the copy's main file and then its parts, by path, with their deposited checksums |
 | `RISKS [count [skip]]` | Lists `work independent=… needed=… intact=…` for each work with fewer independent copies than it needs |
 | `REPAIRS [count [skip]]` | Lists `work location name condition` for each bad file, followed by `from location name condition`, `shares_name work` or `no_source` |
-| `STRAYS location [count [skip]]` | Lists `name checksum [matches=work]` for each file that isn't in a work's copy. The work is the first that has a file with that checksum |
+| `STRAYS location [count [skip]]` | Lists `name checksum [matches=work]` for each file that isn't in a work's copy or an ignored folder. The work is the first that has a file with that checksum |
 
 The last four reply `OK n total`, and list 100 lines unless you ask for more, up to 10,000.
 
@@ -111,7 +113,18 @@ The file that DEPOSIT and PLACE name, such as a manifest, is the work's main fil
 
 Repeating a PART changes nothing, and another checksum for that path gets `ERR deposited`. Only WITHDRAW removes parts. Parts may share a checksum, but a main file may not (`ERR duplicate`). A PART or PLACE that would give two files one name at a location gets `ERR taken`. A new part makes the work's copies `unverified` until it's reported.
 
-A part is never followed by itself. When a sweep finds the main file's name gone or `misfiled`, and its checksum under other names, the copy moves to the one where the most parts match, or the first by name of those that tie. If more parts match where the copy is, it stays. So a folder that moves with a damaged main file isn't followed, and needs a PLACE.
+A part is never followed by itself. When a sweep finds the main file's name gone or `misfiled`, and its checksum under other names that aren't in ignored folders, the copy moves to the one where the most parts match, or the first by name of those that tie. If more parts match where the copy is, it stays. So a folder that moves with a damaged main file isn't followed, and needs a PLACE.
+
+### Ignored folders
+Scanners report a disk's trash and snapshots too. A curator can have up to 32 folders ignored at each location:
+
+    IGNORE vault .trash/ .snapshot/
+
+A folder is written like a file's name and ends in `/`, and a file is in it if its name begins with it. So this ignores .trash/x, but not .trashcan/x or atlas/.trash/x. The folders all have to fit in one line of 16,384 bytes.
+
+STRAYS leaves those files out at once. No sweep follows a main file into an ignored folder, even one that was open when IGNORE was sent. If a file's name has gone, and its checksum is found only in such a folder, it's `elsewhere` and has its line in REPAIRS.
+
+IGNORE moves no copy. One that's already in an ignored folder, or that you place there, stays placed, and its reports count as usual. So if a copy was followed into a snapshot before you ignored it, PLACE it where it should be.
 
 ### Files that share a name
 If a main file is renamed over another file, or takes its parts into another book's folder, two files at that location then have one name. Restoring either could overwrite the other, and the server can't know which should keep the name. So a bad file's line names the other file's work in place of a source, or the first by name if there are several. That may be its own work:
@@ -140,24 +153,25 @@ The proofs take the store's word for what its tables and indexes do, and say not
 
 **Proved of the functions that decide them:**
 - A sweep begins exactly when the last is over, and only the open one can be abandoned. It takes its reports only in order, and ends only when the scanner's total is the number that arrived. The next report is always saved as it was parsed, quota permitting.
-- When settling reaches a copy, each file that the sweep should have found and didn't shows as missing or elsewhere at once. Any copy that was placed before the sweep began moves exactly when its main file's name has gone or is misfiled, and the sweep found that checksum under a name where at least as many parts match. It takes a name where the most do. So a rename never hides a damaged main file.
+- When settling reaches a copy, each file that the sweep should have found and didn't shows as missing or elsewhere at once. Any copy that was placed before the sweep began moves exactly when its main file's name has gone or is misfiled, and the sweep found that checksum under a name outside the location's ignored folders, where at least as many parts match. It takes such a name where the most do. So a rename never hides a damaged main file, and no other location's ignored folders affect whether a copy moves.
+- A sweep never moves a main file into a folder that its location ignores at that moment. An IGNORE that's accepted saves just the folders that were given, each once and in order, and changes no copy, no report and no other location's folders.
 - A copy's condition is the worst of its files'.
-- A client has the role whose list had its token. A scanner's requests are all for its own location, and neither they nor the settling of its sweep change a deposit record, a part, any points of failure, or another location's sweep, reports or copies.
+- A client has the role whose list had its token. A scanner's requests are all for its own location, and neither they nor the settling of its sweep change a deposit record, a part, any points of failure or ignored folders, or another location's sweep, reports or copies.
 - A command or an END that's rejected changes nothing in the tables.
 - Of the commands, END and settling, only FILE writes a report. A command changes only the work, location or file that it names.
 - DEPOSIT never changes a work's checksum, or gives a new work one that any file has. PART never changes a part's checksum, or gives a new part a main file's. Neither a new part nor a newly placed copy gets a name that another file has. PLACE and UNPLACE change neither the deposit record, the parts nor the copies at other locations, and WITHDRAW removes the work and its parts.
 
-**Only tested, against a plain model** with five locations and three works of up to three parts, where requests also arrive between the steps of settling:
+**Only tested, against a plain model** with five locations, three works of up to three parts and three folders to ignore, where requests also arrive between the steps of settling:
 - That settling reaches every copy and file, and finishes.
 - That carrying out every proposal in REPAIRS leaves those files healthy, and all others as they were.
-- The replies to WORK, PARTS and STRAYS, the sweeps in LOCATIONS, that UNPLACE removes its copy, and how ties between sources or renamed files are broken.
+- The replies to WORK, PARTS, IGNORED and STRAYS, including that STRAYS leaves out just its own location's ignored folders. Also the sweeps in LOCATIONS, that UNPLACE removes its copy, and how ties between sources or renamed files are broken.
 
 **Only tested, on generated cases:** that the different ways to type a point of failure count as one point, and that a location within its quota can be swept however its files change between complete sweeps.
 
-**Only tested, by example:** checking a token, the limit on wrong tries, that a good token or a curator's valid request is accepted, reading a request's words, the spelling of names and checksums, the quotas, and that the recent period comes from the clock and `--recent-days`. Races, and that whatever was confirmed survives a crash, a power failure or a full disk, are tested on a simulated machine. test/library.py takes the built server through an audit of 20,000 works, one of 40 books of 500 files, and a book with the most parts and copies.
+**Only tested, by example:** checking a token, the limit on wrong tries, that a good token or a curator's valid request is accepted, reading a request's words, the spelling of names, folders and checksums, the quotas, and that the recent period comes from the clock and `--recent-days`. Races, and that whatever was confirmed survives a crash, a power failure or a full disk, are tested on a simulated machine. test/library.py takes the built server through an audit of 20,000 works, one of 40 books of 500 files, a book with the most parts and copies, and a location that ignores the most folders.
 
 ## The code
 - **talk** handles a connection, with **access** for sign-in and **protocol** and **names** for parsing.
-- **commands** carries out writes through **catalog** and **scanning**, and **settling** finishes a sweep. **state** has the tables, and the rules for every change. Its part **holders** finds which works have a file by some name, which **folders** gives each part.
+- **commands** carries out writes through **catalog** and **scanning**, and **settling** finishes a sweep. **state** has the tables, and the rules for every change. Its part **holders** finds which works have a file by some name, which **folders** gives each part. That also says whether a file is in an ignored folder.
 - **reports** answers reads, with **census** to assess and rank works, and **listing** for pages. **replies** says what RISKS and REPAIRS have to contain, for the claims.
 - The decisions are in **sweeps**, **copies**, **health**, **independence** and **repairs**, and the longer proofs in src/proofs/.
