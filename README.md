@@ -138,7 +138,7 @@ To clear it, decide which work keeps the name, and give the other copy a name of
 The ordinary proposal returns as soon as the name is one file's alone. That also happens if you UNPLACE the other copy or WITHDRAW its work, or if you only move its file and a complete sweep finds it.
 
 ## What's proved, and what's tested
-The proofs take the store's word for what its tables and indexes do, and say nothing of a call that panics.
+The proofs take the store's word for what its tables and indexes do, and say nothing of how long a request takes, or of a call that panics. Settling is the work that follows END, which finds the renamed and missing files.
 
 **Proved of every change to the tables,** including any that's added later:
 - A main file is marked missing only by a sweep that has ended, that began after the copy was placed, and that found neither its name nor its checksum. A part is marked missing or elsewhere only by one that also began after its PART and didn't find its name, and elsewhere only if that found its checksum. These are also checked before each change is saved.
@@ -151,14 +151,17 @@ The proofs take the store's word for what its tables and indexes do, and say not
 - The total is right, and the page has every line that falls on it, in order of urgency, unless it has reached 4 MiB.
 - Each file's condition is the one in the table above, going by the latest report on its own name from its own location.
 
-**Proved of the functions that decide them:**
+**Proved of the functions that carry out requests.** That each request reaches its function with the right arguments is only tested.
 - A sweep begins exactly when the last is over, and only the open one can be abandoned. It takes its reports only in order, and ends only when the scanner's total is the number that arrived. The next report is always saved as it was parsed, quota permitting.
-- When settling reaches a copy, each file that the sweep should have found and didn't shows as missing or elsewhere at once. Any copy that was placed before the sweep began moves exactly when its main file's name has gone or is misfiled, and the sweep found that checksum under a name outside the location's ignored folders, where at least as many parts match. It takes such a name where the most do. So a rename never hides a damaged main file, and no other location's ignored folders affect whether a copy moves.
-- A sweep never moves a main file into a folder that its location ignores at that moment. An IGNORE that's accepted saves just the folders that were given, each once and in order, and changes no copy, no report and no other location's folders.
+- When settling reaches a copy, each file that the sweep should have found and didn't shows as missing or elsewhere at once.
+- A copy that was placed before the sweep began moves exactly when its main file's name has gone or is `misfiled`, and there's a name to move to. That's one outside the ignored folders, where the sweep found the main file's checksum and at least as many of the parts match. It takes the name where the most match.
+- A copy never moves while the sweep shows its main file as `damaged` or `unreadable`. It can still move to a good spare if the main file was damaged and also renamed, or was cut to nothing while any work has an empty part. The bad file is then only a stray.
+- A sweep never moves a main file into a folder that its location ignores at that moment, and no other location's ignored folders affect whether it moves.
+- An IGNORE that's accepted saves just the folders that were given, each once and in order, and changes no copy, no report and no other location's folders.
 - A copy's condition is the worst of its files'.
-- A client has the role whose list had its token. A scanner's requests are all for its own location, and neither they nor the settling of its sweep change a deposit record, a part, any points of failure or ignored folders, or another location's sweep, reports or copies.
-- A command or an END that's rejected changes nothing in the tables.
-- Of the commands, END and settling, only FILE writes a report. A command changes only the work, location or file that it names.
+- A client is a curator or a scanner only if its token is in that list, and a scanner speaks only for its own location. Neither its requests nor the settling of its sweep change a deposit record, a part, points of failure, ignored folders, or anything at another location.
+- A request that's rejected changes nothing in the tables.
+- Only FILE writes a report. Apart from END, which settles a whole location, a request changes only the work, location or file that it names.
 - DEPOSIT never changes a work's checksum, or gives a new work one that any file has. PART never changes a part's checksum, or gives a new part a main file's. Neither a new part nor a newly placed copy gets a name that another file has. PLACE and UNPLACE change neither the deposit record, the parts nor the copies at other locations, and WITHDRAW removes the work and its parts.
 
 **Only tested, against a plain model** with five locations, three works of up to three parts and three folders to ignore, where requests also arrive between the steps of settling:
