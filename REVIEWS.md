@@ -30,3 +30,26 @@ Each of these was seen, and follows the rules as they're written. The works are 
 4. **Snapshots inside other folders are still followed.** After `IGNORE vault .snapshot/`, atlas moves to new/ with a damaged p1, and has a good snapshot in new/.snapshot/mon/. The copy goes there, and REPAIRS is empty. A disk that has a .snapshot/ in every folder can't be covered by 32 folders. Should a folder be ignorable at any depth?
 5. **Ignored files can stop a sweep.** With `--max-files 10`, four ignored snapshots of atlas got `ERR quota` before any real file was reported. Should they count toward the quota?
 6. **A checksum such as `AB12-3` is `damaged` if a scanner writes `ab12-3`.** Cloud stores write those of large uploads in that form. Should its case be ignored too?
+
+## 2027-01-07, a second look
+No new bug was found. The slow END above is still there: 250 books took 5 s.
+
+Tried, on the built server, where the first review hadn't looked:
+- Data that was saved by three earlier builds, each killed with one sweep open and one settling, and then going back to those builds.
+- Twenty readers during sweeps that move every book, and 30 more such sweeps. No copy was ever shown as bad, and neither memory nor the data folder kept growing.
+- A connection that's half closed or dropped after END, a second END during settling, SIGTERM during settling, and freeing full memory by an empty sweep.
+- The longest work, location, checksum, name and path all at once in 64 copies, and other scripts and invisible characters in names and points of failure.
+- 200,000 identical parts that were listed before their sweep, 100,000 books in one folder, and 1,000 locations.
+
+On the simulated machine, I tried stale main files, parts and sources, a sweep that outlasts the recent period, and a clock that's years fast or slow, with power failures. All followed README.md and NOTES.md.
+
+### For the owner to decide
+Each of these was seen, and follows the rules as they're written. The first matters most.
+
+7. **A lost book can follow a spare manifest for good, and REPAIRS then proposes overwriting an unrelated file.** atlas has the parts index.html (`c1`) and p2 (`c2`), and is healthy in atlas/ at vault and cloud. vault also has `aa export/atlas.xml`, a spare of its main file, and an unrelated `ee export/index.html`. One sweep has nothing in atlas/, as when a disk isn't mounted. The copy moves to export/, though none of its parts matches there, and REPAIRS says `atlas vault export/index.html damaged from cloud atlas/index.html healthy`. When later sweeps find atlas/ whole again, that line stays, and the good book is three strays until a curator sends PLACE. Should a book move only where at least one part matches, or move back when more match elsewhere?
+8. **REPAIRS can say `no_source` while a sweep has just found a good file.** map is damaged at both locations, and vault has a good spare. Both lines end `no_source`, and only `STRAYS vault` shows the spare. A curator could give the work up as lost. Should the line mention it? This is like question 1, but needs no ignored folder.
+9. **A slip in a point of failure overstates the copies, with no warning.** After `LOCATION vault west,robot-1` and `LOCATION cloud west,robot-2`, the two count as independent, since each list is one word. So do `east-wing` and the same with a non-breaking hyphen. CURATORS and SCANNERS do take commas. Should a comma in a point get `ERR bad`?
+10. **A part whose path begins with `./`, as manifests often have it, is never found.** After `PART atlas ./p1 c1`, sweeps that report atlas/p1 leave it `elsewhere no_source` everywhere, and atlas has no copy that counts. Only WITHDRAW removes the part. Should PART refuse `.` and `..` in a path?
+11. **A report that was dated by a fast clock becomes healthy again later.** With the clock a year fast for one sweep, its copy was stale, and then healthy a year afterward, with no new report. Meanwhile it was the chosen stale source, over one that had really been verified later. Should such reports be dropped?
+12. **A location with a colon in its name can't be given a scanner in the way that README.md shows.** `LOCATION s3:eu` is accepted, but with `SCANNERS=s3:eu:TOKEN`, `AUTH TOKEN` gets `ERR denied`. `SCANNERS={"TOKEN":"s3:eu"}` works. Should README.md say so?
+13. **Two things are slow at sizes that a library is unlikely to have.** RISKS took 88 s for 20,000 works with 64 copies, at locations with 32 points of failure each, though writes went on. With 20 copies and 8 points it took 0.4 s. END took 15 s for a lost book of 10,000 parts whose main file had 10,000 spares. Do those sizes matter?
