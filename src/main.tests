@@ -1361,6 +1361,50 @@ test "parts in an ignored folder still count when a sweep weighs where their cop
   })
 }
 
+// ## Spares
+
+const atlas_whole: [Str] = ["aa atlas/mets.xml", "e0 atlas/blank.txt", "c1 atlas/index.html"]
+
+// A book that has an empty part, and a map, at two locations that share nothing. Both have found
+// all four files good.
+fn with_atlas_and_map(scenario: fn()) {
+  with_options([], () => {
+    apply(["LOCATION vault west", "LOCATION cloud east", "DEPOSIT atlas aa 2", "DEPOSIT map bb 2"])
+    apply(["PART atlas blank.txt e0", "PART atlas index.html c1"])
+    for location in ["vault", "cloud"] {
+      apply(["PLACE atlas {location} atlas/mets.xml", "PLACE map {location} map.tar"])
+      sweep(location, atlas_whole + ["bb map.tar"])
+    }
+
+    scenario()
+  })
+}
+
+test "a book whose folder is missed doesn't follow a spare manifest, and is whole when it returns" {
+  with_atlas_and_map(() => {
+    others = ["bb map.tar", "aa export/atlas.xml", "ee export/index.html"]
+    sweep("vault", others)
+    expect_repairs([
+      "atlas vault atlas/mets.xml elsewhere from cloud atlas/mets.xml healthy",
+      "atlas vault atlas/blank.txt missing from cloud atlas/blank.txt healthy",
+      "atlas vault atlas/index.html missing from cloud atlas/index.html healthy",
+    ])
+
+    sweep("vault", atlas_whole + others)
+    expect ask("ann", "RISKS\nREPAIRS") == "OK 0 0\nOK 0 0"
+    expect ask("ann", "STRAYS vault")
+      == "OK 2 2\nexport/atlas.xml aa matches=atlas\nexport/index.html ee"
+  })
+}
+
+test "a book is followed if one part matches, and a work that has no parts needs none" {
+  with_atlas_and_map(() => {
+    sweep("vault", ["aa new/mets.xml", "c1 new/index.html", "bb maps/map.tar"])
+    expect_repairs(["atlas vault new/blank.txt missing from cloud atlas/blank.txt healthy"])
+    expect work_without_times("map").lines()[2] == "vault maps/map.tar healthy seen=T was=map.tar"
+  })
+}
+
 // ## Clients at the same time, and trouble with the machine
 
 fn ask_at_once(name: Str, requests: [Str]) -> List<Text> {
