@@ -268,6 +268,7 @@ fn Model.settle_copy(edit self, title: Title, site: Site, found: Set<Text>) {
   if not found.has(placed.name) or @file_condition(title, site, "") == "misfiled" {
     ranked = @found_with(site, found, @deposited(title, ""))
       .filter(name => not @is_ignored(site, name))
+      .filter(name => @paths(title).size == 1 or @good_parts(title, site, found, name) > 0)
       .map(name => (-@good_parts(title, site, found, name), name))
       .sorted()
     if ranked.first() is some((minus_good, name))

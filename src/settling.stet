@@ -18,6 +18,7 @@ pub fn step(edit state: State, location: Str, size: Size) {
   }
 
   claim every id: Text { stays_out_of_ignored(state, old state, id) }
+  claim every id: Text { moves_only_to_a_part(state, old state, id) }
 
   claim every key: (Text, Text, FileName) {
     key.1 == location or state.absences.row(key) == (old state).absences.row(key)
@@ -102,6 +103,29 @@ spec fn stays_out_of_ignored(after: State, before: State, id: Str) -> Bool {
   every position, replica in work.copies {
     not before.is_ignored(replica.location, replica.name)
       or was.copies.get(position)?.name == some(replica.name)
+  }
+}
+
+// **Spares.** A work that has parts takes a new name only where the sweep found one of them good.
+spec fn moves_only_to_a_part(after: State, before: State, id: Str) -> Bool {
+  was = before.works.row(id) else return true
+  work = after.works.row(id) else return true
+  (every path: FileName { before.parts.row((id, path)) is none })
+    or every position, replica in work.copies {
+      was.copies.get(position)?.name == some(replica.name) or has_good_part(before, id, replica)
+    }
+}
+
+spec fn has_good_part(state: State, id: Str, replica: Replica) -> Bool {
+  sweep = state.locations.row(replica.location)?.sweep.number else return false
+  any path: FileName {
+    state.parts.row((id, path)) is some(part)
+      and state.was_found(
+        replica.location,
+        folders.part_name(replica.name, path),
+        part.checksum,
+        sweep,
+      )
   }
 }
 
@@ -214,6 +238,7 @@ fn settle_copy(edit state: State, id: Str, location: Str, sweep: Sweep) {
     and identical(state.locations, (old state).locations)
     and identical(state.ignored, (old state).ignored)
   claim stays_out_of_ignored(state, old state, id)
+  claim moves_only_to_a_part(state, old state, id)
   claim every other: Text {
     other == id or state.works.row(other) == (old state).works.row(other)
   }
