@@ -15,6 +15,7 @@
 9. Every bad file has its line in REPAIRS, even if an identical file is healthy.
 10. A sweep never moves a copy's main file into an ignored folder.
 11. One location's ignored folders make no difference at another.
+12. A sweep never moves a work that has parts to a name where none of them matches.
 
 ## Other rules
 - A work is a main file and up to 10,000 parts. No other deposited file can have a main file's checksum, since nothing would say which of them a renamed file is. Parts may share theirs, so a part is never followed by itself.
@@ -40,7 +41,7 @@
 - A file at a location where its work isn't placed is a stray, and doesn't count until a curator places it.
 - A file that a PLACE or a PART puts under a name that has been reported takes on that report.
 - Reports on files that a complete sweep didn't find are forgotten. A complete sweep of no files declares all of the location's files missing.
-- A work has one copy at a location at most, and a curator can't give two files there the same name. A sweep can, since it follows a main file to any name outside the ignored folders, and the parts go with it.
+- A work has one copy at a location at most, and a curator can't give two files there the same name. A sweep can, since it follows a main file even to a name that another file has, and the parts go with it.
 - Points of failure are compared without regard to case, invisible characters, or whether an accent was typed as one character or two. Case goes by Unicode's default rules, so the Turkish `I` and `ı` differ. The names of works, locations and files are compared exactly.
 - A location can't be removed. To retire one, unplace its copies.
 - Works that tie in the ranking go by name, and sources that tie go by location. Each page is worked out afresh, so lines can move between pages.

@@ -82,7 +82,7 @@ pub data Search {
   at_name: Sighting?,         // the latest report on the file that has the copy's name
   is_name_reused: Bool,       // whether that file has another deposited file's checksum
   is_found: Bool,             // whether this sweep found the work's checksum, in any folder
-  matching_name: FileName?,   // such a file, which isn't in an ignored folder
+  matching_name: FileName?,   // such a file, where the copy may go
   has_more_parts_here: Bool,  // whether more parts match where the copy is than beside that file
 }
 

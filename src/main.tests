@@ -999,8 +999,12 @@ test "a main file that's renamed over its own part shares that name" {
 
 test "of the works that share a part's name, its own is given only if it's the first" {
   with_books(() => {
-    sweep("vault", ["aa bible/mets.xml", "bb bible/p1"])
-    expect ask("ann", "REPAIRS").contains("\nbible vault bible/p1 misfiled shares_name atlas\n")
+    sweep("vault", ["aa bible/mets.xml", "bb bible/p1", "c0 bible/p2"])
+    expect_repairs([
+      "atlas vault bible/p1 misfiled shares_name bible",
+      "atlas vault bible/p3 elsewhere from cloud atlas/p3 healthy",
+      "bible vault bible/p1 misfiled shares_name atlas",
+    ])
   })
 }
 
@@ -1099,7 +1103,7 @@ test "a copy moves if as many parts match, to the first of the names that tie" {
 
 test "parts that were found only by an earlier sweep don't hold a copy back" {
   with_books(() => {
-    sweep("vault", ["aa x/mets.xml"])
+    sweep("vault", ["aa x/mets.xml", "c0 x/p2"])
     expect copy_at("vault", "atlas") == "x/mets.xml missing"
   })
 }
@@ -1394,6 +1398,18 @@ test "a book whose folder is missed doesn't follow a spare manifest, and is whol
     expect ask("ann", "RISKS\nREPAIRS") == "OK 0 0\nOK 0 0"
     expect ask("ann", "STRAYS vault")
       == "OK 2 2\nexport/atlas.xml aa matches=atlas\nexport/index.html ee"
+  })
+}
+
+test "a book that moves with no part that matches has to be placed again" {
+  with_atlas_and_map(() => {
+    sweep("vault", ["aa new/mets.xml", "ff new/blank.txt", "- new/index.html", "bb map.tar"])
+    expect ask("ann", "PARTS atlas vault 1") == "OK 1 3\natlas/mets.xml aa elsewhere"
+    apply(["PLACE atlas vault new/mets.xml"])
+    expect_repairs([
+      "atlas vault new/blank.txt damaged from cloud atlas/blank.txt healthy",
+      "atlas vault new/index.html unreadable from cloud atlas/index.html healthy",
+    ])
   })
 }
 

@@ -139,9 +139,19 @@ spec fn only_forgets(after: State, before: State, location: Str, sweep: Sweep) -
   }
 }
 
-// The sweep found the copy's main file under this name, which isn't in an ignored folder.
-spec fn may_move_to(state: State, location: Str, name: Str, deposited: Str, sweep: Sweep) -> Bool {
-  state.was_found(location, name, deposited, sweep.number) and not state.is_ignored(location, name)
+// The sweep found the copy's main file under this name, which isn't in an ignored folder. If the
+// work has parts, one of them matches there.
+spec fn may_move_to(
+  state: State,
+  location: Str,
+  name: FileName,
+  deposited: Str,
+  parts: [(FileName, Part)],
+  sweep: Sweep,
+) -> Bool {
+  state.was_found(location, name, deposited, sweep.number)
+    and not state.is_ignored(location, name)
+    and (parts.is_empty() or state.matching_parts(location, name, parts, sweep.number) > 0)
 }
 
 // **Verdicts.** A copy that's lost shows as missing at once, and one that has moved is followed.
@@ -171,7 +181,7 @@ spec fn is_settled(
   parts = before.parts_of(id)
   here = before.matching_parts(replica.location, replica.name, parts, sweep.number)
   stays = every name: FileName {
-    if may_move_to(before, replica.location, name, deposited, sweep) {
+    if may_move_to(before, replica.location, name, deposited, parts, sweep) {
       before.matching_parts(replica.location, name, parts, sweep.number) < here
     }
   }
@@ -184,9 +194,9 @@ spec fn is_settled(
 
   there = before.matching_parts(replica.location, settled.name, parts, sweep.number)
   not settled.is_elsewhere
-    and may_move_to(after, replica.location, settled.name, deposited, sweep)
+    and may_move_to(after, replica.location, settled.name, deposited, parts, sweep)
     and every name: FileName {
-      if may_move_to(before, replica.location, name, deposited, sweep) {
+      if may_move_to(before, replica.location, name, deposited, parts, sweep) {
         before.matching_parts(replica.location, name, parts, sweep.number) <= there
       }
     }
@@ -291,12 +301,15 @@ fn search(
   names = found.filter(name => not folders.is_in_any(name, ignored))
   best = names.max_by(name => state.matching_parts(location, name, parts, sweep))
     else return Search { ..unmatched, is_found: true }
+
+  // A main file that has none of its parts beside it is only a spare.
+  there = state.matching_parts(location, best, parts, sweep)
+  if there == 0 and not parts.is_empty() { return Search { ..unmatched, is_found: true } }
   Search {
     ..unmatched,
     is_found: true,
     matching_name: best,
-    has_more_parts_here: state.matching_parts(location, replica.name, parts, sweep)
-      > state.matching_parts(location, best, parts, sweep),
+    has_more_parts_here: state.matching_parts(location, replica.name, parts, sweep) > there,
   }
 }
 
