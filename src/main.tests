@@ -1421,6 +1421,24 @@ test "a book is followed if one part matches, and a work that has no parts needs
   })
 }
 
+test "a main file that's cut to nothing needs repair, though it has a spare and a part is empty" {
+  with_atlas_and_map(() => {
+    sweep("vault", atlas_whole + ["e0 map.tar", "bb tmp/map.tar"])
+    expect_repairs(["map vault map.tar misfiled from cloud map.tar healthy"])
+    expect ask("ann", "RISKS") == "OK 1 1\nmap independent=1 needed=2 intact=1"
+    expect ask("ann", "STRAYS vault") == "OK 1 1\ntmp/map.tar bb matches=map"
+  })
+}
+
+test "a main file is followed if its name holds another work's, even one that isn't placed" {
+  with_atlas_and_map(() => {
+    apply(["DEPOSIT codex dd 1"])
+    sweep("vault", atlas_whole + ["dd map.tar", "bb tmp/map.tar"])
+    expect_repairs([])
+    expect work_without_times("map").lines()[2] == "vault tmp/map.tar healthy seen=T was=map.tar"
+  })
+}
+
 // ## Clients at the same time, and trouble with the machine
 
 fn ask_at_once(name: Str, requests: [Str]) -> List<Text> {
