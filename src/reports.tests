@@ -265,7 +265,9 @@ fn Model.settle(edit self, site: Site, rows: Int) {
 fn Model.settle_copy(edit self, title: Title, site: Site, found: Set<Text>) {
   var placed = @placed[(title, site)]
   if not placed.in_sweep.has("") { return }
-  if not found.has(placed.name) or @file_condition(title, site, "") == "misfiled" {
+  others = Title.all.filter(other => other != title and @needed.has(other))
+  if not found.has(placed.name)
+      or others.any(other => @seen[(site, placed.name)].content == @deposited(other, "")) {
     ranked = @found_with(site, found, @deposited(title, ""))
       .filter(name => not @is_ignored(site, name))
       .filter(name => @paths(title).size == 1 or @good_parts(title, site, found, name) > 0)
@@ -770,6 +772,15 @@ fn book_steps(move: BookMove) -> List<Step> {
 test "the reports on books agree with the model after every step" (moves: List<BookMove>) {
   set_time_limit(120s)
   compare_from(book_library(), moves.flat_map(book_steps))
+}
+
+test "the reports agree with the model whatever has a main file's name, while there's a spare" {
+  (name, spare) = each(
+    (Name.a, Mishap.move_file(:a, :d_e_a, leaves_old: true)),
+    (:d_a, :move_folder(:d, :top, leaves_old: true)),
+  )
+  contents = after_mishaps([spare, :overwrite(name, each(Content.all))])
+  compare_from(book_library(), sweep_steps(:vault, contents, []))
 }
 
 // Both locations have the same mishaps, and only vault ignores anything.

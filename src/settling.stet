@@ -19,6 +19,7 @@ pub fn step(edit state: State, location: Str, size: Size) {
 
   claim every id: Text { stays_out_of_ignored(state, old state, id) }
   claim every id: Text { moves_only_to_a_part(state, old state, id) }
+  claim every id: Text { leaves_no_bad_file(state, old state, id) }
 
   claim every key: (Text, Text, FileName) {
     key.1 == location or state.absences.row(key) == (old state).absences.row(key)
@@ -127,6 +128,23 @@ spec fn has_good_part(state: State, id: Str, replica: Replica) -> Bool {
         sweep,
       )
   }
+}
+
+// **Ruined files.** A copy keeps a name that the sweep found, unless another work's main file has
+// it.
+spec fn leaves_no_bad_file(after: State, before: State, id: Str) -> Bool {
+  was = before.works.row(id) else return true
+  work = after.works.row(id) else return true
+  every position, replica in was.copies {
+    work.copies.get(position)?.name == some(replica.name)
+      or may_leave(before, replica, was.checksum)
+  }
+}
+
+spec fn may_leave(state: State, replica: Replica, deposited: Str) -> Bool {
+  seen = state.files.row((replica.location, replica.name)) else return true
+  state.locations.row(replica.location)?.sweep.number != some(seen.sweep)
+    or (seen.checksum is some(found) and found != deposited and state.is_main_checksum(found))
 }
 
 // The reports are all as they were, but for some from earlier sweeps of this location.
@@ -249,6 +267,7 @@ fn settle_copy(edit state: State, id: Str, location: Str, sweep: Sweep) {
     and identical(state.ignored, (old state).ignored)
   claim stays_out_of_ignored(state, old state, id)
   claim moves_only_to_a_part(state, old state, id)
+  claim leaves_no_bad_file(state, old state, id)
   claim every other: Text {
     other == id or state.works.row(other) == (old state).works.row(other)
   }
