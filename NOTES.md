@@ -16,12 +16,13 @@
 10. A sweep never moves a copy's main file into an ignored folder.
 11. One location's ignored folders make no difference at another.
 12. A sweep never moves a work that has parts to a name where none of them matches.
+13. A sweep never moves a copy while it finds a file at the main file's name, unless that's another work's main file.
 
 ## Other rules
 - A work is a main file and up to 10,000 parts. No other deposited file can have a main file's checksum, since nothing would say which of them a renamed file is. Parts may share theirs, so a part is never followed by itself.
 - A PART that breaks several rules gets the first of `no_work`, `deposited`, `duplicate`, `taken` and `quota`.
 - A PART or PLACE that would give a part a name of over 7,000 bytes gets `ERR bad`, since no scanner could report it. A sweep still follows a main file to such a folder, and those parts are then `missing` or `elsewhere`.
-- A main file is followed when its name holds any other deposited file, even one of its own work's parts.
+- Another work's main file is known by its checksum alone, even if that work isn't placed at the location. So if a work's main file is empty, one that's cut to nothing can still be followed to a spare.
 - A path is joined to its folder as it's written, so `..` and a leading `/` mean nothing special.
 - Sharing passes along a chain. If A shares a building with B, and B shares a tape robot with C, a work that's placed in all three counts one copy, even while B's is damaged. A location where the work isn't placed links nothing.
 - Each deposit record says how many copies are enough. Recent is 90 days, unless the operator sets another period.

@@ -113,11 +113,12 @@ The file that DEPOSIT and PLACE name, such as a manifest, is the work's main fil
 
 Repeating a PART changes nothing, and another checksum for that path gets `ERR deposited`. Only WITHDRAW removes parts. Parts may share a checksum, but a main file may not (`ERR duplicate`). A PART or PLACE that would give two files one name at a location gets `ERR taken`. A new part makes the work's copies `unverified` until it's reported.
 
-A part is never followed by itself. When a sweep finds the main file's name gone or `misfiled`, and its checksum under other names that aren't in ignored folders, the copy moves to the one where the most parts match, or the first by name of those that tie. It stays if more parts match where it is, or if the work has parts and none of them matches at any of those names. A main file whose name has gone is then `elsewhere`.
+A part is never followed by itself. When a sweep finds the main file's name gone or holding another work's main file, and its checksum under other names that aren't in ignored folders, the copy moves to the one where the most parts match, or the first by name of those that tie. It stays if more parts match where it is, or if the work has parts and none of them matches at any of those names. A main file whose name has gone is then `elsewhere`. If its name holds any part's checksum, as when it's cut to nothing and some work has an empty part, the copy stays and the file is `misfiled`.
 
 This has its limits:
 - One matching part is enough, even a blank page that many books have. A copy that has moved doesn't go back when its old folder returns, so PLACE it again.
 - A folder that moves with no part that matches, or with a damaged main file, isn't followed, and needs a PLACE.
+- A main file that's both moved and damaged can still be followed to a spare, even in a work that has no parts. The bad file is then only a stray.
 
 ### Ignored folders
 Scanners report a disk's trash and snapshots too. A curator can have up to 32 folders ignored at each location:
@@ -139,7 +140,7 @@ If the bad file has no source, the line still ends `no_source`. A good file that
 
 To clear it, decide which work keeps the name, and give the other copy a name of its own, as in `PLACE atlas vault atlas.tar`. If the file is that work's, move it there too, or the next complete sweep will follow it back. If it's not, restore that work there from a good copy, which `WORK atlas` shows: a copy whose new name has no report is `unverified`, and isn't in REPAIRS until a sweep finds it bad.
 
-The ordinary proposal returns as soon as the name is one file's alone. That also happens if you UNPLACE the other copy or WITHDRAW its work, or if you only move its file and a complete sweep finds it.
+The ordinary proposal returns as soon as the name is one file's alone. That also happens if you UNPLACE the other copy or WITHDRAW its work, or if you only move its file and a complete sweep follows it. No sweep does while the shared name holds a part, so that needs the PLACE.
 
 ## What's proved, and what's tested
 The proofs take the store's word for what its tables and indexes do, and say nothing of how long a request takes, or of a call that panics. Settling is the work that follows END, which finds the renamed and missing files.
@@ -158,9 +159,9 @@ The proofs take the store's word for what its tables and indexes do, and say not
 **Proved of the functions that carry out requests.** That each request reaches its function with the right arguments is only tested.
 - A sweep begins exactly when the last is over, and only the open one can be abandoned. It takes its reports only in order, and ends only when the scanner's total is the number that arrived. The next report is always saved as it was parsed, quota permitting.
 - When settling reaches a copy, each file that the sweep should have found and didn't shows as missing or elsewhere at once.
-- A copy that was placed before the sweep began moves exactly when its main file's name has gone or is `misfiled`, and there's a name to move to. That's one outside the ignored folders, where the sweep found the main file's checksum and at least as many of the parts match, which can't be none if the work has parts. It takes the name where the most match.
+- A copy that was placed before the sweep began moves exactly when its main file's name has gone or holds another work's main file, and there's a name to move to. That's one outside the ignored folders, where the sweep found the main file's checksum and at least as many of the parts match, which can't be none if the work has parts. It takes the name where the most match.
 - A sweep never moves a work that has parts to a name where it found none of them good.
-- A copy never moves while the sweep shows its main file as `damaged` or `unreadable`. It can still move to a good spare if the main file was damaged and also renamed, or was cut to nothing while any work has an empty part. The bad file is then only a stray.
+- A sweep never moves a copy while it finds a file at the main file's name, even one that's damaged, unreadable or the same as a part, unless that has the checksum of another work's main file.
 - A sweep never moves a main file into a folder that its location ignores at that moment, and no other location's ignored folders affect whether it moves.
 - An IGNORE that's accepted saves just the folders that were given, each once and in order, and changes no copy, no report and no other location's folders.
 - A copy's condition is the worst of its files'.

@@ -107,7 +107,7 @@ pub fn add_part(edit state: State, id: Label, path: FileName, checksum: Checksum
     return
   }
 
-  if state.works.find(it => it.checksum, checksum) is not none { fail Rejection.duplicate }
+  if state.has_main_with(checksum) { fail Rejection.duplicate }
   for replica in work.copies {
     if state.is_claimed(replica.location, reportable_name(replica.name, path)) {
       fail Rejection.taken

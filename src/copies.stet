@@ -80,7 +80,7 @@ pub fn Work.is_missing_at(self, location: Str) -> Bool {
 // What's known of one copy's main file when a sweep has ended.
 pub data Search {
   at_name: Sighting?,         // the latest report on the file that has the copy's name
-  is_name_reused: Bool,       // whether that file has another deposited file's checksum
+  is_other_main: Bool,        // whether that file has the checksum of another work's main file
   is_found: Bool,             // whether this sweep found the work's checksum, in any folder
   matching_name: FileName?,   // such a file, where the copy may go
   has_more_parts_here: Bool,  // whether more parts match where the copy is than beside that file
@@ -105,15 +105,15 @@ pub fn Replica.after_sweep(self, sweep: Sweep, search: Search) -> Replica {
   }
 
   // **Renaming.** A copy takes only the name of a file that matches, and never to hide damage. It
-  // always does if its own name has gone, or another deposited file has taken it, unless fewer of
-  // its parts would match.
+  // always does if its own name has gone, or another work's main file has taken it, unless fewer
+  // of its parts would match.
   claim result.name == @name or search.matching_name == some(result.name)
-  claim if (was_at_name and not search.is_name_reused) or search.has_more_parts_here {
+  claim if (was_at_name and not search.is_other_main) or search.has_more_parts_here {
     result.name == @name
   }
 
   claim if is_covered
-      and (not was_at_name or search.is_name_reused)
+      and (not was_at_name or search.is_other_main)
       and not search.has_more_parts_here {
     if search.matching_name is some(name) {
       result.name == name and result.former_name == some(@name)
@@ -132,7 +132,7 @@ pub fn Replica.after_sweep(self, sweep: Sweep, search: Search) -> Replica {
   }
 
   if search.matching_name is some(name)
-      and (not is_name_found or search.is_name_reused)
+      and (not is_name_found or search.is_other_main)
       and not search.has_more_parts_here {
     return Replica { ..self, name, former_name: @name, is_missing: false, is_elsewhere: false }
   }

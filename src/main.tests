@@ -992,6 +992,10 @@ test "a main file that's renamed over its own part shares that name" {
     expect_repairs(["atlas vault atlas/p1 misfiled shares_name atlas"])
     sweep_books("vault", ["atlas/mets.xml"], [])
     expect_repairs(["atlas vault atlas/p1 misfiled shares_name atlas"])
+
+    // Its name now holds a part, so it isn't followed back.
+    sweep_books("vault", [], [])
+    expect_repairs(["atlas vault atlas/p1 misfiled shares_name atlas"])
     apply(["PLACE atlas vault atlas/mets.xml"])
     expect_repairs([])
   })

@@ -188,10 +188,9 @@ spec fn is_settled(
     return settled.is_missing and after.known_of(id, settled, main).sighting is none
   }
 
-  known = before.known_of(id, replica, main)
-  was_at_name = known.sighting?.sweep == some(sweep.number)
+  was_at_name = before.known_of(id, replica, main).sighting?.sweep == some(sweep.number)
   if settled.is_missing { return false }
-  if was_at_name and not known.is_name_reused {
+  if not may_leave(before, replica, deposited) {
     return settled.name == replica.name and not settled.is_elsewhere
   }
 
@@ -278,8 +277,7 @@ fn settle_copy(edit state: State, id: Str, location: Str, sweep: Sweep) {
   position = work.position_at(location) else panic("the index has only works that are placed here")
   replica = work.copies[position]
   parts = state.parts_of(id)
-  settled =
-    replica.after_sweep(sweep, search(state, id, replica, work.main_file(), parts, sweep.number))
+  settled = replica.after_sweep(sweep, search(state, replica, work.checksum, parts, sweep.number))
 
   settle_parts(edit state, id, settled, parts, sweep)
 
@@ -295,24 +293,28 @@ fn settle_copy(edit state: State, id: Str, location: Str, sweep: Sweep) {
 // part.
 fn search(
   state: State,
-  id: Str,
   replica: Replica,
-  main: Record,
+  deposited: Str,
   parts: [(FileName, Part)],
   sweep: Int,
 ) -> Search {
   location = replica.location
-  known = state.evidence(id, replica, main)
+  at_name = state.files.get((location, replica.name))
+
+  // A part's checksum is no sign of a rename, since a file that's cut to nothing has an empty
+  // one's.
+  is_other_main =
+    at_name?.checksum is some(checksum) and checksum != deposited and state.has_main_with(checksum)
   unmatched = Search {
-    at_name: known.sighting,
-    is_name_reused: known.is_name_reused,
+    at_name,
+    is_other_main,
     is_found: false,
     matching_name: none,
     has_more_parts_here: false,
   }
 
-  if known.sighting?.sweep == some(sweep) and not known.is_name_reused { return unmatched }
-  found = state.names_found_with(location, main.checksum, sweep)
+  if at_name?.sweep == some(sweep) and not is_other_main { return unmatched }
+  found = state.names_found_with(location, deposited, sweep)
   if found.is_empty() { return unmatched }
 
   // A file in an ignored folder isn't followed, but the sweep did find it, so it isn't missing.

@@ -366,6 +366,12 @@ pub spec fn State.is_main_checksum(self, checksum: Str) -> Bool {
   any id: Text { @works.row(id) is some(work) and work.checksum == checksum }
 }
 
+pub fn State.has_main_with(self, checksum: Str) -> Bool {
+  claim result == @is_main_checksum(checksum)
+
+  @works.find(it => it.checksum, checksum) is not none
+}
+
 pub spec fn State.is_deposited(self, checksum: Str) -> Bool {
   @is_main_checksum(checksum)
     or any key: (Text, FileName) { @parts.row(key) is some(part) and part.checksum == checksum }
