@@ -1443,6 +1443,29 @@ test "a main file is followed if its name holds another work's, even one that is
   })
 }
 
+// ## A curator's slips
+
+test "a point of failure that has a comma is refused, and the location is left as it was" {
+  with_atlas_and_map(() => {
+    before = ask("ann", "LOCATIONS")
+    expect before.lines().map(line => line.words().filter(word => not word.contains(":")).join(" "))
+      == ["OK 2", "cloud 1 complete 4 east", "vault 1 complete 4 west"]
+    for request in [
+      "LOCATION cloud west,robot-2",
+      "LOCATION cloud west, robot-2",
+      "LOCATION annex ,",
+      "LOCATION cloud{" point".repeat(32)} west,",
+    ] {
+      expect ask("ann", request) == "ERR bad"
+    }
+
+    expect ask("ann", "LOCATIONS") == before
+    apply(["LOCATION cloud west robot-2", "LOCATION annex,north"])
+    expect ask("ann", "RISKS")
+      == "OK 2 2\natlas independent=1 needed=2 intact=2\nmap independent=1 needed=2 intact=2"
+  })
+}
+
 // ## Clients at the same time, and trouble with the machine
 
 fn ask_at_once(name: Str, requests: [Str]) -> List<Text> {
