@@ -866,3 +866,37 @@ test "two points of failure are one exactly when they have the same letters" (
   independent = if others == letters { 4 } else { 5 }
   expect server.ask("WORK atlas").starts_with("OK 5 atlas independent={independent} ")
 }
+
+// What a curator may put between two points of failure, or at either end of the list.
+table Separator | text: Str {
+  space         | " "
+  comma         | ","
+  comma_space   | ", "
+  space_comma   | " ,"
+}
+
+// Each point comes after its separator.
+data Listed { points: [(Separator, Point)?; 2], end: Separator }
+
+fn Listed.text(self) -> Text {
+  words = @points.filter_map(item => item).map(((before, point)) => "{before.text}{point.name}")
+  "{words.join("")}{@end.text}"
+}
+
+test "however its points are listed, a location is refused or shares the ones that were meant" (
+  at_annex: Listed,
+  at_vault: Point,
+) {
+  var server = Server {}
+  for step in healthy_library() + [Step.declare(:vault, at_vault, none)] { _ = server.apply(step) }
+
+  before = server.ask("LOCATIONS")
+  reply = server.ask("LOCATION annex {at_annex.text()}")
+  if at_annex.text().contains(",") {
+    expect reply == "ERR bad\n" and server.ask("LOCATIONS") == before
+  } else {
+    is_shared = at_annex.points.any(item => item is some((_, point)) and point == at_vault)
+    expect reply == "OK\n"
+    expect server.ask("WORK atlas").contains(" independent={if is_shared { 4 } else { 5 }} ")
+  }
+}
