@@ -44,6 +44,7 @@
 - Reports on files that a complete sweep didn't find are forgotten. A complete sweep of no files declares all of the location's files missing.
 - A work has one copy at a location at most, and a curator can't give two files there the same name. A sweep can, since it follows a main file even to a name that another file has, and the parts go with it.
 - Points of failure are compared without regard to case, invisible characters, or whether an accent was typed as one character or two. Case goes by Unicode's default rules, so the Turkish `I` and `ı` differ. The names of works, locations and files are compared exactly.
+- The comma that a point of failure can't have is the ASCII one. A location's own name may have one.
 - A location can't be removed. To retire one, unplace its copies.
 - Works that tie in the ranking go by name, and sources that tie go by location. Each page is worked out afresh, so lines can move between pages.
 - `--max-files` counts names and not their bytes, and the operator sets it to fit the memory. If it's too large, one scanner can stop the others adding files, and only a complete sweep of its own frees what it stored.

@@ -73,7 +73,7 @@ To confirm a repair without waiting for a whole sweep, report the file again in 
 ### Curators
 | Request | |
 |-|-|
-| `LOCATION location point…` | Declares a location and its points of failure, such as a building or a tape robot, in place of those that it had |
+| `LOCATION location point…` | Declares a location and its points of failure, such as a building or a tape robot, in place of those that it had. Put spaces between them, since a point with a comma gets `ERR bad` |
 | `IGNORE location folder…` | Sets the location's ignored folders, in place of those that it had. With no folders, it clears them |
 | `DEPOSIT work checksum needed` | Adds a deposit record, or changes how many independent copies the work needs |
 | `PART work path checksum` | Adds another file to the work, before or after PLACE |
@@ -90,6 +90,8 @@ To confirm a repair without waiting for a whole sweep, report the file again in 
 The last four reply `OK n total`, and list 100 lines unless you ask for more, up to 10,000.
 
 `independent` counts healthy copies, and those that share a point of failure as one. `intact` counts every healthy or stale copy. RISKS and REPAIRS put first the works with the fewest independent copies, then the fewest intact, and then the most needed. A work's lines in REPAIRS go by location, and then as in PARTS. The source is the same file in another copy, whatever that copy's other files are like: the healthy one that was verified last, or failing that a stale one.
+
+The server can't recognize a misspelled point of failure. `east-wing` and `eastwing` are two points, so copies that share that building would count as two. After a LOCATION, compare the spellings in LOCATIONS. Look there too for commas that were saved before they were refused, since `west,robot-2` is still one point.
 
 Each file has its own condition. A copy's, which WORK shows and the counts go by, is the first in this table that any of its files has.
 
@@ -175,7 +177,7 @@ The proofs take the store's word for what its tables and indexes do, and say not
 - That carrying out every proposal in REPAIRS leaves those files healthy, and all others as they were.
 - The replies to WORK, PARTS, IGNORED and STRAYS, including that STRAYS leaves out just its own location's ignored folders. Also the sweeps in LOCATIONS, that UNPLACE removes its copy, and how ties between sources or renamed files are broken.
 
-**Only tested, on generated cases:** that the different ways to type a point of failure count as one point, and that a location within its quota can be swept however its files change between complete sweeps.
+**Only tested, on generated cases:** that the different ways to type a point of failure count as one point, that a list of them is refused if it has a comma, and that a location within its quota can be swept however its files change between complete sweeps.
 
 **Only tested, by example:** checking a token, the limit on wrong tries, that a good token or a curator's valid request is accepted, reading a request's words, the spelling of names, folders and checksums, the quotas, and that the recent period comes from the clock and `--recent-days`. Races, and that whatever was confirmed survives a crash, a power failure or a full disk, are tested on a simulated machine. test/library.py takes the built server through an audit of 20,000 works, one of 40 books of 500 files, a book with the most parts and copies, and a location that ignores the most folders.
 

@@ -20,8 +20,11 @@ pub fn label(word: Str) -> Label? {
   if word.chars.all(is_plain) { Label.of(word) } else { none }
 }
 
-// A point of failure is kept and shown in lower case, but compared by its key.
-pub fn point_of_failure(word: Str) -> Label? { label(unicode.lower(word)) }
+// A point of failure is kept and shown in lower case, but compared by its key. A word with a comma
+// is likely to be a list, whose points would match no other location's.
+pub fn point_of_failure(word: Str) -> Label? {
+  if word.has(',') { none } else { label(unicode.lower(word)) }
+}
 
 // What all the ways to type one point of failure have in common.
 pub type PointKey = distinct Text

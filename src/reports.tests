@@ -1,5 +1,6 @@
 // Compares the reports with a plain model of README.md's rules, which uses none of the real code.
 import ./access { Role }
+import ./catalog
 import ./commands
 import ./health
 import ./protocol
@@ -899,4 +900,16 @@ test "however its points are listed, a location is refused or shares the ones th
     expect reply == "OK\n"
     expect server.ask("WORK atlas").contains(" independent={if is_shared { 4 } else { 5 }} ")
   }
+}
+
+// ## What earlier builds saved
+
+test "a saved point of failure that has a comma is still one point" {
+  var server = Server {}
+  for step in healthy_library() + [Step.declare(:tape, :main, none)] { _ = server.apply(step) }
+
+  catalog.declare_location(edit server.state, "annex", ["main,robot"])
+  catalog.declare_location(edit server.state, "vault", ["main,robot"])
+  expect server.ask("LOCATIONS").ends_with(" main,robot\n")
+  expect server.ask("WORK atlas").contains(" independent=4 ")
 }
