@@ -73,8 +73,9 @@ def timed(what):
     print(f"{time.monotonic() - began:7.2f} s  {what}", flush=True)
 
 
-def sweep(location, files):
+def sweep(location, files, patience=600):
     scanner = Client(location)
+    scanner.socket.settimeout(patience)
     number = scanner.ask("BEGIN").split()[1]
     scanner.send(f"FILE {number} {i + 1} {file}" for i, file in enumerate(files))
     assert scanner.ask(f"END {number} {len(files)}") == "OK"
@@ -239,6 +240,22 @@ def check_largest_book():
         curator.apply(["WITHDRAW tome"])
 
 
+def check_lost_empty_files(keeps_main_files):
+    """1,000 books are swept before their parts are listed, and then lose their empty files."""
+    curator, books, empty = Client("ann"), range(1_000), "d41d8cd98f00b204e9800998ecf8427e"
+    pages = [(book, f"p{page}.txt") for book in books for page in range(20)]
+    main_files = [f"m{book} b{book}/mets.xml" for book in books]
+    curator.apply(["LOCATION vault"] + [f"DEPOSIT b{book} m{book} 1" for book in books])
+    curator.apply([f"PLACE b{book} vault b{book}/mets.xml" for book in books])
+    sweep("vault", main_files + [f"{empty} b{book}/{path}" for book, path in pages])
+    curator.apply([f"PART b{book} {path} {empty}" for book, path in pages])
+
+    first, total = ("p0.txt", "20000") if keeps_main_files else ("mets.xml", "21000")
+    with timed(f"a sweep that has lost {total} files, of which 20000 are empty"):
+        sweep("vault", main_files if keeps_main_files else [], patience=20)
+    assert curator.page("REPAIRS 1") == ([f"b0 vault b0/{first} missing no_source"], total)
+
+
 server = start()
 try:
     audit()
@@ -262,5 +279,11 @@ try:
     check_ignored_folders()
     server.terminate()
     assert server.wait(30) == 0
+
+    for keeps_main_files in [True, False]:
+        server = start(f"empty-{keeps_main_files}")
+        check_lost_empty_files(keeps_main_files)
+        server.terminate()
+        assert server.wait(30) == 0
 finally:
     server.kill()
