@@ -4,6 +4,7 @@
 Usage: PROGRAM=… PORT=… library.py [WORKS], in an empty folder.
 """
 import hashlib
+import itertools
 import os
 import socket
 import subprocess
@@ -35,6 +36,16 @@ def start(data="data"):
     )
     assert server.stdout.readline().startswith(b"listening")
     return server
+
+
+@contextmanager
+def running(data):
+    server = start(data)
+    try:
+        yield
+    finally:
+        server.kill()
+        server.wait()
 
 
 class Client:
@@ -71,6 +82,12 @@ def timed(what):
     began = time.monotonic()
     yield
     print(f"{time.monotonic() - began:7.2f} s  {what}", flush=True)
+
+
+def time_of(function, *arguments):
+    began = time.monotonic()
+    function(*arguments)
+    return time.monotonic() - began
 
 
 def sweep(location, files, patience=600):
@@ -256,6 +273,41 @@ def check_lost_empty_files(keeps_main_files):
     assert curator.page("REPAIRS 1") == ([f"b0 vault b0/{first} missing no_source"], total)
 
 
+def check_settling_time(order, loss):
+    """However a library was built, settling its losses costs about as much as reporting them did.
+
+    The bound is loose, for a busy machine. A search through the old reports costs 200 times as much.
+    """
+    books, data = range(500), f"{'-'.join(order)} {loss}"
+    pages = [(book, f"p{page}") for book in books for page in range(20)]
+    main_files = [f"m{book} b{book}/mets.xml" for book in books]
+    blank_pages = [f"blank b{book}/{path}" for book, path in pages]
+    requests = {
+        "PLACE": [f"PLACE b{book} vault b{book}/mets.xml" for book in books],
+        "PART": [f"PART b{book} {path} blank" for book, path in pages],
+    }
+    kept = {
+        "every file": [],
+        "the blank pages": main_files,
+        "all but one book's blank pages": main_files + blank_pages[-20:],
+    }[loss]
+
+    with running(data):
+        curator = Client("ann")
+        curator.apply(["LOCATION vault"] + [f"DEPOSIT b{book} m{book} 1" for book in books])
+        for step in order:
+            if step == "sweep":
+                reporting = time_of(sweep, "vault", main_files + blank_pages)
+            else:
+                curator.apply(requests[step])
+
+    with running(data):
+        settling = time_of(sweep, "vault", kept)
+        assert settling < 2 + 20 * reporting, (order, loss, settling, reporting)
+        lost = len(main_files + blank_pages) - len(kept)
+        assert Client("ann").page("REPAIRS 1")[1] == str(lost)
+
+
 server = start()
 try:
     audit()
@@ -279,11 +331,14 @@ try:
     check_ignored_folders()
     server.terminate()
     assert server.wait(30) == 0
-
-    for keeps_main_files in [True, False]:
-        server = start(f"empty-{keeps_main_files}")
-        check_lost_empty_files(keeps_main_files)
-        server.terminate()
-        assert server.wait(30) == 0
 finally:
     server.kill()
+
+for keeps_main_files in [True, False]:
+    with running(f"empty-{keeps_main_files}"):
+        check_lost_empty_files(keeps_main_files)
+
+with timed("every order of building a library, with each loss"):
+    for order in itertools.permutations(["PLACE", "PART", "sweep"]):
+        for loss in ["every file", "the blank pages", "all but one book's blank pages"]:
+            check_settling_time(order, loss)
