@@ -15,9 +15,9 @@ Each scanner's token is listed under the name of its location. Make real tokens 
 | `--recent-days N` | 90 | How long a verified copy counts for |
 | `--max-files N` | 10,000,000 | How many files one location may have |
 
-The census is held in memory too. A million works with three copies each took 1.6 GB, and 13 s to restart. The server took 40,000 reports a second, and RISKS and REPAIRS took 1 to 4 s, while other clients carried on. Books of 500 pages load and sweep about as fast as that many single files. Very deep folders are slow: placing 10,000 parts took 0.07 s under 20 folders, 1 s under 300 and a minute under 3,400, and other writes wait meanwhile.
+The census is held in memory too. A million works with three copies each took 1.6 GB, and 13 s to restart. The server took 40,000 reports a second, and RISKS and REPAIRS took 1 to 4 s, while other clients carried on. Books of 500 pages load and sweep about as fast as that many single files, and END settles about 90,000 lost parts a second, even if they're identical. Where a location has more than 16 files with one checksum, the rest are reported about half as fast. Very deep folders are slow: placing 10,000 parts took 0.07 s under 20 folders, 1 s under 300 and a minute under 3,400, and other writes wait meanwhile.
 
-Data from before PART or IGNORE still opens. A build from before PART won't open a census that has parts, and one from before IGNORE won't open it while any folder is ignored.
+Data that any earlier build saved still opens, though the first sweep after an upgrade may take its reports half as fast. Back the data up first, since an earlier build won't open what this one has saved.
 
 `--max-files` counts names and not their bytes, so set it to fit the memory. Each location may keep up to twice that many names, since old ones stay until a sweep ends. If the quota is too large, one scanner can use up the memory.
 
@@ -179,7 +179,7 @@ The proofs take the store's word for what its tables and indexes do, and say not
 
 **Only tested, on generated cases:** that the different ways to type a point of failure count as one point, that a list of them is refused if it has a comma, and that a location within its quota can be swept however its files change between complete sweeps.
 
-**Only tested, by example:** checking a token, the limit on wrong tries, that a good token or a curator's valid request is accepted, reading a request's words, the spelling of names, folders and checksums, the quotas, and that the recent period comes from the clock and `--recent-days`. Races, and that whatever was confirmed survives a crash, a power failure or a full disk, are tested on a simulated machine. test/library.py takes the built server through an audit of 20,000 works, one of 40 books of 500 files, a book with the most parts and copies, and a location that ignores the most folders.
+**Only tested, by example:** checking a token, the limit on wrong tries, that a good token or a curator's valid request is accepted, reading a request's words, the spelling of names, folders and checksums, the quotas, and that the recent period comes from the clock and `--recent-days`. Races, and that whatever was confirmed survives a crash, a power failure or a full disk, are tested on a simulated machine. test/library.py takes the built server through an audit of 20,000 works, one of 40 books of 500 files, a book with the most parts and copies, and a location that ignores the most folders. It also times END when identical parts are lost, for each order of PLACE, PART and the first sweep.
 
 ## The code
 - **talk** handles a connection, with **access** for sign-in and **protocol** and **names** for parsing.

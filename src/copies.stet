@@ -1,4 +1,5 @@
 // A work, and its copies.
+import server/store
 import ./folders
 import ./names { Checksum, FileName, Label }
 import ./sweeps { Sweep }
@@ -57,8 +58,10 @@ pub data Sighting {
   checksum: Checksum?,
   sweep: Size,
   at: Moment,
-  is_common: Bool = false,  // whether several parts had its checksum, which only chooses its index
+  is_among_few: Bool = false,  // which only chooses its index in `FileIndexes`
 }
+
+pub Sighting is store.Row { removed = ["is_common"] }
 
 pub fn Work.position_at(self, location: Str) -> Int? {
   @copies.find_where(replica => replica.location == location)

@@ -38,13 +38,15 @@ pub fn record(edit state: State, location: Str, report: FileReport, now: Moment,
 
   var site = state.location(location)
   site.sweep.count_report(report.sweep, report.position)
-  is_new = not state.files.has((location, report.name))
-  if is_new and not has_room(state.files.count_under(location), report.position, max_files) {
+  earlier = state.files.get((location, report.name))
+  if earlier is none
+      and not has_room(state.files.count_under(location), report.position, max_files) {
     fail Rejection.quota
   }
 
-  is_common = report.checksum is some(checksum) and state.is_common(checksum)
-  sighting = Sighting { checksum: report.checksum, sweep: report.sweep, at: now, is_common }
+  is_among_few =
+    report.checksum is some(checksum) and state.fits_among_few(location, checksum, earlier)
+  sighting = Sighting { checksum: report.checksum, sweep: report.sweep, at: now, is_among_few }
   state.files.put((location, report.name), sighting)
   state.locations.put(location, site)
 }

@@ -69,17 +69,20 @@ pub PartIndexes is store.Indexes<(Text, FileName), Part> {
 fn path_key(path: Str) -> Str { path.last_bytes(500) }
 
 // A report is in one of these, by its location and checksum. Every book may have the same blank
-// page, and a search for that mustn't have to pass all that earlier sweeps reported. So a common
-// file goes by its sweep too. The rest don't, since each report would then have to move its key.
-pub data FileIndexes { checksum: store.Index<(Text, Text)>, common: store.Index<(Text, Text, Int)> }
+// page, and a search for that mustn't have to pass all that earlier sweeps reported, so a report
+// goes by its sweep too. But a sweep that moves every key takes twice as long. So the first few
+// reports of each checksum, which is nearly all reports, go without.
+pub data FileIndexes { few: store.Index<(Text, Text)>, by_sweep: store.Index<(Text, Text, Int)> }
+
+const max_few = 16
 
 pub FileIndexes is store.Indexes<(Text, Text), Sighting> {
   fn add_keys(edit self, key: (Text, Text), sighting: Sighting) {
     checksum = sighting.checksum else return
-    if sighting.is_common {
-      @common.add((key.0, checksum, sighting.sweep))
+    if sighting.is_among_few {
+      @few.add((key.0, checksum))
     } else {
-      @checksum.add((key.0, checksum))
+      @by_sweep.add((key.0, checksum, sighting.sweep))
     }
   }
 }
@@ -426,17 +429,19 @@ pub fn State.evidence(self, id: Str, replica: Replica, file: Record) -> Evidence
   Evidence { absence, sighting, is_name_reused }
 }
 
-pub fn State.is_common(self, checksum: Str) -> Bool {
-  @parts.size() > 0 and @parts.count_by(it => it.checksum, checksum) > 1
+// Whether a report of this checksum may be among the few, given the report that it replaces.
+pub fn State.fits_among_few(self, location: Str, checksum: Str, earlier: Sighting?) -> Bool {
+  (earlier is some(seen) and seen.is_among_few and seen.checksum is some(same) and same == checksum)
+    or @files.count_by(it => it.few, (location, checksum)) < max_few
 }
 
 // Whether a sweep found this checksum under any name.
 fn State.has_found(self, location: Str, checksum: Str, sweep: Int) -> Bool {
   claim result == any name: Text { @was_found(location, name, checksum, sweep) }
 
-  for _ in @files.all_with_key(it => it.common, (location, checksum, sweep)) { return true }
+  for _ in @files.all_with_key(it => it.by_sweep, (location, checksum, sweep)) { return true }
 
-  for row in @files.all_with_key(it => it.checksum, (location, checksum)) {
+  for row in @files.all_with_key(it => it.few, (location, checksum)) {
     if row.value().sweep == sweep { return true }
   }
 
@@ -452,12 +457,12 @@ pub fn State.names_found_with(self, location: Str, checksum: Str, sweep: Int) ->
     }
   }
 
-  var keys = @files.all_with_key(it => it.common, (location, checksum, sweep)).keys()
+  var keys = @files.all_with_key(it => it.by_sweep, (location, checksum, sweep)).keys()
   prove every key in keys {
     key.0 == location and @was_found(location, key.1, checksum, sweep)
   }
 
-  keys.append(@files.all_with_key(it => it.checksum, (location, checksum)).keys())
+  keys.append(@files.all_with_key(it => it.few, (location, checksum)).keys())
   prove every key in keys {
     key.0 == location
       and @files.row(key) is some(seen)
