@@ -1466,6 +1466,26 @@ test "a point of failure that has a comma is refused, and the location is left a
   })
 }
 
+test "a part's path can't begin with a slash, or have a piece that's just one or two dots" {
+  with_atlas_and_map(() => {
+    for path in ["./p1", "%2E%2Fp1", "/p1", "../p1", "ocr/./p1", "ocr/.."] {
+      expect ask("ann", "PART atlas {path} c2") == "ERR bad"
+    }
+
+    expect ask("ann", "PART codex ./p1 c2\nPART atlas ./p1 bb") == "ERR bad\nERR bad"
+    expect ask("ann", "RISKS") == "OK 0 0"
+    apply(["PART atlas .p1 c2", "PART atlas ocr../p1 c2", "PART atlas ocr/.../p1 c2"])
+  })
+}
+
+test "the names in PLACE, FILE and IGNORE may have such slashes and dots" {
+  with_atlas_and_map(() => {
+    apply(["PLACE map vault /maps/./map.tar", "IGNORE vault ../ /tmp/"])
+    sweep("vault", atlas_whole + ["bb /maps/./map.tar", "ee ../x", "ee ./x"])
+    expect ask("ann", "RISKS\nSTRAYS vault") == "OK 0 0\nOK 1 1\n./x ee"
+  })
+}
+
 // ## Clients at the same time, and trouble with the machine
 
 fn ask_at_once(name: Str, requests: [Str]) -> List<Text> {
