@@ -902,6 +902,70 @@ test "however its points are listed, a location is refused or shares the ones th
   }
 }
 
+// ## The spelling of paths
+
+table Piece  | text: Str {
+  empty      | ""
+  here       | "."
+  up         | ".."
+  three_dots | "..."
+  hidden     | ".p1"
+  dotted     | "ocr.."
+  plain      | "p1"
+}
+
+// The name that a scanner gives the file that's reached by this path, from the folder atlas/. Any
+// empty piece after the first is kept, as it is in a cloud store.
+fn name_on_disk(path: [Piece]) -> Text {
+  var steps: List<Str> = if path[0] is :empty { [""] } else { ["atlas"] }
+  for piece in path {
+    match piece {
+      :here => {}
+      :up => _ = steps.pop()
+      else => steps.push(piece.text)
+    }
+  }
+
+  steps.join("/")
+}
+
+test "however its path is written, a part is accepted exactly if a scanner will find it" (
+  first: Piece,
+  middle: [Piece?; 2],
+  last: Piece,
+  is_one_piece: Bool,
+  dot_is_escaped: Bool,
+  slash_is_escaped: Bool,
+) {
+  pieces = if is_one_piece {
+    List.filled(1, first)
+  } else {
+    [first] + middle.filter_map(piece => piece) + [last]
+  }
+
+  path = pieces.map(piece => piece.text).join("/")
+  if path.is_empty() { return }
+  written = path
+    .replace(".", if dot_is_escaped { "%2e" } else { "." })
+    .replace("/", if slash_is_escaped { "%2F" } else { "/" })
+
+  var server = Server {}
+  for line in ["LOCATION vault", "DEPOSIT atlas aa 1", "PLACE atlas vault atlas/mets.xml"] {
+    expect server.ask(line) == "OK\n"
+  }
+
+  name = name_on_disk(pieces)
+  is_findable = name == "atlas/{path}"
+  expect server.ask("PART atlas {written} c1") == if is_findable { "OK\n" } else { "ERR bad\n" }
+
+  _ = server.apply(:begin(:vault))
+  for file in ["aa atlas/mets.xml", "c1 {name}"] {
+    _ = server.scan(:vault, "FILE", count_error: 1, file: file)
+  }
+
+  expect server.ask("RISKS") == "OK 0 0\n"
+}
+
 // ## What earlier builds saved
 
 test "a saved point of failure that has a comma is still one point" {
