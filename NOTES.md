@@ -20,10 +20,10 @@
 
 ## Other rules
 - A work is a main file and up to 10,000 parts. No other deposited file can have a main file's checksum, since nothing would say which of them a renamed file is. Parts may share theirs, so a part is never followed by itself.
-- A PART that breaks several rules gets the first of `no_work`, `deposited`, `duplicate`, `taken` and `quota`.
+- A PART that breaks several rules gets the first of `bad` for its path or another argument, `no_work`, `deposited`, `duplicate`, `taken` and `quota`.
 - A PART or PLACE that would give a part a name of over 7,000 bytes gets `ERR bad`, since no scanner could report it. A sweep still follows a main file to such a folder, and those parts are then `missing` or `elsewhere`.
 - Another work's main file is known by its checksum alone, even if that work isn't placed at the location. So if a work's main file is empty, one that's cut to nothing can still be followed to a spare.
-- A path is joined to its folder as it's written, so `..` and a leading `/` mean nothing special.
+- In the names of PLACE, FILE and IGNORE, `.`, `..` and a leading `/` mean nothing special. Nor do they in a part's path that was saved before they were refused, which is joined to its folder as it's written. Repeating that PART gets `ERR bad`, and the part stays.
 - Sharing passes along a chain. If A shares a building with B, and B shares a tape robot with C, a work that's placed in all three counts one copy, even while B's is damaged. A location where the work isn't placed links nothing.
 - Each deposit record says how many copies are enough. Recent is 90 days, unless the operator sets another period.
 - A stale file is a source of last resort, when no copy has that file healthy.

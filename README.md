@@ -113,6 +113,8 @@ The file that DEPOSIT and PLACE name, such as a manifest, is the work's main fil
     PART atlas ocr/p1.txt md5:0cc175b9
     PLACE atlas vault books/atlas/mets.xml
 
+A path gets `ERR bad` if it begins with `/`, or if a piece of it between slashes is just `.` or `..`, even when that's written with `%XX`. So write a manifest's `./p1` as `p1`.
+
 Repeating a PART changes nothing, and another checksum for that path gets `ERR deposited`. Only WITHDRAW removes parts. Parts may share a checksum, but a main file may not (`ERR duplicate`). A PART or PLACE that would give two files one name at a location gets `ERR taken`. A new part makes the work's copies `unverified` until it's reported.
 
 A part is never followed by itself. When a sweep finds the main file's name gone or holding another work's main file, and its checksum under other names that aren't in ignored folders, the copy moves to the one where the most parts match, or the first by name of those that tie. It stays if more parts match where it is, or if the work has parts and none of them matches at any of those names. A main file whose name has gone is then `elsewhere`. If its name holds any part's checksum, as when it's cut to nothing and some work has an empty part, the copy stays and the file is `misfiled`.
@@ -177,7 +179,7 @@ The proofs take the store's word for what its tables and indexes do, and say not
 - That carrying out every proposal in REPAIRS leaves those files healthy, and all others as they were.
 - The replies to WORK, PARTS, IGNORED and STRAYS, including that STRAYS leaves out just its own location's ignored folders. Also the sweeps in LOCATIONS, that UNPLACE removes its copy, and how ties between sources or renamed files are broken.
 
-**Only tested, on generated cases:** that the different ways to type a point of failure count as one point, that a list of them is refused if it has a comma, and that a location within its quota can be swept however its files change between complete sweeps.
+**Only tested, on generated cases:** that the different ways to type a point of failure count as one point, that a list of them is refused if it has a comma, which paths PART refuses, and that a location within its quota can be swept however its files change between complete sweeps.
 
 **Only tested, by example:** checking a token, the limit on wrong tries, that a good token or a curator's valid request is accepted, reading a request's words, the spelling of names, folders and checksums, the quotas, and that the recent period comes from the clock and `--recent-days`. Races, and that whatever was confirmed survives a crash, a power failure or a full disk, are tested on a simulated machine. test/library.py takes the built server through an audit of 20,000 works, one of 40 books of 500 files, a book with the most parts and copies, and a location that ignores the most folders. It also times END when identical parts are lost, for each order of PLACE, PART and the first sweep.
 

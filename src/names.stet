@@ -71,6 +71,14 @@ pub fn file_name(word: Str) -> FileName? {
 
 pub fn folder_name(word: Str) -> FolderName? { FolderName.of(try file_name(word)) }
 
+// A part's path is joined to its folder as it's written. So it can't have what a file system would
+// resolve, or scanners would report the part under another name.
+pub fn part_path(word: Str) -> FileName? {
+  path = try file_name(word)
+  if path.starts_with("/") or path.split('/').any(piece => piece is "." | "..") { return none }
+  path
+}
+
 // Whether a character can be shown as it is, inside one word of a reply.
 fn is_plain(character: Char) -> Bool {
   not character.is_space() and not character.is_unsafe_to_print()

@@ -72,7 +72,7 @@ fn curator_request(words: [Str]) -> Request {
     ["LOCATION", name, ..] => :command(:location(label(name), words[2..].map(point_of_failure)))
     ["IGNORE", location, ..] => :command(:ignore(label(location), words[2..].map(folder_name)))
     ["DEPOSIT", id, sum, count] => :command(:deposit(label(id), checksum(sum), needed(count)))
-    ["PART", id, path, sum] => :command(:part(label(id), file_name(path), checksum(sum)))
+    ["PART", id, path, sum] => :command(:part(label(id), part_path(path), checksum(sum)))
     ["WITHDRAW", id] => :command(:withdraw(label(id)))
     ["PLACE", id, location, name] => :command(:place(label(id), label(location), file_name(name)))
     ["UNPLACE", id, location] => :command(:unplace(label(id), label(location)))
@@ -112,6 +112,8 @@ fn checksum(word: Str) -> Checksum { names.checksum(word) else fail Rejection.ba
 fn file_name(word: Str) -> FileName { names.file_name(word) else fail Rejection.bad }
 
 fn folder_name(word: Str) -> FolderName { names.folder_name(word) else fail Rejection.bad }
+
+fn part_path(word: Str) -> FileName { names.part_path(word) else fail Rejection.bad }
 
 fn number(word: Str) -> Size {
   Size.of(word.parse_digits(10) else fail Rejection.bad) else fail Rejection.bad

@@ -977,3 +977,15 @@ test "a saved point of failure that has a comma is still one point" {
   expect server.ask("LOCATIONS").ends_with(" main,robot\n")
   expect server.ask("WORK atlas").contains(" independent=4 ")
 }
+
+test "a saved part keeps a path that would now be refused, and its name at each location" {
+  var server = Server {}
+  for line in ["LOCATION vault", "DEPOSIT atlas aa 1"] { _ = server.ask(line) }
+
+  catalog.add_part(edit server.state, "atlas", "./p1", "c1")
+  expect server.ask("PART atlas ./p1 c1") == "ERR bad\n"
+  expect server.ask("PLACE atlas vault atlas/mets.xml") == "OK\n"
+  _ = server.apply(:begin(:vault))
+  _ = server.scan(:vault, "FILE", count_error: 1, file: "c1 atlas/./p1")
+  expect server.ask("PARTS atlas vault 1 1") == "OK 1 2\natlas/./p1 c1 healthy\n"
+}
