@@ -211,7 +211,7 @@ spec fn is_settled(
 
   there = before.matching_parts(replica.location, settled.name, parts, sweep.number)
   not settled.is_elsewhere
-    and may_move_to(after, replica.location, settled.name, deposited, parts, sweep)
+    and may_move_to(before, replica.location, settled.name, deposited, parts, sweep)
     and every name: FileName {
       if may_move_to(before, replica.location, name, deposited, parts, sweep) {
         before.matching_parts(replica.location, name, parts, sweep.number) <= there
@@ -278,6 +278,10 @@ fn settle_copy(edit state: State, id: Str, location: Str, sweep: Sweep) {
   replica = work.copies[position]
   parts = state.parts_of(id)
   settled = replica.after_sweep(sweep, search(state, replica, work.checksum, parts, sweep.number))
+  prove settled.name == replica.name
+    or parts.is_empty()
+    or state.matching_parts(location, settled.name, parts, sweep.number) > 0
+  proof a_match_is_a_good_part(state, id, settled, parts, sweep.number)
 
   settle_parts(edit state, id, settled, parts, sweep)
 

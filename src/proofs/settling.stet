@@ -1,6 +1,7 @@
-// Why each copy that a step settles is judged as it would have been when the step began.
+// The lemmas that settling's claims need.
 part of settling
 
+// Each copy that a step settles is judged as it would have been when the step began.
 proof fn absences_stay_shown(
   first: State,
   before: State,
@@ -23,4 +24,28 @@ proof fn absences_stay_shown(
   }
 
   claim after.has_only_shown_absences(first)
+}
+
+proof fn a_match_is_a_good_part(
+  state: State,
+  id: Str,
+  replica: Replica,
+  parts: [(FileName, Part)],
+  sweep: Int,
+) {
+  require state.are_parts_of(id, parts)
+  require state.locations.row(replica.location) is some(site) and site.sweep.number == sweep
+  claim if state.matching_parts(replica.location, replica.name, parts, sweep) > 0 {
+    has_good_part(state, id, replica)
+  }
+
+  count_range(
+    parts,
+    ((path, part)) => state.was_found(
+      replica.location,
+      folders.part_name(replica.name, path),
+      part.checksum,
+      sweep,
+    ),
+  )
 }
