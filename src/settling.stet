@@ -353,7 +353,6 @@ fn settle_parts(
 
   for done, (path, part) in parts {
     invariant only_forgets(state, old state, replica.location, sweep)
-    invariant keeps_other_absences(state, old state, id, replica.location)
     invariant every at in 0..done {
       is_part_settled(state, old state, id, replica, parts[at].0, parts[at].1)
     }

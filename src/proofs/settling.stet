@@ -38,14 +38,4 @@ proof fn a_match_is_a_good_part(
   claim if state.matching_parts(replica.location, replica.name, parts, sweep) > 0 {
     has_good_part(state, id, replica)
   }
-
-  count_range(
-    parts,
-    ((path, part)) => state.was_found(
-      replica.location,
-      folders.part_name(replica.name, path),
-      part.checksum,
-      sweep,
-    ),
-  )
 }
