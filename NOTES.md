@@ -1,7 +1,7 @@
 # Notes
 
 ## Open questions
-- What is a main file whose name has gone, and whose checksum a complete sweep found only in ignored folders? For now it's `elsewhere`, which has its line in REPAIRS, since rule 1 says that it isn't `missing`. So is such a part, as before.
+- Should PART also refuse a path that has an empty piece, as `ocr//p1` and `p1/` do? A cloud store can have such a name, but a scanner of a disk would never report it, and only WITHDRAW removes the part. For now it's accepted.
 
 ## Rules that always hold
 1. A file is declared missing only after a complete sweep fails to find it, under any name. The sweep must have begun after the copy was placed, and after the part was added, if it's a part.
@@ -37,7 +37,7 @@
 - A sweep goes by the folders that are ignored when settling reaches each copy. So an IGNORE that's sent during `settling` applies to the copies that are left.
 - Only the main file's name is passed over. When a sweep weighs the other names, a part that matches counts even if it's in an ignored folder.
 - Files in ignored folders are still stored, and count toward `--max-files`.
-- A good spare beside a damaged file is a stray, and the file stays damaged.
+- A good spare beside a damaged file is a stray, and the file stays damaged. A spare is never a source, so a line may end `no_source` while STRAYS shows one.
 - A file stays `missing` or `elsewhere` until its name is reported, the next complete sweep is settled, or its copy is placed under another name.
 - A file at a location where its work isn't placed is a stray, and doesn't count until a curator places it.
 - A file that a PLACE or a PART puts under a name that has been reported takes on that report.
@@ -45,6 +45,7 @@
 - A work has one copy at a location at most, and a curator can't give two files there the same name. A sweep can, since it follows a main file even to a name that another file has, and the parts go with it.
 - Points of failure are compared without regard to case, invisible characters, or whether an accent was typed as one character or two. Case goes by Unicode's default rules, so the Turkish `I` and `ı` differ. The names of works, locations and files are compared exactly.
 - The comma that a point of failure can't have is the ASCII one. A location's own name may have one.
+- A location that has a colon in its name gets its scanner's token in JSON, as in `SCANNERS={"TOKEN":"s3:eu"}`.
 - A location can't be removed. To retire one, unplace its copies.
 - Works that tie in the ranking go by name, and sources that tie go by location. Each page is worked out afresh, so lines can move between pages.
 - `--max-files` counts names and not their bytes, and the operator sets it to fit the memory. If it's too large, one scanner can stop the others adding files, and only a complete sweep of its own frees what it stored.

@@ -122,7 +122,7 @@ A part is never followed by itself. When a sweep finds the main file's name gone
 This has its limits:
 - One matching part is enough, even a blank page that many books have. A copy that has moved doesn't go back when its old folder returns, so PLACE it again.
 - A folder that moves with no part that matches, or with a damaged main file, isn't followed, and needs a PLACE.
-- A main file that's both moved and damaged can still be followed to a spare, even in a work that has no parts. The bad file is then only a stray.
+- A main file that's both moved and damaged can still be followed to a spare, which in a work that has parts needs one of them beside it. The bad file is then only a stray.
 
 ### Ignored folders
 Scanners report a disk's trash and snapshots too. A curator can have up to 32 folders ignored at each location:

@@ -1,4 +1,5 @@
 # Reviews
+The owner has answered both reviews below. The slow END is fixed, and questions 3, 7, 9 and 10 led to new rules, which README.md gives. The other questions are settled as the program has them.
 
 ## 2027-01-07, after ignored folders
 One bug was found, and it's one of speed. No wrong answer, lost data or panic was seen.
