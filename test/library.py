@@ -276,7 +276,7 @@ def check_lost_empty_files(keeps_main_files):
 def check_settling_time(order, loss):
     """However a library was built, settling its losses costs about as much as reporting them did.
 
-    The bound is loose, for a busy machine. A search through the old reports costs 200 times as much.
+    The bound is loose, for a busy machine. Searching the old reports costs 200 times as much.
     """
     books, data = range(500), f"{'-'.join(order)} {loss}"
     pages = [(book, f"p{page}") for book in books for page in range(20)]
