@@ -1,8 +1,5 @@
 # Notes
 
-## Open questions
-- Should PART also refuse a path that has an empty piece, as `ocr//p1` and `p1/` do? A cloud store can have such a name, but a scanner of a disk would never report it, and only WITHDRAW removes the part. For now it's accepted.
-
 ## Rules that always hold
 1. A file is declared missing only after a complete sweep fails to find it, under any name. The sweep must have begun after the copy was placed, and after the part was added, if it's a part.
 2. Copies that share a declared point of failure count as one.

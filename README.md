@@ -113,7 +113,7 @@ The file that DEPOSIT and PLACE name, such as a manifest, is the work's main fil
     PART atlas ocr/p1.txt md5:0cc175b9
     PLACE atlas vault books/atlas/mets.xml
 
-A path gets `ERR bad` if it begins with `/`, or if a piece of it between slashes is just `.` or `..`, even when that's written with `%XX`. So write a manifest's `./p1` as `p1`.
+A path gets `ERR bad` if it begins with `/`, or if a piece of it between slashes is just `.` or `..`, even when that's written with `%XX`. So write a manifest's `./p1` as `p1`. A path may have an empty piece, as `ocr//p1` does. It's kept as it's written, but a scanner of a disk will never report that name.
 
 Repeating a PART changes nothing, and another checksum for that path gets `ERR deposited`. Only WITHDRAW removes parts. Parts may share a checksum, but a main file may not (`ERR duplicate`). A PART or PLACE that would give two files one name at a location gets `ERR taken`. A new part makes the work's copies `unverified` until it's reported.
 
