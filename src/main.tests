@@ -10,18 +10,19 @@ with scenarios
 
 fn token(name: Str) -> Text { "{name}-0123456789abcdef" }
 
-fn with_server(scenario: fn()) { with_options(["--max-files", "5"], scenario) }
-
-fn with_options(options: [Str], scenario: fn()) {
+// Each setting is a flag, its value or a variable. A variable takes the place of the usual one.
+fn with_settings(settings: [Str], scenario: fn()) {
   scanners = ["vault", "annex", "cloud"].map(name => "{name}:{token(name)}").join(",")
-  settings: List<Text> = [
+  usual: List<Text> = [
     "--listen",
     "127.0.0.1:8090",
     "CURATORS=ann:{token("ann")}",
     "SCANNERS={scanners}",
   ]
-  scenarios.run(main, settings: settings.map(setting => setting[..]) + options, scenario)
+  scenarios.run(main, settings: usual.map(setting => setting[..]) + settings, scenario)
 }
+
+fn with_server(scenario: fn()) { with_settings(["--max-files", "5"], scenario) }
 
 // Sends lines on the named connection, which stays open, and returns the replies.
 fn send(connection: Str, lines: Str) -> Text {
@@ -51,9 +52,18 @@ test "only a curator's token lets a client change the catalog" {
   })
 }
 
-// All that a curator can see of the library in `with_library`.
+// All that a curator can see, of any work or location that these tests have.
 fn everything() -> Text {
-  ask("ann", "LOCATIONS\nWORK atlas\nWORK bible\nRISKS\nSTRAYS vault\nSTRAYS annex\nIGNORED vault")
+  works = ["atlas", "bible", "codex", "diary", "map"]
+  var requests: List<Text> = ["LOCATIONS", "RISKS", "REPAIRS"]
+  for work in works { requests.push("WORK {work}") }
+
+  for location in ["vault", "annex", "cloud"] {
+    requests.append(["STRAYS {location}", "IGNORED {location}"])
+    for work in works { requests.push("PARTS {work} {location}") }
+  }
+
+  ask("ann", requests.join("\n"))
 }
 
 test "neither role can make the other's requests, even in the middle of a batch of its own" {
@@ -131,13 +141,9 @@ test "a token that's nearly right is refused like any other" {
 
 // Only a public address is limited, and only a token of under 16 bytes is refused for it.
 fn with_short_tokens(scenario: fn()) {
-  settings: List<Text> = [
-    "--listen",
-    "127.0.0.1:8090",
-    "CURATORS=ann:short,bob:{token("bob")}",
-    "SCANNERS=vault:brief,annex:{token("annex")}",
-  ]
-  scenarios.run(main, settings: settings.map(setting => setting[..]), () => {
+  curators = "CURATORS=ann:short,bob:{token("bob")}"
+  scanners = "SCANNERS=vault:brief,annex:{token("annex")}"
+  with_settings([curators, scanners], () => {
     fake_net.at(fake_net.nth_address(1))
     scenario()
   })
@@ -305,12 +311,11 @@ test "whatever fails, what a curator was told is saved stays saved" {
 // Two works, each placed at three locations that share nothing.
 fn with_library(scenario: fn()) {
   with_server(() => {
-    var lines: List<Text> = ["DEPOSIT atlas aa 3", "DEPOSIT bible bb 2"]
+    apply(["DEPOSIT atlas aa 3", "DEPOSIT bible bb 2"])
     for location in ["vault", "annex", "cloud"] {
-      lines.append(["LOCATION {location}", "PLACE atlas {location} a", "PLACE bible {location} b"])
+      apply(["LOCATION {location}", "PLACE atlas {location} a", "PLACE bible {location} b"])
     }
 
-    expect ask("ann", lines.join("\n")) == lines.map(_ => "OK").join("\n")
     scenario()
   })
 }
@@ -423,7 +428,7 @@ test "each copy goes stale 90 days after its own report" {
 }
 
 test "the operator can choose how long a report counts for" {
-  with_options(["--recent-days", "7"], () => {
+  with_settings(["--recent-days", "7"], () => {
     _ = ask("ann", "LOCATION vault\nDEPOSIT atlas aa 1\nPLACE atlas vault a")
     sweep("vault", ["aa a"])
     move_clock(day * 6)
@@ -446,13 +451,18 @@ test "a report that was taken while the clock was years fast doesn't count for y
 
 // ## Missing files
 
-// Runs a whole sweep. Each file is a checksum and a name.
+// Returns a sweep's first reports. Each file is a checksum and a name.
+fn file_lines(sweep_number: Int, files: [Str]) -> Text {
+  var lines = Text()
+  for index, file in files { lines.add("FILE {sweep_number} {index + 1} {file}\n") }
+
+  lines
+}
+
+// Runs a whole sweep.
 fn sweep(location: Str, files: [Str]) {
   number = ask(location, "BEGIN").trim_prefix("OK ").to_int() else panic("it didn't begin")
-  var lines = Text()
-  for index, file in files { lines.add("FILE {number} {index + 1} {file}\n") }
-
-  expect ask(location, "{lines}END {number} {files.size}") == "OK"
+  expect ask(location, "{file_lines(number, files)}END {number} {files.size}") == "OK"
 }
 
 test "a file is missing only once a sweep has ended with all of its reports" {
@@ -670,13 +680,12 @@ test "a stale source is a last resort, and one bad report rules it out before it
 // At vault, atlas.tar has been renamed over bible.tar, so both works' copies there have that name.
 fn with_shared_name(scenario: fn()) {
   with_server(() => {
-    var lines: List<Text> = ["LOCATION vault", "LOCATION cloud"]
+    apply(["LOCATION vault", "LOCATION cloud"])
     for (work, checksum) in [("atlas", "aa"), ("bible", "bb"), ("codex", "cc")] {
-      lines.push("DEPOSIT {work} {checksum} 2")
-      for location in ["vault", "cloud"] { lines.push("PLACE {work} {location} {work}.tar") }
+      apply(["DEPOSIT {work} {checksum} 2"])
+      apply(["vault", "cloud"].map(location => "PLACE {work} {location} {work}.tar"))
     }
 
-    expect ask("ann", lines.join("\n")) == lines.map(_ => "OK").join("\n")
     sweep("cloud", ["aa atlas.tar", "bb bible.tar", "cc codex.tar"])
     sweep("vault", ["aa bible.tar", "cc codex.tar"])
     scenario()
@@ -791,17 +800,20 @@ test "a good copy that shares its name is still a source" {
 
 // ## Works made of many files
 
+// A curator sends the lines, and each has to get `OK`.
 fn apply(lines: [Text]) {
   expect ask("ann", lines.join("\n")) == lines.map(_ => "OK").join("\n")
 }
 
-const atlas_files: List<Text> = ["aa atlas/mets.xml", "c1 atlas/p1", "c0 atlas/p2", "c0 atlas/p3"]
-const bible_files: List<Text> = ["bb bible/mets.xml", "c2 bible/p1", "c0 bible/p2"]
+const files_of_books: [Str] = [
+  "aa atlas/mets.xml", "c1 atlas/p1", "c0 atlas/p2", "c0 atlas/p3",
+  "bb bible/mets.xml", "c2 bible/p1", "c0 bible/p2",
+]
 
 // Two books at two locations, which have both found all seven files good. The atlas got its parts
 // before it was placed, and the bible after.
 fn with_books(scenario: fn()) {
-  with_options([], () => {
+  with_settings([], () => {
     apply(["LOCATION vault", "LOCATION cloud", "DEPOSIT atlas aa 2", "DEPOSIT bible bb 2"])
     apply(["PART atlas p1 c1", "PART atlas p2 c0", "PART atlas p3 c0"])
     apply(["PLACE atlas vault atlas/mets.xml", "PLACE atlas cloud atlas/mets.xml"])
@@ -813,11 +825,13 @@ fn with_books(scenario: fn()) {
   })
 }
 
-// Sweeps the seven files, apart from those whose names begin with one of `left_out`.
+// Leaves out the files whose names begin with one of `left_out`.
+fn without(files: [Str], left_out: [Str]) -> List<Str> {
+  files.filter(file => not left_out.any(name => file.contains(" {name}")))
+}
+
 fn sweep_books(location: Str, left_out: [Str], added: [Str]) {
-  kept =
-    (atlas_files + bible_files).filter(file => not left_out.any(name => file.contains(" {name}")))
-  sweep(location, kept.map(file => file[..]) + added)
+  sweep(location, without(files_of_books, left_out) + added)
 }
 
 test "PARTS lists a copy's main file, and then its parts by path" {
@@ -1044,10 +1058,7 @@ test "a sweep can't miss a part that was added after it began" {
   with_books(() => {
     expect ask("vault", "BEGIN") == "OK 2"
     apply(["PART atlas ocr/p1 c3"])
-    var lines = Text()
-    for index, file in atlas_files + bible_files { lines.add("FILE 2 {index + 1} {file}\n") }
-
-    expect ask("vault", "{lines}END 2 7") == "OK"
+    expect ask("vault", "{file_lines(2, files_of_books)}END 2 7") == "OK"
     expect ask("ann", "RISKS") == "OK 1 1\natlas independent=0 needed=2 intact=0"
     for location in ["vault", "cloud"] {
       expect copy_at(location, "atlas") == "atlas/mets.xml unverified"
@@ -1164,7 +1175,7 @@ const atlas_in_place: [Str] = ["aa atlas/mets.xml", "c1 atlas/p1", "c2 atlas/p2"
 // A book and a map at two locations, which have both found all four files good. Then vault has been
 // told to ignore its trash and its snapshots.
 fn with_ignored_folders(scenario: fn()) {
-  with_options([], () => {
+  with_settings([], () => {
     apply(["DEPOSIT atlas aa 2", "PART atlas p1 c1", "PART atlas p2 c2", "DEPOSIT map bb 2"])
     for location in ["vault", "cloud"] {
       apply(["LOCATION {location}", "PLACE atlas {location} atlas/mets.xml"])
@@ -1307,9 +1318,7 @@ test "a book that was damaged as it moved is followed, and not its good snapshot
 
 test "IGNORE applies to a sweep that's open, even to what it has already reported" {
   with_ignored_folders(() => {
-    var reports = Text()
-    for index, file in atlas_in_place + map_moved { reports.add("FILE 2 {index + 1} {file}\n") }
-
+    reports = file_lines(2, atlas_in_place + map_moved)
     (before, after) = each(("", reports[..]), (reports[..], ""))
     expect ask("cloud", "BEGIN\n{before}SWEEP").starts_with("OK 2\nOK 2 open ")
     apply(["IGNORE cloud .snapshot/"])
@@ -1376,7 +1385,7 @@ const atlas_whole: [Str] = ["aa atlas/mets.xml", "e0 atlas/blank.txt", "c1 atlas
 // A book that has an empty part, and a map, at two locations that share nothing. Both have found
 // all four files good.
 fn with_atlas_and_map(scenario: fn()) {
-  with_options([], () => {
+  with_settings([], () => {
     apply(["LOCATION vault west", "LOCATION cloud east", "DEPOSIT atlas aa 2", "DEPOSIT map bb 2"])
     apply(["PART atlas blank.txt e0", "PART atlas index.html c1"])
     for location in ["vault", "cloud"] {
