@@ -1170,19 +1170,9 @@ test "whatever fails, a folder's move and its lost parts are saved together" {
 
 // ## Ignored folders
 
-const atlas_in_place: [Str] = ["aa atlas/mets.xml", "c1 atlas/p1", "c2 atlas/p2"]
-
-// A book and a map at two locations, which have both found all four files good. Then vault has been
-// told to ignore its trash and its snapshots.
+// The atlas and the map, once vault has been told to ignore its trash and its snapshots.
 fn with_ignored_folders(scenario: fn()) {
-  with_settings([], () => {
-    apply(["DEPOSIT atlas aa 2", "PART atlas p1 c1", "PART atlas p2 c2", "DEPOSIT map bb 2"])
-    for location in ["vault", "cloud"] {
-      apply(["LOCATION {location}", "PLACE atlas {location} atlas/mets.xml"])
-      apply(["PLACE map {location} map.tar"])
-      sweep(location, atlas_in_place + ["bb map.tar"])
-    }
-
+  with_atlas_and_map(() => {
     apply(["IGNORE vault .trash/ .snapshot/"])
     scenario()
   })
@@ -1259,7 +1249,7 @@ test "whatever fails, a location has all of its old ignored folders or all of it
 test "STRAYS leaves out the files in a location's own ignored folders, for as long as they are" {
   with_ignored_folders(() => {
     others = ["bb .snapshot/mon/map.tar", "ee .trash/x", "ee .trashcan/x", "ee atlas/.trash/x"]
-    for location in ["vault", "cloud"] { sweep(location, atlas_in_place + ["bb map.tar"] + others) }
+    for location in ["vault", "cloud"] { sweep_atlas_and_map(location, [], others) }
 
     expect ask("ann", "STRAYS vault") == "OK 2 2\n.trashcan/x ee\natlas/.trash/x ee"
     expect ask("ann", "STRAYS vault 1 1") == "OK 1 2\natlas/.trash/x ee"
@@ -1290,7 +1280,7 @@ const map_moved: [Str] = ["bb .snapshot/mon/map.tar", "bb maps/map.tar"]
 
 test "a sweep passes over the names in its own location's ignored folders" {
   with_ignored_folders(() => {
-    for location in ["vault", "cloud"] { sweep(location, atlas_in_place + map_moved) }
+    for location in ["vault", "cloud"] { sweep_atlas_and_map(location, ["map.tar"], map_moved) }
 
     expect work_without_times("map") == """
       OK 2 bb independent=2 needed=2 intact=2
@@ -1304,21 +1294,21 @@ test "a book that was damaged as it moved is followed, and not its good snapshot
   with_ignored_folders(() => {
     sweep("vault", [
       "aa .snapshot/mon/atlas/mets.xml",
-      "c1 .snapshot/mon/atlas/p1",
-      "c2 .snapshot/mon/atlas/p2",
+      "e0 .snapshot/mon/atlas/blank.txt",
+      "c1 .snapshot/mon/atlas/index.html",
       "aa new/atlas/mets.xml",
-      "ff new/atlas/p1",
-      "c2 new/atlas/p2",
+      "ff new/atlas/blank.txt",
+      "c1 new/atlas/index.html",
       "bb map.tar",
     ])
     expect ask("ann", "STRAYS vault") == "OK 0 0"
-    expect_repairs(["atlas vault new/atlas/p1 damaged from cloud atlas/p1 healthy"])
+    expect_repairs(["atlas vault new/atlas/blank.txt damaged from cloud atlas/blank.txt healthy"])
   })
 }
 
 test "IGNORE applies to a sweep that's open, even to what it has already reported" {
   with_ignored_folders(() => {
-    reports = file_lines(2, atlas_in_place + map_moved)
+    reports = file_lines(2, without(files_of_atlas_and_map, ["map.tar"]) + map_moved)
     (before, after) = each(("", reports[..]), (reports[..], ""))
     expect ask("cloud", "BEGIN\n{before}SWEEP").starts_with("OK 2\nOK 2 open ")
     apply(["IGNORE cloud .snapshot/"])
@@ -1331,28 +1321,33 @@ test "a copy that's in an ignored folder stays placed, and its reports count" {
   with_ignored_folders(() => {
     apply(["IGNORE vault atlas/"])
     expect ask("ann", "RISKS") == "OK 0 0"
-    sweep("vault", ["aa atlas/mets.xml", "ff atlas/p1", "c2 atlas/p2", "bb map.tar"])
-    expect_repairs(["atlas vault atlas/p1 damaged from cloud atlas/p1 healthy"])
+    sweep_atlas_and_map("vault", ["atlas/blank.txt"], ["ff atlas/blank.txt"])
+    expect_repairs(["atlas vault atlas/blank.txt damaged from cloud atlas/blank.txt healthy"])
   })
 }
 
 test "a curator may place a copy in an ignored folder, which a sweep follows only out of it" {
   with_ignored_folders(() => {
     apply(["PLACE map vault .trash/map.tar"])
-    sweep("vault", atlas_in_place + ["bb .trash/map.tar", "bb map.tar"])
+    sweep_atlas_and_map("vault", [], ["bb .trash/map.tar"])
     expect copy_at("vault", "map") == ".trash/map.tar healthy"
-    sweep("vault", atlas_in_place + ["bb .trash/old.tar"])
+    sweep_atlas_and_map("vault", ["map.tar"], ["bb .trash/old.tar"])
     expect copy_at("vault", "map") == ".trash/map.tar elsewhere"
-    sweep("vault", atlas_in_place + ["bb .trash/old.tar", "bb map.tar"])
+    sweep_atlas_and_map("vault", [], ["bb .trash/old.tar"])
     expect copy_at("vault", "map") == "map.tar healthy"
   })
 }
 
 test "a file that's found only in an ignored folder needs repair, but isn't missing" {
   with_ignored_folders(() => {
-    trashed = ["aa atlas/mets.xml", "c1 .trash/p1", "c2 atlas/p2", "bb .trash/map.tar"]
+    trashed = [
+      "aa atlas/mets.xml",
+      "e0 .trash/blank.txt",
+      "c1 atlas/index.html",
+      "bb .trash/map.tar",
+    ]
     sweep("vault", trashed)
-    part = "atlas vault atlas/p1 elsewhere from cloud atlas/p1 healthy"
+    part = "atlas vault atlas/blank.txt elsewhere from cloud atlas/blank.txt healthy"
     main_file = "map vault map.tar elsewhere from cloud map.tar healthy"
     expect_repairs([part, main_file])
 
@@ -1365,7 +1360,7 @@ test "a file that's found only in an ignored folder needs repair, but isn't miss
 
 test "a misfiled main file stays so if its checksum is found only in an ignored folder" {
   with_ignored_folders(() => {
-    sweep("vault", atlas_in_place + ["c1 map.tar", "bb .trash/map.tar"])
+    sweep_atlas_and_map("vault", ["map.tar"], ["e0 map.tar", "bb .trash/map.tar"])
     expect_repairs(["map vault map.tar misfiled from cloud map.tar healthy"])
   })
 }
@@ -1373,14 +1368,23 @@ test "a misfiled main file stays so if its checksum is found only in an ignored 
 test "parts in an ignored folder still count when a sweep weighs where their copy is" {
   with_ignored_folders(() => {
     apply(["IGNORE vault atlas/"])
-    sweep("vault", ["aa new/mets.xml", "c1 atlas/p1", "c2 atlas/p2", "bb map.tar"])
+    sweep("vault", ["aa new/mets.xml", "e0 atlas/blank.txt", "c1 atlas/index.html", "bb map.tar"])
     expect copy_at("vault", "atlas") == "atlas/mets.xml elsewhere"
   })
 }
 
 // ## Spares
 
-const atlas_whole: [Str] = ["aa atlas/mets.xml", "e0 atlas/blank.txt", "c1 atlas/index.html"]
+const files_of_atlas_and_map: [Str] = [
+  "aa atlas/mets.xml",
+  "e0 atlas/blank.txt",
+  "c1 atlas/index.html",
+  "bb map.tar",
+]
+
+fn sweep_atlas_and_map(location: Str, left_out: [Str], added: [Str]) {
+  sweep(location, without(files_of_atlas_and_map, left_out) + added)
+}
 
 // A book that has an empty part, and a map, at two locations that share nothing. Both have found
 // all four files good.
@@ -1390,7 +1394,7 @@ fn with_atlas_and_map(scenario: fn()) {
     apply(["PART atlas blank.txt e0", "PART atlas index.html c1"])
     for location in ["vault", "cloud"] {
       apply(["PLACE atlas {location} atlas/mets.xml", "PLACE map {location} map.tar"])
-      sweep(location, atlas_whole + ["bb map.tar"])
+      sweep_atlas_and_map(location, [], [])
     }
 
     scenario()
@@ -1399,15 +1403,15 @@ fn with_atlas_and_map(scenario: fn()) {
 
 test "a book whose folder is missed doesn't follow a spare manifest, and is whole when it returns" {
   with_atlas_and_map(() => {
-    others = ["bb map.tar", "aa export/atlas.xml", "ee export/index.html"]
-    sweep("vault", others)
+    others = ["aa export/atlas.xml", "ee export/index.html"]
+    sweep_atlas_and_map("vault", ["atlas/"], others)
     expect_repairs([
       "atlas vault atlas/mets.xml elsewhere from cloud atlas/mets.xml healthy",
       "atlas vault atlas/blank.txt missing from cloud atlas/blank.txt healthy",
       "atlas vault atlas/index.html missing from cloud atlas/index.html healthy",
     ])
 
-    sweep("vault", atlas_whole + others)
+    sweep_atlas_and_map("vault", [], others)
     expect ask("ann", "RISKS\nREPAIRS") == "OK 0 0\nOK 0 0"
     expect ask("ann", "STRAYS vault")
       == "OK 2 2\nexport/atlas.xml aa matches=atlas\nexport/index.html ee"
@@ -1436,7 +1440,7 @@ test "a book is followed if one part matches, and a work that has no parts needs
 
 test "a main file that's cut to nothing needs repair, though it has a spare and a part is empty" {
   with_atlas_and_map(() => {
-    sweep("vault", atlas_whole + ["e0 map.tar", "bb tmp/map.tar"])
+    sweep_atlas_and_map("vault", ["map.tar"], ["e0 map.tar", "bb tmp/map.tar"])
     expect_repairs(["map vault map.tar misfiled from cloud map.tar healthy"])
     expect ask("ann", "RISKS") == "OK 1 1\nmap independent=1 needed=2 intact=1"
     expect ask("ann", "STRAYS vault") == "OK 1 1\ntmp/map.tar bb matches=map"
@@ -1446,7 +1450,7 @@ test "a main file that's cut to nothing needs repair, though it has a spare and 
 test "a main file is followed if its name holds another work's, even one that isn't placed" {
   with_atlas_and_map(() => {
     apply(["DEPOSIT codex dd 1"])
-    sweep("vault", atlas_whole + ["dd map.tar", "bb tmp/map.tar"])
+    sweep_atlas_and_map("vault", ["map.tar"], ["dd map.tar", "bb tmp/map.tar"])
     expect_repairs([])
     expect work_without_times("map").lines()[2] == "vault tmp/map.tar healthy seen=T was=map.tar"
   })
@@ -1490,7 +1494,7 @@ test "a part's path can't begin with a slash, or have a piece that's just one or
 test "the names in PLACE, FILE and IGNORE may have such slashes and dots" {
   with_atlas_and_map(() => {
     apply(["PLACE map vault /maps/./map.tar", "IGNORE vault ../ /tmp/"])
-    sweep("vault", atlas_whole + ["bb /maps/./map.tar", "ee ../x", "ee ./x"])
+    sweep_atlas_and_map("vault", ["map.tar"], ["bb /maps/./map.tar", "ee ../x", "ee ./x"])
     expect ask("ann", "RISKS\nSTRAYS vault") == "OK 0 0\nOK 1 1\n./x ee"
   })
 }
@@ -1555,7 +1559,7 @@ test "a part that's added while a sweep is being settled isn't declared missing"
 
 test "an IGNORE that races with the end of a sweep applies to all of a copy or to none" {
   with_ignored_folders(() => {
-    _ = ask("cloud", "BEGIN\nFILE 2 1 aa .trash/mets.xml\nFILE 2 2 c1 .trash/p1\nSWEEP")
+    _ = ask("cloud", "BEGIN\nFILE 2 1 aa .trash/mets.xml\nFILE 2 2 e0 .trash/blank.txt\nSWEEP")
     replies = simulate(
       only: [],
       () => tasks.all(() => ask("cloud", "END 2 2"), () => ask("ann", "IGNORE cloud .trash/")),
@@ -1565,8 +1569,8 @@ test "an IGNORE that races with the end of a sweep applies to all of a copy or t
     expect ask(
       "ann",
       "PARTS atlas cloud 2",
-    ) is "OK 2 3\natlas/mets.xml aa elsewhere\natlas/p1 c1 elsewhere"
-      | "OK 2 3\n.trash/mets.xml aa healthy\n.trash/p1 c1 healthy"
+    ) is "OK 2 3\natlas/mets.xml aa elsewhere\natlas/blank.txt e0 elsewhere"
+      | "OK 2 3\n.trash/mets.xml aa healthy\n.trash/blank.txt e0 healthy"
   })
 }
 
