@@ -222,6 +222,16 @@ test "a part's path can't begin with a slash, or have a piece that's just one or
   })
 }
 
+test "an empty piece of a path is kept as it's written" {
+  with_atlas_and_map(() => {
+    apply(["PART atlas ocr//p1 c2"])
+    sweep_atlas_and_map("cloud", [], ["c2 atlas/ocr//p1"])
+    sweep_atlas_and_map("vault", [], ["c2 atlas/ocr/p1"])
+    expect_repairs(["atlas vault atlas/ocr//p1 elsewhere from cloud atlas/ocr//p1 healthy"])
+    expect ask("ann", "STRAYS vault") == "OK 1 1\natlas/ocr/p1 c2 matches=atlas"
+  })
+}
+
 test "the names in PLACE, FILE and IGNORE may have such slashes and dots" {
   with_atlas_and_map(() => {
     apply(["PLACE map vault /maps/./map.tar", "IGNORE vault ../ /tmp/"])

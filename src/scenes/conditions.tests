@@ -2,7 +2,8 @@
 import server/scenarios { day, move_clock, power_loss, start, wait }
 import ../main { apply, ask, copy_at, expect_repairs, file_lines, sweep, with_settings }
 import ./libraries {
-  files_of_books, sweep_atlas_and_map, sweep_books, with_books, with_ignored_folders, with_library,
+  files_of_books, sweep_atlas_and_map, sweep_books, with_atlas_and_map, with_books,
+  with_ignored_folders, with_library,
 }
 
 with scenarios
@@ -24,6 +25,16 @@ test "a copy's condition follows the latest report from its own location" {
 
     expect copy_at("annex", "atlas") == "a unverified"
     expect copy_at("vault", "bible") == "b unverified"
+  })
+}
+
+test "case matters in a checksum that isn't hex" {
+  with_atlas_and_map(() => {
+    apply(["DEPOSIT film AB12-3 1", "PLACE film vault film.mkv"])
+    apply(["DEPOSIT song md5:AB12 1", "PLACE song vault song.wav"])
+    sweep_atlas_and_map("vault", [], ["ab12-3 film.mkv", "MD5:ab12 song.wav"])
+    expect_repairs(["film vault film.mkv damaged no_source"])
+    expect ask("ann", "RISKS") == "OK 1 1\nfilm independent=0 needed=1 intact=0"
   })
 }
 

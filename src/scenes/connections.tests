@@ -1,7 +1,7 @@
 // Signing in, what each role may ask, and lines that aren't requests.
 import fake_net
 import server/scenarios { checkpoint, close, send_sigterm, start, wait, write_bytes }
-import ../main { ask, copy_at, everything, send, token, with_server, with_settings }
+import ../main { apply, ask, copy_at, everything, send, token, with_server, with_settings }
 import ./libraries { with_library }
 
 with scenarios
@@ -49,6 +49,14 @@ test "a token that's nearly right is refused like any other" {
       expect reply.bytes() == "ERR denied\n" and reply.is_closed()
       close("a")
     }
+  })
+}
+
+test "a location that has a colon in its name gets its scanner by the JSON form of SCANNERS" {
+  with_settings([`SCANNERS={"eu-0123456789abcdef":"s3:eu"}`], () => {
+    apply(["LOCATION s3:eu"])
+    expect send("scanner", "AUTH eu-0123456789abcdef\nBEGIN") == "OK\nOK 1"
+    expect ask("ann", "LOCATIONS") == "OK 1\ns3:eu 1 open 0 never"
   })
 }
 

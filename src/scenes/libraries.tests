@@ -52,15 +52,18 @@ pub const files_of_atlas_and_map: [Str] = [
 
 // A book that has an empty part, and a map, at two locations that share nothing. Both have found
 // all four files good.
+pub fn add_atlas_and_map() {
+  apply(["LOCATION vault west", "LOCATION cloud east", "DEPOSIT atlas aa 2", "DEPOSIT map bb 2"])
+  apply(["PART atlas blank.txt e0", "PART atlas index.html c1"])
+  for location in ["vault", "cloud"] {
+    apply(["PLACE atlas {location} atlas/mets.xml", "PLACE map {location} map.tar"])
+    sweep_atlas_and_map(location, [], [])
+  }
+}
+
 pub fn with_atlas_and_map(scenario: fn()) {
   with_settings([], () => {
-    apply(["LOCATION vault west", "LOCATION cloud east", "DEPOSIT atlas aa 2", "DEPOSIT map bb 2"])
-    apply(["PART atlas blank.txt e0", "PART atlas index.html c1"])
-    for location in ["vault", "cloud"] {
-      apply(["PLACE atlas {location} atlas/mets.xml", "PLACE map {location} map.tar"])
-      sweep_atlas_and_map(location, [], [])
-    }
-
+    add_atlas_and_map()
     scenario()
   })
 }

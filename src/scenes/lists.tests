@@ -2,7 +2,8 @@
 import server/scenarios { day, move_clock, power_loss, start }
 import ../main { apply, ask, expect_repairs, sweep }
 import ./libraries {
-  sweep_atlas_and_map, sweep_books, with_books, with_ignored_folders, with_library,
+  sweep_atlas_and_map, sweep_books, with_atlas_and_map, with_books, with_ignored_folders,
+  with_library,
 }
 
 with scenarios
@@ -117,6 +118,19 @@ test "an identical file neither excuses a bad one nor is its source" {
       "atlas cloud atlas/p2 damaged no_source",
       "atlas vault atlas/p2 damaged no_source",
     ])
+  })
+}
+
+test "a spare is a source only once it's placed" {
+  with_atlas_and_map(() => {
+    sweep_atlas_and_map("cloud", ["map.tar"], ["ff map.tar"])
+    sweep_atlas_and_map("vault", ["map.tar"], ["ff map.tar", "bb spare/map.tar"])
+    expect_repairs(["map cloud map.tar damaged no_source", "map vault map.tar damaged no_source"])
+    expect ask("ann", "STRAYS vault") == "OK 1 1\nspare/map.tar bb matches=map"
+
+    apply(["PLACE map vault spare/map.tar"])
+    expect_repairs(["map cloud map.tar damaged from vault spare/map.tar healthy"])
+    expect ask("ann", "STRAYS vault") == "OK 1 1\nmap.tar ff"
   })
 }
 

@@ -35,6 +35,15 @@ test "a book is followed if one part matches, and a work that has no parts needs
   })
 }
 
+test "a main file that's both moved and damaged is followed to its spare" {
+  with_atlas_and_map(() => {
+    sweep_atlas_and_map("vault", ["map.tar"], ["ff new/map.tar", "bb tmp/map.tar"])
+    expect_repairs([])
+    expect work_without_times("map").lines()[2] == "vault tmp/map.tar healthy seen=T was=map.tar"
+    expect ask("ann", "STRAYS vault") == "OK 1 1\nnew/map.tar ff"
+  })
+}
+
 // ## A main file whose name holds another file
 
 test "two files that swap names are both followed" {
@@ -162,6 +171,31 @@ test "a folder that moves with a damaged manifest has to be placed again" {
     ])
     apply(["PLACE atlas vault new/atlas/mets.xml"])
     expect_repairs(["atlas vault new/atlas/mets.xml damaged from cloud atlas/mets.xml healthy"])
+  })
+}
+
+test "a copy that has moved doesn't go back when its old folder returns" {
+  with_atlas_and_map(() => {
+    exported = ["aa export/mets.xml", "e0 export/blank.txt"]
+    sweep_atlas_and_map("vault", ["atlas/"], exported)
+    sweep_atlas_and_map("vault", [], exported)
+    expect_repairs(["atlas vault export/index.html elsewhere from cloud atlas/index.html healthy"])
+    apply(["PLACE atlas vault atlas/mets.xml"])
+    expect ask("ann", "RISKS\nREPAIRS") == "OK 0 0\nOK 0 0"
+  })
+}
+
+test "a part that's added during a sweep counts toward a move" {
+  with_atlas_and_map(() => {
+    (added, expected) = each(
+      (List<Str>(), "map.tar bb elsewhere\nnotes.txt c5 unverified"),
+      (["c5 maps/notes.txt"], "maps/map.tar bb healthy\nmaps/notes.txt c5 healthy"),
+    )
+    expect ask("vault", "BEGIN") == "OK 2"
+    apply(["PART map notes.txt c5"])
+    files = without(files_of_atlas_and_map, ["map.tar"]) + ["bb maps/map.tar"] + added
+    expect ask("vault", "{file_lines(2, files)}END 2 {files.size}") == "OK"
+    expect ask("ann", "PARTS map vault") == "OK 2 2\n{expected}"
   })
 }
 

@@ -1,7 +1,7 @@
 // How a scanner's reports are taken.
 import server/scenarios { close, day, move_clock, power_loss, start, wait, write_bytes }
-import ../main { ask, copy_at, send, sweep, token }
-import ./libraries { with_library }
+import ../main { apply, ask, copy_at, file_lines, send, sweep, token, with_settings }
+import ./libraries { add_atlas_and_map, files_of_atlas_and_map, with_library }
 
 with scenarios
 
@@ -74,6 +74,17 @@ test "a location that has its quota of files can only report on those" {
     expect ask("vault", "BEGIN\n{reports}\nFILE 1 6 cc c0\nFILE 1 7 aa a") == "OK 1\nERR quota"
     expect ask("vault", "SWEEP") == "OK 1 open 6"
     expect ask("annex", "BEGIN\nFILE 1 1 aa a\nSWEEP") == "OK 1\nOK 1 open 1"
+  })
+}
+
+test "ignored files count toward the quota" {
+  with_settings(["--max-files", "5"], () => {
+    add_atlas_and_map()
+    apply(["IGNORE vault .trash/"])
+    reports = file_lines(2, files_of_atlas_and_map + ["ee .trash/x", "ee .trash/y"])
+    expect ask("vault", "BEGIN\n{reports}SWEEP") == "OK 2\nERR quota"
+    expect ask("vault", "SWEEP") == "OK 2 open 5"
+    expect ask("ann", "STRAYS vault") == "OK 0 0"
   })
 }
 
