@@ -1,6 +1,6 @@
 // Draws the conclusions from a complete sweep. A location may have millions of files, so this goes
 // in steps, each a change of its own that saves where it got to. Anyone may take the next step.
-part proofs/settling
+part proofs/settling, specs/settling
 
 import ./copies { Absence, Part, Record, Replica, Search, Work }
 import ./folders
@@ -19,7 +19,7 @@ pub fn step(edit state: State, location: Str, size: Size) {
 
   claim every id: Text { stays_out_of_ignored(state, old state, id) }
   claim every id: Text { moves_only_to_a_part(state, old state, id) }
-  claim every id: Text { leaves_no_bad_file(state, old state, id) }
+  claim every id: Text { moves_only_if_gone_or_replaced(state, old state, id) }
 
   claim every key: (Text, Text, FileName) {
     key.1 == location or state.absences.row(key) == (old state).absences.row(key)
@@ -81,175 +81,6 @@ fn next_works(state: State, location: Str, after: Str, size: Size) -> List<Text>
   ids
 }
 
-spec fn differs_only_in_copy(after: Work?, before: Work?, location: Str) -> Bool {
-  was = before else return after is none
-  work = after else return false
-  work.checksum == was.checksum
-    and work.needed == was.needed
-    and work.has_parts == was.has_parts
-    and work.copies.size == was.copies.size
-    and every position, replica in was.copies {
-      if replica.location == location {
-        work.copies[position].location == location
-      } else {
-        work.copies[position] == replica
-      }
-    }
-}
-
-// **Ignored folders.** A copy whose main file is in one had that name before.
-spec fn stays_out_of_ignored(after: State, before: State, id: Str) -> Bool {
-  was = before.works.row(id) else return true
-  work = after.works.row(id) else return true
-  every position, replica in work.copies {
-    not before.is_ignored(replica.location, replica.name)
-      or was.copies.get(position)?.name == some(replica.name)
-  }
-}
-
-// **Spares.** A work that has parts takes a new name only where the sweep found one of them good.
-spec fn moves_only_to_a_part(after: State, before: State, id: Str) -> Bool {
-  was = before.works.row(id) else return true
-  work = after.works.row(id) else return true
-  (every path: FileName { before.parts.row((id, path)) is none })
-    or every position, replica in work.copies {
-      was.copies.get(position)?.name == some(replica.name) or has_good_part(before, id, replica)
-    }
-}
-
-spec fn has_good_part(state: State, id: Str, replica: Replica) -> Bool {
-  sweep = state.locations.row(replica.location)?.sweep.number else return false
-  any path: FileName {
-    state.parts.row((id, path)) is some(part)
-      and state.was_found(
-        replica.location,
-        folders.part_name(replica.name, path),
-        part.checksum,
-        sweep,
-      )
-  }
-}
-
-// **Ruined files.** A copy keeps a name that the sweep found, unless another work's main file has
-// it.
-spec fn leaves_no_bad_file(after: State, before: State, id: Str) -> Bool {
-  was = before.works.row(id) else return true
-  work = after.works.row(id) else return true
-  every position, replica in was.copies {
-    work.copies.get(position)?.name == some(replica.name)
-      or may_leave(before, replica, was.checksum)
-  }
-}
-
-spec fn may_leave(state: State, replica: Replica, deposited: Str) -> Bool {
-  seen = state.files.row((replica.location, replica.name)) else return true
-  state.locations.row(replica.location)?.sweep.number != some(seen.sweep)
-    or (seen.checksum is some(found) and found != deposited and state.is_main_checksum(found))
-}
-
-// The reports are all as they were, but for some from earlier sweeps of this location.
-spec fn only_forgets(after: State, before: State, location: Str, sweep: Sweep) -> Bool {
-  every key: (Text, Text) {
-    after.files.row(key) == before.files.row(key)
-      or (after.files.row(key) is none
-        and key.0 == location
-        and before.files.row(key)?.sweep != some(sweep.number))
-  }
-}
-
-// The sweep found the copy's main file under this name, which isn't in an ignored folder. If the
-// work has parts, one of them matches there.
-spec fn may_move_to(
-  state: State,
-  location: Str,
-  name: FileName,
-  deposited: Str,
-  parts: [(FileName, Part)],
-  sweep: Sweep,
-) -> Bool {
-  state.was_found(location, name, deposited, sweep.number)
-    and not state.is_ignored(location, name)
-    and (parts.is_empty() or state.matching_parts(location, name, parts, sweep.number) > 0)
-}
-
-// **Verdicts.** A copy that's lost shows as missing at once, and one that has moved is followed.
-spec fn is_settled(
-  id: Str,
-  settled: Replica,
-  replica: Replica,
-  main: Record,
-  after: State,
-  before: State,
-  sweep: Sweep,
-) -> Bool {
-  deposited = main.checksum
-  if sweep.number <= replica.placed_after { return settled == replica }
-  if before.is_lost(replica, deposited) {
-    return settled.is_missing and after.known_of(id, settled, main).sighting is none
-  }
-
-  was_at_name = before.known_of(id, replica, main).sighting?.sweep == some(sweep.number)
-  if settled.is_missing { return false }
-  if not may_leave(before, replica, deposited) {
-    return settled.name == replica.name and not settled.is_elsewhere
-  }
-
-  // It stays only if every name that it may move to would match fewer parts.
-  parts = before.parts_of(id)
-  here = before.matching_parts(replica.location, replica.name, parts, sweep.number)
-  stays = every name: FileName {
-    if may_move_to(before, replica.location, name, deposited, parts, sweep) {
-      before.matching_parts(replica.location, name, parts, sweep.number) < here
-    }
-  }
-
-  if stays {
-    return settled.name == replica.name
-      and settled.is_elsewhere == not was_at_name
-      and (was_at_name or after.known_of(id, settled, main).sighting is none)
-  }
-
-  there = before.matching_parts(replica.location, settled.name, parts, sweep.number)
-  not settled.is_elsewhere
-    and may_move_to(before, replica.location, settled.name, deposited, parts, sweep)
-    and every name: FileName {
-      if may_move_to(before, replica.location, name, deposited, parts, sweep) {
-        before.matching_parts(replica.location, name, parts, sweep.number) <= there
-      }
-    }
-}
-
-// **Parts.** Each is missing or elsewhere exactly when the sweep shows that, and shows so at once.
-spec fn is_part_settled(
-  after: State,
-  before: State,
-  id: Str,
-  replica: Replica,
-  path: FileName,
-  part: Part,
-) -> Bool {
-  absence = after.absences.row((id, replica.location, path))
-  (absence is some(:missing)) == before.is_absent(:missing, replica, path, part)
-    and (absence is some(:elsewhere)) == before.is_absent(:elsewhere, replica, path, part)
-    and (absence is none
-      or after.files.row((replica.location, folders.part_name(replica.name, path))) is none)
-}
-
-spec fn are_parts_settled(after: State, before: State, id: Str, replica: Replica) -> Bool {
-  (every path: FileName {
-    if before.parts.row((id, path)) is some(part) {
-      is_part_settled(after, before, id, replica, path, part)
-    }
-  }) and keeps_other_absences(after, before, id, replica.location)
-}
-
-spec fn keeps_other_absences(after: State, before: State, id: Str, location: Str) -> Bool {
-  every key: (Text, Text, FileName) {
-    after.absences.row(key) == before.absences.row(key)
-      or (key.0 == id and key.1 == location and before.parts.row((id, key.2)) is not none)
-  }
-}
-
 fn settle_copy(edit state: State, id: Str, location: Str, sweep: Sweep) {
   proved require state.locations.row(location)?.sweep == some(sweep) and sweep.phase is :settling
   claim (old state).works.row(id) is some(was)
@@ -266,7 +97,7 @@ fn settle_copy(edit state: State, id: Str, location: Str, sweep: Sweep) {
     and identical(state.ignored, (old state).ignored)
   claim stays_out_of_ignored(state, old state, id)
   claim moves_only_to_a_part(state, old state, id)
-  claim leaves_no_bad_file(state, old state, id)
+  claim moves_only_if_gone_or_replaced(state, old state, id)
   claim every other: Text {
     other == id or state.works.row(other) == (old state).works.row(other)
   }
