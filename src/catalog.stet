@@ -176,7 +176,7 @@ pub fn place(edit state: State, id: Label, location: Label, name: FileName) {
 
   check_names_are_free(state, id, location, name)
   if work.copies.size >= max_copies { fail Rejection.quota }
-  work.copies.push(Replica { location, name, placed_after })
+  work.copies.push(Replica(location, name, placed_after))
   work.copies.sort_by(replica => replica.location[..])
   state.works.put(id, work)
   _ = state.absences.remove_range(:under((id, location)))

@@ -35,18 +35,37 @@ pub data Record { path: FileName?, checksum: Checksum }
 pub fn Work.main_file(self) -> Record { Record { path: none, checksum: @checksum } }
 
 // One copy of a work. (`Copy` is a trait of the language.)
-pub data Replica {
-  location: Label,
-  name: FileName,  // its main file's
-  placed_after: Size,  // the number of the last sweep that began before the copy was placed
-  former_name: FileName? = none,  // its name before a sweep last found it renamed
-  is_missing: Bool = false,  // whether the last complete sweep failed to find its main file
-  is_elsewhere: Bool = false,  // whether that sweep found it only where the copy couldn't follow
+pub type Replica {
+  pub location: Label,
+  pub name: FileName,  // its main file's
+  pub placed_after: Size,  // the number of the last sweep that began before the copy was placed
+  pub former_name: FileName? = none,  // its name before a sweep last found it renamed
+
+  // This is only how `absence` is saved. To save an `Absence?` would take a new version of the row,
+  // which slows each start on older data, and which earlier builds won't open.
+  is_missing: Bool = false,
+  is_elsewhere: Bool = false,
+}
+
+pub Replica is store.Row
+
+pub fn Replica.new(location: Label, name: FileName, placed_after: Size) -> Replica {
+  Replica { location, name, placed_after }
 }
 
 // What the last complete sweep said of the main file, if it didn't find its name.
 pub fn Replica.absence(self) -> Absence? {
   if @is_missing { :missing } else if @is_elsewhere { :elsewhere } else { none }
+}
+
+pub fn Replica.with_absence(self, absence: Absence?) -> Replica {
+  claim result.absence() == absence
+
+  Replica {
+    ..self,
+    is_missing: absence is some(:missing),
+    is_elsewhere: absence is some(:elsewhere),
+  }
 }
 
 pub fn Replica.name_of(self, file: Record) -> Text {
@@ -77,7 +96,7 @@ pub fn Work.has_parts_in(self, location: Str, folder: Str) -> Bool {
 }
 
 pub fn Work.is_missing_at(self, location: Str) -> Bool {
-  @copies.any(replica => replica.location == location and replica.is_missing)
+  @copies.any(replica => replica.location == location and replica.absence() is some(:missing))
 }
 
 // What's known of one copy's main file when a sweep has ended.
@@ -100,8 +119,8 @@ pub fn Replica.after_sweep(self, sweep: Sweep, search: Search) -> Replica {
   // and it does so exactly when it found neither its name nor its checksum.
   claim if not is_covered { result == self }
   claim if is_covered {
-    result.is_missing == (not was_at_name and not search.is_found)
-      and result.is_elsewhere
+    (result.absence() is some(:missing)) == (not was_at_name and not search.is_found)
+      and (result.absence() is some(:elsewhere))
         == (not was_at_name
           and search.is_found
           and (search.matching_name is none or search.has_more_parts_here))
@@ -131,16 +150,16 @@ pub fn Replica.after_sweep(self, sweep: Sweep, search: Search) -> Replica {
 
   is_name_found = search.at_name?.sweep == some(sweep.number)
   if not search.is_found {
-    return Replica { ..self, is_missing: not is_name_found, is_elsewhere: false }
+    return @with_absence(if is_name_found { none } else { :missing })
   }
 
   if search.matching_name is some(name)
       and (not is_name_found or search.is_other_main)
       and not search.has_more_parts_here {
-    return Replica { ..self, name, former_name: @name, is_missing: false, is_elsewhere: false }
+    return Replica { ..@with_absence(none), name, former_name: @name }
   }
 
-  Replica { ..self, is_missing: false, is_elsewhere: not is_name_found }
+  @with_absence(if is_name_found { none } else { :elsewhere })
 }
 
 // Whether the sweep has ended, and began after both the PLACE and the PART.

@@ -173,7 +173,7 @@ pub spec fn State.has_only_shown_losses(self, before: State) -> Bool {
   every id: Text {
     if @works.row(id) is some(work) {
       every replica in work.copies {
-        if replica.is_missing {
+        if replica.absence() is some(:missing) {
           (before.works.row(id) is some(earlier) and earlier.is_missing_at(replica.location))
             or before.is_lost(replica, work.checksum)
         }
@@ -190,7 +190,7 @@ pub spec fn State.has_no_new_losses(self, before: State) -> Bool {
     and every id: Text {
       if @works.row(id) is some(work) {
         every replica in work.copies {
-          if replica.is_missing {
+          if replica.absence() is some(:missing) {
             before.works.row(id) is some(earlier) and earlier.copies.has(replica)
           }
         }
@@ -224,7 +224,9 @@ fn are_losses_shown(before: State, after: State) -> Bool {
     work = new_work else return true
     work.copies.all(replica => {
       was_missing = old_work is some(earlier) and earlier.is_missing_at(replica.location)
-      not replica.is_missing or was_missing or before.sweep_missed(replica, work.checksum)
+      replica.absence() is not some(:missing)
+        or was_missing
+        or before.sweep_missed(replica, work.checksum)
     })
   })
 }

@@ -22,7 +22,10 @@ test "the store refuses to save a copy as missing, unless a complete sweep misse
   has_ended = each(false, true)
   before = library(name, checksum, has_ended)
   var after = copy before
-  _ = after.works.update("atlas", work => { work.copies[0].is_missing = true })
+  _ = after.works.update("atlas", work => {
+    work.copies[0] = work.copies[0].with_absence(:missing)
+  })
+
   expect are_losses_shown(before, after) == (has_ended and name == "x" and checksum == "xx")
 }
 

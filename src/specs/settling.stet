@@ -106,13 +106,14 @@ spec fn is_settled(
   deposited = main.checksum
   if sweep.number <= replica.placed_after { return settled == replica }
   if before.is_lost(replica, deposited) {
-    return settled.is_missing and after.known_of(id, settled, main).sighting is none
+    return settled.absence() is some(:missing)
+      and after.known_of(id, settled, main).sighting is none
   }
 
   was_at_name = before.known_of(id, replica, main).sighting?.sweep == some(sweep.number)
-  if settled.is_missing { return false }
+  if settled.absence() is some(:missing) { return false }
   if not may_leave(before, replica, deposited) {
-    return settled.name == replica.name and not settled.is_elsewhere
+    return settled.name == replica.name and settled.absence() is none
   }
 
   // It stays only if every name that it may move to would match fewer parts.
@@ -126,12 +127,12 @@ spec fn is_settled(
 
   if stays {
     return settled.name == replica.name
-      and settled.is_elsewhere == not was_at_name
+      and (settled.absence() is some(:elsewhere)) == not was_at_name
       and (was_at_name or after.known_of(id, settled, main).sighting is none)
   }
 
   there = before.matching_parts(replica.location, settled.name, parts, sweep.number)
-  not settled.is_elsewhere
+  settled.absence() is none
     and may_move_to(before, replica.location, settled.name, deposited, parts, sweep)
     and every name: FileName {
       if may_move_to(before, replica.location, name, deposited, parts, sweep) {
