@@ -68,6 +68,11 @@ pub fn Replica.with_absence(self, absence: Absence?) -> Replica {
   }
 }
 
+// Returns the copy once a sweep has followed its main file to another name.
+pub fn Replica.moved_to(self, name: FileName) -> Replica {
+  Replica { ..@with_absence(none), name, former_name: @name }
+}
+
 pub fn Replica.name_of(self, file: Record) -> Text {
   if file.path is some(path) { folders.part_name(@name, path) } else { Text(@name) }
 }
@@ -97,69 +102,6 @@ pub fn Work.has_parts_in(self, location: Str, folder: Str) -> Bool {
 
 pub fn Work.is_missing_at(self, location: Str) -> Bool {
   @copies.any(replica => replica.location == location and replica.absence() is some(:missing))
-}
-
-// What's known of one copy's main file when a sweep has ended.
-pub data Search {
-  at_name: Sighting?,         // the latest report on the file that has the copy's name
-  is_other_main: Bool,        // whether that file has the checksum of another work's main file
-  is_found: Bool,             // whether this sweep found the work's checksum, in any folder
-  matching_name: FileName?,   // such a file, where the copy may go
-  has_more_parts_here: Bool,  // whether more parts match where the copy is than beside that file
-}
-
-// Returns the copy as a sweep leaves it.
-pub fn Replica.after_sweep(self, sweep: Sweep, search: Search) -> Replica {
-  proved require search.is_found or search.matching_name is none
-
-  spec is_covered = sweep.phase is :settling and sweep.number > @placed_after
-  spec was_at_name = search.at_name is some(seen) and seen.sweep == sweep.number
-
-  // **Missing.** Only a whole sweep that began after the copy was placed can say that it's missing,
-  // and it does so exactly when it found neither its name nor its checksum.
-  claim if not is_covered { result == self }
-  claim if is_covered {
-    (result.absence() is some(:missing)) == (not was_at_name and not search.is_found)
-      and (result.absence() is some(:elsewhere))
-        == (not was_at_name
-          and search.is_found
-          and (search.matching_name is none or search.has_more_parts_here))
-  }
-
-  // **Renaming.** A copy takes only the name of a file that matches, and never to hide damage. It
-  // always does if its own name has gone, or another work's main file has taken it, unless fewer
-  // of its parts would match.
-  claim result.name == @name or search.matching_name == some(result.name)
-  claim if (was_at_name and not search.is_other_main) or search.has_more_parts_here {
-    result.name == @name
-  }
-
-  claim if is_covered
-      and (not was_at_name or search.is_other_main)
-      and not search.has_more_parts_here {
-    if search.matching_name is some(name) {
-      result.name == name and result.former_name == some(@name)
-    }
-  }
-
-  claim result.former_name == @former_name or search.matching_name == some(result.name)
-  claim result.location == @location and result.placed_after == @placed_after
-
-  // A sweep that was under way may have passed the folder before the file was put there.
-  if sweep.phase is not :settling or sweep.number <= @placed_after { return self }
-
-  is_name_found = search.at_name?.sweep == some(sweep.number)
-  if not search.is_found {
-    return @with_absence(if is_name_found { none } else { :missing })
-  }
-
-  if search.matching_name is some(name)
-      and (not is_name_found or search.is_other_main)
-      and not search.has_more_parts_here {
-    return Replica { ..@with_absence(none), name, former_name: @name }
-  }
-
-  @with_absence(if is_name_found { none } else { :elsewhere })
 }
 
 // Whether the sweep has ended, and began after both the PLACE and the PART.

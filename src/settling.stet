@@ -2,7 +2,7 @@
 // in steps, each a change of its own that saves where it got to. Anyone may take the next step.
 part proofs/settling, specs/settling
 
-import ./copies { Absence, Part, Record, Replica, Search, Work }
+import ./copies { Absence, Part, Record, Replica, Work }
 import ./folders
 import ./names { FileName }
 import ./state { State }
@@ -108,7 +108,7 @@ fn settle_copy(edit state: State, id: Str, location: Str, sweep: Sweep) {
   position = work.position_at(location) else panic("the index has only works that are placed here")
   replica = work.copies[position]
   parts = state.parts_of(id)
-  settled = replica.after_sweep(sweep, search(state, replica, work.checksum, parts, sweep.number))
+  settled = after_sweep(state, replica, work.checksum, parts, sweep.number)
   prove settled.name == replica.name
     or parts.is_empty()
     or state.matching_parts(location, settled.name, parts, sweep.number) > 0
@@ -124,49 +124,51 @@ fn settle_copy(edit state: State, id: Str, location: Str, sweep: Sweep) {
   }
 }
 
-// A main file that's in its place isn't looked for, since each of its spares costs a look at every
-// part.
-fn search(
+// Returns the copy as a complete sweep leaves it. This is the whole rule on whether it moves, and
+// on whether its main file is missing or elsewhere.
+fn after_sweep(
   state: State,
   replica: Replica,
   deposited: Str,
   parts: [(FileName, Part)],
   sweep: Int,
-) -> Search {
+) -> Replica {
+  // A sweep that was under way may have passed the folder before the file was put there.
+  if sweep <= replica.placed_after { return replica }
+
+  // A copy keeps a name that the sweep found, unless another work's main file has it. A part's
+  // checksum is no sign of a rename, since a file that's cut to nothing has an empty one's.
   location = replica.location
   at_name = state.files.get((location, replica.name))
-
-  // A part's checksum is no sign of a rename, since a file that's cut to nothing has an empty
-  // one's.
-  is_other_main =
+  is_name_found = at_name?.sweep == some(sweep)
+  is_replaced =
     at_name?.checksum is some(checksum) and checksum != deposited and state.has_main_with(checksum)
-  unmatched = Search {
-    at_name,
-    is_other_main,
-    is_found: false,
-    matching_name: none,
-    has_more_parts_here: false,
+  if is_name_found and not is_replaced { return replica.with_absence(none) }
+
+  // If the copy stays, a main file whose name has gone is missing or elsewhere, by whether the
+  // sweep found its checksum in any folder.
+  found = state.names_found_with(location, deposited, sweep)
+  absence: Absence? = if is_name_found {
+    none
+  } else if found.is_empty() {
+    :missing
+  } else {
+    :elsewhere
   }
 
-  if at_name?.sweep == some(sweep) and not is_other_main { return unmatched }
-  found = state.names_found_with(location, deposited, sweep)
-  if found.is_empty() { return unmatched }
+  if found.is_empty() { return replica.with_absence(absence) }
 
-  // A file in an ignored folder isn't followed, but the sweep did find it, so it isn't missing.
+  // Of the names outside the ignored folders, the best is the first where the most parts match.
   ignored = state.ignored_at(location)
   names = found.filter(name => not folders.is_in_any(name, ignored))
   best = names.max_by(name => state.matching_parts(location, name, parts, sweep))
-    else return Search { ..unmatched, is_found: true }
+    else return replica.with_absence(absence)
 
-  // A main file that has none of its parts beside it is only a spare.
+  // A main file that has none of its parts beside it, or fewer than are here, is only a spare.
   there = state.matching_parts(location, best, parts, sweep)
-  if there == 0 and not parts.is_empty() { return Search { ..unmatched, is_found: true } }
-  Search {
-    ..unmatched,
-    is_found: true,
-    matching_name: best,
-    has_more_parts_here: state.matching_parts(location, replica.name, parts, sweep) > there,
-  }
+  is_spare = (there == 0 and not parts.is_empty())
+    or there < state.matching_parts(location, replica.name, parts, sweep)
+  if is_spare { replica.with_absence(absence) } else { replica.moved_to(best) }
 }
 
 fn settle_parts(

@@ -231,8 +231,7 @@ fn are_losses_shown(before: State, after: State) -> Bool {
   })
 }
 
-// This says again what `Replica.after_sweep` decides, but from the tables, to check what it's
-// given.
+// This says again when `settling.after_sweep` declares a main file missing, so as to check it.
 fn State.sweep_missed(self, replica: Replica, deposited: Str) -> Bool {
   claim result == @is_lost(replica, deposited)
 

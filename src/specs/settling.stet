@@ -105,15 +105,20 @@ spec fn is_settled(
 ) -> Bool {
   deposited = main.checksum
   if sweep.number <= replica.placed_after { return settled == replica }
+  if (settled.location, settled.placed_after) != (replica.location, replica.placed_after) {
+    return false
+  }
+
   if before.is_lost(replica, deposited) {
-    return settled.absence() is some(:missing)
+    return has_stayed(settled, replica)
+      and settled.absence() is some(:missing)
       and after.known_of(id, settled, main).sighting is none
   }
 
   was_at_name = before.known_of(id, replica, main).sighting?.sweep == some(sweep.number)
   if settled.absence() is some(:missing) { return false }
   if not may_leave(before, replica, deposited) {
-    return settled.name == replica.name and settled.absence() is none
+    return has_stayed(settled, replica) and settled.absence() is none
   }
 
   // It stays only if every name that it may move to would match fewer parts.
@@ -126,19 +131,24 @@ spec fn is_settled(
   }
 
   if stays {
-    return settled.name == replica.name
+    return has_stayed(settled, replica)
       and (settled.absence() is some(:elsewhere)) == not was_at_name
       and (was_at_name or after.known_of(id, settled, main).sighting is none)
   }
 
   there = before.matching_parts(replica.location, settled.name, parts, sweep.number)
   settled.absence() is none
+    and settled.former_name == some(replica.name)
     and may_move_to(before, replica.location, settled.name, deposited, parts, sweep)
     and every name: FileName {
       if may_move_to(before, replica.location, name, deposited, parts, sweep) {
         before.matching_parts(replica.location, name, parts, sweep.number) <= there
       }
     }
+}
+
+spec fn has_stayed(settled: Replica, replica: Replica) -> Bool {
+  settled.name == replica.name and settled.former_name == replica.former_name
 }
 
 // **Parts.** Each is missing or elsewhere exactly when the sweep shows that, and shows so at once.
