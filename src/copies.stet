@@ -77,16 +77,6 @@ pub fn Replica.name_of(self, file: Record) -> Text {
   if file.path is some(path) { folders.part_name(@name, path) } else { Text(@name) }
 }
 
-// A scanner's latest report on a file. It has no checksum if the file couldn't be read.
-pub data Sighting {
-  checksum: Checksum?,
-  sweep: Size,
-  at: Moment,
-  is_among_few: Bool = false,  // which only chooses its index in `FileIndexes`
-}
-
-pub Sighting is store.Row { removed = ["is_common"] }
-
 pub fn Work.position_at(self, location: Str) -> Int? {
   @copies.find_where(replica => replica.location == location)
 }

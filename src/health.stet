@@ -1,6 +1,7 @@
 // What the latest report says about a file. This is worked out whenever it's asked for, and never
 // stored, so it can't fall behind the clock or the catalog.
-import ./copies { Absence, Sighting }
+import ./copies { Absence }
+import ./sightings { Sighting }
 
 // The server's clock may be set back this far without making the latest reports stale.
 const clock_slack = 1h

@@ -1,6 +1,6 @@
 // Answers the requests that only read.
 import ./census { Assessment, Census }
-import ./copies { Record, Replica, Sighting, Work }
+import ./copies { Record, Replica, Work }
 import ./folders
 import ./health { Window }
 import ./listing { Listing, Page }
@@ -9,6 +9,7 @@ import ./protocol { Query }
 import ./rejection { Rejection }
 import ./repairs
 import ./replies
+import ./sightings { Sighting }
 import ./state { State }
 import ./sweeps { Sweep }
 

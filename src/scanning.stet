@@ -1,7 +1,7 @@
 // What scanners report. Each function makes all of its checks before its first edit.
-import ./copies { Sighting }
 import ./protocol { FileReport }
 import ./rejection { Rejection }
+import ./sightings
 import ./state { State }
 
 // Returns the new sweep's number.
@@ -44,9 +44,7 @@ pub fn record(edit state: State, location: Str, report: FileReport, now: Moment,
     fail Rejection.quota
   }
 
-  is_among_few =
-    report.checksum is some(checksum) and state.fits_among_few(location, checksum, earlier)
-  sighting = Sighting { checksum: report.checksum, sweep: report.sweep, at: now, is_among_few }
+  sighting = sightings.new_row(state.files, location, report, now, earlier)
   state.files.put((location, report.name), sighting)
   state.locations.put(location, site)
 }

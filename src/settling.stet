@@ -5,6 +5,7 @@ part proofs/settling, specs/settling
 import ./copies { Absence, Part, Record, Replica, Work }
 import ./folders
 import ./names { FileName }
+import ./sightings
 import ./state { State }
 import ./sweeps { Sweep }
 
@@ -147,7 +148,7 @@ fn after_sweep(
 
   // If the copy stays, a main file whose name has gone is missing or elsewhere, by whether the
   // sweep found its checksum in any folder.
-  found = state.names_found_with(location, deposited, sweep)
+  found = sightings.names_found_with(state.files, location, deposited, sweep)
   absence: Absence? = if is_name_found {
     none
   } else if found.is_empty() {

@@ -3,11 +3,12 @@ part holders
 
 import server/saved_state
 import server/store
-import ./copies { Absence, Part, Record, Replica, Sighting, Work }
+import ./copies { Absence, Part, Record, Replica, Work }
 import ./folders
 import ./health { Evidence }
 import ./names { FileName, FolderName, Label, PointKey }
 import ./rejection { Rejection }
+import ./sightings { Sightings }
 import ./sweeps { Sweep }
 
 // How far the settling of a sweep has got: the last work's id, or the last file's name.
@@ -68,25 +69,6 @@ pub PartIndexes is store.Indexes<(Text, FileName), Part> {
 // An index's key and its row's have 8,192 bytes between them, so a long path can't be in both.
 fn path_key(path: Str) -> Str { path.last_bytes(500) }
 
-// A report is in one of these, by its location and checksum. Every book may have the same blank
-// page, and a search for that mustn't have to pass all that earlier sweeps reported, so a report
-// goes by its sweep too. But a sweep that moves every key takes twice as long. So the first few
-// reports of each checksum, which is nearly all reports, go without.
-pub data FileIndexes { few: store.Index<(Text, Text)>, by_sweep: store.Index<(Text, Text, Int)> }
-
-const max_few = 16
-
-pub FileIndexes is store.Indexes<(Text, Text), Sighting> {
-  fn add_keys(edit self, key: (Text, Text), sighting: Sighting) {
-    checksum = sighting.checksum else return
-    if sighting.is_among_few {
-      @few.add((key.0, checksum))
-    } else {
-      @by_sweep.add((key.0, checksum, sighting.sweep))
-    }
-  }
-}
-
 pub data State {
   locations: store.Table<Text, Location> = store.Table(),
   works: store.Table<Text, Work, store.InMemory, WorkIndexes> = store.Table(),
@@ -99,7 +81,7 @@ pub data State {
   absences: store.Table<(Text, Text, FileName), Absence> = store.Table(),
 
   // Each file that scanners have reported, by location and name, whether or not it's a work's.
-  files: store.Table<(Text, Text), Sighting, store.InMemory, FileIndexes> = store.Table(),
+  files: Sightings = store.Table(),
 
   // The folders of each location that ignores any, in order. They're kept apart from the location,
   // which each report rewrites.
@@ -206,15 +188,8 @@ pub spec fn State.is_lost(self, replica: Replica, deposited: Str) -> Bool {
     and sweep.number > replica.placed_after
     and @files.row((replica.location, replica.name))?.sweep != some(sweep.number)
     and every name: Text {
-      not @was_found(replica.location, name, deposited, sweep.number)
+      not sightings.was_found(@files, replica.location, name, deposited, sweep.number)
     }
-}
-
-pub spec fn State.was_found(self, location: Str, name: Str, checksum: Str, sweep: Int) -> Bool {
-  @files.row((location, name)) is some(seen)
-    and seen.sweep == sweep
-    and seen.checksum is some(found)
-    and found == checksum
 }
 
 fn are_losses_shown(before: State, after: State) -> Bool {
@@ -239,7 +214,7 @@ fn State.sweep_missed(self, replica: Replica, deposited: Str) -> Bool {
   sweep.phase is :settling
     and sweep.number > replica.placed_after
     and @files.get((replica.location, replica.name))?.sweep != some(sweep.number)
-    and not @has_found(replica.location, deposited, sweep.number)
+    and not sightings.has_found(@files, replica.location, deposited, sweep.number)
 }
 
 // **Absent parts.** A part becomes missing or elsewhere only as `is_absent` has it.
@@ -272,7 +247,7 @@ pub spec fn State.is_absent(
     and @files.row((replica.location, folders.part_name(replica.name, path)))?.sweep
       != some(sweep.number)
     and (absence is :elsewhere) == any name: Text {
-      @was_found(replica.location, name, part.checksum, sweep.number)
+      sightings.was_found(@files, replica.location, name, part.checksum, sweep.number)
     }
 }
 
@@ -298,7 +273,11 @@ pub fn State.absence_shown(self, replica: Replica, path: FileName, part: Part) -
   if not part.is_covered(replica, sweep) { return none }
   name = folders.part_name(replica.name, path)
   if @files.get((replica.location, name))?.sweep == some(sweep.number) { return none }
-  if @has_found(replica.location, part.checksum, sweep.number) { :elsewhere } else { :missing }
+  if sightings.has_found(@files, replica.location, part.checksum, sweep.number) {
+    :elsewhere
+  } else {
+    :missing
+  }
 }
 
 pub spec fn State.has_same_catalog(self, before: State) -> Bool {
@@ -430,67 +409,6 @@ pub fn State.evidence(self, id: Str, replica: Replica, file: Record) -> Evidence
   Evidence { absence, sighting, is_name_reused }
 }
 
-// Whether a report of this checksum may be among the few, given the report that it replaces.
-pub fn State.fits_among_few(self, location: Str, checksum: Str, earlier: Sighting?) -> Bool {
-  (earlier is some(seen) and seen.is_among_few and seen.checksum is some(same) and same == checksum)
-    or @files.count_by(it => it.few, (location, checksum)) < max_few
-}
-
-// Whether a sweep found this checksum under any name.
-fn State.has_found(self, location: Str, checksum: Str, sweep: Int) -> Bool {
-  claim result == any name: Text { @was_found(location, name, checksum, sweep) }
-
-  for _ in @files.all_with_key(it => it.by_sweep, (location, checksum, sweep)) { return true }
-
-  for row in @files.all_with_key(it => it.few, (location, checksum)) {
-    if row.value().sweep == sweep { return true }
-  }
-
-  false
-}
-
-// Returns the names under which a sweep found this checksum, in order.
-pub fn State.names_found_with(self, location: Str, checksum: Str, sweep: Int) -> List<FileName> {
-  claim every name in result { @was_found(location, name, checksum, sweep) }
-  claim every name: Text {
-    if @was_found(location, name, checksum, sweep) {
-      any one in result { one == name }
-    }
-  }
-
-  var keys = @files.all_with_key(it => it.by_sweep, (location, checksum, sweep)).keys()
-  prove every key in keys {
-    key.0 == location and @was_found(location, key.1, checksum, sweep)
-  }
-
-  keys.append(@files.all_with_key(it => it.few, (location, checksum)).keys())
-  prove every key in keys {
-    key.0 == location
-      and @files.row(key) is some(seen)
-      and seen.checksum is some(sum)
-      and sum == checksum
-  }
-
-  prove every name: Text {
-    if @was_found(location, name, checksum, sweep) { keys.has((location, name)) }
-  }
-
-  found = keys.filter(key => @files.get(key)?.sweep == some(sweep))
-  prove every key in found { @was_found(location, key.1, checksum, sweep) }
-  prove every name: Text {
-    if @was_found(location, name, checksum, sweep) { found.has((location, name)) }
-  }
-
-  unsorted = found.map(key => FileName(key.1))
-  prove every name: Text {
-    if @was_found(location, name, checksum, sweep) {
-      any one in unsorted { one == name }
-    }
-  }
-
-  unsorted.sorted()
-}
-
 // How many of the parts a sweep found good beside a main file of this name.
 pub fn State.matching_parts(
   self,
@@ -500,7 +418,13 @@ pub fn State.matching_parts(
   sweep: Int,
 ) -> Int {
   claim result == parts.count(
-    ((path, part)) => @was_found(location, folders.part_name(main, path), part.checksum, sweep)
+    ((path, part)) => sightings.was_found(
+      @files,
+      location,
+      folders.part_name(main, path),
+      part.checksum,
+      sweep,
+    )
   )
 
   parts.count(((path, part)) => {

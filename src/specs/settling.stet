@@ -42,7 +42,8 @@ spec fn has_good_part(state: State, id: Str, replica: Replica) -> Bool {
   sweep = state.locations.row(replica.location)?.sweep.number else return false
   any path: FileName {
     state.parts.row((id, path)) is some(part)
-      and state.was_found(
+      and sightings.was_found(
+        state.files,
         replica.location,
         folders.part_name(replica.name, path),
         part.checksum,
@@ -88,7 +89,7 @@ spec fn may_move_to(
   parts: [(FileName, Part)],
   sweep: Sweep,
 ) -> Bool {
-  state.was_found(location, name, deposited, sweep.number)
+  sightings.was_found(state.files, location, name, deposited, sweep.number)
     and not state.is_ignored(location, name)
     and (parts.is_empty() or state.matching_parts(location, name, parts, sweep.number) > 0)
 }
