@@ -10,8 +10,8 @@ import ./access { Accounts, Role }
 import ./commands { Replies }
 import ./health
 import ./protocol { Command }
+import ./queries
 import ./rejection { Rejection }
-import ./reports
 import ./scanning
 import ./settling
 import ./state { database }
@@ -71,7 +71,7 @@ fn respond(
   role: Role,
   settings: Settings,
 ) -> Replies {
-  claim before reports.run(_, query, _) { protocol.may_ask(role, :query(query)) }
+  claim before queries.run(_, query, _) { protocol.may_ask(role, :query(query)) }
   claim before commands.run_batch(_, _, giver, _, _) { giver == role }
   claim before scanning.end(_, location, _, _, _) { role == :scanner(location) }
   claim before settling.step(_, location, _) { role == :scanner(location) }
@@ -80,9 +80,9 @@ fn respond(
     :query(query) => {
       recent = health.recent_window(Clock.now(), settings.recent_period)
 
-      // A report may read every work, so it gets a task that takes turns with the others.
+      // A query may read every work, so it gets a task that takes turns with the others.
       Replies {
-        text: store.read_state(database.state(), state => reports.run(state, query, recent)),
+        text: store.read_state(database.state(), state => queries.run(state, query, recent)),
       }
     }
     :command(first) => {

@@ -122,7 +122,7 @@ def audit():
         sweep("vault", [])
 
 
-def check_reports():
+def check_lists():
     curator, bystander = Client("ann"), Client("annex")
     with timed("RISKS"):
         lines, total = curator.page("RISKS 10000")
@@ -130,8 +130,8 @@ def check_reports():
 
     longest_wait = 0
     with timed("the last page of REPAIRS"), ThreadPoolExecutor() as pool:
-        report = pool.submit(curator.page, f"REPAIRS 10000 {WORKS - 1}")
-        while not report.done():
+        page = pool.submit(curator.page, f"REPAIRS 10000 {WORKS - 1}")
+        while not page.done():
             began = time.monotonic()
             assert bystander.ask("SWEEP") == f"OK 1 complete {WORKS}"
             longest_wait = max(longest_wait, time.monotonic() - began)
@@ -139,7 +139,7 @@ def check_reports():
     print(f"{longest_wait:7.2f} s  another client's longest wait meanwhile")
     last = max(map(str, range(WORKS)))
     proposal = f"work-{last} vault masters/{last}.tar missing from cloud moved/{last}.tar healthy"
-    assert report.result() == ([proposal], str(WORKS))
+    assert page.result() == ([proposal], str(WORKS))
 
 
 def check_shared_names():
@@ -315,7 +315,7 @@ try:
     server.wait()
     with timed("a restart after a crash"):
         server = start()
-    check_reports()
+    check_lists()
     check_shared_names()
     check_largest_work()
     server.terminate()

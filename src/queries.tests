@@ -1,4 +1,4 @@
-// Compares the reports with a plain model of README.md's rules, which uses none of the real code.
+// Compares the replies with a plain model of README.md's rules, which uses none of the real code.
 import ./access { Role }
 import ./catalog
 import ./commands
@@ -646,12 +646,12 @@ fn compare_from(library: [Step], steps: [Step]) {
   }
 }
 
-test "the reports agree with the model after every step" (moves: List<Move>) {
+test "the replies agree with the model after every step" (moves: List<Move>) {
   set_time_limit(120s)
   compare(moves)
 }
 
-test "the reports agree with the model while a library is withdrawn and built again" {
+test "the replies agree with the model while a library is withdrawn and built again" {
   steps = Title.all.map(title => Step.withdraw(title)) + healthy_library()
   compare(steps.map(step => Move.one(step)))
 }
@@ -663,7 +663,7 @@ test "a chain through all five locations counts as one, whichever link is damage
 }
 
 // The sweep finds the atlas under the bible's name, and neither of the other works.
-test "the reports agree with the model whatever arrives between any two steps of settling" {
+test "the replies agree with the model whatever arrives between any two steps of settling" {
   var between_steps: [Interruption?; 6] = [none; 6]
   between_steps[each(0..6)] = each(
     Interruption.withdraw(:atlas),
@@ -770,12 +770,12 @@ fn book_steps(move: BookMove) -> List<Step> {
   }
 }
 
-test "the reports on books agree with the model after every step" (moves: List<BookMove>) {
+test "the replies on books agree with the model after every step" (moves: List<BookMove>) {
   set_time_limit(120s)
   compare_from(book_library(), moves.flat_map(book_steps))
 }
 
-test "the reports agree with the model whatever has a main file's name, while there's a spare" {
+test "the replies agree with the model whatever has a main file's name, while there's a spare" {
   (name, spare) = each(
     (Name.a, Mishap.move_file(:a, :d_e_a, leaves_old: true)),
     (:d_a, :move_folder(:d, :top, leaves_old: true)),
@@ -785,7 +785,7 @@ test "the reports agree with the model whatever has a main file's name, while th
 }
 
 // Both locations have the same mishaps, and only vault ignores anything.
-test "the reports on books agree with the model where folders are ignored" (
+test "the replies on books agree with the model where folders are ignored" (
   first: Ignorable,
   second: Ignorable?,
   sweeps: [[Mishap?; 4]; 2],
@@ -800,7 +800,7 @@ test "the reports on books agree with the model where folders are ignored" (
 }
 
 // The atlas and the bible have swapped folders, and atlas2 has gone to d/e/.
-test "the reports agree with the model if IGNORE arrives between any two steps of settling" {
+test "the replies agree with the model if IGNORE arrives between any two steps of settling" {
   var between_steps: [Interruption?; 4] = [none; 4]
   between_steps[each(0..4)] = :ignore(each(Ignorable.all), none)
   contents: [Content?; 10] = [

@@ -1,23 +1,18 @@
-// What the reports have to say, in terms of the tables. Only claims use this, and it's written
-// apart from the code that builds the replies, so that one slip can't change both.
-import ./census { Slot }
-import ./copies { Record, Replica, Work }
-import ./health { agrees, Window }
-import ./listing { Page }
-import ./repairs
-import ./state { State }
+// What RISKS and REPAIRS have to say, in terms of the tables. Only claims use this, and it's
+// written apart from the code that builds the replies, so that one slip can't change both.
+part of queries
 
 // ## RISKS
 
 // The line names a work that's short of independent copies, and has its numbers right.
-pub spec fn is_risk(line: Str, id: Str, state: State, recent: Window) -> Bool {
+spec fn is_risk(line: Str, id: Str, state: State, recent: Window) -> Bool {
   state.works.row(id) is some(work)
     and census.independent_copies(state, id, work, recent) < work.needed
     and line.bytes == "{id} ".bytes + summary_text(state, id, work, recent)
 }
 
 // The page has each work that falls on it, in its place in the ranking.
-pub spec fn is_risks_page(reply: Str, state: State, page: Page, recent: Window) -> Bool {
+spec fn is_risks_page(reply: Str, state: State, page: Page, recent: Window) -> Bool {
   any ids: List<Text> {
     any lines: List<Text> {
       census.is_ranking(ids, state, :risks, page.skip + page.size, recent)
@@ -36,16 +31,16 @@ spec fn summary_text(state: State, id: Str, work: Work, recent: Window) -> [u8] 
 // ## REPAIRS
 
 // One of a work's bad files.
-pub spec data Fault { id: Text, slot: Slot }
+spec data Fault { id: Text, slot: Slot }
 
-pub spec fn faults_of(state: State, id: Text) -> [Fault] {
+spec fn faults_of(state: State, id: Text) -> [Fault] {
   work = state.works.row(id) else return []
   census.bad_slots(state, id, work).map(slot => Fault { id, slot })
 }
 
 // The page has each bad file that falls on it, in its work's place in the ranking. Every ranked
 // work has a line, so it takes no more works than lines to reach the end of the page.
-pub spec fn is_repairs_page(reply: Str, state: State, page: Page, recent: Window) -> Bool {
+spec fn is_repairs_page(reply: Str, state: State, page: Page, recent: Window) -> Bool {
   any ids: List<Text> {
     any lines: List<Text> {
       census.is_ranking(ids, state, :repairs, page.skip + page.size, recent)
@@ -55,7 +50,7 @@ pub spec fn is_repairs_page(reply: Str, state: State, page: Page, recent: Window
   }
 }
 
-pub spec fn shows_faults(
+spec fn shows_faults(
   lines: [Text],
   faults: [Fault],
   page: Page,
@@ -75,7 +70,7 @@ spec fn is_proposal(line: Str, fault: Fault, state: State, recent: Window) -> Bo
     and is_advice(line, fault.id, work, bad, file, state, recent)
 }
 
-pub spec fn is_advice(
+spec fn is_advice(
   line: Str,
   id: Str,
   work: Work,

@@ -1,14 +1,15 @@
 // Answers the requests that only read.
-import ./census { Assessment, Census }
+part specs/queries
+
+import ./census { Assessment, Census, Slot }
 import ./copies { Record, Replica, Work }
 import ./folders
-import ./health { Window }
+import ./health { agrees, Window }
 import ./listing { Listing, Page }
 import ./names
 import ./protocol { Query }
 import ./rejection { Rejection }
 import ./repairs
-import ./replies
 import ./sightings { Sighting }
 import ./state { State }
 import ./sweeps { Sweep }
@@ -16,13 +17,9 @@ import ./sweeps { Sweep }
 // Returns the reply.
 pub fn run(state: State, query: Query, recent: Window) -> Text {
   // **Replies.** RISKS and REPAIRS have just the lines that the tables call for.
-  claim if query is :risks(page) {
-    succeeds and replies.is_risks_page(result, state, page, recent)
-  }
+  claim if query is :risks(page) { succeeds and is_risks_page(result, state, page, recent) }
 
-  claim if query is :repairs(page) {
-    succeeds and replies.is_repairs_page(result, state, page, recent)
-  }
+  claim if query is :repairs(page) { succeeds and is_repairs_page(result, state, page, recent) }
 
   match query {
     :locations => locations(state)
@@ -96,7 +93,7 @@ fn summary(assessment: Assessment) -> Text {
 }
 
 fn risks(state: State, page: Page, recent: Window) -> Text {
-  claim replies.is_risks_page(result, state, page, recent)
+  claim is_risks_page(result, state, page, recent)
 
   survey = Census(state, recent)
   ranking = survey.rank(page.end(), :risks)
@@ -104,7 +101,7 @@ fn risks(state: State, page: Page, recent: Window) -> Text {
   for rank, id in ranking.ids {
     invariant list.page == page and list.offered == rank
     invariant every at, line in list.lines {
-      replies.is_risk(line, ranking.ids[page.skip + at], state, recent)
+      is_risk(line, ranking.ids[page.skip + at], state, recent)
     }
 
     list.offer(() => "{id} {summary(survey.assess(id, ranked_work(state, id)))}")
@@ -114,32 +111,32 @@ fn risks(state: State, page: Page, recent: Window) -> Text {
 }
 
 fn proposals(state: State, page: Page, recent: Window) -> Text {
-  claim replies.is_repairs_page(result, state, page, recent)
+  claim is_repairs_page(result, state, page, recent)
 
   survey = Census(state, recent)
   ranking = survey.rank(page.end(), :repairs)
   var list = Listing(page)
-  spec var faults: [replies.Fault] = []
+  spec var faults: [Fault] = []
   for rank, id in ranking.ids {
-    invariant faults == ranking.ids[..rank].flat_map(done => replies.faults_of(state, done))
+    invariant faults == ranking.ids[..rank].flat_map(done => faults_of(state, done))
     invariant list.page == page and list.offered == faults.size
-    invariant replies.shows_faults(list.lines, faults, page, state, recent)
+    invariant shows_faults(list.lines, faults, page, state, recent)
 
     work = ranked_work(state, id)
     files = state.files_of(id, work)
     slots = survey.assess(id, work).faults
     spec earlier = faults
     for done, slot in slots {
-      invariant faults == earlier + replies.faults_of(state, id)[..done]
+      invariant faults == earlier + faults_of(state, id)[..done]
       invariant list.page == page and list.offered == faults.size
-      invariant replies.shows_faults(list.lines, faults, page, state, recent)
+      invariant shows_faults(list.lines, faults, page, state, recent)
 
       prove census.is_bad_file(state, id, work, slot.position, slot.file) by {
         census.just_bad_files_are_listed(state, id, work, slot)
       }
 
       list.offer(() => proposal(survey, id, work, work.copies[slot.position], files[slot.file]))
-      spec faults = faults + [replies.Fault { id, slot }]
+      spec faults = faults + [Fault { id, slot }]
     }
   }
 
@@ -149,7 +146,7 @@ fn proposals(state: State, page: Page, recent: Window) -> Text {
 // The line for a bad file. Only a curator can say which file keeps a name that's shared, so no
 // repair is proposed to one.
 fn proposal(survey: Census, id: Str, work: Work, bad: Replica, file: Record) -> Text {
-  claim replies.is_advice(result, id, work, bad, file, survey.state, survey.recent)
+  claim is_advice(result, id, work, bad, file, survey.state, survey.recent)
 
   fault = "{id} {describe(survey, id, bad, file)}"
   in_each_copy = work.copies.map(replica => survey.state.evidence(id, replica, file))
