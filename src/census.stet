@@ -1,7 +1,7 @@
 // Assesses works, and ranks them by how near they are to being lost.
 part proofs/ranking
 
-import ./copies { Record, Replica, Work }
+import ./copies { DepositedFile, Replica, Work }
 import ./health { agrees, Condition, Window }
 import ./independence { Holding }
 import ./names { PointKey }
@@ -43,7 +43,7 @@ pub data Assessment {
 
 // What the tables say of a copy: whether all of its files are healthy, and what its location was
 // declared to depend on.
-spec fn holding(state: State, replica: Replica, files: [Record], recent: Window) -> Holding {
+spec fn holding(state: State, replica: Replica, files: [DepositedFile], recent: Window) -> Holding {
   Holding {
     points_of_failure: state.locations.row(replica.location)?.point_keys() else [],
     is_healthy: is_verified(state, replica, files, recent),
@@ -51,7 +51,12 @@ spec fn holding(state: State, replica: Replica, files: [Record], recent: Window)
 }
 
 // **Counting.** Every one of the files recently matched at the copy's location.
-spec fn is_verified(state: State, replica: Replica, files: [Record], recent: Window) -> Bool {
+spec fn is_verified(
+  state: State,
+  replica: Replica,
+  files: [DepositedFile],
+  recent: Window,
+) -> Bool {
   opaque
 
   every file in files {
@@ -133,7 +138,7 @@ pub proof fn just_bad_files_are_listed(state: State, id: Str, work: Work, slot: 
   }
 }
 
-pub fn Census.condition(self, id: Str, replica: Replica, file: Record) -> Condition {
+pub fn Census.condition(self, id: Str, replica: Replica, file: DepositedFile) -> Condition {
   claim result == @state.known_of(id, replica, file).condition(file.checksum, @recent)
 
   @state.evidence(id, replica, file).condition(file.checksum, @recent)

@@ -29,10 +29,10 @@ pub data Part {
 // What a complete sweep says of a file whose name it didn't find, by whether it found its checksum.
 pub type Absence = missing | elsewhere
 
-// What any one of a work's files was deposited as. The main file has no path.
-pub data Record { path: FileName?, checksum: Checksum }
+// Any one of a work's files, as it was deposited. The main file has no path.
+pub data DepositedFile { path: FileName?, checksum: Checksum }
 
-pub fn Work.main_file(self) -> Record { Record { path: none, checksum: @checksum } }
+pub fn Work.main_file(self) -> DepositedFile { DepositedFile { path: none, checksum: @checksum } }
 
 // One copy of a work. (`Copy` is a trait of the language.)
 pub type Replica {
@@ -73,7 +73,7 @@ pub fn Replica.moved_to(self, name: FileName) -> Replica {
   Replica { ..@with_absence(none), name, former_name: @name }
 }
 
-pub fn Replica.name_of(self, file: Record) -> Text {
+pub fn Replica.name_of(self, file: DepositedFile) -> Text {
   if file.path is some(path) { folders.part_name(@name, path) } else { Text(@name) }
 }
 

@@ -45,7 +45,9 @@ pub fn worst(conditions: [Condition]) -> Condition {
 pub data Evidence {
   absence: Absence?,  // if the last complete sweep didn't find its name
   sighting: Sighting?,
-  is_name_reused: Bool,  // whether that file has another deposited file's checksum
+
+  // Whether the report has another deposited file's checksum, which tells misfiled from damaged.
+  matches_another_file: Bool,
 }
 
 pub spec fn agrees(evidence: Evidence, deposited: Str) -> Bool {
@@ -67,8 +69,8 @@ pub fn Evidence.condition(self, deposited: Str, recent: Window) -> Condition {
   claim (result is :stale) == (agrees(self, deposited) and not is_recent(self, recent))
 
   // **Faults.** Another deposited file is never called damaged, which would have it overwritten.
-  claim (result is :damaged) == (differs(self, deposited) and not @is_name_reused)
-  claim (result is :misfiled) == (differs(self, deposited) and @is_name_reused)
+  claim (result is :damaged) == (differs(self, deposited) and not @matches_another_file)
+  claim (result is :misfiled) == (differs(self, deposited) and @matches_another_file)
   claim (result is :unreadable) == (@sighting is some(seen) and seen.checksum is none)
   claim (result is :missing) == (@sighting is none and @absence is some(:missing))
   claim (result is :elsewhere) == (@sighting is none and @absence is some(:elsewhere))
@@ -82,7 +84,7 @@ pub fn Evidence.condition(self, deposited: Str, recent: Window) -> Condition {
 
   checksum = seen.checksum else return :unreadable
   if checksum != deposited {
-    return if @is_name_reused { :misfiled } else { :damaged }
+    return if @matches_another_file { :misfiled } else { :damaged }
   }
 
   if recent.earliest <= seen.at <= recent.latest { :healthy } else { :stale }

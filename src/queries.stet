@@ -2,7 +2,7 @@
 part specs/queries
 
 import ./census { Assessment, Census, Slot }
-import ./copies { Record, Replica, Work }
+import ./copies { DepositedFile, Replica, Work }
 import ./folders
 import ./health { agrees, Window }
 import ./listing { Listing, Page }
@@ -145,7 +145,7 @@ fn proposals(state: State, page: Page, recent: Window) -> Text {
 
 // The line for a bad file. Only a curator can say which file keeps a name that's shared, so no
 // repair is proposed to one.
-fn proposal(survey: Census, id: Str, work: Work, bad: Replica, file: Record) -> Text {
+fn proposal(survey: Census, id: Str, work: Work, bad: Replica, file: DepositedFile) -> Text {
   claim is_advice(result, id, work, bad, file, survey.state, survey.recent)
 
   fault = "{id} {describe(survey, id, bad, file)}"
@@ -160,7 +160,7 @@ fn proposal(survey: Census, id: Str, work: Work, bad: Replica, file: Record) -> 
 }
 
 // Where a file of a copy is, and its condition.
-fn describe(survey: Census, id: Str, replica: Replica, file: Record) -> Text {
+fn describe(survey: Census, id: Str, replica: Replica, file: DepositedFile) -> Text {
   "{replica.location} {replica.name_of(file)} {survey.condition(id, replica, file).name}"
 }
 

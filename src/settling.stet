@@ -2,7 +2,7 @@
 // in steps, each a change of its own that saves where it got to. Anyone may take the next step.
 part proofs/settling, specs/settling
 
-import ./copies { Absence, Part, Record, Replica, Work }
+import ./copies { Absence, DepositedFile, Part, Replica, Work }
 import ./folders
 import ./names { FileName }
 import ./sightings

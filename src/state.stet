@@ -3,7 +3,7 @@ part state/holders, state/lookups, state/rules
 
 import server/saved_state
 import server/store
-import ./copies { Absence, Part, Record, Replica, Work }
+import ./copies { Absence, DepositedFile, Part, Replica, Work }
 import ./folders
 import ./health { Evidence }
 import ./names { FileName, FolderName, Label, PointKey }

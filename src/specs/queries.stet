@@ -75,7 +75,7 @@ spec fn is_advice(
   id: Str,
   work: Work,
   bad: Replica,
-  file: Record,
+  file: DepositedFile,
   state: State,
   recent: Window,
 ) -> Bool {
@@ -131,7 +131,13 @@ pub proof fn no_repair_overwrites_another_file(
   }
 }
 
-spec fn file_text(state: State, id: Str, replica: Replica, file: Record, recent: Window) -> [u8] {
+spec fn file_text(
+  state: State,
+  id: Str,
+  replica: Replica,
+  file: DepositedFile,
+  recent: Window,
+) -> [u8] {
   condition = state.known_of(id, replica, file).condition(file.checksum, recent)
   "{replica.location} {replica.name_of(file)} {condition.name}".bytes
 }

@@ -99,7 +99,7 @@ spec fn is_settled(
   id: Str,
   settled: Replica,
   replica: Replica,
-  main: Record,
+  main: DepositedFile,
   after: State,
   before: State,
   sweep: Sweep,

@@ -35,7 +35,13 @@ pub fn State.is_claimed(self, location: Str, name: Str) -> Bool {
 
 // Whether the work `other` has another file by the name that this one has in a copy of `id`. Within
 // a copy, one of the two has to be the main file, since no two parts have one path.
-pub spec fn State.is_sharer(self, other: Str, id: Str, replica: Replica, file: Record) -> Bool {
+pub spec fn State.is_sharer(
+  self,
+  other: Str,
+  id: Str,
+  replica: Replica,
+  file: DepositedFile,
+) -> Bool {
   name = replica.name_of(file)
   if other != id { return @has_file_at(other, replica.location, name) }
   name == replica.name and any path: FileName {
@@ -43,7 +49,7 @@ pub spec fn State.is_sharer(self, other: Str, id: Str, replica: Replica, file: R
   }
 }
 
-pub spec fn State.is_name_shared(self, id: Str, replica: Replica, file: Record) -> Bool {
+pub spec fn State.is_name_shared(self, id: Str, replica: Replica, file: DepositedFile) -> Bool {
   any other: Text { @is_sharer(other, id, replica, file) }
 }
 
@@ -52,7 +58,7 @@ pub spec fn State.is_first_sharer(
   first: Str,
   id: Str,
   replica: Replica,
-  file: Record,
+  file: DepositedFile,
 ) -> Bool {
   @is_sharer(first, id, replica, file) and every other: Text {
     if @is_sharer(other, id, replica, file) { first <= other }
@@ -61,7 +67,7 @@ pub spec fn State.is_first_sharer(
 
 // Returns the first work, which may be `id` itself, that has another file by this one's name. That
 // happens when a main file is renamed over another file, or takes its parts into another's folder.
-pub fn State.first_sharer(self, id: Str, replica: Replica, file: Record) -> Text? {
+pub fn State.first_sharer(self, id: Str, replica: Replica, file: DepositedFile) -> Text? {
   claim (result is not none) == @is_name_shared(id, replica, file)
   claim if result is some(first) { @is_first_sharer(first, id, replica, file) }
 

@@ -30,21 +30,24 @@ pub fn State.parts_of(self, id: Str) -> List<(FileName, Part)> {
 }
 
 // **Files.** A work's files are its main file, and then each of its parts, by path.
-pub fn State.files_of(self, id: Str, work: Work) -> List<Record> {
+pub fn State.files_of(self, id: Str, work: Work) -> List<DepositedFile> {
   claim result.first() == some(work.main_file())
   claim every file in result[1..] {
     file.path is some(path) and @parts.row((id, path))?.checksum == some(file.checksum)
   }
 
   claim every path: FileName {
-    if @parts.row((id, path)) is some(part) { result.has(Record { path, checksum: part.checksum }) }
+    if @parts.row((id, path)) is some(part) {
+      result.has(DepositedFile { path, checksum: part.checksum })
+    }
   }
 
   claim every i in 2..result.size {
     result[i - 1].path is some(earlier) and result[i].path is some(later) and earlier < later
   }
 
-  [work.main_file()] + @parts_of(id).map(((path, part)) => Record { path, checksum: part.checksum })
+  [work.main_file()]
+    + @parts_of(id).map(((path, part)) => DepositedFile { path, checksum: part.checksum })
 }
 
 pub spec fn State.is_main_checksum(self, checksum: Str) -> Bool {
@@ -79,7 +82,7 @@ pub fn State.work_with(self, checksum: Str) -> Text? {
 }
 
 // **Reports.** A file is judged by the report on its own name, from its own location.
-pub spec fn State.known_of(self, id: Str, replica: Replica, file: Record) -> Evidence {
+pub spec fn State.known_of(self, id: Str, replica: Replica, file: DepositedFile) -> Evidence {
   sighting = @files.row((replica.location, replica.name_of(file)))
   Evidence {
     absence: if file.path is some(path) {
@@ -88,17 +91,17 @@ pub spec fn State.known_of(self, id: Str, replica: Replica, file: Record) -> Evi
       replica.absence()
     },
     sighting,
-    is_name_reused: sighting?.checksum is some(found)
+    matches_another_file: sighting?.checksum is some(found)
       and found != file.checksum
       and @is_deposited(found),
   }
 }
 
-pub fn State.evidence(self, id: Str, replica: Replica, file: Record) -> Evidence {
+pub fn State.evidence(self, id: Str, replica: Replica, file: DepositedFile) -> Evidence {
   claim result == @known_of(id, replica, file)
 
   sighting = @files.get((replica.location, replica.name_of(file)))
-  is_name_reused = sighting is some(seen)
+  matches_another_file = sighting is some(seen)
     and seen.checksum is some(checksum)
     and checksum != file.checksum
     and @work_with(checksum) is not none
@@ -108,7 +111,7 @@ pub fn State.evidence(self, id: Str, replica: Replica, file: Record) -> Evidence
     replica.absence()
   }
 
-  Evidence { absence, sighting, is_name_reused }
+  Evidence { absence, sighting, matches_another_file }
 }
 
 // How many of the parts a sweep found good beside a main file of this name.
