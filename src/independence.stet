@@ -10,12 +10,6 @@ spec fn have_common_point(a: Holding, b: Holding) -> Bool {
   any point in a.points_of_failure { b.points_of_failure.has(point) }
 }
 
-spec fn share_nothing(holdings: [Holding]) -> Bool {
-  every i in 0..holdings.size {
-    every j in 0..i { not have_common_point(holdings[i], holdings[j]) }
-  }
-}
-
 // Whether the copies at `a` and `b` are the ends of a chain in which each shares a point with the
 // next. A copy is linked to itself.
 pub spec fn are_linked(holdings: [Holding], a: Int, b: Int) -> Bool {
@@ -47,23 +41,12 @@ spec fn is_first_healthy(holdings: [Holding], position: Int) -> Bool {
 
 // Returns the positions of the copies that count, which is one healthy copy from each group.
 pub fn counted_copies(holdings: [Holding]) -> List<Int> {
-  // **Independence.** Only healthy copies count, each once, and no one failure takes out two.
+  // **Independence.** These three claims are the rule. Only healthy copies count, no two that count
+  // are linked, and every other healthy copy is linked to one that does.
   claim every position in result {
     0 <= position < holdings.size and holdings[position].is_healthy
   }
 
-  claim every i in 0..result.size {
-    every j in 0..i {
-      result[j] < result[i] and not have_common_point(holdings[result[i]], holdings[result[j]])
-    }
-  }
-
-  // Copies that share something count as one, and not as none.
-  claim if holdings.any(holding => holding.is_healthy) { result.size >= 1 }
-  claim if share_nothing(holdings) { result.size == holdings.count(holding => holding.is_healthy) }
-
-  // **Chains.** No two that count are linked, and every other healthy copy is linked to one that
-  // does.
   claim every i in 0..result.size {
     every j in 0..i { not are_linked(holdings, result[j], result[i]) }
   }
@@ -74,6 +57,14 @@ pub fn counted_copies(holdings: [Holding]) -> List<Int> {
     }
   }
 
+  // The harm to rule out, said without chains: a copy counts twice, or one failure takes out two.
+  claim every i in 0..result.size {
+    every j in 0..i {
+      result[j] < result[i] and not have_common_point(holdings[result[i]], holdings[result[j]])
+    }
+  }
+
+  // The claims on RISKS go by this number.
   claim result.size == independent_count(holdings)
 
   group = groups(holdings)
@@ -99,10 +90,6 @@ pub fn counted_copies(holdings: [Holding]) -> List<Int> {
 // Copies that aren't healthy are links too, or losing one could raise the count.
 fn groups(holdings: [Holding]) -> List<Int> {
   claim result.size == holdings.size
-  claim if share_nothing(holdings) {
-    every i in 0..holdings.size { result[i] == i }
-  }
-
   claim every i in 0..holdings.size {
     every j in 0..i {
       if have_common_point(holdings[i], holdings[j]) { result[i] == result[j] }
