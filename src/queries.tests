@@ -1,10 +1,5 @@
 // Compares the replies with a plain model of README.md's rules, which uses none of the real code.
-import ./access { Role }
-import ./catalog
-import ./commands
-import ./health
-import ./protocol
-import ./scanning
+import ./in_memory { Server }
 import ./settling
 
 // There are few of each, so that random steps often collide. They're in the order of their names,
@@ -432,46 +427,7 @@ fn Model.advice(self, title: Title, site: Site, path: Str) -> Text {
   "from {@describe(title, good, path)}"
 }
 
-// ## The real code, without its network and disk
-
-data Server { state: State = State {}, now: Moment = Moment.epoch() }
-
-// Unlike the store, this keeps any edits that a rejected request made, so the comparison sees them.
-fn Server.ask(edit self, line: Str, role: Role = :curator) -> Text {
-  {
-    match protocol.parse(line, role) {
-      :query(query) => run(@state, query, health.recent_window(@now, 24h * 90))
-      :command(command) => commands.run_batch(edit @state, [command], role, @now, 99).text
-      :end(location, sweep, total) => {
-        scanning.end(edit @state, location, sweep, total, @now)
-        Text("OK\n")
-      }
-    }
-  } catch reason {
-    "ERR {reason.name}\n"
-  }
-}
-
-// Sends a scanner's request, with the latest sweep's number and count of reports, plus any errors.
-fn Server.scan(
-  edit self,
-  site: Site,
-  verb: Str,
-  sweep_error: Int = 0,
-  count_error: Int = 0,
-  file: Str = "junk a",
-) -> Text {
-  sweep = @state.location(site.name).sweep
-  number = sweep.number + sweep_error
-  count = sweep.reports + count_error
-  line = match verb {
-    "FILE" => "FILE {number} {count} {file}"
-    "END" => "END {number} {count}"
-    else => "{verb} {number}"
-  }
-
-  @ask(line, :scanner(site.name))
-}
+// ## The same steps, on the real code
 
 // Returns the reply, if there is one.
 fn Server.apply(edit self, step: Step) -> Text {
@@ -487,10 +443,10 @@ fn Server.apply(edit self, step: Step) -> Text {
     :unplace(title, site) => return @ask("UNPLACE {title.name} {site.name}")
     :begin(site) => return @ask("BEGIN", :scanner(site.name))
     :report(site, name, content) =>
-      return @scan(site, "FILE", count_error: 1, file: "{content.checksum()} {name.text}")
-    :end(site) => return @scan(site, "END")
-    :abandon(site) => return @scan(site, "ABANDON")
-    :slip(site, slip) => return @scan(site, slip.verb, slip.sweep_error, slip.count_error)
+      return @scan(site.name, "FILE", count_error: 1, file: "{content.checksum()} {name.text}")
+    :end(site) => return @scan(site.name, "END")
+    :abandon(site) => return @scan(site.name, "ABANDON")
+    :slip(site, slip) => return @scan(site.name, slip.verb, slip.sweep_error, slip.count_error)
     :settle(site, rows) => settling.step(edit @state, site.name, rows)
     :finish_settling(site) => while @state.is_settling(site.name) {
       settling.step(edit @state, site.name, 1)
@@ -816,176 +772,4 @@ test "the replies agree with the model if IGNORE arrives between any two steps o
     :blank,
   ]
   compare_from(book_library(), sweep_steps(:vault, contents, between_steps))
-}
-
-// ## The spelling of points of failure
-
-// The ways to type each letter are written out, so that this doesn't rest on the Unicode library.
-table Letter | spellings: Str {
-  e          | "e E"
-  e_acute    | "é É e\u{301} E\u{301}"
-  e_two      | "ệ Ệ e\u{323}\u{302} e\u{302}\u{323} Ê\u{323}"
-  a_ring     | "å Å \u{212b} a\u{30a}"
-  sharp_s    | "ß ẞ ss SS"
-  sigma      | "σ ς Σ"
-  han        | "한 \u{1112}\u{1161}\u{11ab}"
-  one        | "1"
-}
-
-table Invisible | characters: Str {
-  nothing       | ""
-  soft_hyphen   | "\u{ad}"
-  zero_width    | "\u{200b}"
-  byte_order    | "\u{feff}"
-}
-
-data Typing { spelling: u8, after: Invisible }
-
-fn typed(letters: [Letter], typings: [Typing]) -> Text {
-  var word = Text()
-  for position, letter in letters {
-    spellings = letter.spellings.words().list()
-    typing = typings[position]
-    word.add("{spellings[Int(typing.spelling) % spellings.size]}{typing.after.characters}")
-  }
-
-  word
-}
-
-test "two points of failure are one exactly when they have the same letters" (
-  letters: [Letter; 3],
-  last: Letter?,
-  at_vault: [Typing; 3],
-  at_annex: [Typing; 3],
-) {
-  others = [letters[0], letters[1], last else letters[2]]
-  var server = Server {}
-  for step in healthy_library() { _ = server.apply(step) }
-
-  expect server.ask("LOCATION vault {typed(letters, at_vault)}") == "OK\n"
-  expect server.ask("LOCATION annex {typed(others, at_annex)}") == "OK\n"
-  independent = if others == letters { 4 } else { 5 }
-  expect server.ask("WORK atlas").starts_with("OK 5 atlas independent={independent} ")
-}
-
-// What a curator may put between two points of failure, or at either end of the list.
-table Separator | text: Str {
-  space         | " "
-  comma         | ","
-  comma_space   | ", "
-  space_comma   | " ,"
-}
-
-// Each point comes after its separator.
-data Listed { points: [(Separator, Point)?; 2], end: Separator }
-
-fn Listed.text(self) -> Text {
-  words = @points.filter_map(item => item).map(((before, point)) => "{before.text}{point.name}")
-  "{words.join("")}{@end.text}"
-}
-
-test "however its points are listed, a location is refused or shares the ones that were meant" (
-  at_annex: Listed,
-  at_vault: Point,
-) {
-  var server = Server {}
-  for step in healthy_library() + [Step.declare(:vault, at_vault, none)] { _ = server.apply(step) }
-
-  before = server.ask("LOCATIONS")
-  reply = server.ask("LOCATION annex {at_annex.text()}")
-  if at_annex.text().contains(",") {
-    expect reply == "ERR bad\n" and server.ask("LOCATIONS") == before
-  } else {
-    is_shared = at_annex.points.any(item => item is some((_, point)) and point == at_vault)
-    expect reply == "OK\n"
-    expect server.ask("WORK atlas").contains(" independent={if is_shared { 4 } else { 5 }} ")
-  }
-}
-
-// ## The spelling of paths
-
-table Piece  | text: Str {
-  empty      | ""
-  here       | "."
-  up         | ".."
-  three_dots | "..."
-  hidden     | ".p1"
-  dotted     | "ocr.."
-  plain      | "p1"
-}
-
-// The name that a scanner gives the file that's reached by this path, from the folder atlas/. Any
-// empty piece after the first is kept, as it is in a cloud store.
-fn name_on_disk(path: [Piece]) -> Text {
-  var steps: List<Str> = if path[0] is :empty { [""] } else { ["atlas"] }
-  for piece in path {
-    match piece {
-      :here => {}
-      :up => _ = steps.pop()
-      else => steps.push(piece.text)
-    }
-  }
-
-  steps.join("/")
-}
-
-test "however its path is written, a part is accepted exactly if a scanner will find it" (
-  first: Piece,
-  middle: [Piece?; 2],
-  last: Piece,
-  is_one_piece: Bool,
-  dot_is_escaped: Bool,
-  slash_is_escaped: Bool,
-) {
-  pieces = if is_one_piece {
-    List.filled(1, first)
-  } else {
-    [first] + middle.filter_map(piece => piece) + [last]
-  }
-
-  path = pieces.map(piece => piece.text).join("/")
-  if path.is_empty() { return }
-  written = path
-    .replace(".", if dot_is_escaped { "%2e" } else { "." })
-    .replace("/", if slash_is_escaped { "%2F" } else { "/" })
-
-  var server = Server {}
-  for line in ["LOCATION vault", "DEPOSIT atlas aa 1", "PLACE atlas vault atlas/mets.xml"] {
-    expect server.ask(line) == "OK\n"
-  }
-
-  name = name_on_disk(pieces)
-  is_findable = name == "atlas/{path}"
-  expect server.ask("PART atlas {written} c1") == if is_findable { "OK\n" } else { "ERR bad\n" }
-
-  _ = server.apply(:begin(:vault))
-  for file in ["aa atlas/mets.xml", "c1 {name}"] {
-    _ = server.scan(:vault, "FILE", count_error: 1, file: file)
-  }
-
-  expect server.ask("RISKS") == "OK 0 0\n"
-}
-
-// ## What earlier builds saved
-
-test "a saved point of failure that has a comma is still one point" {
-  var server = Server {}
-  for step in healthy_library() + [Step.declare(:tape, :main, none)] { _ = server.apply(step) }
-
-  catalog.declare_location(edit server.state, "annex", ["main,robot"])
-  catalog.declare_location(edit server.state, "vault", ["main,robot"])
-  expect server.ask("LOCATIONS").ends_with(" main,robot\n")
-  expect server.ask("WORK atlas").contains(" independent=4 ")
-}
-
-test "a saved part keeps a path that would now be refused, and its name at each location" {
-  var server = Server {}
-  for line in ["LOCATION vault", "DEPOSIT atlas aa 1"] { _ = server.ask(line) }
-
-  catalog.add_part(edit server.state, "atlas", "./p1", "c1")
-  expect server.ask("PART atlas ./p1 c1") == "ERR bad\n"
-  expect server.ask("PLACE atlas vault atlas/mets.xml") == "OK\n"
-  _ = server.apply(:begin(:vault))
-  _ = server.scan(:vault, "FILE", count_error: 1, file: "c1 atlas/./p1")
-  expect server.ask("PARTS atlas vault 1 1") == "OK 1 2\natlas/./p1 c1 healthy\n"
 }
