@@ -17,6 +17,7 @@ from contextlib import contextmanager
 WORKS = int(sys.argv[1]) if len(sys.argv) > 1 else 20_000
 PORT = int(os.environ["PORT"])
 LOCATIONS = ["annex", "cloud", "vault"]
+EMPTY = "d41d8cd98f00b204e9800998ecf8427e"  # the MD5 of an empty file
 
 
 def token(name):
@@ -27,22 +28,21 @@ def checksum(work):
     return "sha256:" + hashlib.sha256(str(work).encode()).hexdigest()
 
 
-def start(data="data"):
+@contextmanager
+def running(data, crashes=False):
+    """Runs the server on a data folder. It has to shut down cleanly, unless it's to be killed."""
     scanners = ",".join(f"{name}:{token(name)}" for name in LOCATIONS)
     server = subprocess.Popen(
         [os.environ["PROGRAM"], "--listen", f"127.0.0.1:{PORT}", "--data", data],
         env={**os.environ, "CURATORS": f"ann:{token('ann')}", "SCANNERS": scanners},
         stdout=subprocess.PIPE,
     )
-    assert server.stdout.readline().startswith(b"listening")
-    return server
-
-
-@contextmanager
-def running(data):
-    server = start(data)
     try:
+        assert server.stdout.readline().startswith(b"listening")
         yield
+        if not crashes:
+            server.terminate()
+            assert server.wait(30) == 0
     finally:
         server.kill()
         server.wait()
@@ -77,11 +77,15 @@ class Client:
         return [self.reply() for _ in range(int(shown))], total
 
 
+def print_time(seconds, what):
+    print(f"{seconds:7.2f} s  {what}", flush=True)
+
+
 @contextmanager
 def timed(what):
     began = time.monotonic()
     yield
-    print(f"{time.monotonic() - began:7.2f} s  {what}", flush=True)
+    print_time(time.monotonic() - began, what)
 
 
 def time_of(function, *arguments):
@@ -136,7 +140,7 @@ def check_lists():
             assert bystander.ask("SWEEP") == f"OK 1 complete {WORKS}"
             longest_wait = max(longest_wait, time.monotonic() - began)
             time.sleep(0.01)
-    print(f"{longest_wait:7.2f} s  another client's longest wait meanwhile")
+    print_time(longest_wait, "another client's longest wait meanwhile")
     last = max(map(str, range(WORKS)))
     proposal = f"work-{last} vault masters/{last}.tar missing from cloud moved/{last}.tar healthy"
     assert page.result() == ([proposal], str(WORKS))
@@ -257,20 +261,41 @@ def check_largest_book():
         curator.apply(["WITHDRAW tome"])
 
 
+class BlankBooks:
+    """A library at vault, whose books each have 20 parts that are empty files."""
+
+    def __init__(self, count):
+        self.books = range(count)
+        self.pages = [(book, f"p{page}.txt") for book in self.books for page in range(20)]
+        self.main_files = [f"m{book} b{book}/mets.xml" for book in self.books]
+        self.empty_files = [f"{EMPTY} b{book}/{path}" for book, path in self.pages]
+
+    def build(self, order):
+        """Does PLACE, PART and a sweep in the given order, and returns how long the sweep took."""
+        curator = Client("ann")
+        requests = {
+            "PLACE": [f"PLACE b{book} vault b{book}/mets.xml" for book in self.books],
+            "PART": [f"PART b{book} {path} {EMPTY}" for book, path in self.pages],
+        }
+        curator.apply(["LOCATION vault"] + [f"DEPOSIT b{book} m{book} 1" for book in self.books])
+        for step in order:
+            if step == "sweep":
+                reporting = time_of(sweep, "vault", self.main_files + self.empty_files)
+            else:
+                curator.apply(requests[step])
+        return reporting
+
+
 def check_lost_empty_files(keeps_main_files):
     """1,000 books are swept before their parts are listed, and then lose their empty files."""
-    curator, books, empty = Client("ann"), range(1_000), "d41d8cd98f00b204e9800998ecf8427e"
-    pages = [(book, f"p{page}.txt") for book in books for page in range(20)]
-    main_files = [f"m{book} b{book}/mets.xml" for book in books]
-    curator.apply(["LOCATION vault"] + [f"DEPOSIT b{book} m{book} 1" for book in books])
-    curator.apply([f"PLACE b{book} vault b{book}/mets.xml" for book in books])
-    sweep("vault", main_files + [f"{empty} b{book}/{path}" for book, path in pages])
-    curator.apply([f"PART b{book} {path} {empty}" for book, path in pages])
-
+    library = BlankBooks(1_000)
     first, total = ("p0.txt", "20000") if keeps_main_files else ("mets.xml", "21000")
-    with timed(f"a sweep that has lost {total} files, of which 20000 are empty"):
-        sweep("vault", main_files if keeps_main_files else [], patience=20)
-    assert curator.page("REPAIRS 1") == ([f"b0 vault b0/{first} missing no_source"], total)
+    with running(f"empty-{keeps_main_files}"):
+        library.build(["PLACE", "sweep", "PART"])
+        with timed(f"a sweep that has lost {total} files, of which 20000 are empty"):
+            sweep("vault", library.main_files if keeps_main_files else [], patience=20)
+        lost = f"b0 vault b0/{first} missing no_source"
+        assert Client("ann").page("REPAIRS 1") == ([lost], total)
 
 
 def check_settling_time(order, loss):
@@ -278,65 +303,42 @@ def check_settling_time(order, loss):
 
     The bound is loose, for a busy machine. Searching the old reports costs 200 times as much.
     """
-    books, data = range(500), f"{'-'.join(order)} {loss}"
-    pages = [(book, f"p{page}") for book in books for page in range(20)]
-    main_files = [f"m{book} b{book}/mets.xml" for book in books]
-    blank_pages = [f"blank b{book}/{path}" for book, path in pages]
-    requests = {
-        "PLACE": [f"PLACE b{book} vault b{book}/mets.xml" for book in books],
-        "PART": [f"PART b{book} {path} blank" for book, path in pages],
-    }
+    library, data = BlankBooks(500), f"{'-'.join(order)} {loss}"
     kept = {
         "every file": [],
-        "the blank pages": main_files,
-        "all but one book's blank pages": main_files + blank_pages[-20:],
+        "the blank pages": library.main_files,
+        "all but one book's blank pages": library.main_files + library.empty_files[-20:],
     }[loss]
 
-    with running(data):
-        curator = Client("ann")
-        curator.apply(["LOCATION vault"] + [f"DEPOSIT b{book} m{book} 1" for book in books])
-        for step in order:
-            if step == "sweep":
-                reporting = time_of(sweep, "vault", main_files + blank_pages)
-            else:
-                curator.apply(requests[step])
+    with running(data, crashes=True):
+        reporting = library.build(order)
 
     with running(data):
         settling = time_of(sweep, "vault", kept)
         assert settling < 2 + 20 * reporting, (order, loss, settling, reporting)
-        lost = len(main_files + blank_pages) - len(kept)
+        lost = len(library.main_files + library.empty_files) - len(kept)
         assert Client("ann").page("REPAIRS 1")[1] == str(lost)
 
 
-server = start()
-try:
+with running("works", crashes=True):
     audit()
-    server.kill()
-    server.wait()
-    with timed("a restart after a crash"):
-        server = start()
+
+crashed = time.monotonic()
+with running("works"):
+    print_time(time.monotonic() - crashed, "a restart after a crash")
     check_lists()
     check_shared_names()
     check_largest_work()
-    server.terminate()
-    assert server.wait(30) == 0
 
-    server = start("books")
+with running("books"):
     check_books()
     check_largest_book()
-    server.terminate()
-    assert server.wait(30) == 0
 
-    server = start("snapshots")
+with running("snapshots"):
     check_ignored_folders()
-    server.terminate()
-    assert server.wait(30) == 0
-finally:
-    server.kill()
 
 for keeps_main_files in [True, False]:
-    with running(f"empty-{keeps_main_files}"):
-        check_lost_empty_files(keeps_main_files)
+    check_lost_empty_files(keeps_main_files)
 
 with timed("every order of building a library, with each loss"):
     for order in itertools.permutations(["PLACE", "PART", "sweep"]):
