@@ -42,10 +42,13 @@ pub fn step(edit state: State, location: Str, size: Size) {
       ids = next_works(state, location, after, size)
       for id in ids {
         invariant state.has_only_shown_losses(old state)
+        invariant every other: Text { moves_only_to_a_part(state, old state, other) }
+        invariant every other: Text { moves_only_if_gone_or_replaced(state, old state, other) }
 
         spec unsettled = state
         settle_copy(edit state, id, location, site.sweep)
         proof absences_stay_shown(old state, unsettled, state, id, location, site.sweep)
+        proof moves_stay_allowed(old state, unsettled, state, id, location, site.sweep)
       }
 
       site.bookmark = if ids.last() is some(last) { :copies(last) } else { :files("") }
