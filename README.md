@@ -1,34 +1,27 @@
 # Preserved Copy Census
-A TCP server that collects storage audit reports. Scanners at each storage location stream file names and checksums to it. It compares them with the deposit records, follows renamed files, and tells curators which works are short of recently verified, independent copies, and which copy to repair each bad file from. It never touches the files themselves.
+This is a TCP server for a library that keeps each digitized work in several storage locations. It tells curators which works are short of recently verified, independent copies, and which copy to repair each bad file from.
 
-## Running it
-    stet build
-    CURATORS=ann:ann-0123456789abcdef \
-    SCANNERS=vault:vault-0123456789abcdef,annex:annex-0123456789abcdef \
-    tmp/main --listen 127.0.0.1:7400
+A curator deposits each work's checksum, and says where its copies should be. A scanner at each location then reports the name and checksum of every file there, in a *sweep* that may take weeks. The server compares those reports with the deposit records, and follows files that have been renamed. It never touches the files themselves.
 
-Each scanner's token is listed under the name of its location. Make real tokens from 16 random bytes. The protocol isn't encrypted, so use a private network or a tunnel between sites.
+Start with the example below. The rest of this page covers [the protocol](#the-protocol), [running it for real](#running-it-for-real), [what's proved and what's only tested](#whats-proved-and-whats-only-tested), and [the code](#the-code). NOTES.md has the finer rules.
 
-| Option | Default | |
-|-|-|-|
-| `--data DIR` | `data` | Where the census is saved |
-| `--recent-days N` | 90 | How long a verified copy counts for |
-| `--max-files N` | 10,000,000 | How many files one location may have |
-
-The census is held in memory too. A million works with three copies each took 1.6 GB, and 13 s to restart. The server took 40,000 reports a second, and RISKS and REPAIRS took 1 to 4 s, while other clients carried on. Books of 500 pages load and sweep about as fast as that many single files, and END settles about 90,000 lost parts a second, even if they're identical. Where a location has more than 16 files with one checksum, the rest are reported about half as fast. Very deep folders are slow: placing 10,000 parts took 0.07 s under 20 folders, 1 s under 300 and a minute under 3,400, and other writes wait meanwhile.
-
-Data that any earlier build saved still opens, though the first sweep after an upgrade may take its reports half as fast. Back the data up first, since an earlier build won't open what this one has saved.
-
-`--max-files` counts names and not their bytes, so set it to fit the memory. Each location may keep up to twice that many names, since old ones stay until a sweep ends. If the quota is too large, one scanner can use up the memory.
-
-Once three quarters of the memory is in use, a write that adds data fails, whoever sent it, and a sweep that found renamed files stays `settling`. Restart with more memory, and sweeps go on from where they were. The same goes for `ERR quota` and a larger `--max-files`.
-
-## An example
-In bash, while the server runs:
+## A first audit
+Build the server, and start it on an empty census, with one curator and two scanners:
 
 ```bash
+stet build
+CURATORS=ann:ann-0123456789abcdef \
+SCANNERS=vault:vault-0123456789abcdef,annex:annex-0123456789abcdef \
+tmp/main --listen 127.0.0.1:7400 --data "$(mktemp -d)"
+```
+
+Once it says that it's listening, run this in bash, in another terminal:
+
+```bash
+# Signs in under a name, sends its input, and prints the replies.
 as() { (exec 3<>/dev/tcp/127.0.0.1/7400; { echo "AUTH $1-0123456789abcdef"; cat; } >&3; timeout 1 cat <&3); }
 
+# The curator says that the atlas needs two copies, and where they are.
 as ann <<END_OF_LINES
 LOCATION vault main-building
 LOCATION annex north-building
@@ -37,12 +30,15 @@ PLACE atlas vault maps/atlas.tar
 PLACE atlas annex maps/atlas.tar
 END_OF_LINES
 
+# Each scanner sweeps its location. The vault's file is damaged, and the annex's has been renamed.
 printf 'BEGIN\nFILE 1 1 md5:e4d909c2 maps/atlas.tar\nEND 1 1\n' | as vault
 printf 'BEGIN\nFILE 1 1 md5:9e107d9d old%%20maps/atlas.tar\nEND 1 1\n' | as annex
+
+# The curator asks what's at risk, and what to repair.
 printf 'RISKS\nREPAIRS\n' | as ann
 ```
 
-The vault's copy is damaged, and the annex's has been renamed, so the last command prints:
+The last command prints:
 
     OK
     OK 1 1
@@ -50,8 +46,10 @@ The vault's copy is damaged, and the annex's has been renamed, so the last comma
     OK 1 1
     atlas vault maps/atlas.tar damaged from annex old%20maps/atlas.tar healthy
 
+So the atlas has one of the two copies that it needs, and the vault's file should be restored from the annex's, which the server has followed to its new name. Stop the server with Ctrl-C.
+
 ## The protocol
-A request is one line of words in UTF-8, and the first must be `AUTH token`. A reply is `OK …` or `ERR reason`, and [src/rejection.stet](src/rejection.stet) explains each reason but `down`. A list is `OK n …` and then n lines. Requests may be sent without waiting for replies, which is much faster.
+A request is one line of words in UTF-8, of up to 16,384 bytes, and the first must be `AUTH token`. A reply is `OK …` or `ERR reason`, and [src/rejection.stet](src/rejection.stet) explains each reason but `down`. A list is `OK n …` and then n lines. Requests may be sent without waiting for replies, which is much faster.
 
 In a file's name, write `%`, spaces, control characters and bytes that aren't UTF-8 as `%XX`. A checksum is any word, and must be written as it was deposited, except that its case is ignored if it's all hex, or all hex after its last colon.
 
@@ -77,7 +75,7 @@ To confirm a repair without waiting for a whole sweep, report the file again in 
 | `IGNORE location folder…` | Sets the location's ignored folders, in place of those that it had. With no folders, it clears them |
 | `DEPOSIT work checksum needed` | Adds a deposit record, or changes how many independent copies the work needs |
 | `PART work path checksum` | Adds another file to the work, before or after PLACE |
-| `PLACE work location name` | Says that the location should have a copy, whose main file has that name |
+| `PLACE work location name` | Says that the location should have a copy, whose main file has that name, in place of any that it had |
 | `UNPLACE work location`, `WITHDRAW work` | Forgets one copy, or the whole work and its parts |
 | `LOCATIONS` | Lists `location sweep phase reports last-ended point…` |
 | `IGNORED location` | Lists the location's ignored folders, by name |
@@ -87,11 +85,13 @@ To confirm a repair without waiting for a whole sweep, report the file again in 
 | `REPAIRS [count [skip]]` | Lists `work location name condition` for each bad file, followed by `from location name condition`, `shares_name work` or `no_source` |
 | `STRAYS location [count [skip]]` | Lists `name checksum [matches=work]` for each file that isn't in a work's copy or an ignored folder. The work is the first that has a file with that checksum |
 
-The last four reply `OK n total`, and list 100 lines unless you ask for more, up to 10,000.
+The last four reply `OK n total`, and list 100 lines unless you ask for more, up to 10,000. A page ends early once it has 4 MiB.
 
-`independent` counts healthy copies, and those that share a point of failure as one. `intact` counts every healthy or stale copy. RISKS and REPAIRS put first the works with the fewest independent copies, then the fewest intact, and then the most needed. A work's lines in REPAIRS go by location, and then as in PARTS. The source is the same file in another copy, whatever that copy's other files are like: the healthy one that was verified last, or failing that a stale one.
+`independent` counts healthy copies, and those that share a point of failure, even through a chain of other copies, as one. `intact` counts every healthy or stale copy. RISKS and REPAIRS put first the works with the fewest independent copies, then the fewest intact, and then the most needed. A work's lines in REPAIRS go by location, and then as in PARTS. The source is the same file in another copy, whatever that copy's other files are like: the healthy one that was verified last, or failing that a stale one.
 
-The server can't recognize a misspelled point of failure. `east-wing` and `eastwing` are two points, so copies that share that building would count as two. After a LOCATION, compare the spellings in LOCATIONS. Look there too for commas that were saved before they were refused, since `west,robot-2` is still one point.
+`no_source` speaks only of placed copies, since a spare isn't a source until you PLACE it. So before you give a file up, look for a spare in STRAYS, and in the ignored folders, which STRAYS leaves out.
+
+The server can't recognize a misspelled point of failure. `east-wing` and `eastwing` are two points, so copies that share that building would count as two. After a LOCATION, compare the spellings in LOCATIONS.
 
 Each file has its own condition. A copy's, which WORK shows and the counts go by, is the first in this table that any of its files has.
 
@@ -117,7 +117,8 @@ A path gets `ERR bad` if it begins with `/`, or if a piece of it between slashes
 
 Repeating a PART changes nothing, and another checksum for that path gets `ERR deposited`. Only WITHDRAW removes parts. Parts may share a checksum, but a main file may not (`ERR duplicate`). A PART or PLACE that would give two files one name at a location gets `ERR taken`. A new part makes the work's copies `unverified` until it's reported.
 
-A part is never followed by itself. When a sweep finds the main file's name gone or holding another work's main file, and its checksum under other names that aren't in ignored folders, the copy moves to the one where the most parts match, or the first by name of those that tie. It stays if more parts match where it is, or if the work has parts and none of them matches at any of those names. A main file whose name has gone is then `elsewhere`. If its name holds any part's checksum, as when it's cut to nothing and some work has an empty part, the copy stays and the file is `misfiled`.
+### Renamed files
+A sweep follows a copy by its main file, and never follows a part by itself. When a sweep finds the main file's name gone or holding another work's main file, and its checksum under other names that aren't in ignored folders, the copy moves to the one where the most parts match, or the first by name of those that tie. It stays if more parts match where it is, or if the work has parts and none of them matches at any of those names. A main file whose name has gone is then `elsewhere`. If its name holds any part's checksum, as when it's cut to nothing and some work has an empty part, the copy stays and the file is `misfiled`.
 
 This has its limits:
 - One matching part is enough, even a blank page that many books have. A copy that has moved doesn't go back when its old folder returns, so PLACE it again.
@@ -129,9 +130,9 @@ Scanners report a disk's trash and snapshots too. A curator can have up to 32 fo
 
     IGNORE vault .trash/ .snapshot/
 
-A folder is written like a file's name and ends in `/`, and a file is in it if its name begins with it. So this ignores .trash/x, but not .trashcan/x or atlas/.trash/x. The folders all have to fit in one line of 16,384 bytes.
+A folder is written like a file's name and ends in `/`, and a file is in it if its name begins with it. So this ignores .trash/x, but not .trashcan/x or atlas/.trash/x. The folders all have to fit in one line.
 
-STRAYS leaves those files out at once. No sweep follows a main file into an ignored folder, even one that was open when IGNORE was sent. If a file's name has gone, and its checksum is found only in such a folder, it's `elsewhere` and has its line in REPAIRS.
+STRAYS leaves those files out at once, though they're still stored, and count toward `--max-files`. No sweep follows a main file into an ignored folder, even one that was open when IGNORE was sent. If a file's name has gone, and its checksum is found only in such a folder, it's `elsewhere` and has its line in REPAIRS.
 
 IGNORE moves no copy. One that's already in an ignored folder, or that you place there, stays placed, and its reports count as usual. So if a copy was followed into a snapshot before you ignored it, PLACE it where it should be.
 
@@ -146,45 +147,89 @@ To clear it, decide which work keeps the name, and give the other copy a name of
 
 The ordinary proposal returns as soon as the name is one file's alone. That also happens if you UNPLACE the other copy or WITHDRAW its work, or if you only move its file and a complete sweep follows it. No sweep does while the shared name holds a part, so that needs the PLACE.
 
-## What's proved, and what's tested
-The proofs take the store's word for what its tables and indexes do, and say nothing of how long a request takes, or of a call that panics. Settling is the work that follows END, which finds the renamed and missing files.
+## Running it for real
+`CURATORS` and `SCANNERS` are lists of `name:token`, with commas between them, and a scanner's name is its location's. A location that has a colon in its name needs the JSON form, which maps each token to its name, as in `SCANNERS='{"TOKEN":"s3:eu"}'`. Make real tokens from 16 random bytes. The protocol isn't encrypted, so use a private network or a tunnel between sites.
 
-**Proved of every change to the tables,** including any that's added later:
-- A main file is marked missing only by a sweep that has ended, that began after the copy was placed, and that found neither its name nor its checksum. A part is marked missing or elsewhere only by one that also began after its PART and didn't find its name, and elsewhere only if that found its checksum. These are also checked before each change is saved.
-- No location is removed, and no sweep's number or count of reports goes back. A report is forgotten only when another sweep has ended without finding its file.
+| Option | Default | |
+|-|-|-|
+| `--listen HOST:PORT` | | Where scanners and curators connect |
+| `--data DIR` | `data` | Where the census is saved |
+| `--recent-days N` | 90 | How long a verified copy counts for |
+| `--max-files N` | 10,000,000 | How many files one location may have |
 
-**Proved of RISKS and REPAIRS,** from the tables to the text of the reply:
-- Each line of REPAIRS names a bad file and its condition, and every bad file has one, whatever any other file is like. After `from` comes the same file in one of the work's copies, and its latest report matches that file's record. It's the healthy one that was verified last, or a stale one if none is healthy. A line says `no_source` exactly when that file matches in no copy.
-- A line never proposes restoring a file to a name that another file has at that location, in its own copy or another work's. It says `shares_name` exactly when there's a source and such a file, and gives the first of their works by name.
-- Each line of RISKS names a work that's short of independent copies, and has its numbers right. `independent` is exactly the number of groups that have a copy whose files all recently matched at its location, where copies are in one group if a chain of their locations' shared points links them.
-- The total is right, and the page has every line that falls on it, in order of urgency, unless it has reached 4 MiB.
-- Each file's condition is the one in the table above, going by the latest report on its own name from its own location.
+### Memory
+The whole census is held in memory, and a million works with three copies each took 1.6 GB. `--max-files` counts names and not their bytes, so set it to fit the memory. If it's too large, one scanner can use up the memory, and only a complete sweep of its own frees what it stored.
 
-**Proved of the functions that carry out requests.** That each request reaches its function with the right arguments is only tested.
-- A sweep begins exactly when the last is over, and only the open one can be abandoned. It takes its reports only in order, and ends only when the scanner's total is the number that arrived. The next report is always saved as it was parsed, quota permitting.
-- When settling reaches a copy, each file that the sweep should have found and didn't shows as missing or elsewhere at once.
-- A copy that was placed before the sweep began moves exactly when its main file's name has gone or holds another work's main file, and there's a name to move to. That's one outside the ignored folders, where the sweep found the main file's checksum and at least as many of the parts match, which can't be none if the work has parts. It takes the name where the most match.
-- A sweep never moves a work that has parts to a name where it found none of them good.
-- A sweep never moves a copy while it finds a file at the main file's name, even one that's damaged, unreadable or the same as a part, unless that has the checksum of another work's main file.
-- A sweep never moves a main file into a folder that its location ignores at that moment, and no other location's ignored folders affect whether it moves.
-- An IGNORE that's accepted saves just the folders that were given, each once and in order, and changes no copy, no report and no other location's folders.
-- A copy's condition is the worst of its files'.
-- A client is a curator or a scanner only if its token is in that list, and a scanner speaks only for its own location. Neither its requests nor the settling of its sweep change a deposit record, a part, points of failure, ignored folders, or anything at another location.
-- A request that's rejected changes nothing in the tables.
-- Only FILE writes a report. Apart from END, which settles a whole location, a request changes only the work, location or file that it names.
-- DEPOSIT never changes a work's checksum, or gives a new work one that any file has. PART never changes a part's checksum, or gives a new part a main file's. Neither a new part nor a newly placed copy gets a name that another file has. PLACE and UNPLACE change neither the deposit record, the parts nor the copies at other locations, and WITHDRAW removes the work and its parts.
+A name that has gone is kept until a sweep ends. So a location that's at its quota may still add names in a sweep's first `--max-files` reports, up to twice that many names in all.
 
-**Only tested, against a plain model** with five locations, three works of up to three parts and three folders to ignore, where requests also arrive between the steps of settling:
-- That settling reaches every copy and file, and finishes.
-- That carrying out every proposal in REPAIRS leaves those files healthy, and all others as they were.
-- The replies to WORK, PARTS, IGNORED and STRAYS, including that STRAYS leaves out just its own location's ignored folders. Also the sweeps in LOCATIONS, that UNPLACE removes its copy, and how ties between sources or renamed files are broken.
+Once three quarters of the memory is in use, a write that adds data fails, whoever sent it, and a sweep that found renamed files stays `settling`. Restart with more memory, and sweeps go on from where they were. The same goes for `ERR quota` and a larger `--max-files`.
 
-**Only tested, on generated cases:** that the different ways to type a point of failure count as one point, that a list of them is refused if it has a comma, which paths PART refuses, and that a location within its quota can be swept however its files change between complete sweeps.
+### Speed
+With a million works, the server restarted in 13 s, and took 40,000 reports a second. RISKS and REPAIRS took 1 to 4 s, while other clients carried on. Books of 500 pages load and sweep about as fast as that many single files, and END settles about 90,000 lost parts a second, even if they're identical.
 
-**Only tested, by example:** checking a token, the limit on wrong tries, that a good token or a curator's valid request is accepted, reading a request's words, the spelling of names, folders and checksums, the quotas, and that the recent period comes from the clock and `--recent-days`. Races, and that whatever was confirmed survives a crash, a power failure or a full disk, are tested on a simulated machine. test/library.py takes the built server through an audit of 20,000 works, one of 40 books of 500 files, a book with the most parts and copies, and a location that ignores the most folders. It also times END when identical parts are lost, for each order of PLACE, PART and the first sweep.
+Where a location has more than 16 files with one checksum, the rest are reported about half as fast. Very deep folders are slow: placing 10,000 parts took 0.07 s under 20 folders, 1 s under 300 and a minute under 3,400, and other writes wait meanwhile.
+
+### Upgrading
+Data that any earlier build saved still opens, though the first sweep after an upgrade may take its reports half as fast. Back the data up first, since an earlier build may not open what this one has saved.
+
+What was saved before it was refused keeps its meaning. A point of failure such as `west,robot-2` is still one point, so look for commas in LOCATIONS. A part whose path is `./p1` is still joined to its folder as it's written, and stays, though repeating its PART gets `ERR bad`.
+
+## What's proved, and what's only tested
+A proved rule holds for every input. The proofs take the store's word for what its tables and indexes do, and say nothing of how long a request takes, or of a call that panics. Those about requests start from the function that carries each one out, so reading a request's words and passing them on is only tested. *Settling* is the work that follows END.
+
+| | Missing files |
+|-|-|
+| Proved | A file is marked missing only by a sweep that has ended, began after its PLACE (and its PART, if it's a part), and found neither its name nor its checksum. A part is marked elsewhere only if such a sweep found just its checksum. Both are also checked before each change is saved. |
+| Proved | When settling reaches a copy, each file that the sweep should have found and didn't shows as missing or elsewhere at once. |
+| Only tested | Settling reaches every copy and file, and finishes. |
+
+| | Renamed files |
+|-|-|
+| Proved | A copy that was placed before the sweep began moves exactly when [the rule above](#renamed-files) says, to a name where the most parts match. |
+| Proved | It never moves into an ignored folder, or to a name where none of its parts matches, if it has any. It never leaves a name that the sweep found, unless another work's main file has it. |
+| Only tested | Of the names that tie, it takes the first. |
+
+| | What curators are told |
+|-|-|
+| Proved | Each file's condition goes by the latest report on its own name from its own location, and a copy's is the worst of its files'. |
+| Proved | RISKS lists just the works that are short of independent copies, with the right numbers. A copy counts only if all of its files recently matched, and copies that a chain of shared points links count as one. |
+| Proved | REPAIRS lists just the bad files. A source matches that file's deposit record, and is the healthy one that was verified last, or a stale one if none is healthy. `no_source` means exactly that no placed copy of the file matches. |
+| Proved | REPAIRS never proposes restoring to a name that another file has. It says `shares_name` and the first such work exactly when it would otherwise have done so. |
+| Proved | Both lists have the right total, and a page has every line that falls on it, in order of urgency, up to 4 MiB. |
+| Only tested | Carrying out every proposal leaves those files healthy, and all others as they were. Sources that tie go by location. |
+| Only tested | The replies to WORK, PARTS, STRAYS, IGNORED and LOCATIONS are right. |
+| Only tested | The recent period comes from the clock and `--recent-days`. |
+
+| | Sweeps |
+|-|-|
+| Proved | A sweep begins exactly when the last is over, and only the open one can be abandoned. It takes each next report, quota permitting, and no other, and ends only if the scanner's total is right. |
+| Proved | No location is removed, and no sweep's number or count goes back. Only FILE writes a report, which is forgotten only when another sweep has ended without finding its file. |
+| Only tested | Whatever was confirmed survives a crash, a power failure or a full disk, and requests that race don't corrupt each other. |
+| Only tested | The quotas hold, and a location within its quota can always be swept. |
+
+| | The catalog |
+|-|-|
+| Proved | A rejected request changes nothing. Any other but END changes only the work, location or file that it names. |
+| Proved | DEPOSIT and PART never change a file's checksum, or let a main file share one. No PART or PLACE gives a file a name that another has. |
+| Proved | PLACE and UNPLACE leave the deposit record, the parts and the other copies alone. WITHDRAW removes the work and its parts, and IGNORE saves just the folders that were given. |
+| Only tested | A curator's valid request is accepted, and UNPLACE removes its copy. |
+| Only tested | Names, checksums and points of failure are spelled and compared as described, and a bad path or a comma in a point is refused. |
+
+| | Access |
+|-|-|
+| Proved | A client is a curator or a scanner only if its token was found in that list. |
+| Proved | A scanner speaks only for its own location. Neither it nor the settling of its sweep can change a deposit record, a part, points of failure, ignored folders or anything at another location. |
+| Only tested | A good token is accepted, any other is refused, and wrong tries are limited. |
+
+The tests compare the server with a plain model on generated histories, and run it on a simulated machine that crashes. They also take the built server through libraries of 20,000 files and the largest work.
 
 ## The code
-- **talk** handles a connection, with **access** for sign-in and **protocol** and **names** for parsing.
-- **commands** carries out writes through **catalog** and **scanning**, and **settling** finishes a sweep. **state** has the tables, and the rules for every change. Its part **holders** finds which works have a file by some name, which **folders** gives each part. That also says whether a file is in an ignored folder.
-- **reports** answers reads, with **census** to assess and rank works, and **listing** for pages. **replies** says what RISKS and REPAIRS have to contain, for the claims.
-- The decisions are in **sweeps**, **copies**, **health**, **independence** and **repairs**, and the longer proofs in src/proofs/.
+To check a change, run `stet prove --thorough`, and then `stet test --thorough --scripts`. These are in src/:
+- **main** reads the settings, and **talk** handles a connection, with **access** for sign-in, **protocol** and **names** for parsing, and **rejection** for the errors.
+- **commands** carries out writes, through **catalog** for curators and **scanning** for scanners. **settling** finishes a sweep, and its `after_sweep` decides whether a copy moves.
+- **queries** answers reads, with **census** to assess and rank works, and **listing** for pages. **health** gives a file its condition, **independence** counts copies, and **repairs** chooses a source.
+- **state** has the tables. Its parts are **state/rules**, which every change has to follow, **state/lookups**, and **state/holders**, which finds the works that have a file by some name.
+- **copies** and **sweeps** have the rows for works and sweeps, and **sightings** has the scanners' reports and their indexes. **folders** gives each part its name, and says whether a file is in a folder.
+- **specs/** says what settling, RISKS and REPAIRS have to do, for the claims, and **proofs/** has the longer proofs.
+
+A module's own tests are beside it, and queries.tests has the model. **scenes/** runs the real server on a simulated machine, with the helpers in main.tests. spellings.tests and saved_data.tests run it without a network or a disk, through in_memory.tests. Outside src/, test/library.py runs the built server.
